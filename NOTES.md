@@ -1,0 +1,26 @@
+# Notes
+
+## Open questions
+- **Can rotating really never change a verdict?** A file holds only so many digits, so writing out a
+  rotated molecule rounds it, and any limit on a length can be crossed by that rounding. Here an
+  exact move or rotation changes nothing. Lengths are also judged to the nearest 0.001 Å, so that a
+  length typed exactly at a limit is half of that away from changing sides. Only a length that's
+  within the file's own rounding of such a halfway point can still change.
+- **Which input format?** The spec names none. Jobs are XYZ files, with the charge, the unpaired
+  electrons and the settings on the comment line. Gaussian and ORCA decks aren't read.
+- **What's a stray fragment, when a job is meant to hold two molecules?** A job is taken to be one
+  molecule unless it says otherwise, as in `fragments=2`.
+- **What's "plausible throughout"?** It's taken strictly: the rescaled geometry has a bond, and
+  nothing at all to report. So a job that's in the wrong unit and also has a misplaced atom gets
+  its findings as written, and no suggestion.
+- **What's "overbonded"?** The spec's table has no such limit, so each element has one more column:
+  the most atoms that it may be bonded to.
+
+## Rules that must always hold
+1. A job never passes unless its electron count minus its unpaired electrons is even and not
+   negative, and a count that's possible is never refused.
+2. A job with colliding atoms never passes.
+3. Moving or rotating the whole molecule never changes a verdict.
+4. Another unit is suggested only when it makes the bond lengths plausible throughout.
+5. A finding names the right atoms and their input lines.
+6. A job that couldn't be read or checked in full is never called fine.

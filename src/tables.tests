@@ -1,0 +1,34 @@
+import ./lines { Mistake }
+import ./samples { example_table }
+
+// The message for a table whose second line is this one.
+fn refusal(line: Str) -> Text {
+  _ = parse("element H 1 0.31 1\n{line}") catch e { return "{e.line}: {e.message}" }
+  "accepted"
+}
+
+test "an element is found by its symbol, in any case, or by its number" {
+  chlorine = Element { symbol: "Cl", number: 17, radius: 1020, max_bonds: 4 }
+  expect example_table().element(each("Cl", "CL", "cl", "17")) == chlorine
+  expect example_table().element(each("Xx", "C1", "0", "55", "")) is none
+}
+
+test "comments and blank lines are skipped" {
+  expect refusal(each("", "  # note", "element He 2 .28 0 # inert\r\n")) == "accepted"
+  expect parse("# nothing\n") fails Mistake { line: 1, message: "the table has no elements" }
+}
+
+test "a mistake is reported with its line" {
+  expect refusal("He 2 0.28 0") == "2: expected a line that begins with 'element'"
+  expect refusal("element He 2 0.28") == "2: expected 'element SYMBOL NUMBER RADIUS MOST_BONDS'"
+  expect refusal("element 2 He 0.28 0") == "2: a symbol can have only letters"
+  expect refusal("element He {each(0, 119)} 0.28 0") == "2: the atomic number must be from 1 to 118"
+  expect refusal("element He 2 {each("28", "0.028", "-1", "0.2801", "nan")} 0")
+    == "2: the radius must be from 0.1 to 5 angstroms, with at most 3 decimals"
+  expect refusal("element He 2 0.28 -1") == "2: the most bonds must be a whole number, 0 or more"
+}
+
+test "an element can't be listed twice" {
+  expect refusal("element h 2 0.31 1") == "2: H is listed twice"
+  expect refusal("element D 1 0.31 1") == "2: H already has the atomic number 1"
+}

@@ -4,3 +4,5 @@
 pub data Mistake { line: Int, message: Text }
 
 pub fn mistake(line: Int, message: Str) -> Mistake { Mistake { line, message } }
+
+pub fn parse_count(word: Str) -> Size? { Size.of(try word.parse_digits(10)) }

@@ -2,7 +2,7 @@
 // between two of them, so no check can depend on where the molecule is or which way it faces.
 
 // Coordinates are exact, in whatever unit the job uses. A step is one in their last place.
-type Fixed = Decimal(10)
+pub type Fixed = Decimal(10)
 pub type Coordinate = Fixed where -100_000_000 <= it <= 100_000_000
 
 pub type Point { x: Coordinate, y: Coordinate, z: Coordinate }

@@ -1,6 +1,6 @@
 // Reads the supplied table, which says what's known about each element.
 import decimal
-import ./lines { mistake }
+import ./lines { mistake, parse_count }
 
 pub type AtomicNumber = Int where 1 <= it <= 118
 
@@ -67,4 +67,3 @@ fn Table.add_element(edit self, words: [Str], line: Int) {
 
 fn parse_atomic_number(word: Str) -> AtomicNumber? { AtomicNumber.of(try word.parse_digits(10)) }
 fn parse_radius(word: Str) -> Radius? { Radius.of(try decimal.read(word, 3)) }
-fn parse_count(word: Str) -> Size? { Size.of(try word.parse_digits(10)) }

@@ -1,0 +1,77 @@
+import ./lines { Mistake }
+
+const hydroxide = "2\nHydroxide charge=-1 unpaired=0\nO 0 0 0\nH 0 0 0.96\n"
+
+fn refusal(text: Str) -> Text {
+  _ = parse(text) catch e { return "{e.line}: {e.message}" }
+  "accepted"
+}
+
+fn options_refusal(options: Str) -> Text { refusal("1\n{options}\nH 0 0 0") }
+fn atom_refusal(atom: Str) -> Text { refusal("1\ncharge=0 unpaired=1\n{atom}\n") }
+
+test "a job is read with its line numbers" {
+  expect parse(hydroxide) == [
+    Job {
+      line: 1,
+      options: Options { line: 2, charge: -1, unpaired: 0, unit: :angstrom, settings: [] },
+      atoms: [
+        AtomLine { symbol: "O", line: 3, position: Point(0, 0, 0) },
+        AtomLine { symbol: "H", line: 4, position: Point(0, 0, 0.96) },
+      ],
+    },
+  ]
+}
+
+test "a byte-order mark, tabs and Windows line endings make no difference" {
+  expect parse("\u{feff}" + hydroxide.replace("\n", " \r\n").replace(" ", "\t")) == parse(hydroxide)
+}
+
+test "a file may hold several jobs, with or without blank lines between them" {
+  jobs = parse("\n{hydroxide}{hydroxide}\n\n{hydroxide}\n")
+  expect jobs.map(job => job.line) == [2, 6, 12]
+  expect jobs.map(job => job.atoms[1].line) == [5, 9, 15]
+}
+
+test "options may come in any order and any case" {
+  expect parse("1\nBasis=6-31G* UNITS=Bohr unpaired=2 an ion Charge=+1\nN 0 0 0")[0].options
+    == Options {
+      line: 2,
+      charge: 1,
+      unpaired: 2,
+      unit: :bohr,
+      settings: [Setting { kind: "basis", name: "6-31g*" }],
+    }
+}
+
+test "the number of atoms has to be right" {
+  expect refusal(each("", "\n \n")) == "1: the file has no jobs"
+  expect refusal(each("0\n", "-1\n", "O 0 0 0\n")) == "1: expected the number of atoms, 1 or more"
+  expect refusal("1") == "1: the file ends before this job's 1 atom"
+  expect refusal("3" + hydroxide[1..]) == "1: the file ends before this job's 3 atoms"
+  expect refusal("3" + hydroxide[1..] + hydroxide) == "5: expected an atom, as 'SYMBOL X Y Z'"
+  expect refusal("1" + hydroxide[1..])
+    == "4: expected another job or the end, since line 1 says 1 atom"
+  expect parse("9223372036854775807" + hydroxide[1..]) fails Mistake { line: 1, .. }
+}
+
+test "the charge and the unpaired electrons are never guessed" {
+  expect options_refusal("unpaired=1") == "2: the charge is missing, as in charge=0"
+  expect options_refusal("charge=0 mult=2")
+    == "2: the number of unpaired electrons is missing, as in unpaired=0"
+}
+
+test "an option has to make sense" {
+  expect options_refusal("charge=0.5 unpaired=1") == "2: charge must be a whole number"
+  expect options_refusal("charge=0 unpaired=-1") == "2: unpaired must be a whole number, 0 or more"
+  expect options_refusal("charge=0 unpaired=1 units=m")
+    == "2: units must be angstrom, bohr, nm or pm"
+  expect options_refusal("charge=0 unpaired=1 CHARGE=1") == "2: charge is given twice"
+  expect options_refusal("charge=0 unpaired=1 {each("units = bohr", "units= bohr", "units =bohr")}")
+    == "2: write an option as KEY=VALUE, with no spaces"
+}
+
+test "an atom has a symbol and exactly three coordinates" {
+  expect atom_refusal(each("", "H 0 0", "H 0 0 0 0")) == "3: expected an atom, as 'SYMBOL X Y Z'"
+  expect atom_refusal("H 0 nan 0") == "3: 'nan' isn't a number from -1e8 to 1e8"
+}

@@ -1,34 +1,73 @@
 // The command line: reads the files, prints the report and chooses the exit code.
 import cli
 import io
+import printf
 import system
+import ./checks
+import ./jobs { Job }
 import ./lines { Mistake }
-import ./tables
+import ./tables { Table }
 
-// Checks quantum chemistry jobs before they go to the queue.
+// Checks quantum chemistry jobs before they go to the queue. Exits with 0 if they all pass, 1 if
+// one doesn't, and 2 if a file can't be read.
 data Options {
   table_file: cli.File,  // the elements and the available settings
+  job_files: JobFiles,   // XYZ files, with charge=N unpaired=N on each job's second line
 }
 
-Options is cli.Cli { table_file as "-t --table TABLE" }
+type JobFiles = List<cli.File> where it.size > 0
 
+Options is cli.Cli { table_file as "-t --table TABLE", job_files as "JOB" }
+
+// A run exits with the highest of its files' codes.
+const exit_passed: u8 = 0
+const exit_failed: u8 = 1
 const exit_unreadable: u8 = 2
 
-// Bytes that aren't UTF-8 are harmless in a comment, and are refused wherever they'd matter.
-fn read_text(file: cli.File) -> Text { io.read(file.path()).utf8_lossy() }
+// Says why a file can't be used, with its name.
+type Unreadable { message: Text }
 
-fn report_unreadable(message: Str) -> u8 {
-  io.report(exit_unreadable, "molcheck: {system.unquoted_line(message)}")
+fn load<T: Owned>(file: cli.File, parse: fn(Str) -> T fails Mistake) -> T {
+  bytes = io.read(file.path()) catch e { fail Unreadable { message: "{e.unquoted()}" } }
+
+  // Bytes that aren't UTF-8 are harmless in a title, and are refused wherever they'd matter.
+  parse(bytes.utf8_lossy()) catch e {
+    fail Unreadable { message: "{file.text()}:{e.line}: {e.message}" }
+  }
+}
+
+fn report_unreadable(e: Unreadable) -> u8 {
+  io.report(exit_unreadable, "molcheck: {system.unquoted_line(e.message)}")
+}
+
+// Names and symbols come from outside, so they may hold a terminal's control characters.
+fn print_at(file: cli.File, line: Int, message: Str) {
+  Console.print(printf.replace_control_chars("{file.text()}:{line}: {message}"))
+}
+
+fn report_job(file: cli.File, job: Job, known: Table) -> u8 {
+  findings = checks.check_job(job, known)
+  for finding in findings { print_at(file, finding.line(), "error: {finding.message()}") }
+  if not findings.is_empty() { return exit_failed }
+
+  print_at(file, job.line, "ok")
+  exit_passed
+}
+
+fn report_file(file: cli.File, known: Table) -> u8 {
+  loaded = load(file, text => jobs.parse(text)) catch e { return report_unreadable(e) }
+  var code = exit_passed
+  for job in loaded { code = max(code, report_job(file, job, known)) }
+  code
 }
 
 fn main() -> u8 {
   options = cli.read<Options>("molcheck") catch e { return cli.report(e) }
-  _ = tables.parse(read_text(options.table_file)) catch e {
-    return report_unreadable(match e {
-      Mistake(mistake) => "{options.table_file.text()}:{mistake.line}: {mistake.message}"
-      io.Error(reason) => "{reason.unquoted()}"
-    })
+  known = load(options.table_file, text => tables.parse(text)) catch e {
+    return report_unreadable(e)
   }
 
-  0
+  var code = exit_passed
+  for file in options.job_files { code = max(code, report_file(file, known)) }
+  code
 }

@@ -1,10 +1,20 @@
 // These tests run the real main on a simulated machine.
 import server/scenarios { CommandResult, run_command, write_file }
-import ./samples
+import ./samples { job_text, water }
 
-// Runs a test's commands on a machine that has the example table, in the file "table".
+fn good_job() -> Text { job_text("charge=0 unpaired=0", water) }
+fn bad_job() -> Text { job_text("charge=0 unpaired=1", water) }
+
+const bad_count = "error: impossible electron count: OH2 with charge 0 has 10 electrons, so unpaired must be even, not 1"
+
+// Runs a test's commands on a machine that has the example table, a good job and a bad one.
 fn with_tool(scene: fn()) {
-  scenarios.run(main, autostart: false, files: [("table", samples.table_text())], scene)
+  scenarios.run(
+    main,
+    autostart: false,
+    files: [("table", samples.table_text()), ("good", good_job()), ("bad", bad_job())],
+    scene,
+  )
 }
 
 fn unreadable(message: Str) -> CommandResult {
@@ -13,9 +23,48 @@ fn unreadable(message: Str) -> CommandResult {
 
 test "a table that can't be read stops the run" with scenarios {
   with_tool(() => {
-    write_file("bad", "element H 1 0.31 1\nelement H 1 0.31 1\n")
-    expect run_command("-t table") == CommandResult {}
-    expect run_command("-t bad") == unreadable("bad:2: H is listed twice")
-    expect run_command("-t gone") == unreadable("gone: no such file or folder")
+    write_file("twice", "element H 1 0.31 1\nelement H 1 0.31 1\n")
+    expect run_command("-t twice good") == unreadable("twice:2: H is listed twice")
+    expect run_command("-t gone good") == unreadable("gone: no such file or folder")
+  })
+}
+
+test "a run passes only if every job does" with scenarios {
+  with_tool(() => {
+    write_file("both", bad_job() + good_job())
+    expect run_command("-t table good") == CommandResult { stdout: "good:1: ok\n" }
+    expect run_command("-t table bad good")
+      == CommandResult { exit_code: 1, stdout: "bad:2: {bad_count}\ngood:1: ok\n" }
+    expect run_command("-t table both")
+      == CommandResult { exit_code: 1, stdout: "both:2: {bad_count}\nboth:6: ok\n" }
+  })
+}
+
+test "a file that can't be read is reported, and the others are still checked" with scenarios {
+  with_tool(() => {
+    write_file("cut", good_job() + "3\n")
+    expect run_command("-t table gone cut bad") == CommandResult {
+      exit_code: 2,
+      stdout: "bad:2: {bad_count}\n",
+      stderr: "molcheck: gone: no such file or folder\n"
+        + "molcheck: cut:6: the file ends before this job's 3 atoms\n",
+    }
+  })
+}
+
+test "a run with no job or no table doesn't pass" with scenarios {
+  with_tool(() => {
+    expect run_command("-t table").exit_code == 2
+    expect run_command("good").exit_code == 2
+  })
+}
+
+test "a title needn't be UTF-8, and control characters aren't echoed" with scenarios {
+  with_tool(() => {
+    write_file("latin", concat(["1\n", [0xc5], " charge=0 unpaired=1\nH 0 0 0\n"]))
+    expect run_command("-t table latin") == CommandResult { stdout: "latin:1: ok\n" }
+
+    write_file("escape", job_text("charge=0 unpaired=0", "\u{1b}[2J 0 0 0"))
+    expect run_command("-t table escape").stdout.contains("'\u{fffd}[2J'")
   })
 }

@@ -1,4 +1,6 @@
 // What the tests of several modules share.
+import ./checks
+import ./jobs
 import ./tables { Table }
 
 const table_bytes: [u8] = embed "../examples/table.txt"
@@ -7,4 +9,15 @@ pub fn table_text() -> Text { table_bytes.utf8() else panic("the example table i
 
 pub fn example_table() -> Table {
   tables.parse(table_text()) catch _ { panic("the example table is valid") }
+}
+
+// Atoms, in angstroms.
+pub const water = "O 0 0 0.1173\nH 0 0.7572 -0.4692\nH 0 -0.7572 -0.4692"
+
+pub fn job_text(options: Str, atoms: Str) -> Text { "{atoms.lines().size}\n{options}\n{atoms}\n" }
+
+// Checks one job against the example table, and returns a line of text for each finding.
+pub fn findings_for(options: Str, atoms: Str) -> List<Text> {
+  parsed = jobs.parse(job_text(options, atoms)) catch e { panic("line {e.line}: {e.message}") }
+  checks.check_job(parsed[0], example_table()).map(found => "{found.line()}: {found.message()}")
 }

@@ -1,6 +1,17 @@
 #!/bin/sh
 # Tries the built program, $PROGRAM, on the files in examples/.
 set -eu
-examples=$(dirname "$0")/../examples
+cp "$(dirname "$0")"/../examples/* .
 
-"$PROGRAM" --table "$examples/table.txt"
+# Checks a job, saves what's printed in the file out, and compares the exit code and one line.
+expect_report() {
+  code=0
+  "$PROGRAM" --table table.txt "$1" > out 2>&1 || code=$?
+  if [ "$code" != "$2" ] || ! grep -qF -- "$3" out; then
+    echo "$1: expected exit code $2 and '$3', but got $code: $(cat out)"
+    exit 1
+  fi
+}
+
+expect_report water.xyz 0 'water.xyz:1: ok'
+expect_report missing.xyz 2 'no such file or folder'

@@ -1,0 +1,42 @@
+// Runs every check on a job.
+import ./atoms { Atom, Label, formula }
+import ./electrons
+import ./findings { Electrons, Finding }
+import ./jobs { Job, Options }
+import ./tables { Table }
+
+// Returns the findings in the order of their lines.
+pub fn check_job(job: Job, known: Table) -> List<Finding> {
+  var atoms = List<Atom>(), unknown = List<Finding>()
+  for index, written in job.atoms {
+    label = Label { symbol: written.symbol, number: index + 1, line: written.line }
+    if known.element(written.symbol) is some(element) {
+      atoms.push(Atom {
+        label: Label { ..label, symbol: element.symbol },
+        element,
+        position: written.position,
+      })
+    } else {
+      unknown.push(:unknown_element(label))
+    }
+  }
+
+  // With an atom left out, the other checks would report things that aren't so.
+  if not unknown.is_empty() { return unknown }
+  check_electrons(atoms, job.options)
+}
+
+fn check_electrons(atoms: [Atom], options: Options) -> List<Finding> {
+  count = electrons.count(atoms, options.charge)
+  fault = electrons.fault(count, options.unpaired) else return []
+  [
+    :impossible_electrons(Electrons {
+      line: options.line,
+      formula: formula(atoms),
+      charge: options.charge,
+      count,
+      unpaired: options.unpaired,
+      fault,
+    }),
+  ]
+}

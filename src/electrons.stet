@@ -1,0 +1,30 @@
+// Whether a job's charge and unpaired electrons are possible for its atoms.
+import ./atoms { Atom }
+
+pub type Fault = negative_count | too_many_unpaired | odd_remainder
+
+pub fn count(atoms: [Atom], charge: Int) -> i128 {
+  claim result == atoms.sum(atom => atom.element.number) - charge
+
+  i128(atoms.sum(atom => Int(atom.element.number))) - charge
+}
+
+pub fn fault(electrons: i128, unpaired: Size) -> Fault? {
+  claim (result is none) == (electrons - unpaired >= 0 and (electrons - unpaired) % 2 == 0)
+
+  // A count that some spin-up and spin-down electrons really have is never refused.
+  claim every up: u32, down: u32 {
+    if electrons == up + down and unpaired == up - down { result is none }
+  }
+
+  if electrons < 0 { return :negative_count }
+  if electrons < unpaired { return :too_many_unpaired }
+  if (electrons - unpaired) % 2 != 0 { return :odd_remainder }
+  none
+}
+
+expect fault(10, each(0, 2, 10)) is none
+expect fault(0, 0) is none  // A bare proton has no electrons.
+expect fault(10, each(1, 9)) == :odd_remainder
+expect fault(10, each(11, 12)) == :too_many_unpaired
+expect fault(each(-1, -2), 0) == :negative_count

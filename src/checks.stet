@@ -2,6 +2,7 @@
 import ./atoms { Atom, Label, formula }
 import ./electrons
 import ./findings { Electrons, Finding }
+import ./geometry
 import ./jobs { Job, Options }
 import ./tables { Table }
 
@@ -23,7 +24,15 @@ pub fn check_job(job: Job, known: Table) -> List<Finding> {
 
   // With an atom left out, the other checks would report things that aren't so.
   if not unknown.is_empty() { return unknown }
-  check_electrons(atoms, job.options)
+  check_molecule(atoms, job.options).sorted_by(finding => finding.line())
+}
+
+pub fn passes(findings: [Finding], allows_warnings: Bool) -> Bool {
+  findings.all(finding => allows_warnings and finding.severity() == :warning)
+}
+
+fn check_molecule(atoms: [Atom], options: Options) -> List<Finding> {
+  check_electrons(atoms, options) + geometry.flaws(atoms, options.unit)
 }
 
 fn check_electrons(atoms: [Atom], options: Options) -> List<Finding> {

@@ -1,8 +1,13 @@
 // What can be wrong with a job, and how it's worded.
 import ./atoms { Label }
 import ./electrons
+import ./units { Length, in_angstroms }
 
-pub type Finding = unknown_element(Label) | impossible_electrons(Electrons)
+pub type Finding =
+  | unknown_element(Label)
+  | impossible_electrons(Electrons)
+  | overlap(Pair)
+  | short_bond(Pair)
 
 pub data Electrons {
   line: Int,
@@ -13,11 +18,24 @@ pub data Electrons {
   fault: electrons.Fault,
 }
 
+pub data Pair { first: Label, second: Label, length: Length, usual: Length }
+
+// An error can't be what the chemist meant. A warning is rare, but some real molecules have one.
+pub type Severity = error | warning
+
+pub fn Finding.severity(self) -> Severity {
+  match self {
+    :unknown_element(_) | :impossible_electrons(_) | :overlap(_) => :error
+    :short_bond(_) => :warning
+  }
+}
+
 // The line to look at first.
 pub fn Finding.line(self) -> Int {
   match self {
     :unknown_element(atom) => atom.line
     :impossible_electrons(found) => found.line
+    :overlap(pair) | :short_bond(pair) => pair.first.line
   }
 }
 
@@ -26,6 +44,8 @@ pub fn Finding.message(self) -> Text {
     :unknown_element(atom) => "atom {atom.number} is '{atom.symbol}', which isn't in the table, "
       + "so the electrons and the geometry weren't checked"
     :impossible_electrons(found) => "impossible electron count: {found.explanation()}"
+    :overlap(pair) => "overlap: {pair.explanation()}"
+    :short_bond(pair) => "short bond: {pair.explanation()}"
   }
 }
 
@@ -37,4 +57,9 @@ fn Electrons.explanation(self) -> Text {
     :too_many_unpaired => "has {@count} {noun}, so {@unpaired} can't be unpaired"
     :odd_remainder => "has {@count} {noun}, so unpaired must be {parity}, not {@unpaired}"
   }
+}
+
+fn Pair.explanation(self) -> Text {
+  "{@first} and {@second} are {in_angstroms(@length)} apart, "
+    + "and a bond between them is usually {in_angstroms(@usual)}"
 }

@@ -12,6 +12,7 @@ import ./tables { Table }
 // one doesn't, and 2 if a file can't be read.
 data Options {
   table_file: cli.File,  // the elements and the available settings
+  allow_warnings: Bool,  // pass a job that has only warnings
   job_files: JobFiles,   // XYZ files, with charge=N unpaired=N on each job's second line
 }
 
@@ -45,19 +46,25 @@ fn print_at(file: cli.File, line: Int, message: Str) {
   Console.print(printf.replace_control_chars("{file.text()}:{line}: {message}"))
 }
 
-fn report_job(file: cli.File, job: Job, known: Table) -> u8 {
+fn report_job(file: cli.File, job: Job, known: Table, allows_warnings: Bool) -> u8 {
   findings = checks.check_job(job, known)
-  for finding in findings { print_at(file, finding.line(), "error: {finding.message()}") }
-  if not findings.is_empty() { return exit_failed }
+  for finding in findings {
+    print_at(file, finding.line(), "{finding.severity().name}: {finding.message()}")
+  }
+
+  if not checks.passes(findings, allows_warnings) { return exit_failed }
 
   print_at(file, job.line, "ok")
   exit_passed
 }
 
-fn report_file(file: cli.File, known: Table) -> u8 {
+fn report_file(file: cli.File, known: Table, allows_warnings: Bool) -> u8 {
   loaded = load(file, text => jobs.parse(text)) catch e { return report_unreadable(e) }
   var code = exit_passed
-  for job in loaded { code = max(code, report_job(file, job, known)) }
+  for job in loaded {
+    code = max(code, report_job(file, job, known, allows_warnings))
+  }
+
   code
 }
 
@@ -68,6 +75,9 @@ fn main() -> u8 {
   }
 
   var code = exit_passed
-  for file in options.job_files { code = max(code, report_file(file, known)) }
+  for file in options.job_files {
+    code = max(code, report_file(file, known, options.allow_warnings))
+  }
+
   code
 }

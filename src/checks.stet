@@ -32,7 +32,7 @@ pub fn passes(findings: [Finding], allows_warnings: Bool) -> Bool {
 }
 
 fn check_molecule(atoms: [Atom], options: Options) -> List<Finding> {
-  check_electrons(atoms, options) + geometry.flaws(atoms, options.unit)
+  check_electrons(atoms, options) + geometry.flaws(atoms, options.unit, options.max_fragments)
 }
 
 fn check_electrons(atoms: [Atom], options: Options) -> List<Finding> {

@@ -8,6 +8,8 @@ pub type Finding =
   | impossible_electrons(Electrons)
   | overlap(Pair)
   | short_bond(Pair)
+  | overbonded(Overbonded)
+  | stray_fragment(Stray)
 
 pub data Electrons {
   line: Int,
@@ -20,13 +22,17 @@ pub data Electrons {
 
 pub data Pair { first: Label, second: Label, length: Length, usual: Length }
 
-// An error can't be what the chemist meant. A warning is rare, but some real molecules have one.
+pub data Overbonded { atom: Label, neighbors: List<Label>, max_bonds: Size }
+pub data Stray { atoms: List<Label>, fragment_count: Size, max_fragments: Int }
+
+// Some real molecules get a warning, as diborane does for its bridging hydrogens. A stray fragment
+// is an error, because a job that's meant to have several fragments can say so.
 pub type Severity = error | warning
 
 pub fn Finding.severity(self) -> Severity {
   match self {
-    :unknown_element(_) | :impossible_electrons(_) | :overlap(_) => :error
-    :short_bond(_) => :warning
+    :unknown_element(_) | :impossible_electrons(_) | :overlap(_) | :stray_fragment(_) => :error
+    :short_bond(_) | :overbonded(_) => :warning
   }
 }
 
@@ -36,6 +42,8 @@ pub fn Finding.line(self) -> Int {
     :unknown_element(atom) => atom.line
     :impossible_electrons(found) => found.line
     :overlap(pair) | :short_bond(pair) => pair.first.line
+    :overbonded(found) => found.atom.line
+    :stray_fragment(stray) => stray.atoms[0].line
   }
 }
 
@@ -46,6 +54,8 @@ pub fn Finding.message(self) -> Text {
     :impossible_electrons(found) => "impossible electron count: {found.explanation()}"
     :overlap(pair) => "overlap: {pair.explanation()}"
     :short_bond(pair) => "short bond: {pair.explanation()}"
+    :overbonded(found) => "overbonded atom: {found.explanation()}"
+    :stray_fragment(stray) => "stray fragment: {stray.explanation()}"
   }
 }
 
@@ -63,3 +73,15 @@ fn Pair.explanation(self) -> Text {
   "{@first} and {@second} are {in_angstroms(@length)} apart, "
     + "and a bond between them is usually {in_angstroms(@usual)}"
 }
+
+fn Overbonded.explanation(self) -> Text {
+  "{@atom} has {@neighbors.size.with_noun("bond")} where the table allows {@max_bonds}, "
+    + "to {listed(@neighbors)}"
+}
+
+fn Stray.explanation(self) -> Text {
+  "nothing else is bonded to {listed(@atoms)}, "
+    + "and the job has {@fragment_count} fragments where fragments={@max_fragments} is expected"
+}
+
+fn listed(labels: [Label]) -> Text { labels.map(label => "{label}").join(", ") }

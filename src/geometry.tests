@@ -35,3 +35,41 @@ test "a job is measured in the unit that it declares" {
   expect findings_for("{neutral} units=pm", "H 0 0 0\nH 0 0 74") == []
   expect findings_for("{neutral} units=pm", "H 0 0 0\nH 0 0 20")[0].contains("0.200 Å apart")
 }
+
+test "the limit for a bond is exact, and of two equal fragments the later one is stray" {
+  expect hydrogen(each("0.806", "0.80649")) == []
+  expect hydrogen(each("0.8065", "100000000")) == [
+    "4: stray fragment: nothing else is bonded to H2 (line 4), "
+      + "and the job has 2 fragments where fragments=1 is expected",
+  ]
+}
+
+test "the smaller fragment is the stray one, wherever it is in the file" {
+  atoms = "Cl 9 0 0\n{water}\nH 9 0 1.27"
+  expect findings_for(neutral, atoms) == [
+    "3: stray fragment: nothing else is bonded to Cl1 (line 3), H5 (line 7), "
+      + "and the job has 2 fragments where fragments=1 is expected",
+  ]
+  expect findings_for("{neutral} fragments={each(2, 3)}", atoms) == []
+}
+
+test "an overbonded atom is named with its neighbors" {
+  square = "C 0 0 0\nH 1.1 0 0\nH -1.1 0 0\nH 0 1.1 0\nH 0 -1.1 0"
+  expect findings_for(neutral, square) == []
+  expect findings_for("charge=1 unpaired=0", "{square}\nH 0 0 1.1") == [
+    "3: overbonded atom: C1 (line 3) has 5 bonds where the table allows 4, "
+      + "to H2 (line 4), H3 (line 5), H4 (line 6), H5 (line 7), H6 (line 8)",
+  ]
+}
+
+test "one flaw doesn't hide another" {
+  found = findings_for("charge=0 unpaired=1", "O 0 0 0\nO 0 0 0.1\nNe 5 0 0\nNe 5 0 1.2\nAr 9 0 0")
+  expect found.map(text => text.split(':').list()[..2].join(":")) == [
+    "2: impossible electron count",
+    "3: overlap",
+    "5: overbonded atom",
+    "5: stray fragment",
+    "6: overbonded atom",
+    "7: stray fragment",
+  ]
+}

@@ -10,7 +10,16 @@ pub data AtomLine { symbol: Text, line: Int, position: Point }
 // A calculation setting, such as basis=def2-svp, in lower case.
 pub data Setting { kind: Text, name: Text }
 
-pub data Options { line: Int, charge: Int, unpaired: Size, unit: Unit, settings: List<Setting> }
+pub type FragmentCount = Size where it >= 1
+
+pub data Options {
+  line: Int,
+  charge: Int,
+  unpaired: Size,
+  unit: Unit,
+  max_fragments: FragmentCount,
+  settings: List<Setting>,
+}
 
 pub data Job { line: Int, options: Options, atoms: List<AtomLine> }
 
@@ -67,11 +76,19 @@ fn parse_options(content: Str, line: Int) -> Options {
       else fail mistake(line, "unpaired must be a whole number, 0 or more"),
     unit: Unit.from_name(pairs.get("units") else "angstrom")
       else fail mistake(line, "units must be angstrom, bohr, nm or pm"),
+    max_fragments: parse_fragment_count(pairs.get("fragments") else "1")
+      else fail mistake(line, "fragments must be a whole number, 1 or more"),
     settings: pairs.filter_map((kind, name) => {
-      if kind is "charge" | "unpaired" | "units" { none } else { Setting { kind, name } }
+      if kind is "charge" | "unpaired" | "units" | "fragments" {
+        none
+      } else {
+        Setting { kind, name }
+      }
     }),
   }
 }
+
+fn parse_fragment_count(word: Str) -> FragmentCount? { FragmentCount.of(try parse_count(word)) }
 
 // Returns the KEY=VALUE words, in lower case. The other words are the job's title.
 fn parse_pairs(content: Str, line: Int) -> Map<Text, Text> {

@@ -14,7 +14,14 @@ test "a job is read with its line numbers" {
   expect parse(hydroxide) == [
     Job {
       line: 1,
-      options: Options { line: 2, charge: -1, unpaired: 0, unit: :angstrom, settings: [] },
+      options: Options {
+        line: 2,
+        charge: -1,
+        unpaired: 0,
+        unit: :angstrom,
+        max_fragments: 1,
+        settings: [],
+      },
       atoms: [
         AtomLine { symbol: "O", line: 3, position: Point(0, 0, 0) },
         AtomLine { symbol: "H", line: 4, position: Point(0, 0, 0.96) },
@@ -34,12 +41,15 @@ test "a file may hold several jobs, with or without blank lines between them" {
 }
 
 test "options may come in any order and any case" {
-  expect parse("1\nBasis=6-31G* UNITS=Bohr unpaired=2 an ion Charge=+1\nN 0 0 0")[0].options
+  expect parse(
+    "1\nBasis=6-31G* UNITS=Bohr unpaired=2 an ion fragments=3 Charge=+1\nN 0 0 0"
+  )[0].options
     == Options {
       line: 2,
       charge: 1,
       unpaired: 2,
       unit: :bohr,
+      max_fragments: 3,
       settings: [Setting { kind: "basis", name: "6-31g*" }],
     }
 }
@@ -66,6 +76,8 @@ test "an option has to make sense" {
   expect options_refusal("charge=0 unpaired=-1") == "2: unpaired must be a whole number, 0 or more"
   expect options_refusal("charge=0 unpaired=1 units=m")
     == "2: units must be angstrom, bohr, nm or pm"
+  expect options_refusal("charge=0 unpaired=1 fragments=0")
+    == "2: fragments must be a whole number, 1 or more"
   expect options_refusal("charge=0 unpaired=1 CHARGE=1") == "2: charge is given twice"
   expect options_refusal("charge=0 unpaired=1 {each("units = bohr", "units= bohr", "units =bohr")}")
     == "2: write an option as KEY=VALUE, with no spaces"

@@ -73,12 +73,14 @@ test "a warning can be allowed, but an error can't" with scenarios {
   with_tool(() => {
     write_file("short", job_text("charge=0 unpaired=0", "H 0 0 0\nH 0 0 0.4"))
     write_file("overlap", job_text("charge=0 unpaired=0", "H 0 0 0\nH 0 0 0.2"))
+    write_file("stray", job_text("charge=0 unpaired=0", "H 0 0 0\nH 0 0 5"))
     warning = "short:3: warning: short bond: H1 (line 3) and H2 (line 4) are 0.400 Å apart, "
       + "and a bond between them is usually 0.620 Å\n"
     expect run_command("-t table short") == CommandResult { exit_code: 1, stdout: warning }
     expect run_command("-t table --allow-warnings short")
       == CommandResult { stdout: "{warning}short:1: ok\n" }
     expect run_command("-t table --allow-warnings overlap").exit_code == 1
+    expect run_command("-t table --allow-warnings stray").exit_code == 1
     expect run_command("-t table --allow-warnings bad").exit_code == 1
   })
 }

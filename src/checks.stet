@@ -4,6 +4,7 @@ import ./electrons
 import ./findings { Electrons, Finding }
 import ./geometry
 import ./jobs { Job, Options }
+import ./mixups
 import ./tables { Table }
 
 // Returns the findings in the order of their lines.
@@ -32,7 +33,16 @@ pub fn passes(findings: [Finding], allows_warnings: Bool) -> Bool {
 }
 
 fn check_molecule(atoms: [Atom], options: Options) -> List<Finding> {
-  check_electrons(atoms, options) + geometry.flaws(atoms, options.unit, options.max_fragments)
+  check_electrons(atoms, options) + check_geometry(atoms, options)
+}
+
+// A mix-up stands in for the flaws, since it explains them all.
+fn check_geometry(atoms: [Atom], options: Options) -> List<Finding> {
+  flaws = geometry.flaws(atoms, options.unit, options.max_fragments)
+  if flaws.is_empty() { return [] }
+
+  mixup = mixups.suggest(atoms, options.unit, options.max_fragments) else return flaws
+  [:unit_mixup(options.line, mixup)]
 }
 
 fn check_electrons(atoms: [Atom], options: Options) -> List<Finding> {

@@ -1,7 +1,7 @@
 // What can be wrong with a job, and how it's worded.
 import ./atoms { Label }
 import ./electrons
-import ./units { Length, in_angstroms }
+import ./units { Length, Unit, in_angstroms }
 
 pub type Finding =
   | unknown_element(Label)
@@ -10,6 +10,7 @@ pub type Finding =
   | short_bond(Pair)
   | overbonded(Overbonded)
   | stray_fragment(Stray)
+  | unit_mixup(line: Int, Mixup)
 
 pub data Electrons {
   line: Int,
@@ -25,13 +26,24 @@ pub data Pair { first: Label, second: Label, length: Length, usual: Length }
 pub data Overbonded { atom: Label, neighbors: List<Label>, max_bonds: Size }
 pub data Stray { atoms: List<Label>, fragment_count: Size, max_fragments: Int }
 
+// Has one of the bonds, as an example.
+pub data Mixup {
+  declared: Unit,
+  suggested: Unit,
+  first: Label,
+  second: Label,
+  declared_length: Length,
+  suggested_length: Length,
+}
+
 // Some real molecules get a warning, as diborane does for its bridging hydrogens. A stray fragment
 // is an error, because a job that's meant to have several fragments can say so.
 pub type Severity = error | warning
 
 pub fn Finding.severity(self) -> Severity {
   match self {
-    :unknown_element(_) | :impossible_electrons(_) | :overlap(_) | :stray_fragment(_) => :error
+    :unknown_element(_) | :impossible_electrons(_) => :error
+    :overlap(_) | :stray_fragment(_) | :unit_mixup(_, _) => :error
     :short_bond(_) | :overbonded(_) => :warning
   }
 }
@@ -44,6 +56,7 @@ pub fn Finding.line(self) -> Int {
     :overlap(pair) | :short_bond(pair) => pair.first.line
     :overbonded(found) => found.atom.line
     :stray_fragment(stray) => stray.atoms[0].line
+    :unit_mixup(line, _) => line
   }
 }
 
@@ -56,6 +69,7 @@ pub fn Finding.message(self) -> Text {
     :short_bond(pair) => "short bond: {pair.explanation()}"
     :overbonded(found) => "overbonded atom: {found.explanation()}"
     :stray_fragment(stray) => "stray fragment: {stray.explanation()}"
+    :unit_mixup(_, mixup) => "unit mix-up: {mixup.explanation()}"
   }
 }
 
@@ -82,6 +96,12 @@ fn Overbonded.explanation(self) -> Text {
 fn Stray.explanation(self) -> Text {
   "nothing else is bonded to {listed(@atoms)}, "
     + "and the job has {@fragment_count} fragments where fragments={@max_fragments} is expected"
+}
+
+fn Mixup.explanation(self) -> Text {
+  "the coordinates are read as {@declared.name}, "
+    + "but every bond is plausible with units={@suggested.name}: {@first} and {@second} "
+    + "would be {in_angstroms(@suggested_length)} apart, not {in_angstroms(@declared_length)}"
 }
 
 fn listed(labels: [Label]) -> Text { labels.map(label => "{label}").join(", ") }

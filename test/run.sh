@@ -14,4 +14,5 @@ expect_report() {
 }
 
 expect_report water.xyz 0 'water.xyz:1: ok'
+expect_report methanol.xyz 1 'every bond is plausible with units=bohr'
 expect_report missing.xyz 2 'no such file or folder'

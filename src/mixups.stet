@@ -1,0 +1,45 @@
+// Works out whether a flawed geometry was written in another unit than the one that it declares.
+import ./atoms { Atom }
+import ./contacts { contact }
+import ./findings { Mixup }
+import ./geometry
+import ./units { Unit }
+
+// Suggests the unit in which the geometry has a bond, and no flaw at all. At most one can fit,
+// since the range of plausible bonds is narrower than the gap between any two units.
+pub fn suggest(atoms: [Atom], declared: Unit, max_fragments: Size) -> Mixup? {
+  for unit in Unit.all {
+    if unit == declared { continue }
+    (first, second) = first_bond_if_none_is_short(atoms, unit) else continue
+    if not geometry.flaws(atoms, unit, max_fragments).is_empty() { continue }
+
+    squared = atoms[first].position.squared_distance(atoms[second].position)
+    return Mixup {
+      declared,
+      suggested: unit,
+      first: atoms[first].label,
+      second: atoms[second].label,
+      declared_length: declared.length(squared),
+      suggested_length: unit.length(squared),
+    }
+  }
+
+  none
+}
+
+// A unit that shrinks the molecule too far is nearly always ruled out by the first pair, which
+// saves listing all of its flaws.
+fn first_bond_if_none_is_short(atoms: [Atom], unit: Unit) -> (Size, Size)? {
+  var bond: (Size, Size)? = none
+  for second in 0..atoms.size {
+    for first in 0..second {
+      match contact(atoms[first], atoms[second], unit) {
+        :overlap | :short_bond => return none
+        :bond => if bond is none { bond = (first, second) }
+        :apart => {}
+      }
+    }
+  }
+
+  bond
+}

@@ -1,0 +1,74 @@
+import ./samples { findings_for, water }
+
+const neutral = "charge=0 unpaired=0"
+const water_in_bohr = "O 0 0 0.2217\nH 0 1.4309 -0.8867\nH 0 -1.4309 -0.8867"
+
+fn has_suggestion(options: Str, atoms: Str) -> Bool {
+  findings_for(options, atoms).any(text => text.contains("unit mix-up"))
+}
+
+fn written_in(unit: Unit, atoms: Str) -> Text {
+  angstroms = match unit {
+    :angstrom => 1.0
+    :bohr => 0.52917721
+    :nm => 10.0
+    :pm => 0.01
+  }
+
+  atoms.lines()
+    .map(line => {
+      line.words()
+        .map(word => if word.to_float() is some(x) { "{x / angstroms}" } else { "{word}" })
+        .join(" ")
+    })
+    .join("\n")
+}
+
+test "a mix-up is the only finding about the geometry" {
+  expect findings_for(neutral, water_in_bohr) == [
+    "2: unit mix-up: the coordinates are read as angstrom, but every bond is plausible with "
+      + "units=bohr: O1 (line 3) and H2 (line 4) would be 0.958 Å apart, not 1.810 Å",
+  ]
+  expect findings_for("charge=0 unpaired=1", water_in_bohr).size == 2
+}
+
+test "each unit is told from each other one" {
+  real = each(Unit.all)
+  declared = each(Unit.all)
+  found = findings_for("{neutral} units={declared.name}", written_in(real, water))
+  if real == declared {
+    expect found == []
+  } else {
+    expect found.size == 1 and found[0].contains("plausible with units={real.name}:")
+  }
+}
+
+test "nothing is suggested if rescaling would leave a flaw" {
+  expect not has_suggestion(neutral, "{water_in_bohr}\nH 0 0 9")    // It would be stray.
+  expect not has_suggestion(neutral, "{water_in_bohr}\nH 0 0 1.0")  // It would overlap.
+  expect not has_suggestion(neutral, "{water_in_bohr}\nH 0 0 1.4")  // Its bond would be short.
+  expect has_suggestion(neutral, "{water_in_bohr}\nH 0 0 2.0")
+  expect not has_suggestion(neutral, "Ar 0 0 0\nAr 0 0 3.76")  // They'd be overbonded.
+}
+
+test "nothing is suggested for a job that's half in one unit and half in another" {
+  atoms = "{water_in_bohr}\nF 9 0 0\nH 9 0 0.92"
+  expect findings_for("{neutral} fragments=2", atoms).size == 2
+  expect not has_suggestion("{neutral} fragments=2", atoms)
+}
+
+test "a mix-up is found in a job of several molecules, if it says how many" {
+  atoms = "{water_in_bohr}\nF 9 0 0\nH 9 0 1.73"
+  expect has_suggestion("{neutral} fragments=2", atoms)
+  expect not has_suggestion(neutral, atoms)
+}
+
+test "a unit that leaves no bond isn't suggested, though it would cure an overlap" {
+  found = findings_for("{neutral} fragments=2", "H 0 0 0\nH 0 0 0.2")
+  expect found.size == 1 and found[0].starts_with("3: overlap")
+}
+
+test "a geometry with no flaw gets no suggestion" {
+  expect has_suggestion(neutral, "H 0 0 0\nH 0 0 1.4")
+  expect findings_for("{neutral} fragments=2", "H 0 0 0\nH 0 0 1.4") == []
+}

@@ -56,3 +56,18 @@ element Sb      51      1.39    6
 element Te      52      1.38    6
 element I       53      1.39    7
 element Xe      54      1.40    8
+
+# A job's KIND=NAME has to be listed here. With no elements after it, a setting covers them all.
+#       kind    name       limits
+setting method  hf
+setting method  rhf        closed-shell
+setting method  uhf
+setting method  b3lyp
+setting method  pbe0
+setting method  mp2
+setting method  ccsd(t)
+setting basis   sto-3g     H-I
+setting basis   6-31g*     H-Kr
+setting basis   cc-pvdz    H-Ar Ca-Kr
+setting basis   def2-svp
+setting basis   def2-tzvp

@@ -1,5 +1,6 @@
 // Runs every check on a job.
 import ./atoms { Atom, Label, formula }
+import ./calculation
 import ./electrons
 import ./findings { Electrons, Finding }
 import ./geometry
@@ -23,9 +24,9 @@ pub fn check_job(job: Job, known: Table) -> List<Finding> {
     }
   }
 
-  // With an atom left out, the other checks would report things that aren't so.
-  if not unknown.is_empty() { return unknown }
-  check_molecule(atoms, job.options).sorted_by(finding => finding.line())
+  // With an atom left out, the molecule's checks would report things that aren't so.
+  found = if unknown.is_empty() { check_molecule(atoms, job.options) } else { unknown }
+  (found + calculation.problems(atoms, job.options, known)).sorted_by(finding => finding.line())
 }
 
 pub fn passes(findings: [Finding], allows_warnings: Bool) -> Bool {

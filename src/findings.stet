@@ -1,6 +1,7 @@
 // What can be wrong with a job, and how it's worded.
 import ./atoms { Label }
 import ./electrons
+import ./tables { Setting }
 import ./units { Length, Unit, in_angstroms }
 
 pub type Finding =
@@ -11,6 +12,9 @@ pub type Finding =
   | overbonded(Overbonded)
   | stray_fragment(Stray)
   | unit_mixup(line: Int, Mixup)
+  | unavailable_setting(line: Int, Setting, alternatives: List<Text>)
+  | needs_closed_shell(line: Int, Setting)
+  | uncovered_atoms(Setting, List<Label>)
 
 pub data Electrons {
   line: Int,
@@ -44,6 +48,7 @@ pub fn Finding.severity(self) -> Severity {
   match self {
     :unknown_element(_) | :impossible_electrons(_) => :error
     :overlap(_) | :stray_fragment(_) | :unit_mixup(_, _) => :error
+    :unavailable_setting(_, _, _) | :needs_closed_shell(_, _) | :uncovered_atoms(_, _) => :error
     :short_bond(_) | :overbonded(_) => :warning
   }
 }
@@ -56,7 +61,8 @@ pub fn Finding.line(self) -> Int {
     :overlap(pair) | :short_bond(pair) => pair.first.line
     :overbonded(found) => found.atom.line
     :stray_fragment(stray) => stray.atoms[0].line
-    :unit_mixup(line, _) => line
+    :unit_mixup(line, _) | :unavailable_setting(line, _, _) | :needs_closed_shell(line, _) => line
+    :uncovered_atoms(_, atoms) => atoms[0].line
   }
 }
 
@@ -70,6 +76,13 @@ pub fn Finding.message(self) -> Text {
     :overbonded(found) => "overbonded atom: {found.explanation()}"
     :stray_fragment(stray) => "stray fragment: {stray.explanation()}"
     :unit_mixup(_, mixup) => "unit mix-up: {mixup.explanation()}"
+    :unavailable_setting(_, setting, others) => {
+      offer = if others.is_empty() { "no {setting.kind} settings" } else { others.join(", ") }
+      "unavailable setting: {setting} isn't in the table, which has {offer}"
+    }
+    :needs_closed_shell(_, setting) => "unavailable setting: {setting} needs unpaired=0"
+    :uncovered_atoms(setting, atoms) =>
+      "unavailable setting: {setting} doesn't cover {listed(atoms)}"
   }
 }
 

@@ -2,13 +2,11 @@
 // options such as charge=0, and then a line for each atom.
 import ./lines { mistake, parse_count }
 import ./points { Point }
+import ./tables { Setting }
 import ./units { Unit }
 
 // An atom as it was written. The table may not know its symbol.
 pub data AtomLine { symbol: Text, line: Int, position: Point }
-
-// A calculation setting, such as basis=def2-svp, in lower case.
-pub data Setting { kind: Text, name: Text }
 
 pub type FragmentCount = Size where it >= 1
 

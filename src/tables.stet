@@ -1,4 +1,5 @@
-// Reads the supplied table, which says what's known about each element.
+// Reads the supplied table, which says what's known about each element, and which calculation
+// settings are available.
 import decimal
 import ./lines { mistake, parse_count }
 
@@ -10,7 +11,21 @@ pub type Radius = Int where 100 <= it <= 5000
 
 pub data Element { symbol: Text, number: AtomicNumber, radius: Radius, max_bonds: Size }
 
-pub type Table { elements: List<Element> = [] }
+// A calculation setting, such as basis=def2-svp, in lower case.
+pub data Setting { kind: Text, name: Text }
+
+pub Setting is Shown {
+  fn text(self) -> Text { "{@kind}={@name}" }
+}
+
+// What a setting can be used for. Each range has its first and last atomic number.
+pub data Limits { is_closed_shell: Bool = false, ranges: List<(Int, Int)> = [] }
+
+pub fn Limits.covers(self, element: Element) -> Bool {
+  @ranges.is_empty() or @ranges.any(((first, last)) => first <= element.number <= last)
+}
+
+pub type Table { elements: List<Element> = [], settings: Map<Setting, Limits> = Map() }
 
 // Finds an element by its symbol, in any case, or by its atomic number.
 pub fn Table.element(self, name: Str) -> Element? {
@@ -21,6 +36,13 @@ pub fn Table.element(self, name: Str) -> Element? {
   @elements.first_where(element => element.symbol.equals_no_case_ascii(name))
 }
 
+// Returns none if the setting isn't available.
+pub fn Table.limits(self, setting: Setting) -> read Limits? { @settings.get(setting) }
+
+pub fn Table.names_of(self, kind: Str) -> List<Text> {
+  @settings.keys().filter(setting => setting.kind == kind).map(setting => setting.name)
+}
+
 pub fn parse(text: Str) -> Table {
   var parsed = Table {}
   for index, content in text.lines() {
@@ -29,7 +51,8 @@ pub fn parse(text: Str) -> Table {
     words = before_comment.words().list()
     match words.first() else continue {
       "element" => parsed.add_element(words[1..], line)
-      else => fail mistake(line, "expected a line that begins with 'element'")
+      "setting" => parsed.add_setting(words[1..], line)
+      else => fail mistake(line, "expected a line that begins with 'element' or 'setting'")
     }
   }
 
@@ -63,6 +86,37 @@ fn Table.add_element(edit self, words: [Str], line: Int) {
   }
 
   @elements.push(element)
+}
+
+fn Table.add_setting(edit self, words: [Str], line: Int) {
+  [kind, name, ..] = words else fail mistake(line, "expected 'setting KIND NAME', then any limits")
+  setting = Setting { kind: kind.lower_ascii(), name: name.lower_ascii() }
+  if @settings.has(setting) { fail mistake(line, "{setting} is listed twice") }
+
+  var limits = Limits {}
+  for word in words[2..] {
+    if word == "closed-shell" {
+      limits.is_closed_shell = true
+      continue
+    }
+
+    limits.ranges.push(
+      @parse_range(word) else fail mistake(
+        line,
+        "'{word}' isn't closed-shell, an element above or a range such as H-Kr",
+      )
+    )
+  }
+
+  @settings[setting] = limits
+}
+
+fn Table.parse_range(self, word: Str) -> (Int, Int)? {
+  (from, to) = word.cut('-')
+  first = try @element(from)
+  last = try @element(to else from)
+  if first.number > last.number { return none }
+  (first.number, last.number)
 }
 
 fn parse_atomic_number(word: Str) -> AtomicNumber? { AtomicNumber.of(try word.parse_digits(10)) }

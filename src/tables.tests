@@ -19,7 +19,7 @@ test "comments and blank lines are skipped" {
 }
 
 test "a mistake is reported with its line" {
-  expect refusal("He 2 0.28 0") == "2: expected a line that begins with 'element'"
+  expect refusal("He 2 0.28 0") == "2: expected a line that begins with 'element' or 'setting'"
   expect refusal("element He 2 0.28") == "2: expected 'element SYMBOL NUMBER RADIUS MOST_BONDS'"
   expect refusal("element 2 He 0.28 0") == "2: a symbol can have only letters"
   expect refusal("element He {each(0, 119)} 0.28 0") == "2: the atomic number must be from 1 to 118"
@@ -31,4 +31,19 @@ test "a mistake is reported with its line" {
 test "an element can't be listed twice" {
   expect refusal("element h 2 0.31 1") == "2: H is listed twice"
   expect refusal("element D 1 0.31 1") == "2: H already has the atomic number 1"
+}
+
+test "a setting may be limited to some elements, and to closed shells" {
+  known = parse("{samples.table_text()}\nsetting Basis Mine H c-F closed-shell")
+  expect known.limits(Setting { kind: "basis", name: "mine" })
+    == Limits { is_closed_shell: true, ranges: [(1, 1), (6, 9)] }
+}
+
+test "a mistake in a setting is reported with its line" {
+  expect refusal("setting basis") == "2: expected 'setting KIND NAME', then any limits"
+  expect refusal("setting basis a\nsetting basis A H") == "3: basis=a is listed twice"
+
+  limit = each("Li", "H-Li", "He-H", "H-", "closed")
+  expect refusal("element He 2 0.28 0\nsetting basis a {limit}")
+    == "3: '{limit}' isn't closed-shell, an element above or a range such as H-Kr"
 }

@@ -1,3 +1,5 @@
+import ./jobs
+import ./tables
 import ./samples { findings_for, water }
 
 test "possible electron counts pass" {
@@ -26,4 +28,40 @@ test "every unknown element is named, and nothing is said about the rest" {
   rest = "which isn't in the table, so the electrons and the geometry weren't checked"
   expect findings_for("charge=0 unpaired=1", "Xx 0 0 0\nO 0 0 1\n92 0 0 1")
     == ["3: atom 1 is 'Xx', {rest}", "5: atom 3 is '92', {rest}"]
+}
+
+test "real molecules pass, from the shortest bonds to the longest" {
+  atoms = each(
+    "N 0 0 0\nN 0 0 1.098",
+    "F 0 0 0\nF 0 0 1.412",
+    "Ti 0 0 0\nO 0 0 1.62",
+    "Na 0 0 0\nCl 0 0 2.361",
+    "H 0 0 -1.665\nC 0 0 -0.602\nC 0 0 0.602\nH 0 0 1.665",
+    "S 0 0 0\nF 1.56 0 0\nF -1.56 0 0\nF 0 1.56 0\nF 0 -1.56 0\nF 0 0 1.56\nF 0 0 -1.56",
+  )
+  expect findings_for("charge=0 unpaired=0", atoms) == []
+}
+
+// Changes one byte, or cuts the file there.
+fn damaged(text: Str, position: u16, new_byte: u8?) -> Text {
+  var bytes = copy text.bytes
+  at = Int(position) % bytes.size
+  if new_byte is some(byte) { bytes[at] = byte } else { bytes.truncate(at) }
+  bytes.utf8_lossy()
+}
+
+test "a damaged job or table is refused or checked, with no panic" (position: u16, new_byte: u8?) {
+  var job_text = samples.job_text("charge=-1 unpaired=1 units=nm fragments=1 basis=b", water)
+  var table_text = "element H 1 0.31 1\nelement O 8 0.66 3\nsetting basis b H-O closed-shell\n"
+  if each(true, false) {
+    job_text = damaged(job_text, position, new_byte)
+  } else {
+    table_text = damaged(table_text, position, new_byte)
+  }
+
+  known = tables.parse(table_text) catch _ { return }
+  parsed = jobs.parse(job_text) catch _ { return }
+  for finding in check_job(parsed[0], known) {
+    expect 2 <= finding.line() <= 5 and not finding.message().is_empty()
+  }
 }

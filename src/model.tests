@@ -1,0 +1,199 @@
+// Tries random molecules against a plain model of the geometry rules, and in other orientations.
+// The model uses floats and square roots, and calls nothing of the program's.
+import decimal
+import random { Rng }
+import ./samples { findings_for }
+
+table Kind | symbol: Str | radius: F64 | max_bonds: Int {
+  hydrogen | "H"         | 0.31        | 1
+  carbon   | "C"         | 0.76        | 4
+  oxygen   | "O"         | 0.66        | 3
+  iron     | "Fe"        | 1.32        | 12
+}
+
+table Scale | angstroms: F64 {
+  angstrom  | 1.0
+  bohr      | 0.529177210903
+  nm        | 10.0
+  pm        | 0.01
+}
+
+data Site { kind: Kind, place: [F64; 3] }
+data Sample { sites: List<Site>, declared: Scale, fragments: Int }
+
+// Grows a molecule an atom at a time. Most bonds are plausible, and most jobs have the right unit.
+fn random_sample(edit rng: Rng) -> Sample {
+  real = Scale.all[rng.below(4)]
+  var sites: List<Site> = [Site { kind: Kind.all[rng.below(4)], place: [0.0, 0.0, 0.0] }]
+  for _ in 0..rng.below(7) {
+    parent = sites[rng.below(sites.size)]
+    kind = Kind.all[rng.below(4)]
+    stretch = if rng.chance(0.85) { 0.9 + 0.2 * rng.float() } else { 2.0 * rng.float() }
+    length = stretch * (kind.radius + parent.kind.radius) / real.angstroms
+    way = [rng.normal(), rng.normal(), rng.normal()]
+    factor = length / distance(way, [0.0, 0.0, 0.0])
+    var place = copy parent.place
+    for axis in 0..3 { place[axis] += way[axis] * factor }
+    sites.push(Site { kind, place })
+  }
+
+  declared = if rng.chance(0.6) { real } else { Scale.all[rng.below(4)] }
+  Sample { sites, declared, fragments: rng.between(1, 2) }
+}
+
+fn distance(a: [F64; 3], b: [F64; 3]) -> F64 {
+  ((a[0] - b[0]).powi(2) + (a[1] - b[1]).powi(2) + (a[2] - b[2]).powi(2)).sqrt()
+}
+
+// The program's findings, without those about electrons, which have no effect on the others.
+fn Sample.findings(self, write: fn([F64; 3]) -> Text) -> List<Text> {
+  options = "charge=0 unpaired=0 units={@declared.name} fragments={@fragments}"
+  atoms = @sites.map(site => "{site.kind.symbol} {write(site.place)}").join("\n")
+  findings_for(options, atoms).filter(text => not text.contains("electron count"))
+}
+
+fn written(place: [F64; 3]) -> Text { place.map(x => x.to_fixed(10)).join(" ") }
+
+// The atoms, other than this one, whose distance from it passes the test, in percent of the radii.
+fn Sample.around(self, at: Int, scale: Scale, passes: fn(F64) -> Bool) -> List<Int> {
+  var found = List<Int>()
+  for other, site in @sites {
+    length = (distance(site.place, @sites[at].place) * scale.angstroms * 1000.0).round()
+    radii = ((site.kind.radius + @sites[at].kind.radius) * 1000.0).round()
+    if other != at and passes(100.0 * length / radii) { found.push(other) }
+  }
+
+  found
+}
+
+// Each flaw is its kind and the lines that it names. Overlaps are taken an atom at a time.
+fn Sample.model_flaws(self, scale: Scale) -> Set<(Text, List<Int>)> {
+  var flaws = Set<(Text, List<Int>)>(), group = List.filled_by(@sites.size, at => at)
+  collides = List.filled_by(@sites.size, at => @around(at, scale, p => p < 60.0).size > 0)
+  for at, site in @sites {
+    bonded = @around(at, scale, p => p <= 130.0)
+    for other in bonded {
+      (low, high) = (min(group[at], group[other]), max(group[at], group[other]))
+      group = group.map(label => if label == high { low } else { label })
+    }
+
+    if collides[at] {
+      flaws.add(("overlap", [at + 3]))
+      continue
+    }
+
+    for other in @around(at, scale, p => p < 70.0) {
+      if at < other and not collides[other] { flaws.add(("short bond", [at + 3, other + 3])) }
+    }
+
+    if bonded.size > site.kind.max_bonds {
+      flaws.add(("overbonded atom", ([at] + bonded).map(index => index + 3)))
+    }
+  }
+
+  sizes = List.filled_by(group.size, label => group.count(each_label => each_label == label))
+  for label, size in sizes {
+    ahead = sizes.count(other => other > size) + sizes[..label].count(other => other == size)
+    if size == 0 or ahead < @fragments { continue }
+    var members = List<Int>()
+    for at, its_label in group {
+      if its_label == label { members.push(at + 3) }
+    }
+
+    flaws.add(("stray fragment", members))
+  }
+
+  flaws
+}
+
+fn Sample.model(self) -> Set<(Text, List<Int>)> {
+  flaws = @model_flaws(@declared)
+  var fitting = Set<(Text, List<Int>)>()
+  for scale in Scale.all {
+    bonds = List.filled_by(@sites.size, at => @around(at, scale, p => p <= 130.0).size).sum()
+    if bonds > 0 and @model_flaws(scale).is_empty() { fitting.add(("units={scale.name}", [])) }
+  }
+
+  if flaws.is_empty() or fitting.is_empty() { flaws } else { fitting }
+}
+
+// Puts the program's messages in the model's form.
+fn summary(findings: [Text]) -> Set<(Text, List<Int>)> {
+  var flaws = Set<(Text, List<Int>)>()
+  for text in findings {
+    kind = text.split(':').list()[1].trim()
+    named = text.split_text("(line ").list()[1..].filter_map(rest => rest.cut(')').0.to_int())
+    match kind {
+      "overlap" => for line in named { flaws.add((kind, [line])) }
+      "unit mix-up" => for scale in Scale.all {
+        if text.contains("units={scale.name}") { flaws.add(("units={scale.name}", [])) }
+      }
+      else => flaws.add((kind, named))
+    }
+  }
+
+  flaws
+}
+
+test "the findings and their lines match the model" {
+  var rng = random.new(1), seen = Map<Text, Int>()
+  for _ in 0..3000 {
+    sample = random_sample(edit rng)
+    expected = sample.model()
+    expect summary(sample.findings(written)) == expected
+    if expected.is_empty() { seen.increment("fine") }
+    for flaw in expected { seen.increment(flaw.0) }
+  }
+
+  // The four flaws, the four suggestions and a fine job have all come up often.
+  expect seen.count((_, times) => times >= 20) == 9
+}
+
+// The rotation of a whole-number quaternion, times the square of the quaternion's length.
+fn rotation(w: Int, x: Int, y: Int, z: Int) -> [[Int; 3]; 3] {
+  [
+    [w * w + x * x - y * y - z * z, 2 * (x * y - w * z), 2 * (x * z + w * y)],
+    [2 * (x * y + w * z), w * w - x * x + y * y - z * z, 2 * (y * z - w * x)],
+    [2 * (x * z - w * y), 2 * (y * z + w * x), w * w - x * x - y * y + z * z],
+  ]
+}
+
+// Rounds a place to a grid that's coarse enough for the matrix to turn it exactly, and moves it.
+fn turned_exactly(place: [F64; 3], matrix: [[Int; 3]; 3], scale: Int, shift: Int) -> Text {
+  grid = place.map(x => (x * 1e10 / F64(scale)).round().to_int() else panic("a place is small"))
+  matrix
+    .map(row => {
+      decimal.text(row[0] * grid[0] + row[1] * grid[1] + row[2] * grid[2] + shift, 10)
+    })
+    .join(" ")
+}
+
+test "an exact move and rotation changes no word" (
+  seed: u32,
+  w: u8,
+  x: i8,
+  y: i8,
+  z: i8,
+  move: i32,
+) {
+  var rng = random.new(seed)
+  sample = random_sample(edit rng)
+  scale = (Int(w) + 1).pow(2) + Int(x).pow(2) + Int(y).pow(2) + Int(z).pow(2)
+  still = [[scale, 0, 0], [0, scale, 0], [0, 0, scale]]
+  turn = rotation(Int(w) + 1, x, y, z)
+  expect sample.findings(place => turned_exactly(place, turn, scale, Int(move) * 123_456_789))
+    == sample.findings(place => turned_exactly(place, still, scale, 0))
+}
+
+test "a length that's exactly at a limit survives a rotation that's rounded to five places" (
+  tilt: u16,
+  swing: u16,
+) {
+  length = each(0.371, 0.372, 0.433, 0.434, 0.806, 0.807)
+  (a, b) = (F64(tilt), F64(swing))
+  way = [a.sin() * b.cos(), a.sin() * b.sin(), a.cos()]
+  first = way.map(part => (a + part * 0.3).to_fixed(5)).join(" ")
+  second = way.map(part => (a + part * (0.3 + length)).to_fixed(5)).join(" ")
+  expect findings_for("charge=0 unpaired=0", "H {first}\nH {second}")
+    == findings_for("charge=0 unpaired=0", "H 0 0 0\nH 0 0 {length}")
+}

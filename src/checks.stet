@@ -4,41 +4,101 @@ import ./calculation
 import ./electrons
 import ./findings { Electrons, Finding }
 import ./geometry
-import ./jobs { Job, Options }
+import ./jobs { AtomLine, Job, Options }
 import ./mixups
 import ./tables { Table }
 
 // Returns the findings in the order of their lines.
 pub fn check_job(job: Job, known: Table) -> List<Finding> {
-  var atoms = List<Atom>(), unknown = List<Finding>()
-  for index, written in job.atoms {
-    label = Label { symbol: written.symbol, number: index + 1, line: written.line }
-    if known.element(written.symbol) is some(element) {
-      atoms.push(Atom {
-        label: Label { ..label, symbol: element.symbol },
-        element,
-        position: written.position,
-      })
-    } else {
-      unknown.push(:unknown_element(label))
-    }
-  }
+  // Whether or not warnings are allowed, a job that passes has had all of its atoms checked, and
+  // has possible electrons and no collision.
+  claim if not has_error(result) { is_safe(known_atoms(job, known), job.options) }
+  claim if not has_error(result) { known_atoms(job, known).size == job.atoms.size }
+
+  atoms = known_atoms(job, known)
 
   // With an atom left out, the molecule's checks would report things that aren't so.
+  unknown = unknown_atoms(job, known)
   found = if unknown.is_empty() { check_molecule(atoms, job.options) } else { unknown }
   (found + calculation.problems(atoms, job.options, known)).sorted_by(finding => finding.line())
 }
 
 pub fn passes(findings: [Finding], allows_warnings: Bool) -> Bool {
+  claim result == if allows_warnings { not has_error(findings) } else { findings.is_empty() }
+
   findings.all(finding => allows_warnings and finding.severity() == :warning)
 }
 
+spec fn has_error(findings: [Finding]) -> Bool {
+  any finding in findings { finding.severity() == :error }
+}
+
+spec fn has_possible_electrons(atoms: [Atom], options: Options) -> Bool {
+  paired = atoms.sum(atom => atom.element.number) - options.charge - options.unpaired
+  paired >= 0 and paired % 2 == 0
+}
+
+spec fn is_safe(atoms: [Atom], options: Options) -> Bool {
+  has_possible_electrons(atoms, options) and not geometry.has_overlap(atoms, options.unit)
+}
+
+spec fn stands_for(atom: Atom, written: AtomLine, known: Table) -> Bool {
+  known.element(written.symbol) == atom.element
+    and atom.position == written.position
+    and atom.label.line == written.line
+}
+
+fn known_atoms(job: Job, known: Table) -> List<Atom> {
+  claim result.size == job.atoms.count(written => known.element(written.symbol) is not none)
+  claim if result.size == job.atoms.size {
+    every at, atom in result { stands_for(atom, job.atoms[at], known) }
+  }
+
+  var atoms = List<Atom>()
+  for index, written in job.atoms {
+    invariant atoms.size <= index
+    invariant if atoms.size == index {
+      every at, atom in atoms { stands_for(atom, job.atoms[at], known) }
+    }
+
+    element = known.element(written.symbol) else continue
+    label = Label { symbol: element.symbol, number: index + 1, line: written.line }
+    atoms.push(Atom { label, element, position: written.position })
+  }
+
+  atoms
+}
+
+fn unknown_atoms(job: Job, known: Table) -> List<Finding> {
+  claim if result.is_empty() {
+    every written in job.atoms { known.element(written.symbol) is not none }
+  }
+
+  claim every finding in result { finding is :unknown_element(_) }
+
+  var found = List<Finding>()
+  for index, written in job.atoms {
+    if known.element(written.symbol) is not none { continue }
+    found.push(:unknown_element(Label {
+      symbol: written.symbol,
+      number: index + 1,
+      line: written.line,
+    }))
+  }
+
+  found
+}
+
 fn check_molecule(atoms: [Atom], options: Options) -> List<Finding> {
+  claim if not has_error(result) { is_safe(atoms, options) }
+
   check_electrons(atoms, options) + check_geometry(atoms, options)
 }
 
 // A mix-up stands in for the flaws, since it explains them all.
 fn check_geometry(atoms: [Atom], options: Options) -> List<Finding> {
+  claim if geometry.has_overlap(atoms, options.unit) { has_error(result) }
+
   flaws = geometry.flaws(atoms, options.unit, options.max_fragments)
   if flaws.is_empty() { return [] }
 
@@ -47,6 +107,9 @@ fn check_geometry(atoms: [Atom], options: Options) -> List<Finding> {
 }
 
 fn check_electrons(atoms: [Atom], options: Options) -> List<Finding> {
+  claim result.is_empty() == has_possible_electrons(atoms, options)
+  claim result.is_empty() or has_error(result)
+
   count = electrons.count(atoms, options.charge)
   fault = electrons.fault(count, options.unpaired) else return []
   [

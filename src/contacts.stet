@@ -1,5 +1,6 @@
 // What the distance between two atoms says about them.
 import ./atoms { Atom }
+import ./points
 import ./units { Length, Unit }
 
 // A short bond is still a bond. An overlap holds two atoms together too, but no molecule has one.
@@ -36,9 +37,35 @@ pub fn contact(a: Atom, b: Atom, unit: Unit) -> Contact {
   if unit.is_within(squared, (usual * short_below - 1) / 100) { :short_bond } else { :bond }
 }
 
+// Moving or rotating two atoms together doesn't change their contact, and nor does their order.
+pub proof fn motion_keeps_contact(
+  m: points.Motion,
+  a: Atom,
+  b: Atom,
+  moved_a: Atom,
+  moved_b: Atom,
+  unit: Unit,
+) {
+  require points.is_rigid(m), moved_a.element == a.element, moved_b.element == b.element
+  require points.carries(m, a.position, moved_a.position)
+  require points.carries(m, b.position, moved_b.position)
+  claim contact(moved_a, moved_b, unit) == contact(a, b, unit)
+  claim contact(b, a, unit) == contact(a, b, unit)
+
+  points.motion_keeps_distance(m, a.position, b.position, moved_a.position, moved_b.position)
+}
+
+pub spec fn touches(atoms: [Atom], at: Int, other: Int, unit: Unit) -> Bool {
+  0 <= at < atoms.size
+    and 0 <= other < atoms.size
+    and other != at
+    and contact(atoms[at], atoms[other], unit) != :apart
+}
+
 // The indexes of the other atoms that aren't apart from this one.
 pub fn neighbors(atoms: [Atom], at: Size, unit: Unit) -> List<Int> {
   require at < atoms.size
+  claim result == range_list(0, atoms.size).filter(other => touches(atoms, at, other, unit))
 
   var near = List<Int>()
   for other, atom in atoms {

@@ -5,9 +5,21 @@ import ./findings { Mixup }
 import ./geometry
 import ./units { Unit }
 
+pub spec fn has_bond(atoms: [Atom], unit: Unit) -> Bool {
+  any at in 0..atoms.size {
+    any other in 0..at { contact(atoms[other], atoms[at], unit) == :bond }
+  }
+}
+
 // Suggests the unit in which the geometry has a bond, and no flaw at all. At most one can fit,
 // since the range of plausible bonds is narrower than the gap between any two units.
 pub fn suggest(atoms: [Atom], declared: Unit, max_fragments: Size) -> Mixup? {
+  claim if result is some(mixup) {
+    mixup.suggested != declared
+      and geometry.has_plausible_bonds(atoms, mixup.suggested)
+      and has_bond(atoms, mixup.suggested)
+  }
+
   for unit in Unit.all {
     if unit == declared { continue }
     (first, second) = first_bond_if_none_is_short(atoms, unit) else continue
@@ -30,6 +42,10 @@ pub fn suggest(atoms: [Atom], declared: Unit, max_fragments: Size) -> Mixup? {
 // A unit that shrinks the molecule too far is nearly always ruled out by the first pair, which
 // saves listing all of its flaws.
 fn first_bond_if_none_is_short(atoms: [Atom], unit: Unit) -> (Size, Size)? {
+  claim if result is some((first, second)) {
+    first < second < atoms.size and contact(atoms[first], atoms[second], unit) == :bond
+  }
+
   var bond: (Size, Size)? = none
   for second in 0..atoms.size {
     for first in 0..second {

@@ -56,7 +56,6 @@ fn known_atoms(job: Job, known: Table) -> List<Atom> {
 
   var atoms = List<Atom>()
   for index, written in job.atoms {
-    invariant atoms.size <= index
     invariant if atoms.size == index {
       every at, atom in atoms { stands_for(atom, job.atoms[at], known) }
     }

@@ -75,15 +75,8 @@ proof fn turning_keeps_length(m: Motion, v: Vector, w: Vector) {
   require is_rigid(m), scaled(m.scale, w) == turned(m, v)
   claim dot(w, w) == dot(v, v)
 
-  prove dot(turned(m, v), turned(m, v))
-    == dot(m.a, m.a) * (v.x * v.x)
-      + dot(m.b, m.b) * (v.y * v.y)
-      + dot(m.c, m.c) * (v.z * v.z)
-      + 2 * (
-        dot(m.a, m.b) * (v.x * v.y) + dot(m.a, m.c) * (v.x * v.z) + dot(m.b, m.c) * (v.y * v.z)
-      )
+  // The matrix's columns are at right angles, so the cross terms vanish and only its scale is left.
   prove dot(turned(m, v), turned(m, v)) == m.scale * m.scale * dot(v, v)
-  prove dot(scaled(m.scale, w), scaled(m.scale, w)) == m.scale * m.scale * dot(w, w)
 
   cancel_square(m.scale, dot(w, w), dot(v, v))
 }

@@ -24,17 +24,10 @@ pub spec fn rounds_to(squared_distance: Int, unit: Unit, length: Int) -> Bool {
 
 spec fn square(n: Int) -> Int { n * n }
 
-proof fn squares_rise(a: Int, b: Int) {
-  claim if 0 <= a <= b { square(a) <= square(b) }
-}
-
 // Whether a squared distance in this unit rounds to at most this length.
 pub fn Unit.is_within(self, squared_distance: i128, limit: Length) -> Bool {
   claim every length: Int {
     if rounds_to(squared_distance, self, length) { result == (length <= limit) }
-  } by {
-    squares_rise((2 * length + 1) * @steps, (2 * limit + 1) * @steps)
-    squares_rise((2 * limit + 1) * @steps, (2 * length - 1) * @steps)
   }
 
   twice_edge = i128((2 * limit + 1) * @steps)

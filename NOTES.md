@@ -24,3 +24,16 @@
 4. Another unit is suggested only when it makes the bond lengths plausible throughout.
 5. A finding names the right atoms and their input lines.
 6. A job that couldn't be read or checked in full is never called fine.
+
+## Other rules
+- Coordinates run from -1e8 to 1e8, may have an E or D exponent, and are rounded to 10 decimals.
+- An atom's line has exactly four words, so that a stray column is never taken for a coordinate.
+- On the comment line, a word with no `=` is part of the title. Every word with one is an option,
+  including extended XYZ's `Properties=…`, so that a misspelled option isn't ignored.
+- A file with a mistake in its format has its first mistake reported, and none of its jobs checked.
+  The other files are still checked.
+- If a job has an unknown element, its settings are checked, but not its electrons or its geometry.
+- Every overlapping atom is named, but not every pair, and such an atom's own bonds aren't judged.
+- Of two fragments with as many atoms, the later in the file is the stray one.
+- In the table, atomic numbers run from 1 to 118, and radii from 0.1 to 5 Å with at most 3 decimals.
+  An element comes before any setting that names it, and nothing may be listed twice.

@@ -2,3 +2,80 @@
 
 Checks quantum chemistry jobs for impossible electron counts, colliding atoms and mistaken length
 units, before they spend days in a queue.
+
+Build it with `stet release -o out/molcheck`, and give it a table and some job files:
+
+    $ out/molcheck --table examples/table.txt examples/*.xyz
+    examples/methanol.xyz:2: error: unit mix-up: the coordinates are read as angstrom, but every bond is plausible with units=bohr: C1 (line 3) and O2 (line 4) would be 1.420 Å apart, not 2.684 Å
+    examples/mistakes.xyz:2: error: impossible electron count: CH3 with charge 0 has 9 electrons, so unpaired must be odd, not 0
+    examples/mistakes.xyz:6: error: stray fragment: nothing else is bonded to H4 (line 6), and the job has 2 fragments where fragments=1 is expected
+    examples/mistakes.xyz:10: warning: overbonded atom: H1 (line 10) has 2 bonds where the table allows 1, to I2 (line 11), I3 (line 12)
+    examples/mistakes.xyz:11: error: overlap: I2 (line 11) and I3 (line 12) are 0.000 Å apart, and a bond between them is usually 2.780 Å
+    examples/mistakes.xyz:11: error: unavailable setting: basis=6-31g* doesn't cover I2 (line 11), I3 (line 12)
+    examples/water.xyz:1: ok
+
+It exits with 0 if every job passes, 1 if one doesn't, and 2 if a file can't be read, so it can go
+before `&& sbatch …`. A warning fails a job too, unless you pass `--allow-warnings`. A thousand
+atoms take a moment and 10,000 take up to 3 seconds, since time grows with the square.
+
+## Jobs
+A job is in XYZ format, with its options on the comment line. A file may hold several.
+
+    3
+    Water charge=0 unpaired=0 method=b3lyp basis=def2-svp
+    O  0.0000   0.0000   0.1173
+    H  0.0000   0.7572  -0.4692
+    H  0.0000  -0.7572  -0.4692
+
+| Option | Meaning |
+|-|-|
+| `charge` | Required. |
+| `unpaired` | Required. The number of unpaired electrons, which is the multiplicity minus 1. |
+| `units` | `angstrom` (the default), `bohr`, `nm` or `pm`. |
+| `fragments` | The most separate molecules or ions that the job should have. The default is 1. |
+| any other `KIND=NAME` | A calculation setting, which has to be in the table. |
+
+An atom is an element's symbol or atomic number, and three coordinates. Case doesn't matter.
+
+## The table
+[examples/table.txt](examples/table.txt) covers H to Xe. Change it to suit your cluster.
+
+    # symbol, atomic number, covalent radius in Å, and the most atoms that it may be bonded to
+    element H 1 0.31 1
+    element O 8 0.66 3
+
+    # kind, name, and any limits: closed-shell, or the elements and ranges that it covers
+    setting method rhf closed-shell
+    setting basis  6-31g* H-O
+
+## What it finds
+Two atoms are bonded if they're no farther apart than 130% of the sum of their radii.
+
+| Finding | When | |
+|-|-|-|
+| impossible electron count | The electrons minus the unpaired ones are odd or negative. | error |
+| overlap | Two atoms are closer than 60% of the sum of their radii. | error |
+| short bond | They're closer than 70% of it. | warning |
+| overbonded atom | An atom has more bonds than the table allows. | warning |
+| stray fragment | There are more fragments than `fragments` says. The smallest are named. | error |
+| unit mix-up | The geometry has one of the four flaws above, and in another unit it has a bond and none of them. This replaces those findings. | error |
+| unavailable setting | It isn't in the table, doesn't cover an atom, or needs a closed shell. | error |
+| an unknown element | It isn't in the table. | error |
+
+## What's proved, and what's tested
+These are proved, for a job and a table as they were read:
+- A job never passes, even with `--allow-warnings`, if it has an unknown element, an overlap, or an
+  electron count minus unpaired electrons that's odd or negative. The electron check refuses no
+  other count.
+- Two atoms count as overlapping, too close, bonded or apart by exactly the limits above, with their
+  distance rounded to 0.001 Å. Two in the same place always overlap.
+- Moving or rotating two atoms together, exactly, changes neither their distance nor which of those
+  they count as. That the whole report then stays the same is only tested. A rotation that rounds
+  the coordinates can still tip a length that's on the very edge of a limit (see NOTES.md).
+- In a suggested unit there's at least one bond, no overlap, no short bond and no overbonded atom.
+  That it leaves no stray fragment, and that a mix-up is found when there is one, are only tested.
+
+The rest is only tested: reading the files, looking up elements, the sizes of the units, fragments,
+settings, the atoms and lines that findings name, and exit codes. The geometry's findings are
+compared with an independent model on 3,000 random molecules. Overflow and indexes are checked at
+run time.

@@ -15,4 +15,5 @@ expect_report() {
 
 expect_report water.xyz 0 'water.xyz:1: ok'
 expect_report methanol.xyz 1 'every bond is plausible with units=bohr'
+expect_report mistakes.xyz 1 'mistakes.xyz:11: error: overlap: I2 (line 11) and I3 (line 12)'
 expect_report missing.xyz 2 'no such file or folder'

@@ -26,7 +26,8 @@
 6. A job that couldn't be read or checked in full is never called fine.
 
 ## Other rules
-- Coordinates run from -1e8 to 1e8, may have an E or D exponent, and are rounded to 10 decimals.
+- Coordinates run from -1e8 to 1e8, may have an E or D exponent, and are never rounded. One with a
+  digit other than 0 past the 400th decimal place is refused.
 - An atom's line has exactly four words, so that a stray column is never taken for a coordinate.
 - On the comment line, a word with no `=` is part of the title. Every word with one is an option,
   including extended XYZ's `Properties=…`, so that a misspelled option isn't ignored.

@@ -20,21 +20,28 @@ pub spec fn contact_at(length: Int, radii: Int) -> Contact {
   if 10 * length <= 13 * radii { :bond } else { :apart }
 }
 
+// In thousandths of an angstrom.
+pub spec fn length_between(a: Atom, b: Atom, unit: Unit) -> Int {
+  units.length_of(points.squared_distance(a.position, b.position), unit)
+}
+
+pub spec fn contact_of(a: Atom, b: Atom, unit: Unit) -> Contact {
+  opaque
+  contact_at(length_between(a, b, unit), a.element.radius + b.element.radius)
+}
+
 pub fn contact(a: Atom, b: Atom, unit: Unit) -> Contact {
-  claim every length: Int {
-    if units.rounds_to(a.position.squared_distance(b.position), unit, length) {
-      result == contact_at(length, a.element.radius + b.element.radius)
-    }
-  }
+  claim result == contact_of(a, b, unit)
 
   // An atom that was pasted twice always collides with itself, whatever the unit and the table.
   claim if a.position == b.position { result == :overlap }
 
-  squared = a.position.squared_distance(b.position)
+  p = a.position
+  q = b.position
   usual = usual_length(a, b)
-  if not unit.is_within(squared, usual * bond_up_to / 100) { return :apart }
-  if unit.is_within(squared, (usual * overlap_below - 1) / 100) { return :overlap }
-  if unit.is_within(squared, (usual * short_below - 1) / 100) { :short_bond } else { :bond }
+  if not unit.is_within(p, q, usual * bond_up_to / 100) { return :apart }
+  if unit.is_within(p, q, (usual * overlap_below - 1) / 100) { return :overlap }
+  if unit.is_within(p, q, (usual * short_below - 1) / 100) { :short_bond } else { :bond }
 }
 
 // Moving or rotating two atoms together doesn't change their contact, and nor does their order.
@@ -49,8 +56,8 @@ pub proof fn motion_keeps_contact(
   require points.is_rigid(m), moved_a.element == a.element, moved_b.element == b.element
   require points.carries(m, a.position, moved_a.position)
   require points.carries(m, b.position, moved_b.position)
-  claim contact(moved_a, moved_b, unit) == contact(a, b, unit)
-  claim contact(b, a, unit) == contact(a, b, unit)
+  claim contact_of(moved_a, moved_b, unit) == contact_of(a, b, unit)
+  claim contact_of(b, a, unit) == contact_of(a, b, unit)
 
   points.motion_keeps_distance(m, a.position, b.position, moved_a.position, moved_b.position)
 }
@@ -59,7 +66,7 @@ pub spec fn touches(atoms: [Atom], at: Int, other: Int, unit: Unit) -> Bool {
   0 <= at < atoms.size
     and 0 <= other < atoms.size
     and other != at
-    and contact(atoms[at], atoms[other], unit) != :apart
+    and contact_of(atoms[at], atoms[other], unit) != :apart
 }
 
 // The indexes of the other atoms that aren't apart from this one.

@@ -1,13 +1,13 @@
 // Finds what's wrong with a molecule's shape, when its coordinates are read in a given unit.
 import graph
 import ./atoms { Atom, Label }
-import ./contacts { contact }
+import ./contacts { contact, contact_of }
 import ./findings { Finding, Overbonded, Pair, Stray }
 import ./units { Unit }
 
 pub spec fn has_overlap(atoms: [Atom], unit: Unit) -> Bool {
   any at in 0..atoms.size {
-    any other in 0..at { contact(atoms[at], atoms[other], unit) == :overlap }
+    any other in 0..at { contact_of(atoms[at], atoms[other], unit) == :overlap }
   }
 }
 
@@ -20,7 +20,7 @@ spec fn is_plausible_at(atoms: [Atom], at: Int, unit: Unit) -> Bool {
   bonds = range_list(0, atoms.size).count(other => contacts.touches(atoms, at, other, unit))
   0 <= at < atoms.size
     and bonds <= atoms[at].element.max_bonds
-    and every other in 0..at { contact(atoms[at], atoms[other], unit) is :bond | :apart }
+    and every other in 0..at { contact_of(atoms[at], atoms[other], unit) is :bond | :apart }
 }
 
 // Every pair is compared, but bonds are kept for only one atom at a time, since a geometry that's
@@ -39,7 +39,7 @@ pub fn flaws(atoms: [Atom], unit: Unit, max_fragments: Size) -> List<Finding> {
 
     invariant every i in 0..at {
       every j in 0..i {
-        if contact(atoms[i], atoms[j], unit) == :overlap { is_overlapping[i] }
+        if contact_of(atoms[i], atoms[j], unit) == :overlap { is_overlapping[i] }
       }
     }
 
@@ -59,7 +59,7 @@ pub fn flaws(atoms: [Atom], unit: Unit, max_fragments: Size) -> List<Finding> {
     }
 
     prove every other in 0..at {
-      if contact(atom, atoms[other], unit) != :apart { near.has(other) }
+      if contact_of(atom, atoms[other], unit) != :apart { near.has(other) }
     }
 
     prove near.size
@@ -68,10 +68,10 @@ pub fn flaws(atoms: [Atom], unit: Unit, max_fragments: Size) -> List<Finding> {
       every i in 0..atoms.size { not is_overlapping[i] }
     }
 
-    prove every other in 0..at { contact(atom, atoms[other], unit) != :overlap }
+    prove every other in 0..at { contact_of(atom, atoms[other], unit) != :overlap }
     found.append(bond_flaws(atoms, at, near, is_overlapping, unit))
     prove if found.is_empty() {
-      every other in 0..at { contact(atom, atoms[other], unit) != :short_bond }
+      every other in 0..at { contact_of(atom, atoms[other], unit) != :short_bond }
     }
 
     prove if found.is_empty() { is_plausible_at(atoms, at, unit) }
@@ -91,7 +91,7 @@ fn bond_flaws(
   claim if result.is_empty() {
     near.size <= atoms[at].element.max_bonds and every other in near {
       if other < at and not is_overlapping[other] {
-        contact(atoms[at], atoms[other], unit) != :short_bond
+        contact_of(atoms[at], atoms[other], unit) != :short_bond
       }
     }
   }
@@ -138,7 +138,7 @@ fn pair(atoms: [Atom], one: Int, other: Int, unit: Unit) -> Pair {
   Pair {
     first: first.label,
     second: second.label,
-    length: unit.length(first.position.squared_distance(second.position)),
+    length: unit.length(first.position, second.position),
     usual: contacts.usual_length(first, second),
   }
 }

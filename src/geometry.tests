@@ -1,3 +1,4 @@
+import decimal
 import ./samples { findings_for, water }
 
 const neutral = "charge=0 unpaired=0"
@@ -72,4 +73,23 @@ test "one flaw doesn't hide another" {
     "6: overbonded atom",
     "7: stray fragment",
   ]
+}
+
+test "a move doesn't tip a length that has more than ten decimals" {
+  expect hydrogen("0.80649999994") == []
+  expect findings_for(neutral, "H 0 0 0.00000000004\nH 0 0 0.80649999998") == []
+  expect findings_for(neutral, "H 0 0 99999999.00000000004\nH 0 0 99999999.80649999998") == []
+  expect findings_for(neutral, "H 0 0 1e-400\nH 0 0 0.8065") == []
+  expect findings_for(neutral, "H 0 0 -1e-400\nH 0 0 0.8065") == hydrogen("0.8065")
+}
+
+// The atoms are within a hair of where a length changes sides. Each `way` is 65 long.
+test "nor does an exact rotation" (move: i32, hair: i8) {
+  edge = each(3715, 4335, 8065) * 100_000_000_000_000
+  part = edge / 65 + Int(hair) * each(1, 1_000_000)
+  start = i128(move) * 1_234_567_891
+  way = each([15, 20, -60], [0, -39, 52])
+  first = way.map(_ => decimal.text(start, 18)).join(" ")
+  second = way.map(n => decimal.text(start + n * part, 18)).join(" ")
+  expect findings_for(neutral, "H {first}\nH {second}") == hydrogen(decimal.text(65 * part, 18))
 }

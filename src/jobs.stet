@@ -116,5 +116,10 @@ fn parse_atom(content: Str, line: Int) -> AtomLine {
 }
 
 fn coordinate(word: Str, line: Int) -> points.Coordinate {
-  points.parse_coordinate(word) else fail mistake(line, "'{word}' isn't a number from -1e8 to 1e8")
+  points.parse_coordinate(word) catch e {
+    fail mistake(line, match e {
+      :not_a_number_in_range => "'{word}' isn't a number from -1e8 to 1e8"
+      :too_many_places => "'{word}' has more than {points.max_places} decimal places"
+    })
+  }
 }

@@ -1,4 +1,5 @@
 import ./lines { Mistake }
+import ./samples { point }
 
 const hydroxide = "2\nHydroxide charge=-1 unpaired=0\nO 0 0 0\nH 0 0 0.96\n"
 
@@ -23,8 +24,8 @@ test "a job is read with its line numbers" {
         settings: [],
       },
       atoms: [
-        AtomLine { symbol: "O", line: 3, position: Point(0, 0, 0) },
-        AtomLine { symbol: "H", line: 4, position: Point(0, 0, 0.96) },
+        AtomLine { symbol: "O", line: 3, position: point("0", "0", "0") },
+        AtomLine { symbol: "H", line: 4, position: point("0", "0", "0.96") },
       ],
     },
   ]
@@ -86,4 +87,5 @@ test "an option has to make sense" {
 test "an atom has a symbol and exactly three coordinates" {
   expect atom_refusal(each("", "H 0 0", "H 0 0 0 0")) == "3: expected an atom, as 'SYMBOL X Y Z'"
   expect atom_refusal("H 0 nan 0") == "3: 'nan' isn't a number from -1e8 to 1e8"
+  expect atom_refusal("H 0 1e-401 0") == "3: '1e-401' has more than 400 decimal places"
 }

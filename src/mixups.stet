@@ -1,13 +1,13 @@
 // Works out whether a flawed geometry was written in another unit than the one that it declares.
 import ./atoms { Atom }
-import ./contacts { contact }
+import ./contacts { contact, contact_of }
 import ./findings { Mixup }
 import ./geometry
 import ./units { Unit }
 
 pub spec fn has_bond(atoms: [Atom], unit: Unit) -> Bool {
   any at in 0..atoms.size {
-    any other in 0..at { contact(atoms[other], atoms[at], unit) == :bond }
+    any other in 0..at { contact_of(atoms[other], atoms[at], unit) == :bond }
   }
 }
 
@@ -25,14 +25,13 @@ pub fn suggest(atoms: [Atom], declared: Unit, max_fragments: Size) -> Mixup? {
     (first, second) = first_bond_if_none_is_short(atoms, unit) else continue
     if not geometry.flaws(atoms, unit, max_fragments).is_empty() { continue }
 
-    squared = atoms[first].position.squared_distance(atoms[second].position)
     return Mixup {
       declared,
       suggested: unit,
       first: atoms[first].label,
       second: atoms[second].label,
-      declared_length: declared.length(squared),
-      suggested_length: unit.length(squared),
+      declared_length: declared.length(atoms[first].position, atoms[second].position),
+      suggested_length: unit.length(atoms[first].position, atoms[second].position),
     }
   }
 
@@ -43,7 +42,7 @@ pub fn suggest(atoms: [Atom], declared: Unit, max_fragments: Size) -> Mixup? {
 // saves listing all of its flaws.
 fn first_bond_if_none_is_short(atoms: [Atom], unit: Unit) -> (Size, Size)? {
   claim if result is some((first, second)) {
-    first < second < atoms.size and contact(atoms[first], atoms[second], unit) == :bond
+    first < second < atoms.size and contact_of(atoms[first], atoms[second], unit) == :bond
   }
 
   var bond: (Size, Size)? = none

@@ -1,23 +1,41 @@
-fn steps_in(word: Str) -> Int? { parse_coordinate(word)?.units }
+import ./samples { point }
+
+fn grains_in(word: Str) -> Text { parse_coordinate(word).grains().decimal() }
+fn with_zeros(digits: Str, count: Size) -> Text { digits + "0".repeat(count) }
 
 test "a coordinate is read exactly" {
-  expect steps_in(each("-0.002", "-.002", "-2e-3", "-2.0D-03")) == -20_000_000
-  expect steps_in("+99999999.0000000001") == 999_999_990_000_000_001
+  expect grains_in(each("-0.002", "-.002", "-2e-3", "-2.0D-03")) == with_zeros("-2", 397)
+  expect grains_in("+99999999.0000000001") == with_zeros("999999990000000001", 390)
+  expect grains_in(each("0", "-0.0", "0e-999", "0e999")) == "0"
 }
 
-test "digits past the tenth place are rounded" {
-  expect steps_in("0.757160000071234") == 7_571_600_001
-  expect steps_in("-6.123233995736766e-17") == 0
+test "digits past the tenth place are kept" {
+  expect grains_in("0.757160000071234") == with_zeros("757160000071234", 385)
+  expect grains_in("-6.123233995736766e-17") == with_zeros("-6123233995736766", 368)
+  expect grains_in("-99999999.99999999999") == with_zeros("-9999999999999999999", 389)
+  expect grains_in("4.9406564584124654E-324") == with_zeros("49406564584124654", 60)
+  expect grains_in(each("1e-400", with_zeros("1.", 9000) + "e-400")) == "1"
 }
 
 test "what isn't a number in range is refused" {
-  expect steps_in(each("", "x", "1,5", "nan", "inf", "1e999", "100000000.1", "-1e9")) is none
+  expect parse_coordinate(
+    each("", "x", "1,5", "nan", "inf", "1e999", "100000000.1", "-1e9")
+  ) fails :not_a_number_in_range
+  expect parse_coordinate(
+    each("", "-") + each("100000000.00000000001", "1e99999999999999999999")
+  ) fails :not_a_number_in_range
+}
+
+test "a digit that can't be kept is refused, and not rounded" {
+  expect parse_coordinate(
+    each("1e-401", "1e-99999999999999999999", "0." + "1".repeat(9000))
+  ) fails :too_many_places
 }
 
 test "distances are exact, even across the whole range" {
-  expect Point(1, 2, 3).squared_distance(Point(1.0000000001, 2.0000000002, 2.9999999998)) == 9
+  expect point("1", "2", "3").measure(point("1.0000000001", "2.0000000002", "2.9999999998"))
+    == 4 * 9
 
   side = i128(2_000_000_000_000_000_000)
-  low = Point(-100_000_000, -100_000_000, -100_000_000)
-  expect low.squared_distance(Point(100_000_000, 100_000_000, 100_000_000)) == 3 * side * side
+  expect point("-1e8", "-1e8", "-1e8").measure(point("1e8", "1e8", "1e8")) == 4 * 3 * side * side
 }

@@ -1,6 +1,7 @@
 // What the tests of several modules share.
 import ./checks
 import ./jobs
+import ./points { Point }
 import ./tables { Table }
 
 const table_bytes: [u8] = embed "../examples/table.txt"
@@ -9,6 +10,12 @@ pub fn table_text() -> Text { table_bytes.utf8() else panic("the example table i
 
 pub fn example_table() -> Table {
   tables.parse(table_text()) catch _ { panic("the example table is valid") }
+}
+
+pub fn point(x: Str, y: Str, z: Str) -> Point { Point(coordinate(x), coordinate(y), coordinate(z)) }
+
+fn coordinate(word: Str) -> points.Coordinate {
+  points.parse_coordinate(word) catch _ { panic("'{word}' is a coordinate") }
 }
 
 // Atoms, in angstroms.

@@ -3,6 +3,7 @@
 // Lengths are judged to the nearest thousandth of an angstrom. Limits are whole thousandths, so a
 // length that's typed exactly at one stays on its side when a rotation rounds the coordinates.
 import decimal
+import ./points { Point }
 
 // `steps` is how many steps of a coordinate make a thousandth of an angstrom.
 pub table Unit | steps: Int {
@@ -14,45 +15,61 @@ pub table Unit | steps: Int {
 
 // In thousandths of an angstrom.
 pub type Length = Int where 0 <= it <= 1_000_000_000
+type Limit = Length where it <= 1_000_000
 
 // Whether a squared distance in this unit is this length, to the nearest thousandth of an angstrom.
+// Distances are in half steps.
 pub spec fn rounds_to(squared_distance: Int, unit: Unit, length: Int) -> Bool {
   length >= 0
-    and 4 * squared_distance < square((2 * length + 1) * unit.steps)
-    and (length == 0 or 4 * squared_distance >= square((2 * length - 1) * unit.steps))
+    and squared_distance < square((2 * length + 1) * unit.steps)
+    and (length == 0 or squared_distance >= square((2 * length - 1) * unit.steps))
 }
 
 spec fn square(n: Int) -> Int { n * n }
 
-// Whether a squared distance in this unit rounds to at most this length.
-pub fn Unit.is_within(self, squared_distance: i128, limit: Length) -> Bool {
-  claim every length: Int {
-    if rounds_to(squared_distance, self, length) { result == (length <= limit) }
-  }
+// The length that a squared distance rounds to.
+pub spec fn length_of(squared_distance: Int, unit: Unit) -> Int {
+  opaque
 
-  twice_edge = i128((2 * limit + 1) * @steps)
-  4 * squared_distance < twice_edge * twice_edge
+  decreases squared_distance
+  claim rounds_to(squared_distance, unit, result)
+
+  if squared_distance <= 0 { return 0 }
+  shorter = length_of(squared_distance - 1, unit)
+  if rounds_to(squared_distance, unit, shorter) { shorter } else { shorter + 1 }
+}
+
+// Whether the distance between two points in this unit rounds to at most this length.
+pub fn Unit.is_within(self, p: Point, q: Point, limit: Limit) -> Bool {
+  claim result == (length_of(points.squared_distance(p, q), self) <= limit)
+
+  p.is_closer_than(q, (2 * limit + 1) * @steps)
 }
 
 // For messages about atoms that are near each other. Verdicts use `is_within`, which needs no root.
-pub fn Unit.length(self, squared_distance: i128) -> Length {
-  twice = Int(4 * squared_distance / (@steps * @steps)).isqrt()
+pub fn Unit.length(self, p: Point, q: Point) -> Length {
+  claim result == length_of(points.squared_distance(p, q), self)
+
+  squared = p.measure(q)
+  twice = Int(squared / (@steps * @steps)).isqrt()
+  prove square(twice * @steps) <= squared < square((twice + 1) * @steps) by { cases self }
+  proof root_gives_length(squared, self, twice)
   (twice + 1) / 2
 }
 
 pub fn in_angstroms(length: Length) -> Text { "{decimal.text(length, 3)} Å" }
 
-test "a length is converted and rounded" {
-  one = i128(10_000_000_000)
-  expect Unit.all.map(unit => in_angstroms(unit.length(one * one)))
-    == ["1.000 Å", "0.529 Å", "10.000 Å", "0.010 Å"]
-  expect Unit.angstrom.length(5_000_000 * 5_000_000 - 1) == 0
-  expect Unit.angstrom.length(5_000_000 * 5_000_000) == 1
+proof fn root_gives_length(squared: Int, unit: Unit, twice: Int) {
+  require twice >= 0, square(twice * unit.steps) <= squared < square((twice + 1) * unit.steps)
+  claim length_of(squared, unit) == (twice + 1) / 2
+
+  prove rounds_to(squared, unit, (twice + 1) / 2) by { cases twice % 2 == 0 }
+
+  lengths_are_ordered(squared, unit, length_of(squared, unit), (twice + 1) / 2)
+  lengths_are_ordered(squared, unit, (twice + 1) / 2, length_of(squared, unit))
 }
 
-test "messages and verdicts agree on a length" (unit: Unit, halves: u16, limit: u16) {
-  edge = i128(halves) * unit.steps / 2
-  squared = (edge * edge + each(-1, 0, 1)).abs()
-  expect unit.is_within(squared, limit) == (unit.length(squared) <= limit)
-  expect unit.is_within(squared, unit.length(squared))
+proof fn lengths_are_ordered(squared: Int, unit: Unit, a: Int, b: Int) {
+  require rounds_to(squared, unit, a), rounds_to(squared, unit, b)
+  claim a <= b
 }

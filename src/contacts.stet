@@ -70,9 +70,13 @@ pub spec fn touches(atoms: [Atom], at: Int, other: Int, unit: Unit) -> Bool {
 }
 
 // The indexes of the other atoms that aren't apart from this one.
+pub spec fn neighbors_of(atoms: [Atom], at: Int, unit: Unit) -> [Int] {
+  range_list(0, atoms.size).filter(other => touches(atoms, at, other, unit))
+}
+
 pub fn neighbors(atoms: [Atom], at: Size, unit: Unit) -> List<Int> {
   require at < atoms.size
-  claim result == range_list(0, atoms.size).filter(other => touches(atoms, at, other, unit))
+  claim result == neighbors_of(atoms, at, unit)
 
   var near = List<Int>()
   for other, atom in atoms {

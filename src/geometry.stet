@@ -1,8 +1,8 @@
 // Finds what's wrong with a molecule's shape, when its coordinates are read in a given unit.
-import graph
 import ./atoms { Atom, Label }
 import ./contacts { contact, contact_of }
 import ./findings { Finding, Overbonded, Pair, Stray }
+import ./fragments { Grouping, fragments_of }
 import ./units { Unit }
 
 pub spec fn has_overlap(atoms: [Atom], unit: Unit) -> Bool {
@@ -28,10 +28,12 @@ spec fn is_plausible_at(atoms: [Atom], at: Int, unit: Unit) -> Bool {
 pub fn flaws(atoms: [Atom], unit: Unit, max_fragments: Size) -> List<Finding> {
   claim if has_overlap(atoms, unit) { result.any(finding => finding is :overlap(_)) }
   claim if result.is_empty() { has_plausible_bonds(atoms, unit) }
+  claim if result.is_empty() { fragments_of(atoms, unit).size <= max_fragments }
 
   var found = List<Finding>(), is_overlapping = List.filled(atoms.size, false)
-  var joined = graph.UnionFind.new()
+  var grouping = Grouping(atoms)
   for at, atom in atoms {
+    invariant grouping.has_visited(atoms, at, unit)
     invariant is_overlapping.size == atoms.size
     invariant every i in 0..atoms.size {
       if is_overlapping[i] { found.any(f => f is :overlap(_)) }
@@ -47,8 +49,7 @@ pub fn flaws(atoms: [Atom], unit: Unit, max_fragments: Size) -> List<Finding> {
       every i in 0..at { is_plausible_at(atoms, i, unit) }
     }
 
-    near = contacts.neighbors(atoms, at, unit)
-    for other in near { _ = joined.union(at, other) }
+    near = grouping.visit(atoms, at, unit)
 
     // Each colliding atom is named, but not each of its pairs, and its bonds aren't judged.
     if near.first_where(other => contact(atom, atoms[other], unit) == :overlap) is some(other) {
@@ -77,7 +78,7 @@ pub fn flaws(atoms: [Atom], unit: Unit, max_fragments: Size) -> List<Finding> {
     prove if found.is_empty() { is_plausible_at(atoms, at, unit) }
   }
 
-  found + strays(atoms, joined, max_fragments)
+  found + strays(atoms, grouping.fragments(), max_fragments)
 }
 
 // A short bond is reported once, from its later atom.
@@ -116,13 +117,13 @@ fn bond_flaws(
 
 // The largest fragments are taken to be the intended ones. A tie goes to the earlier in the file,
 // and never by position.
-fn strays(atoms: [Atom], joined: graph.UnionFind, max_fragments: Size) -> List<Finding> {
-  var members = Map<Int, List<Int>>()
-  for at, root in joined.labels(atoms.size) { members.get_or_insert(root, []).push(at) }
-  fragments = members.values().sorted_by(fragment => -fragment.size)
+fn strays(atoms: [Atom], fragments: [List<Int>], max_fragments: Size) -> List<Finding> {
+  claim result.is_empty() == (fragments.size <= max_fragments)
+
   if fragments.size <= max_fragments { return [] }
 
-  fragments[max_fragments..].map(fragment => Finding.stray_fragment(Stray {
+  ranked = fragments.sorted_by(fragment => -fragment.size)
+  ranked[max_fragments..].map(fragment => Finding.stray_fragment(Stray {
     atoms: labels(atoms, fragment),
     fragment_count: fragments.size,
     max_fragments,

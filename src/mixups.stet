@@ -2,6 +2,7 @@
 import ./atoms { Atom }
 import ./contacts { contact, contact_of }
 import ./findings { Mixup }
+import ./fragments { fragments_of }
 import ./geometry
 import ./units { Unit }
 
@@ -17,6 +18,7 @@ pub fn suggest(atoms: [Atom], declared: Unit, max_fragments: Size) -> Mixup? {
   claim if result is some(mixup) {
     mixup.suggested != declared
       and geometry.has_plausible_bonds(atoms, mixup.suggested)
+      and fragments_of(atoms, mixup.suggested).size <= max_fragments
       and has_bond(atoms, mixup.suggested)
   }
 

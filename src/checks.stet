@@ -2,10 +2,11 @@
 import ./atoms { Atom, Label, formula }
 import ./calculation
 import ./electrons
-import ./findings { Electrons, Finding }
+import ./findings { Electrons, Finding, has_error }
 import ./geometry
 import ./jobs { AtomLine, Job, Options }
 import ./mixups
+import ./shapes
 import ./tables { Table }
 
 // Returns the findings in the order of their lines.
@@ -29,17 +30,13 @@ pub fn passes(findings: [Finding], allows_warnings: Bool) -> Bool {
   findings.all(finding => allows_warnings and finding.severity() == :warning)
 }
 
-spec fn has_error(findings: [Finding]) -> Bool {
-  any finding in findings { finding.severity() == :error }
-}
-
 spec fn has_possible_electrons(atoms: [Atom], options: Options) -> Bool {
   paired = atoms.sum(atom => atom.element.number) - options.charge - options.unpaired
   paired >= 0 and paired % 2 == 0
 }
 
 spec fn is_safe(atoms: [Atom], options: Options) -> Bool {
-  has_possible_electrons(atoms, options) and not geometry.has_overlap(atoms, options.unit)
+  has_possible_electrons(atoms, options) and not shapes.has_contact(atoms, :overlap, options.unit)
 }
 
 spec fn stands_for(atom: Atom, written: AtomLine, known: Table) -> Bool {
@@ -96,7 +93,7 @@ fn check_molecule(atoms: [Atom], options: Options) -> List<Finding> {
 
 // A mix-up stands in for the flaws, since it explains them all.
 fn check_geometry(atoms: [Atom], options: Options) -> List<Finding> {
-  claim if geometry.has_overlap(atoms, options.unit) { has_error(result) }
+  claim if shapes.has_contact(atoms, :overlap, options.unit) { has_error(result) }
 
   flaws = geometry.flaws(atoms, options.unit, options.max_fragments)
   if flaws.is_empty() { return [] }

@@ -30,6 +30,11 @@ pub spec fn contact_of(a: Atom, b: Atom, unit: Unit) -> Contact {
   contact_at(length_between(a, b, unit), a.element.radius + b.element.radius)
 }
 
+pub proof fn order_is_ignored(a: Atom, b: Atom, unit: Unit) {
+  about contact_of(a, b, unit)
+  claim contact_of(b, a, unit) == contact_of(a, b, unit)
+}
+
 pub fn contact(a: Atom, b: Atom, unit: Unit) -> Contact {
   claim result == contact_of(a, b, unit)
 
@@ -44,7 +49,7 @@ pub fn contact(a: Atom, b: Atom, unit: Unit) -> Contact {
   if unit.is_within(p, q, (usual * short_below - 1) / 100) { :short_bond } else { :bond }
 }
 
-// Moving or rotating two atoms together doesn't change their contact, and nor does their order.
+// Moving or rotating two atoms together doesn't change their contact.
 pub proof fn motion_keeps_contact(
   m: points.Motion,
   a: Atom,
@@ -57,7 +62,6 @@ pub proof fn motion_keeps_contact(
   require points.carries(m, a.position, moved_a.position)
   require points.carries(m, b.position, moved_b.position)
   claim contact_of(moved_a, moved_b, unit) == contact_of(a, b, unit)
-  claim contact_of(b, a, unit) == contact_of(a, b, unit)
 
   points.motion_keeps_distance(m, a.position, b.position, moved_a.position, moved_b.position)
 }

@@ -53,6 +53,10 @@ pub fn Finding.severity(self) -> Severity {
   }
 }
 
+pub spec fn has_error(findings: [Finding]) -> Bool {
+  any finding in findings { finding.severity() == :error }
+}
+
 // The line to look at first.
 pub fn Finding.line(self) -> Int {
   match self {

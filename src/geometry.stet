@@ -1,47 +1,55 @@
 // Finds what's wrong with a molecule's shape, when its coordinates are read in a given unit.
 import ./atoms { Atom, Label }
-import ./contacts { contact, contact_of }
-import ./findings { Finding, Overbonded, Pair, Stray }
+import ./contacts { contact, contact_of, neighbors_of }
+import ./findings { Finding, Overbonded, Pair, Stray, has_error }
 import ./fragments { Grouping, fragments_of }
+import ./shapes { has_flaw }
 import ./units { Unit }
 
-pub spec fn has_overlap(atoms: [Atom], unit: Unit) -> Bool {
-  any at in 0..atoms.size {
-    any other in 0..at { contact_of(atoms[at], atoms[other], unit) == :overlap }
-  }
-}
-
-// No two atoms are too close, and none has too many bonds.
-pub spec fn has_plausible_bonds(atoms: [Atom], unit: Unit) -> Bool {
-  every at in 0..atoms.size { is_plausible_at(atoms, at, unit) }
-}
-
-spec fn is_plausible_at(atoms: [Atom], at: Int, unit: Unit) -> Bool {
-  bonds = range_list(0, atoms.size).count(other => contacts.touches(atoms, at, other, unit))
-  0 <= at < atoms.size
-    and bonds <= atoms[at].element.max_bonds
-    and every other in 0..at { contact_of(atoms[at], atoms[other], unit) is :bond | :apart }
-}
-
-// Every pair is compared, but bonds are kept for only one atom at a time, since a geometry that's
-// far too small bonds everything to everything.
 pub fn flaws(atoms: [Atom], unit: Unit, max_fragments: Size) -> List<Finding> {
-  claim if has_overlap(atoms, unit) { result.any(finding => finding is :overlap(_)) }
-  claim if result.is_empty() { has_plausible_bonds(atoms, unit) }
-  claim if result.is_empty() { fragments_of(atoms, unit).size <= max_fragments }
+  claim result.is_empty() == shapes.is_sound(atoms, unit, max_fragments)
+  claim has_error(result) == shapes.is_broken(atoms, unit, max_fragments)
+  claim every finding in result { has_flaw(atoms, finding, unit, max_fragments) }
+
+  (near_flaws, fragments) = compare_pairs(atoms, unit)
+  stray_flaws = strays(atoms, fragments, max_fragments)
+  prove every finding in near_flaws { has_flaw(atoms, finding, unit, max_fragments) }
+  prove every finding in stray_flaws { has_flaw(atoms, finding, unit, max_fragments) }
+  found = near_flaws + stray_flaws
+  prove every finding in found {
+    not shapes.is_sound(atoms, unit, max_fragments)
+      and (finding.severity() == :warning or shapes.is_broken(atoms, unit, max_fragments))
+  } by {
+    shapes.flaws_are_real(atoms, finding, unit, max_fragments)
+  }
+
+  found
+}
+
+// Returns the flaws between neighbors, and the fragments. Every pair is compared, but bonds are
+// kept for only one atom at a time, since a geometry that's far too small bonds everything to
+// everything.
+fn compare_pairs(atoms: [Atom], unit: Unit) -> (List<Finding>, List<List<Int>>) {
+  claim result.1 == fragments_of(atoms, unit)
+  claim every finding in result.0 { shapes.has_near_flaw(atoms, finding, unit) }
+  claim if shapes.has_contact(atoms, :overlap, unit) { has_error(result.0) }
+  claim if result.0.is_empty() {
+    not shapes.has_contact(atoms, :short_bond, unit) and not shapes.has_overbonded(atoms, unit)
+  }
 
   var found = List<Finding>(), is_overlapping = List.filled(atoms.size, false)
   var grouping = Grouping(atoms)
   for at, atom in atoms {
     invariant grouping.has_visited(atoms, at, unit)
     invariant is_overlapping.size == atoms.size
+    invariant every finding in found { shapes.has_near_flaw(atoms, finding, unit) }
     invariant every i in 0..atoms.size {
-      if is_overlapping[i] { found.any(f => f is :overlap(_)) }
+      if is_overlapping[i] { has_error(found) }
     }
 
     invariant every i in 0..at {
       every j in 0..i {
-        if contact_of(atoms[i], atoms[j], unit) == :overlap { is_overlapping[i] }
+        if contact_of(atoms[j], atoms[i], unit) == :overlap { is_overlapping[i] }
       }
     }
 
@@ -50,6 +58,9 @@ pub fn flaws(atoms: [Atom], unit: Unit, max_fragments: Size) -> List<Finding> {
     }
 
     near = grouping.visit(atoms, at, unit)
+    prove every other in 0..at {
+      if contact_of(atom, atoms[other], unit) != :apart { near.has(other) }
+    }
 
     // Each colliding atom is named, but not each of its pairs, and its bonds aren't judged.
     if near.first_where(other => contact(atom, atoms[other], unit) == :overlap) is some(other) {
@@ -59,26 +70,26 @@ pub fn flaws(atoms: [Atom], unit: Unit, max_fragments: Size) -> List<Finding> {
       continue
     }
 
-    prove every other in 0..at {
-      if contact_of(atom, atoms[other], unit) != :apart { near.has(other) }
-    }
-
-    prove near.size
-      == range_list(0, atoms.size).count(other => contacts.touches(atoms, at, other, unit))
     prove if found.is_empty() {
       every i in 0..atoms.size { not is_overlapping[i] }
     }
 
-    prove every other in 0..at { contact_of(atom, atoms[other], unit) != :overlap }
+    prove every other in 0..at { contact_of(atoms[other], atom, unit) != :overlap }
     found.append(bond_flaws(atoms, at, near, is_overlapping, unit))
     prove if found.is_empty() {
-      every other in 0..at { contact_of(atom, atoms[other], unit) != :short_bond }
+      every other in 0..at { contact_of(atoms[other], atom, unit) != :short_bond }
     }
 
     prove if found.is_empty() { is_plausible_at(atoms, at, unit) }
   }
 
-  found + strays(atoms, grouping.fragments(), max_fragments)
+  (found, grouping.fragments())
+}
+
+spec fn is_plausible_at(atoms: [Atom], at: Int, unit: Unit) -> Bool {
+  0 <= at < atoms.size
+    and neighbors_of(atoms, at, unit).size <= atoms[at].element.max_bonds
+    and every other in 0..at { contact_of(atoms[other], atoms[at], unit) != :short_bond }
 }
 
 // A short bond is reported once, from its later atom.
@@ -89,6 +100,8 @@ fn bond_flaws(
   is_overlapping: [Bool],
   unit: Unit,
 ) -> List<Finding> {
+  proved require at < atoms.size, near == neighbors_of(atoms, at, unit)
+  claim every finding in result { shapes.has_near_flaw(atoms, finding, unit) }
   claim if result.is_empty() {
     near.size <= atoms[at].element.max_bonds and every other in near {
       if other < at and not is_overlapping[other] {
@@ -100,6 +113,8 @@ fn bond_flaws(
   atom = atoms[at]
   var found = List<Finding>()
   for other in near {
+    invariant every finding in found { shapes.has_near_flaw(atoms, finding, unit) }
+
     if other >= at or is_overlapping[other] { continue }
     if contact(atom, atoms[other], unit) == :short_bond {
       found.push(:short_bond(pair(atoms, at, other, unit)))
@@ -108,8 +123,9 @@ fn bond_flaws(
 
   max_bonds = atom.element.max_bonds
   if near.size > max_bonds {
-    neighbors = labels(atoms, near)
-    found.push(:overbonded(Overbonded { atom: atom.label, neighbors, max_bonds }))
+    overbonded = Overbonded { atom: atom.label, neighbors: labels(atoms, near), max_bonds }
+    prove shapes.is_overbonded(atoms, at, overbonded, unit)
+    found.push(:overbonded(overbonded))
   }
 
   found
@@ -119,21 +135,61 @@ fn bond_flaws(
 // and never by position.
 fn strays(atoms: [Atom], fragments: [List<Int>], max_fragments: Size) -> List<Finding> {
   claim result.is_empty() == (fragments.size <= max_fragments)
+  claim every finding in result {
+    finding is :stray_fragment(stray) and any fragment in fragments {
+      shapes.is_stray(atoms, fragment, fragments, stray, max_fragments)
+    }
+  }
 
   if fragments.size <= max_fragments { return [] }
 
   ranked = fragments.sorted_by(fragment => -fragment.size)
-  ranked[max_fragments..].map(fragment => Finding.stray_fragment(Stray {
-    atoms: labels(atoms, fragment),
-    fragment_count: fragments.size,
-    max_fragments,
-  }))
+  var found = List<Finding>()
+  for rank in max_fragments..ranked.size {
+    invariant found.size == rank - max_fragments
+    invariant every finding in found {
+      finding is :stray_fragment(stray) and any fragment in fragments {
+        shapes.is_stray(atoms, fragment, fragments, stray, max_fragments)
+      }
+    }
+
+    stray = Stray {
+      atoms: labels(atoms, ranked[rank]),
+      fragment_count: fragments.size,
+      max_fragments,
+    }
+
+    proof rank_counts_larger(fragments, ranked, rank)
+    prove fragments.has(ranked[rank])
+    prove shapes.is_stray(atoms, ranked[rank], fragments, stray, max_fragments)
+    found.push(:stray_fragment(stray))
+  }
+
+  found
 }
 
-fn labels(atoms: [Atom], indexes: [Int]) -> List<Label> { indexes.map(at => atoms[at].label) }
+proof fn rank_counts_larger(fragments: [[Int]], ranked: [[Int]], rank: Int) {
+  require is_permutation(ranked, fragments), 0 <= rank < ranked.size
+  require every i in 0..=rank { ranked[i].size >= ranked[rank].size }
+  claim fragments.count(other => other.size >= ranked[rank].size) > rank
+
+  size = ranked[rank].size
+  prove ranked[..rank + 1].count(other => other.size >= size) == rank + 1
+  prove ranked.count(other => other.size >= size) > rank
+}
+
+fn labels(atoms: [Atom], indexes: [Int]) -> List<Label> {
+  claim shapes.are_labels_of(result, atoms, indexes)
+
+  indexes.map(at => atoms[at].label)
+}
 
 // Describes two atoms that are near each other, with the earlier one first.
 fn pair(atoms: [Atom], one: Int, other: Int, unit: Unit) -> Pair {
+  claim if one != other {
+    shapes.has_pair(atoms, result, contact_of(atoms[one], atoms[other], unit), unit)
+  }
+
   first = atoms[min(one, other)]
   second = atoms[max(one, other)]
   Pair {

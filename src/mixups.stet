@@ -2,24 +2,17 @@
 import ./atoms { Atom }
 import ./contacts { contact, contact_of }
 import ./findings { Mixup }
-import ./fragments { fragments_of }
 import ./geometry
+import ./shapes
 import ./units { Unit }
-
-pub spec fn has_bond(atoms: [Atom], unit: Unit) -> Bool {
-  any at in 0..atoms.size {
-    any other in 0..at { contact_of(atoms[other], atoms[at], unit) == :bond }
-  }
-}
 
 // Suggests the unit in which the geometry has a bond, and no flaw at all. At most one can fit,
 // since the range of plausible bonds is narrower than the gap between any two units.
 pub fn suggest(atoms: [Atom], declared: Unit, max_fragments: Size) -> Mixup? {
   claim if result is some(mixup) {
     mixup.suggested != declared
-      and geometry.has_plausible_bonds(atoms, mixup.suggested)
-      and fragments_of(atoms, mixup.suggested).size <= max_fragments
-      and has_bond(atoms, mixup.suggested)
+      and shapes.is_sound(atoms, mixup.suggested, max_fragments)
+      and shapes.has_contact(atoms, :bond, mixup.suggested)
   }
 
   for unit in Unit.all {

@@ -1,0 +1,98 @@
+// What a sound geometry is, and what each finding about one means. Only claims use these, and they
+// share no code with the checks that are proved against them.
+import ./atoms { Atom, Label }
+import ./contacts { Contact, contact_of, length_between, neighbors_of }
+import ./findings { Finding, Overbonded, Pair, Stray }
+import ./fragments { fragments_of }
+import ./units { Unit }
+
+pub spec fn has_contact(atoms: [Atom], contact: Contact, unit: Unit) -> Bool {
+  any second in 0..atoms.size {
+    any first in 0..second { contact_of(atoms[first], atoms[second], unit) == contact }
+  }
+}
+
+pub spec fn has_overbonded(atoms: [Atom], unit: Unit) -> Bool {
+  any at, atom in atoms { neighbors_of(atoms, at, unit).size > atom.element.max_bonds }
+}
+
+// The flaws that no option allows.
+pub spec fn is_broken(atoms: [Atom], unit: Unit, max_fragments: Int) -> Bool {
+  has_contact(atoms, :overlap, unit) or fragments_of(atoms, unit).size > max_fragments
+}
+
+pub spec fn is_sound(atoms: [Atom], unit: Unit, max_fragments: Int) -> Bool {
+  not is_broken(atoms, unit, max_fragments)
+    and not has_contact(atoms, :short_bond, unit)
+    and not has_overbonded(atoms, unit)
+}
+
+// Whether the finding is true of these atoms, with the labels and the numbers that it gives.
+pub spec fn has_flaw(atoms: [Atom], finding: Finding, unit: Unit, max_fragments: Int) -> Bool {
+  opaque
+
+  :stray_fragment(stray) = finding else return has_near_flaw(atoms, finding, unit)
+  all = fragments_of(atoms, unit)
+  any fragment in all { is_stray(atoms, fragment, all, stray, max_fragments) }
+}
+
+pub spec fn has_near_flaw(atoms: [Atom], finding: Finding, unit: Unit) -> Bool {
+  opaque
+
+  match finding {
+    :overlap(pair) => has_pair(atoms, pair, :overlap, unit)
+    :short_bond(pair) => has_pair(atoms, pair, :short_bond, unit)
+    :overbonded(found) => any at in 0..atoms.size { is_overbonded(atoms, at, found, unit) }
+    else => false
+  }
+}
+
+pub spec fn has_pair(atoms: [Atom], pair: Pair, contact: Contact, unit: Unit) -> Bool {
+  any second in 0..atoms.size {
+    any first in 0..second {
+      contact_of(atoms[first], atoms[second], unit) == contact
+        and is_pair(atoms[first], atoms[second], pair, unit)
+    }
+  }
+}
+
+pub spec fn is_pair(first: Atom, second: Atom, pair: Pair, unit: Unit) -> Bool {
+  pair.first == first.label
+    and pair.second == second.label
+    and pair.length == length_between(first, second, unit)
+    and pair.usual == first.element.radius + second.element.radius
+}
+
+pub spec fn is_overbonded(atoms: [Atom], at: Int, found: Overbonded, unit: Unit) -> Bool {
+  0 <= at < atoms.size
+    and found.atom == atoms[at].label
+    and are_labels_of(found.neighbors, atoms, neighbors_of(atoms, at, unit))
+    and found.neighbors.size > found.max_bonds
+    and found.max_bonds == atoms[at].element.max_bonds
+}
+
+// A fragment is stray only if the job has all that it may have in others that are no smaller.
+pub spec fn is_stray(
+  atoms: [Atom],
+  fragment: [Int],
+  all: [[Int]],
+  stray: Stray,
+  max_fragments: Int,
+) -> Bool {
+  are_labels_of(stray.atoms, atoms, fragment)
+    and all.count(other => other.size >= fragment.size) > max_fragments
+    and stray.fragment_count == all.size
+    and stray.max_fragments == max_fragments
+}
+
+pub spec fn are_labels_of(labels: [Label], atoms: [Atom], indexes: [Int]) -> Bool {
+  labels.size == indexes.size
+    and every i, at in indexes { 0 <= at < atoms.size and labels[i] == atoms[at].label }
+}
+
+// A sound geometry has no true finding, and one that isn't broken has no true error.
+pub proof fn flaws_are_real(atoms: [Atom], finding: Finding, unit: Unit, max_fragments: Int) {
+  require has_flaw(atoms, finding, unit, max_fragments)
+  claim not is_sound(atoms, unit, max_fragments)
+  claim if finding.severity() == :error { is_broken(atoms, unit, max_fragments) }
+}

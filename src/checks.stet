@@ -93,7 +93,12 @@ fn check_molecule(atoms: [Atom], options: Options) -> List<Finding> {
 
 // A mix-up stands in for the flaws, since it explains them all.
 fn check_geometry(atoms: [Atom], options: Options) -> List<Finding> {
-  claim if shapes.has_contact(atoms, :overlap, options.unit) { has_error(result) }
+  claim result.is_empty() == shapes.is_sound(atoms, options.unit, options.max_fragments)
+  claim has_error(result)
+    == (shapes.is_broken(atoms, options.unit, options.max_fragments)
+      or shapes.is_mixed_up(atoms, options.unit, options.max_fragments))
+  claim result.any(finding => finding is :unit_mixup(_, _))
+    == shapes.is_mixed_up(atoms, options.unit, options.max_fragments)
 
   flaws = geometry.flaws(atoms, options.unit, options.max_fragments)
   if flaws.is_empty() { return [] }

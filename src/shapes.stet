@@ -2,7 +2,7 @@
 // share no code with the checks that are proved against them.
 import ./atoms { Atom, Label }
 import ./contacts { Contact, contact_of, length_between, neighbors_of }
-import ./findings { Finding, Overbonded, Pair, Stray }
+import ./findings { Finding, Mixup, Overbonded, Pair, Stray }
 import ./fragments { fragments_of }
 import ./units { Unit }
 
@@ -25,6 +25,35 @@ pub spec fn is_sound(atoms: [Atom], unit: Unit, max_fragments: Int) -> Bool {
   not is_broken(atoms, unit, max_fragments)
     and not has_contact(atoms, :short_bond, unit)
     and not has_overbonded(atoms, unit)
+}
+
+// Whether the bond lengths are plausible throughout in this unit.
+pub spec fn fits(atoms: [Atom], unit: Unit, max_fragments: Int) -> Bool {
+  is_sound(atoms, unit, max_fragments) and has_contact(atoms, :bond, unit)
+}
+
+// Whether the geometry has a flaw as it's declared, and fits another unit.
+pub spec fn is_mixed_up(atoms: [Atom], declared: Unit, max_fragments: Int) -> Bool {
+  not is_sound(atoms, declared, max_fragments)
+    and any unit: Unit { fits(atoms, unit, max_fragments) }
+}
+
+// Whether the suggested unit fits, and the example is one of its bonds, with the right lengths.
+pub spec fn has_mixup(atoms: [Atom], mixup: Mixup, declared: Unit, max_fragments: Int) -> Bool {
+  mixup.declared == declared
+    and mixup.suggested != declared
+    and fits(atoms, mixup.suggested, max_fragments)
+    and any second in 0..atoms.size {
+      any first in 0..second { is_example(atoms[first], atoms[second], mixup) }
+    }
+}
+
+pub spec fn is_example(first: Atom, second: Atom, mixup: Mixup) -> Bool {
+  contact_of(first, second, mixup.suggested) == :bond
+    and mixup.first == first.label
+    and mixup.second == second.label
+    and mixup.declared_length == length_between(first, second, mixup.declared)
+    and mixup.suggested_length == length_between(first, second, mixup.suggested)
 }
 
 // Whether the finding is true of these atoms, with the labels and the numbers that it gives.

@@ -4,17 +4,34 @@ import ./calculation
 import ./electrons
 import ./findings { Electrons, Finding, has_error }
 import ./geometry
-import ./jobs { AtomLine, Job, Options }
+import ./jobs { Job, Options }
 import ./mixups
+import ./rules { has_passing_shape, has_possible_electrons, knows_all, should_pass }
 import ./shapes
 import ./tables { Table }
 
 // Returns the findings in the order of their lines.
 pub fn check_job(job: Job, known: Table) -> List<Finding> {
+  spec molecule = known_atoms(job, known)
+
+  // The verdict, without and with --allow-warnings.
+  claim result.is_empty() == should_pass(job, molecule, known, false)
+  claim has_error(result) == not should_pass(job, molecule, known, true)
+
   // Whether or not warnings are allowed, a job that passes has had all of its atoms checked, and
   // has possible electrons and no collision.
-  claim if not has_error(result) { is_safe(known_atoms(job, known), job.options) }
-  claim if not has_error(result) { known_atoms(job, known).size == job.atoms.size }
+  claim if not has_error(result) { is_safe(molecule, job.options) }
+  claim if not has_error(result) { molecule.size == job.atoms.size }
+
+  // Every finding is true, so a possible count isn't refused, and a suggested unit fits.
+  claim every finding in result { rules.is_true(finding, job, molecule, known) }
+
+  // Neither of these is ever left unsaid, or said wrongly, whatever else is wrong with the
+  // molecule.
+  claim has_bad_count(result)
+    == (knows_all(job, known) and not has_possible_electrons(molecule, job.options))
+  claim has_suggestion(result)
+    == (knows_all(job, known) and rules.is_mixed_up(molecule, job.options))
 
   atoms = known_atoms(job, known)
 
@@ -30,31 +47,30 @@ pub fn passes(findings: [Finding], allows_warnings: Bool) -> Bool {
   findings.all(finding => allows_warnings and finding.severity() == :warning)
 }
 
-spec fn has_possible_electrons(atoms: [Atom], options: Options) -> Bool {
-  paired = atoms.sum(atom => atom.element.number) - options.charge - options.unpaired
-  paired >= 0 and paired % 2 == 0
+spec fn has_bad_count(findings: [Finding]) -> Bool {
+  any finding in findings { finding is :impossible_electrons(_) }
+}
+
+spec fn has_suggestion(findings: [Finding]) -> Bool {
+  any finding in findings { finding is :unit_mixup(_, _) }
 }
 
 spec fn is_safe(atoms: [Atom], options: Options) -> Bool {
   has_possible_electrons(atoms, options) and not shapes.has_contact(atoms, :overlap, options.unit)
 }
 
-spec fn stands_for(atom: Atom, written: AtomLine, known: Table) -> Bool {
-  known.element(written.symbol) == atom.element
-    and atom.position == written.position
-    and atom.label.line == written.line
-}
-
 fn known_atoms(job: Job, known: Table) -> List<Atom> {
   claim result.size == job.atoms.count(written => known.element(written.symbol) is not none)
+  claim every atom in result { rules.is_from(atom, job, known) }
   claim if result.size == job.atoms.size {
-    every at, atom in result { stands_for(atom, job.atoms[at], known) }
+    every at, atom in result { atom.label.number == at + 1 }
   }
 
   var atoms = List<Atom>()
   for index, written in job.atoms {
+    invariant every atom in atoms { rules.is_from(atom, job, known) }
     invariant if atoms.size == index {
-      every at, atom in atoms { stands_for(atom, job.atoms[at], known) }
+      every at, atom in atoms { atom.label.number == at + 1 }
     }
 
     element = known.element(written.symbol) else continue
@@ -66,11 +82,10 @@ fn known_atoms(job: Job, known: Table) -> List<Atom> {
 }
 
 fn unknown_atoms(job: Job, known: Table) -> List<Finding> {
-  claim if result.is_empty() {
-    every written in job.atoms { known.element(written.symbol) is not none }
+  claim result.is_empty() == knows_all(job, known)
+  claim every finding in result {
+    finding is :unknown_element(label) and rules.is_unknown(label, job, known)
   }
-
-  claim every finding in result { finding is :unknown_element(_) }
 
   var found = List<Finding>()
   for index, written in job.atoms {
@@ -86,19 +101,23 @@ fn unknown_atoms(job: Job, known: Table) -> List<Finding> {
 }
 
 fn check_molecule(atoms: [Atom], options: Options) -> List<Finding> {
-  claim if not has_error(result) { is_safe(atoms, options) }
+  spec is_possible = has_possible_electrons(atoms, options)
+  claim result.is_empty() == (is_possible and has_passing_shape(atoms, options, false))
+  claim has_error(result) == not (is_possible and has_passing_shape(atoms, options, true))
+  claim has_bad_count(result) == not is_possible
+  claim has_suggestion(result) == rules.is_mixed_up(atoms, options)
+  claim every finding in result { rules.is_true_of_molecule(finding, atoms, options) }
 
   check_electrons(atoms, options) + check_geometry(atoms, options)
 }
 
 // A mix-up stands in for the flaws, since it explains them all.
 fn check_geometry(atoms: [Atom], options: Options) -> List<Finding> {
-  claim result.is_empty() == shapes.is_sound(atoms, options.unit, options.max_fragments)
-  claim has_error(result)
-    == (shapes.is_broken(atoms, options.unit, options.max_fragments)
-      or shapes.is_mixed_up(atoms, options.unit, options.max_fragments))
-  claim result.any(finding => finding is :unit_mixup(_, _))
-    == shapes.is_mixed_up(atoms, options.unit, options.max_fragments)
+  claim result.is_empty() == has_passing_shape(atoms, options, false)
+  claim has_error(result) == not has_passing_shape(atoms, options, true)
+  claim has_suggestion(result) == rules.is_mixed_up(atoms, options)
+  claim not has_bad_count(result)
+  claim every finding in result { rules.is_true_of_molecule(finding, atoms, options) }
 
   flaws = geometry.flaws(atoms, options.unit, options.max_fragments)
   if flaws.is_empty() { return [] }
@@ -109,7 +128,9 @@ fn check_geometry(atoms: [Atom], options: Options) -> List<Finding> {
 
 fn check_electrons(atoms: [Atom], options: Options) -> List<Finding> {
   claim result.is_empty() == has_possible_electrons(atoms, options)
-  claim result.is_empty() or has_error(result)
+  claim every finding in result {
+    finding is :impossible_electrons(found) and rules.is_impossible(found, atoms, options)
+  }
 
   count = electrons.count(atoms, options.charge)
   fault = electrons.fault(count, options.unpaired) else return []

@@ -1,14 +1,20 @@
 // Runs every check on a job.
+part proofs/motion
+
 import ./atoms { Atom, Label, formula }
 import ./calculation
+import ./contacts { contact_of, neighbors_of }
 import ./electrons
 import ./findings { Electrons, Finding, has_error }
+import ./fragments { begins_fragment, cuts_no_bond, fragment_of, fragments_of, is_joined }
 import ./geometry
 import ./jobs { Job, Options }
 import ./mixups
+import ./points { Motion }
 import ./rules { has_passing_shape, has_possible_electrons, knows_all, should_pass }
 import ./shapes
 import ./tables { Table }
+import ./units { Unit }
 
 // Returns the findings in the order of their lines.
 pub fn check_job(job: Job, known: Table) -> List<Finding> {
@@ -45,6 +51,40 @@ pub fn passes(findings: [Finding], allows_warnings: Bool) -> Bool {
   claim result == if allows_warnings { not has_error(findings) } else { findings.is_empty() }
 
   findings.all(finding => allows_warnings and finding.severity() == :warning)
+}
+
+// Whether the second job is the first, with the motion applied to each of its atoms.
+pub spec fn is_moved(m: Motion, job: Job, moved: Job) -> Bool {
+  moved.options == job.options
+    and moved.atoms.size == job.atoms.size
+    and every at, atom in job.atoms {
+      moved.atoms[at].symbol == atom.symbol
+        and points.carries(m, atom.position, moved.atoms[at].position)
+    }
+}
+
+// Moving or rotating the whole molecule never changes a verdict, or whether a unit is suggested.
+pub proof fn motion_keeps_verdict(
+  m: Motion,
+  job: Job,
+  moved: Job,
+  known: Table,
+  allows_warnings: Bool,
+) {
+  require points.is_rigid(m), is_moved(m, job, moved)
+  claim if check_job(job, known) returns before and check_job(moved, known) returns after {
+    passes(after, allows_warnings) == passes(before, allows_warnings)
+      and has_suggestion(after) == has_suggestion(before)
+  }
+
+  prove knows_all(moved, known) == knows_all(job, known)
+
+  if knows_all(job, known) {
+    atoms = known_atoms(job, known)
+    others = known_atoms(moved, known)
+    prove atoms.size == job.atoms.size, others.size == job.atoms.size
+    motion_keeps_rules(m, atoms, others, job.options, known)
+  }
 }
 
 spec fn has_bad_count(findings: [Finding]) -> Bool {

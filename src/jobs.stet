@@ -21,10 +21,45 @@ pub data Options {
 
 pub data Job { line: Int, options: Options, atoms: List<AtomLine> }
 
+// Whether the job's options and atoms are what's on the lines that they name, counting from 1.
+spec fn is_read_from(job: Job, rows: [Str]) -> Bool {
+  1 <= job.line
+    and last_line(job) <= rows.size
+    and job.options.line == job.line + 1
+    and parse_options(rows[job.line], job.options.line) returns options
+    and options == job.options
+    and every at, atom in job.atoms {
+      atom.line == job.line + 2 + at and is_on(atom, rows[atom.line - 1])
+    }
+}
+
+spec fn is_on(atom: AtomLine, content: Str) -> Bool {
+  parse_atom(content, atom.line) returns parsed and parsed == atom
+}
+
+spec fn last_line(job: Job) -> Int { job.line + 1 + job.atoms.size }
+
+spec fn has_line(jobs: [Job], line: Int) -> Bool {
+  any job in jobs { job.line <= line <= last_line(job) }
+}
+
 pub fn parse(text: Str) -> List<Job> {
+  claim if succeeds {
+    result.size > 0 and every job in result { is_read_from(job, text.lines()) }
+  }
+
+  // No line is skipped unless it's blank.
+  claim if succeeds {
+    every index, row in text.lines() { row.is_blank() or has_line(result, index + 1) }
+  }
+
   rows = text.lines()
   var jobs = List<Job>(), at = 0
   while at < rows.size {
+    invariant 0 <= at <= rows.size
+    invariant every job in jobs { is_read_from(job, rows) }
+    invariant every index in 0..at { rows[index].is_blank() or has_line(jobs, index + 1) }
+
     if rows[at].is_blank() {
       at += 1
       continue
@@ -50,6 +85,11 @@ fn parse_atom_count(content: Str, line: Int, previous: read Job?) -> Int {
 
 // Reads the job that begins at rows[start].
 fn parse_job(rows: [Str], start: Size, count: Int) -> Job {
+  proved require count >= 1
+  claim if succeeds {
+    result.line == start + 1 and result.atoms.size == count and is_read_from(result, rows)
+  }
+
   line = start + 1
   if count > rows.size - start - 2 {
     fail mistake(line, "the file ends before this job's {count.with_noun("atom")}")
@@ -57,7 +97,15 @@ fn parse_job(rows: [Str], start: Size, count: Int) -> Job {
 
   options = parse_options(rows[start + 1], line + 1)
   var atoms = List<AtomLine>()
-  for at in start + 2..start + 2 + count { atoms.push(parse_atom(rows[at], at + 1)) }
+  for at in start + 2..start + 2 + count {
+    invariant atoms.size == at - start - 2
+    invariant every i, atom in atoms {
+      atom.line == start + 3 + i and is_on(atom, rows[atom.line - 1])
+    }
+
+    atoms.push(parse_atom(rows[at], at + 1))
+  }
+
   Job { line, options, atoms }
 }
 

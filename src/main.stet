@@ -46,7 +46,14 @@ fn print_at(file: cli.File, line: Int, message: Str) {
   Console.print(printf.replace_control_chars("{file.text()}:{line}: {message}"))
 }
 
+spec fn job_passes(job: Job, known: Table, allows_warnings: Bool) -> Bool {
+  checks.check_job(job, known) returns _
+    and checks.passes(checks.check_job(job, known), allows_warnings)
+}
+
 fn report_job(file: cli.File, job: Job, known: Table, allows_warnings: Bool) -> u8 {
+  claim result == if job_passes(job, known, allows_warnings) { exit_passed } else { exit_failed }
+
   findings = checks.check_job(job, known)
   for finding in findings {
     print_at(file, finding.line(), "{finding.severity().name}: {finding.message()}")
@@ -59,23 +66,58 @@ fn report_job(file: cli.File, job: Job, known: Table, allows_warnings: Bool) -> 
 }
 
 fn report_file(file: cli.File, known: Table, allows_warnings: Bool) -> u8 {
+  claim if result == exit_passed {
+    any jobs.parse(_) returned parsed {
+      every job in parsed { job_passes(job, known, allows_warnings) }
+    }
+  }
+
   loaded = load(file, text => jobs.parse(text)) catch e { return report_unreadable(e) }
   var code = exit_passed
-  for job in loaded {
+  for done, job in loaded {
+    invariant if code == exit_passed {
+      every i in 0..done { job_passes(loaded[i], known, allows_warnings) }
+    }
+
     code = max(code, report_job(file, job, known, allows_warnings))
   }
 
   code
 }
 
+spec fn has_passed(file: cli.File, known: Table, allows_warnings: Bool) -> Bool {
+  any report_file(checked, against, allowed) returned code {
+    identical(checked, file)
+      and identical(against, known)
+      and allowed == allows_warnings
+      and code == exit_passed
+  }
+}
+
 fn main() -> u8 {
+  // Unless it only shows its help, a run exits with 0 only if it read the table, and each file that
+  // was named passed against it.
+  claim if result == exit_passed {
+    cli.read<Options> failed _ or any cli.read<Options>(_, _, _, _, _) returned options {
+      any tables.parse(_) returned known {
+        every file in options.job_files { has_passed(file, known, options.allow_warnings) }
+      }
+    }
+  }
+
   options = cli.read<Options>("molcheck") catch e { return cli.report(e) }
   known = load(options.table_file, text => tables.parse(text)) catch e {
     return report_unreadable(e)
   }
 
   var code = exit_passed
-  for file in options.job_files {
+  for done, file in options.job_files {
+    invariant if code == exit_passed {
+      every i in 0..done {
+        has_passed(options.job_files[i], known, options.allow_warnings)
+      }
+    }
+
     code = max(code, report_file(file, known, options.allow_warnings))
   }
 

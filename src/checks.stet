@@ -39,7 +39,19 @@ pub fn check_job(job: Job, known: Table) -> List<Finding> {
   claim has_suggestion(result)
     == (knows_all(job, known) and rules.is_mixed_up(molecule, job.options))
 
+  // A chemist who takes the suggestion for a job of one molecule is left with no unbonded atom.
+  claim every finding in result {
+    if finding is :unit_mixup(_, mixup) and job.options.max_fragments == 1 {
+      shapes.has_no_lone_atom(molecule, mixup.suggested)
+    }
+  }
+
   atoms = known_atoms(job, known)
+  prove every unit: Unit {
+    if shapes.fits(atoms, unit, 1) { shapes.has_no_lone_atom(atoms, unit) }
+  } by {
+    shapes.one_molecule_has_no_lone_atom(atoms, unit)
+  }
 
   // With an atom left out, the molecule's checks would report things that aren't so.
   unknown = unknown_atoms(job, known)

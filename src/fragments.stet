@@ -159,3 +159,21 @@ proof fn groups_are_fragments(grouping: Grouping, atoms: [Atom], unit: Unit) {
     }
   }
 }
+
+pub proof fn lone_atom_is_a_fragment(atoms: [Atom], at: Int, unit: Unit) {
+  require 0 <= at < atoms.size, 2 <= atoms.size <= Size.max_items()
+  claim fragments_of(atoms, unit).size >= 2
+    or any other in 0..atoms.size { touches(atoms, at, other, unit) }
+
+  if every other in 0..atoms.size { not touches(atoms, at, other, unit) } {
+    indexes = range_list(0, atoms.size)
+    groups = indexes.map(other => if other == at { Size(1) } else { Size(0) })
+    prove cuts_no_bond(groups, atoms, unit)
+    second = max(at, 1)
+    prove begins_fragment(atoms, 0, unit), begins_fragment(atoms, second, unit)
+    prove indexes[..1].count(i => begins_fragment(atoms, i, unit)) >= 1
+    prove indexes[1..][second - 1] == second
+    prove indexes[1..].count(i => begins_fragment(atoms, i, unit)) >= 1
+    prove indexes.count(i => begins_fragment(atoms, i, unit)) >= 2
+  }
+}

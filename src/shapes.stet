@@ -125,3 +125,22 @@ pub proof fn flaws_are_real(atoms: [Atom], finding: Finding, unit: Unit, max_fra
   claim not is_sound(atoms, unit, max_fragments)
   claim if finding.severity() == :error { is_broken(atoms, unit, max_fragments) }
 }
+
+pub spec fn has_no_lone_atom(atoms: [Atom], unit: Unit) -> Bool {
+  every at in 0..atoms.size {
+    any other in 0..atoms.size { contacts.touches(atoms, at, other, unit) }
+  }
+}
+
+// This is said without the definition of a fragment, so it would catch a slip in that.
+pub proof fn one_molecule_has_no_lone_atom(atoms: [Atom], unit: Unit) {
+  require fits(atoms, unit, 1), atoms.size <= Size.max_items()
+  claim has_no_lone_atom(atoms, unit)
+
+  prove atoms.size >= 2
+  prove every at in 0..atoms.size {
+    any other in 0..atoms.size { contacts.touches(atoms, at, other, unit) }
+  } by {
+    fragments.lone_atom_is_a_fragment(atoms, at, unit)
+  }
+}

@@ -84,3 +84,21 @@ test "a warning can be allowed, but an error can't" with scenarios {
     expect run_command("-t table --allow-warnings bad").exit_code == 1
   })
 }
+
+test "a later job's findings count atoms from its start, and lines from the file's" with scenarios {
+  with_tool(() => {
+    mixed = job_text("charge=0 unpaired=0 basis=6-31g*", "H 0 0 0\nXx 0 0 5\nI 0 0 1.6")
+    apart = job_text("charge=0 unpaired=0", "H 0 0 0\nH 0 0 0.4\nHe 0 0 9")
+    write_file("many", "\n{good_job()}\n\n{mixed}{apart}".replace("\n", "\r\n"))
+    expect run_command("-t table many").stdout.lines() == [
+      "many:2: ok",
+      "many:12: error: atom 2 is 'Xx', which isn't in the table, "
+        + "so the electrons and the geometry weren't checked",
+      "many:13: error: unavailable setting: basis=6-31g* doesn't cover I3 (line 13)",
+      "many:16: warning: short bond: H1 (line 16) and H2 (line 17) are 0.400 Å apart, "
+        + "and a bond between them is usually 0.620 Å",
+      "many:18: error: stray fragment: nothing else is bonded to He3 (line 18), "
+        + "and the job has 2 fragments where fragments=1 is expected",
+    ]
+  })
+}

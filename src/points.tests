@@ -17,6 +17,22 @@ test "digits past the tenth place are kept" {
   expect grains_in(each("1e-400", with_zeros("1.", 9000) + "e-400")) == "1"
 }
 
+// The proofs start from coordinates as they were read, so this is what ties them to the file.
+test "any number reads back as it was written" (count: Int, exponent: u16) {
+  places = each(11 + Int(exponent) % 20, 11 + Int(exponent) % 390)
+  digits = "{i128(count).abs()}".pad_start(places + 1, '0')
+  (whole, fraction) = (digits[..digits.size - places], digits[digits.size - places..])
+  sign = if count < 0 { "-" } else { "" }
+  word = each("{count}e-{places}", "{count}000D-{places + 3}", "{sign}{whole}.{fraction}")
+  expect grains_in(word) == if count == 0 { "0" } else { with_zeros("{count}", 400 - places) }
+}
+
+test "the ends of the range are allowed, and so is what's just inside them" {
+  sign = each("", "-")
+  expect grains_in(sign + each("1e8", "100000000.000000000000")) == with_zeros("{sign}1", 408)
+  expect grains_in("{sign}99999999.{"9".repeat(400)}") == sign + "9".repeat(408)
+}
+
 test "what isn't a number in range is refused" {
   expect parse_coordinate(
     each("", "x", "1,5", "nan", "inf", "1e999", "100000000.1", "-1e9")

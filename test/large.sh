@@ -6,6 +6,7 @@ table=$(dirname "$0")/../examples/table.txt
 # Takes the spacing of the atoms, and the expected exit code, number of lines and text in the last.
 check_block() {
   awk -v step="$1" 'BEGIN {
+    if (length(step) > 12) OFMT = "%.17g"  # Digits past the tenth place take another path.
     print 10000
     print "charge=0 unpaired=0"
     for (i = 0; i < 10000; i++) print "Si", i % 20 * step, int(i / 20) % 20 * step, int(i / 400) * step
@@ -21,5 +22,6 @@ check_block() {
 check_block 2.35 0 1 'block.xyz:1: ok'
 check_block 4.441 1 1 'plausible with units=bohr'
 check_block 0.235 1 1 'plausible with units=nm'
+check_block 0.23500000000001234 1 1 'plausible with units=nm'
 check_block 0 1 9999 'overlap: Si1 (line 3) and Si10000 (line 10002)'
 check_block 7 1 9999 'nothing else is bonded to Si10000 (line 10002)'

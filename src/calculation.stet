@@ -38,11 +38,7 @@ pub fn problems(atoms: [Atom], options: Options, known: Table) -> List<Finding> 
   claim every finding in result { has_problem(atoms, finding, options, known) }
 
   var found = List<Finding>()
-  for done, setting in options.settings {
-    invariant found.is_empty()
-      == every i in 0..done { can_use(options.settings[i], atoms, options, known) }
-    invariant every finding in found { has_problem(atoms, finding, options, known) }
-
+  for setting in options.settings {
     limits = known.limits(setting) else {
       found.push(:unavailable_setting(options.line, setting, known.names_of(setting.kind)))
       continue

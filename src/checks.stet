@@ -94,7 +94,6 @@ pub proof fn motion_keeps_verdict(
   if knows_all(job, known) {
     atoms = known_atoms(job, known)
     others = known_atoms(moved, known)
-    prove atoms.size == job.atoms.size, others.size == job.atoms.size
     motion_keeps_rules(m, atoms, others, job.options, known)
   }
 }
@@ -120,7 +119,6 @@ fn known_atoms(job: Job, known: Table) -> List<Atom> {
 
   var atoms = List<Atom>()
   for index, written in job.atoms {
-    invariant every atom in atoms { rules.is_from(atom, job, known) }
     invariant if atoms.size == index {
       every at, atom in atoms { atom.label.number == at + 1 }
     }

@@ -78,7 +78,6 @@ pub fn Grouping.visit(edit self, atoms: [Atom], at: Size, unit: Unit) -> List<In
 
   near = contacts.neighbors(atoms, at, unit)
   for done, other in near {
-    invariant @is_justified(atoms, unit)
     invariant (old self).fits_in(@firsts)
     invariant every i in 0..done { @firsts[near[i]] == @firsts[at] }
 
@@ -170,10 +169,10 @@ pub proof fn lone_atom_is_a_fragment(atoms: [Atom], at: Int, unit: Unit) {
     groups = indexes.map(other => if other == at { Size(1) } else { Size(0) })
     prove cuts_no_bond(groups, atoms, unit)
     second = max(at, 1)
+
+    // The lone atom can be parted from the rest, so two atoms have nothing earlier joined to them.
     prove begins_fragment(atoms, 0, unit), begins_fragment(atoms, second, unit)
     prove indexes[..1].count(i => begins_fragment(atoms, i, unit)) >= 1
     prove indexes[1..][second - 1] == second
-    prove indexes[1..].count(i => begins_fragment(atoms, i, unit)) >= 1
-    prove indexes.count(i => begins_fragment(atoms, i, unit)) >= 2
   }
 }

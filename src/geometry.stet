@@ -13,8 +13,6 @@ pub fn flaws(atoms: [Atom], unit: Unit, max_fragments: Size) -> List<Finding> {
 
   (near_flaws, fragments) = compare_pairs(atoms, unit)
   stray_flaws = strays(atoms, fragments, max_fragments)
-  prove every finding in near_flaws { has_flaw(atoms, finding, unit, max_fragments) }
-  prove every finding in stray_flaws { has_flaw(atoms, finding, unit, max_fragments) }
   found = near_flaws + stray_flaws
   prove every finding in found {
     not shapes.is_sound(atoms, unit, max_fragments)
@@ -40,8 +38,9 @@ fn compare_pairs(atoms: [Atom], unit: Unit) -> (List<Finding>, List<List<Int>>) 
   var found = List<Finding>(), is_overlapping = List.filled(atoms.size, false)
   var grouping = Grouping(atoms)
   for at, atom in atoms {
+    // The fragments are built in the same pass, so that no pair has to be measured again.
     invariant grouping.has_visited(atoms, at, unit)
-    invariant is_overlapping.size == atoms.size
+
     invariant every finding in found { shapes.has_near_flaw(atoms, finding, unit) }
     invariant every i in 0..atoms.size {
       if is_overlapping[i] { has_error(found) }
@@ -113,8 +112,6 @@ fn bond_flaws(
   atom = atoms[at]
   var found = List<Finding>()
   for other in near {
-    invariant every finding in found { shapes.has_near_flaw(atoms, finding, unit) }
-
     if other >= at or is_overlapping[other] { continue }
     if contact(atom, atoms[other], unit) == :short_bond {
       found.push(:short_bond(pair(atoms, at, other, unit)))
@@ -124,7 +121,6 @@ fn bond_flaws(
   max_bonds = atom.element.max_bonds
   if near.size > max_bonds {
     overbonded = Overbonded { atom: atom.label, neighbors: labels(atoms, near), max_bonds }
-    prove shapes.is_overbonded(atoms, at, overbonded, unit)
     found.push(:overbonded(overbonded))
   }
 
@@ -146,13 +142,6 @@ fn strays(atoms: [Atom], fragments: [List<Int>], max_fragments: Size) -> List<Fi
   ranked = fragments.sorted_by(fragment => -fragment.size)
   var found = List<Finding>()
   for rank in max_fragments..ranked.size {
-    invariant found.size == rank - max_fragments
-    invariant every finding in found {
-      finding is :stray_fragment(stray) and any fragment in fragments {
-        shapes.is_stray(atoms, fragment, fragments, stray, max_fragments)
-      }
-    }
-
     stray = Stray {
       atoms: labels(atoms, ranked[rank]),
       fragment_count: fragments.size,
@@ -160,8 +149,6 @@ fn strays(atoms: [Atom], fragments: [List<Int>], max_fragments: Size) -> List<Fi
     }
 
     proof rank_counts_larger(fragments, ranked, rank)
-    prove fragments.has(ranked[rank])
-    prove shapes.is_stray(atoms, ranked[rank], fragments, stray, max_fragments)
     found.push(:stray_fragment(stray))
   }
 
@@ -172,10 +159,6 @@ proof fn rank_counts_larger(fragments: [[Int]], ranked: [[Int]], rank: Int) {
   require is_permutation(ranked, fragments), 0 <= rank < ranked.size
   require every i in 0..=rank { ranked[i].size >= ranked[rank].size }
   claim fragments.count(other => other.size >= ranked[rank].size) > rank
-
-  size = ranked[rank].size
-  prove ranked[..rank + 1].count(other => other.size >= size) == rank + 1
-  prove ranked.count(other => other.size >= size) > rank
 }
 
 fn labels(atoms: [Atom], indexes: [Int]) -> List<Label> {

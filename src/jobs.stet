@@ -56,8 +56,6 @@ pub fn parse(text: Str) -> List<Job> {
   rows = text.lines()
   var jobs = List<Job>(), at = 0
   while at < rows.size {
-    invariant 0 <= at <= rows.size
-    invariant every job in jobs { is_read_from(job, rows) }
     invariant every index in 0..at { rows[index].is_blank() or has_line(jobs, index + 1) }
 
     if rows[at].is_blank() {

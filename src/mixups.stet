@@ -16,11 +16,7 @@ pub fn suggest(atoms: [Atom], declared: Unit, max_fragments: Size) -> Mixup? {
     }
   }
 
-  for done, unit in Unit.all {
-    invariant every i in 0..done {
-      Unit.all[i] == declared or not shapes.fits(atoms, Unit.all[i], max_fragments)
-    }
-
+  for unit in Unit.all {
     if unit == declared { continue }
     (first, second) = first_bond_if_none_is_short(atoms, unit) else continue
     if not geometry.flaws(atoms, unit, max_fragments).is_empty() { continue }
@@ -51,12 +47,6 @@ fn first_bond_if_none_is_short(atoms: [Atom], unit: Unit) -> (Size, Size)? {
 
   var bond: (Size, Size)? = none
   for second in 0..atoms.size {
-    invariant if bond is none {
-      every j in 0..second {
-        every i in 0..j { contact_of(atoms[i], atoms[j], unit) != :bond }
-      }
-    }
-
     for first in 0..second {
       invariant if bond is none {
         every j in 0..second {

@@ -102,12 +102,6 @@ fn quotient(n: Integer, divisor: Integer) -> i128 {
   claim result == n.value() / divisor.value()
 
   split = n.div_rem_floor(divisor) else panic("the divisor isn't 0")
-  proof big.division_is_unique(
-    n.value(),
-    divisor.value(),
-    split.quotient.value(),
-    split.remainder.value(),
-  )
   split.quotient.to_i128() else panic("coordinates are at most 1e8")
 }
 
@@ -125,12 +119,6 @@ pub fn Point.is_closer_than(self, other: Point, half_steps: Size) -> Bool {
   dy = (@y.steps - other.y.steps).abs()
   dz = (@z.steps - other.z.steps).abs()
   proof steps_bound_distance(self, other, dx, dy, dz)
-  prove if 2 * (max(dx, max(dy, dz)) - 1) >= half_steps {
-    4 * (square(max(dx - 1, 0)) + square(max(dy - 1, 0)) + square(max(dz - 1, 0)))
-      >= square(half_steps)
-  } by {
-    squares_grow(half_steps, 2 * (max(dx, max(dy, dz)) - 1))
-  }
 
   limit = i128(half_steps) * half_steps
   if 2 * (max(dx, max(dy, dz)) - 1) >= half_steps { return false }

@@ -137,7 +137,6 @@ pub proof fn one_molecule_has_no_lone_atom(atoms: [Atom], unit: Unit) {
   require fits(atoms, unit, 1), atoms.size <= Size.max_items()
   claim has_no_lone_atom(atoms, unit)
 
-  prove atoms.size >= 2
   prove every at in 0..atoms.size {
     any other in 0..atoms.size { contacts.touches(atoms, at, other, unit) }
   } by {

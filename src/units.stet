@@ -52,7 +52,6 @@ pub fn Unit.length(self, p: Point, q: Point) -> Length {
 
   squared = p.measure(q)
   twice = Int(squared / (@steps * @steps)).isqrt()
-  prove square(twice * @steps) <= squared < square((twice + 1) * @steps) by { cases self }
   proof root_gives_length(squared, self, twice)
   (twice + 1) / 2
 }
@@ -62,14 +61,4 @@ pub fn in_angstroms(length: Length) -> Text { "{decimal.text(length, 3)} Å" }
 proof fn root_gives_length(squared: Int, unit: Unit, twice: Int) {
   require twice >= 0, square(twice * unit.steps) <= squared < square((twice + 1) * unit.steps)
   claim length_of(squared, unit) == (twice + 1) / 2
-
-  prove rounds_to(squared, unit, (twice + 1) / 2) by { cases twice % 2 == 0 }
-
-  lengths_are_ordered(squared, unit, length_of(squared, unit), (twice + 1) / 2)
-  lengths_are_ordered(squared, unit, (twice + 1) / 2, length_of(squared, unit))
-}
-
-proof fn lengths_are_ordered(squared: Int, unit: Unit, a: Int, b: Int) {
-  require rounds_to(squared, unit, a), rounds_to(squared, unit, b)
-  claim a <= b
 }

@@ -17,7 +17,6 @@ proof fn motion_keeps_rules(
   claim has_passing_shape(moved, options, false) == has_passing_shape(atoms, options, false)
   claim has_passing_shape(moved, options, true) == has_passing_shape(atoms, options, true)
 
-  elements_decide(atoms, moved, options, known)
   prove every unit: Unit { are_judged_alike(atoms, moved, unit, options.max_fragments) } by {
     motion_keeps_contacts(m, atoms, moved, unit)
     contacts_decide(atoms, moved, unit, options.max_fragments)
@@ -42,12 +41,6 @@ spec fn are_judged_alike(atoms: [Atom], moved: [Atom], unit: Unit, max_fragments
     and shapes.fits(moved, unit, max_fragments) == shapes.fits(atoms, unit, max_fragments)
 }
 
-proof fn elements_decide(atoms: [Atom], moved: [Atom], options: Options, known: Table) {
-  require have_same_elements(atoms, moved)
-  claim has_possible_electrons(moved, options) == has_possible_electrons(atoms, options)
-  claim calculation.can_run(moved, options, known) == calculation.can_run(atoms, options, known)
-}
-
 proof fn motion_keeps_contacts(m: Motion, atoms: [Atom], moved: [Atom], unit: Unit) {
   require points.is_rigid(m), have_same_elements(atoms, moved)
   require every at in 0..atoms.size { points.carries(m, atoms[at].position, moved[at].position) }
@@ -67,9 +60,6 @@ proof fn contacts_decide(atoms: [Atom], moved: [Atom], unit: Unit, max_fragments
   claim are_judged_alike(atoms, moved, unit, max_fragments)
 
   contacts_decide_fragments(atoms, moved, unit)
-  prove every at in 0..atoms.size {
-    neighbors_of(moved, at, unit) == neighbors_of(atoms, at, unit)
-  }
 
   prove shapes.has_overbonded(moved, unit) == shapes.has_overbonded(atoms, unit)
   prove every contact: contacts.Contact {
@@ -83,10 +73,6 @@ proof fn contacts_decide_fragments(atoms: [Atom], moved: [Atom], unit: Unit) {
 
   prove every groups: List<Size> {
     cuts_no_bond(groups, moved, unit) == cuts_no_bond(groups, atoms, unit)
-  }
-
-  prove every a in 0..atoms.size {
-    every b in 0..atoms.size { is_joined(moved, a, b, unit) == is_joined(atoms, a, b, unit) }
   }
 
   indexes = range_list(0, atoms.size)

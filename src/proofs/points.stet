@@ -26,14 +26,6 @@ proof fn steps_bound_gap(a: Coordinate, b: Coordinate, steps: Int) {
 proof fn square_is_between(least: Int, most: Int, n: Int, scale: Int) {
   require least >= 0, scale > 0, least * scale <= n.abs() <= most * scale
   claim square(least) * square(scale) <= square(n) <= square(most) * square(scale)
-
-  squares_grow(least * scale, n.abs())
-  squares_grow(n.abs(), most * scale)
-}
-
-proof fn squares_grow(a: Int, b: Int) {
-  require 0 <= a <= b
-  claim square(a) <= square(b)
 }
 
 proof fn quotient_is_between(least: Int, most: Int, n: Int, divisor: Int) {

@@ -2,10 +2,11 @@
 
 ## Open questions
 - **Can rotating really never change a verdict?** A file holds only so many digits, so writing out a
-  rotated molecule rounds it, and any limit on a length can be crossed by that rounding. Here an
-  exact move or rotation changes nothing. Lengths are also judged to the nearest 0.001 Å, so that a
-  length typed exactly at a limit is half of that away from changing sides. Only a length that's
-  within the file's own rounding of such a halfway point can still change.
+  rotated molecule rounds it, and any limit on a length can be crossed by that rounding. Here every
+  digit is kept, so an exact move or rotation changes nothing, as long as the coordinates stay
+  within the limits below. Lengths are also judged to the nearest 0.001 Å, so that a length typed
+  exactly at a limit is half of that away from changing sides. Only a length that's within the
+  file's own rounding of such a halfway point can still change.
 - **Which input format?** The spec names none. Jobs are XYZ files, with the charge, the unpaired
   electrons and the settings on the comment line. Gaussian and ORCA decks aren't read.
 - **What's a stray fragment, when a job is meant to hold two molecules?** A job is taken to be one

@@ -63,19 +63,41 @@ Two atoms are bonded if they're no farther apart than 130% of the sum of their r
 | an unknown element | It isn't in the table. | error |
 
 ## What's proved, and what's tested
-These are proved, for a job and a table as they were read:
-- A job never passes, even with `--allow-warnings`, if it has an unknown element, an overlap, or an
-  electron count minus unpaired electrons that's odd or negative. The electron check refuses no
-  other count.
-- Two atoms count as overlapping, too close, bonded or apart by exactly the limits above, with their
-  distance rounded to 0.001 Å. Two in the same place always overlap.
-- Moving or rotating two atoms together, exactly, changes neither their distance nor which of those
-  they count as. That the whole report then stays the same is only tested. A rotation that rounds
-  the coordinates can still tip a length that's on the very edge of a limit (see NOTES.md).
-- In a suggested unit there's at least one bond, no overlap, no short bond and no overbonded atom.
-  That it leaves no stray fragment, and that a mix-up is found when there is one, are only tested.
+These are proved, for a job and a table as they were read. src/rules.stet and src/shapes.stet define
+the terms, and most of the claims are on `check_job` in src/checks.stet.
+- **The verdict.** A job passes exactly when its elements are known, its electron count is possible,
+  its settings are available, and its geometry has none of the four flaws. `--allow-warnings` lets
+  off only short bonds and overbonded atoms, and only if there's no unit mix-up.
+- **Electrons.** If the elements are known, the count is reported exactly when the electrons minus
+  the unpaired ones are odd or negative.
+- **Lengths.** Two atoms count as overlapping, too close, bonded or apart by exactly the limits
+  above, with their exact distance rounded once, to 0.001 Å. Two in the same place always overlap.
+- **Motion.** Moving, rotating or mirroring a whole job, exactly, changes neither its verdict nor
+  whether a unit is suggested. That every word of the report stays the same is only tested. A
+  rotation that rounds the coordinates can still tip a length that's on the very edge of a limit
+  (see NOTES.md).
+- **Units.** If the elements are known, a unit is suggested exactly when the geometry has a flaw,
+  and in another unit has a bond and no flaw. The suggested one is such a unit, and in a job of one
+  molecule it leaves no atom without a bond.
+- **Findings.** The atoms that a finding names do have that fault, and it has their own numbers and
+  lines, and the right lengths and counts. A stray fragment is a whole fragment, and the job's
+  allowance is used up by others that are no smaller. That *every* faulty atom gets named is only
+  tested, and so is which of two equal fragments is the stray one.
+- **Lines.** If a job file is accepted, each atom and each job's options were read from the line
+  that they name, and no line was skipped unless it's blank.
+- **Exit code 0.** If the command line is accepted, a run exits with 0 only if the table was read,
+  and for each file that was named, every job that was read passed.
 
-The rest is only tested: reading the files, looking up elements, the sizes of the units, fragments,
-settings, the atoms and lines that findings name, and exit codes. The geometry's findings are
-compared with an independent model on 3,000 random molecules. Overflow and indexes are checked at
-run time.
+The proofs stop at these, which are only tested:
+- Opening the files, and reading the table and the words of a line, including a coordinate's digits.
+  Nothing proves that a valid file is accepted.
+- Looking up an element or a setting, and whether a setting's ranges cover an element. The claims
+  use the same code for those as the checks do.
+- The sizes of the units.
+- Printing a finding: its wording, its formula or list of other settings, the line number at its
+  start, and the order of the findings.
+- The choice between exit codes 1 and 2, and that a run of good jobs exits with 0.
+
+The geometry's findings are also compared with an independent model on 3,000 random molecules.
+Overflow and indexes are checked at run time, and the proofs are about runs that such a check
+doesn't stop.

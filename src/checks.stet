@@ -3,7 +3,7 @@ part proofs/motion
 
 import ./atoms { Atom, Label, formula }
 import ./calculation
-import ./contacts { contact_of, neighbors_of }
+import ./contacts { contact_of }
 import ./electrons
 import ./findings { Electrons, Finding, has_error }
 import ./fragments { begins_fragment, cuts_no_bond, fragment_of, fragments_of, is_joined }
@@ -32,8 +32,7 @@ pub fn check_job(job: Job, known: Table) -> List<Finding> {
   // Every finding is true, so a possible count isn't refused, and a suggested unit fits.
   claim every finding in result { rules.is_true(finding, job, molecule, known) }
 
-  // Neither of these is ever left unsaid, or said wrongly, whatever else is wrong with the
-  // molecule.
+  // These two are reported exactly when they apply, unless an element is unknown.
   claim has_bad_count(result)
     == (knows_all(job, known) and not has_possible_electrons(molecule, job.options))
   claim has_suggestion(result)

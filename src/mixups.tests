@@ -72,3 +72,12 @@ test "a geometry with no flaw gets no suggestion" {
   expect has_suggestion(neutral, "H 0 0 0\nH 0 0 1.4")
   expect findings_for("{neutral} fragments=2", "H 0 0 0\nH 0 0 1.4") == []
 }
+
+test "a misplaced ion in a salt cluster is an overlap, and not a mix-up" {
+  below = "Na 0 0 0\nCl 0.26 0 0\nCl 0 2.6 0\nNa 2.6 2.6 0"  // 0.26 is a slip for 2.6.
+  above = "Cl 0 0 2.6\nNa 2.6 0 2.6\nNa 0 2.6 2.6\nCl 2.6 2.6 2.6"
+  expect findings_for("{neutral} fragments=8", "{below}\n{above}") == [
+    "3: overlap: Na1 (line 3) and Cl2 (line 4) are 0.260 Å apart, "
+      + "and a bond between them is usually 2.680 Å",
+  ]
+}

@@ -81,3 +81,36 @@ test "a misplaced ion in a salt cluster is an overlap, and not a mix-up" {
       + "and a bond between them is usually 2.680 Å",
   ]
 }
+
+// A straight chain of carbons, 1.5 Å apart, but with the first at this distance from the second.
+fn chain(size: Int, first_length: F64) -> Text {
+  List
+    .filled_by(size, at => "C {if at == 0 { 1.5 - first_length } else { 1.5 * F64(at) }} 0 0")
+    .join("\n")
+}
+
+test "one atom that's too close is named, whatever the unit and the fragments allowed" {
+  size = each(3..=6)
+  unit = each(Unit.all)
+  options = "{neutral} units={unit.name} fragments={each(1..=7)}"
+
+  // These are what a good bond would shrink to, between each two units.
+  found = findings_for(
+    options,
+    written_in(unit, chain(size, 1.5 / each(1.89, 10.0, 18.9, 52.9, 100.0, 1000.0))),
+  )
+  expect found.size == 1 and found[0].starts_with("3: overlap: C1 (line 3) and C2 (line 4)")
+}
+
+// When these are shrunk, an ion or an argon atom can look bonded.
+test "a mix-up is found in a molecule that has unbonded atoms beside it" {
+  (fragments, atoms) = each(
+    (2, "{water}\nCl 0 2.46 -1.79"),
+    (5, "F 0 0 0\nH 0 0 0.92\nAr 3.5 0 0\nAr -3.5 0 0\nAr 0 3.5 0\nAr 0 -3.5 0"),
+  )
+  real = each(Unit.all)
+  declared = each(Unit.all)
+  options = "charge=0 unpaired=0 units={declared.name} fragments={fragments}"
+  found = findings_for(options, written_in(real, atoms))
+  expect found.any(text => text.contains("plausible with units={real.name}:")) == (real != declared)
+}

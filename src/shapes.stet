@@ -32,6 +32,23 @@ pub spec fn fits(atoms: [Atom], unit: Unit, max_fragments: Int) -> Bool {
   is_sound(atoms, unit, max_fragments) and has_contact(atoms, :bond, unit)
 }
 
+// Whether the atom has a bond, and nothing is wrong with its bonds' lengths or their number.
+pub spec fn is_well_bonded(atoms: [Atom], at: Int, unit: Unit) -> Bool {
+  opaque
+
+  0 <= at < atoms.size
+    and 1 <= neighbors_of(atoms, at, unit).size <= atoms[at].element.max_bonds
+    and every other in 0..atoms.size {
+      if contacts.touches(atoms, at, other, unit) {
+        contact_of(atoms[at], atoms[other], unit) == :bond
+      }
+    }
+}
+
+pub spec fn well_bonded_count(atoms: [Atom], unit: Unit) -> Int {
+  range_list(0, atoms.size).count(at => is_well_bonded(atoms, at, unit))
+}
+
 // Whether the geometry has a flaw as it's declared, and fits another unit.
 pub spec fn is_mixed_up(atoms: [Atom], declared: Unit, max_fragments: Int) -> Bool {
   not is_sound(atoms, declared, max_fragments)

@@ -11,9 +11,11 @@
   electrons and the settings on the comment line. Gaussian and ORCA decks aren't read.
 - **What's a stray fragment, when a job is meant to hold two molecules?** A job is taken to be one
   molecule unless it says otherwise, as in `fragments=2`.
-- **What's "plausible throughout"?** It's taken strictly: the rescaled geometry has a bond, and
-  nothing at all to report. So a job that's in the wrong unit and also has a misplaced atom gets
-  its findings as written, and no suggestion.
+- **What's "plausible throughout"?** It's taken strictly: the rescaled geometry has nothing at all
+  to report. So a job that's in the wrong unit and also has a misplaced atom gets its findings as
+  written, and no suggestion. It also needs more than twice as many well-bonded atoms, so that one
+  collision isn't cured by pulling a molecule apart. Requiring that no good bond is lost would be
+  stricter, but would miss real mix-ups, where shrinking makes a nearby ion look bonded.
 - **What's "overbonded"?** The spec's table has no such limit, so each element has one more column:
   the most atoms that it may be bonded to.
 

@@ -49,7 +49,8 @@ An atom is an element's symbol or atomic number, and three coordinates. Case doe
     setting basis  6-31g* H-O
 
 ## What it finds
-Two atoms are bonded if they're no farther apart than 130% of the sum of their radii.
+Two atoms are bonded if they're no farther apart than 130% of the sum of their radii. An atom
+is well bonded if it has a bond, and no overlap, short bond or excess of bonds.
 
 | Finding | When | |
 |-|-|-|
@@ -58,7 +59,7 @@ Two atoms are bonded if they're no farther apart than 130% of the sum of their r
 | short bond | They're closer than 70% of it. | warning |
 | overbonded atom | An atom has more bonds than the table allows. | warning |
 | stray fragment | There are more fragments than `fragments` says. The smallest are named. | error |
-| unit mix-up | The geometry has one of the four flaws above, and in another unit it has a bond and none of them. This replaces those findings. | error |
+| unit mix-up | The geometry has one of the four flaws above, and in another unit it has none of them, and more than twice as many well-bonded atoms. This replaces those findings. | error |
 | unavailable setting | It isn't in the table, doesn't cover an atom, or needs a closed shell. | error |
 | an unknown element | It isn't in the table. | error |
 
@@ -77,8 +78,8 @@ the terms, and most of the claims are on `check_job` in src/checks.stet.
   rotation that rounds the coordinates can still tip a length that's on the very edge of a limit
   (see NOTES.md).
 - **Units.** If the elements are known, a unit is suggested exactly when the geometry has a flaw,
-  and in another unit has a bond and no flaw. The suggested one is such a unit, and in a job of one
-  molecule it leaves no atom without a bond.
+  and in another unit has no flaw and more than twice as many well-bonded atoms. The suggested one
+  is such a unit. With `fragments=1` it leaves no atom without a bond, and otherwise it may.
 - **Findings.** The atoms that a finding names do have that fault, and it has their own numbers and
   lines, and the right lengths and counts. A stray fragment is a whole fragment, and the job's
   allowance is used up by others that are no smaller. That *every* faulty atom gets named is only

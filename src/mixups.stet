@@ -6,13 +6,13 @@ import ./geometry
 import ./shapes
 import ./units { Unit }
 
-// Suggests the unit in which the geometry has a bond, and no flaw at all. At most one can fit,
-// since the range of plausible bonds is narrower than the gap between any two units.
+// Suggests the unit in which the geometry has no flaw at all, and far more well-bonded atoms. At
+// most one can fit, since the range of plausible bonds is narrower than the gap between any two.
 pub fn suggest(atoms: [Atom], declared: Unit, max_fragments: Size) -> Mixup? {
   claim if result is some(mixup) { shapes.has_mixup(atoms, mixup, declared, max_fragments) }
   claim if result is none {
     every unit: Unit {
-      unit == declared or not shapes.fits(atoms, unit, max_fragments)
+      unit == declared or not shapes.fits_better(atoms, unit, declared, max_fragments)
     }
   }
 
@@ -20,6 +20,11 @@ pub fn suggest(atoms: [Atom], declared: Unit, max_fragments: Size) -> Mixup? {
     if unit == declared { continue }
     (first, second) = first_bond_if_none_is_short(atoms, unit) else continue
     if not geometry.flaws(atoms, unit, max_fragments).is_empty() { continue }
+
+    // If the job may have several fragments, a unit can fit by making a bond of one collision and
+    // pulling the rest apart. Those two atoms mustn't outweigh even one that's fine as it is.
+    needed = 2 * count_well_bonded(atoms, declared, enough: atoms.size) + 1
+    if count_well_bonded(atoms, unit, enough: needed) < needed { continue }
 
     return Mixup {
       declared,
@@ -63,4 +68,40 @@ fn first_bond_if_none_is_short(atoms: [Atom], unit: Unit) -> (Size, Size)? {
   }
 
   bond
+}
+
+// Stops counting when it has found enough.
+fn count_well_bonded(atoms: [Atom], unit: Unit, enough: Int) -> Int {
+  proved require enough >= 0
+  claim result == min(shapes.well_bonded_count(atoms, unit), enough)
+
+  var count = 0
+  for at in 0..atoms.size {
+    invariant count <= enough
+    invariant count == range_list(0, at).count(done => shapes.is_well_bonded(atoms, done, unit))
+
+    if count == enough { break }
+    if is_well_bonded(atoms, at, unit) { count += 1 }
+  }
+
+  count
+}
+
+fn is_well_bonded(atoms: [Atom], at: Size, unit: Unit) -> Bool {
+  proved require at < atoms.size
+  claim result == shapes.is_well_bonded(atoms, at, unit)
+
+  var bonds = 0
+  for other, atom in atoms {
+    invariant bonds == range_list(0, other).count(done => contacts.touches(atoms, at, done, unit))
+
+    if other == at { continue }
+    match contact(atoms[at], atom, unit) {
+      :overlap | :short_bond => return false
+      :bond => bonds += 1
+      :apart => {}
+    }
+  }
+
+  1 <= bonds <= atoms[at].element.max_bonds
 }

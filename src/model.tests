@@ -38,7 +38,7 @@ fn random_sample(edit rng: Rng) -> Sample {
   }
 
   declared = if rng.chance(0.6) { real } else { Scale.all[rng.below(4)] }
-  Sample { sites, declared, fragments: rng.between(1, 2) }
+  Sample { sites, declared, fragments: rng.between(1, if rng.chance(0.8) { 2 } else { 7 }) }
 }
 
 fn distance(a: [F64; 3], b: [F64; 3]) -> F64 {
@@ -106,12 +106,23 @@ fn Sample.model_flaws(self, scale: Scale) -> Set<(Text, List<Int>)> {
   flaws
 }
 
+fn Sample.well_bonded(self, scale: Scale) -> Int {
+  var count = 0
+  for at, site in @sites {
+    bonds = @around(at, scale, p => p <= 130.0).size
+    is_crowded = bonds > site.kind.max_bonds or @around(at, scale, p => p < 70.0).size > 0
+    if bonds > 0 and not is_crowded { count += 1 }
+  }
+
+  count
+}
+
 fn Sample.model(self) -> Set<(Text, List<Int>)> {
   flaws = @model_flaws(@declared)
   var fitting = Set<(Text, List<Int>)>()
   for scale in Scale.all {
-    bonds = List.filled_by(@sites.size, at => @around(at, scale, p => p <= 130.0).size).sum()
-    if bonds > 0 and @model_flaws(scale).is_empty() { fitting.add(("units={scale.name}", [])) }
+    is_better = @well_bonded(scale) > 2 * @well_bonded(@declared)
+    if is_better and @model_flaws(scale).is_empty() { fitting.add(("units={scale.name}", [])) }
   }
 
   if flaws.is_empty() or fitting.is_empty() { flaws } else { fitting }

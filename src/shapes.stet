@@ -49,17 +49,23 @@ pub spec fn well_bonded_count(atoms: [Atom], unit: Unit) -> Int {
   range_list(0, atoms.size).count(at => is_well_bonded(atoms, at, unit))
 }
 
-// Whether the geometry has a flaw as it's declared, and fits another unit.
+// Whether this unit fits, and accounts for the bonds far better than the declared one.
+pub spec fn fits_better(atoms: [Atom], unit: Unit, declared: Unit, max_fragments: Int) -> Bool {
+  fits(atoms, unit, max_fragments)
+    and well_bonded_count(atoms, unit) > 2 * well_bonded_count(atoms, declared)
+}
+
+// Whether the geometry has a flaw as it's declared, and another unit fits it better.
 pub spec fn is_mixed_up(atoms: [Atom], declared: Unit, max_fragments: Int) -> Bool {
   not is_sound(atoms, declared, max_fragments)
-    and any unit: Unit { fits(atoms, unit, max_fragments) }
+    and any unit: Unit { fits_better(atoms, unit, declared, max_fragments) }
 }
 
 // Whether the suggested unit fits, and the example is one of its bonds, with the right lengths.
 pub spec fn has_mixup(atoms: [Atom], mixup: Mixup, declared: Unit, max_fragments: Int) -> Bool {
   mixup.declared == declared
     and mixup.suggested != declared
-    and fits(atoms, mixup.suggested, max_fragments)
+    and fits_better(atoms, mixup.suggested, declared, max_fragments)
     and any second in 0..atoms.size {
       any first in 0..second { is_example(atoms[first], atoms[second], mixup) }
     }

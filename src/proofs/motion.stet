@@ -39,6 +39,7 @@ spec fn are_judged_alike(atoms: [Atom], moved: [Atom], unit: Unit, max_fragments
   shapes.is_broken(moved, unit, max_fragments) == shapes.is_broken(atoms, unit, max_fragments)
     and shapes.is_sound(moved, unit, max_fragments) == shapes.is_sound(atoms, unit, max_fragments)
     and shapes.fits(moved, unit, max_fragments) == shapes.fits(atoms, unit, max_fragments)
+    and shapes.well_bonded_count(moved, unit) == shapes.well_bonded_count(atoms, unit)
 }
 
 proof fn motion_keeps_contacts(m: Motion, atoms: [Atom], moved: [Atom], unit: Unit) {
@@ -60,6 +61,7 @@ proof fn contacts_decide(atoms: [Atom], moved: [Atom], unit: Unit, max_fragments
   claim are_judged_alike(atoms, moved, unit, max_fragments)
 
   contacts_decide_fragments(atoms, moved, unit)
+  contacts_decide_well_bonded(atoms, moved, unit)
 
   prove shapes.has_overbonded(moved, unit) == shapes.has_overbonded(atoms, unit)
   prove every contact: contacts.Contact {
@@ -96,4 +98,13 @@ proof fn contacts_decide_fragments(atoms: [Atom], moved: [Atom], unit: Unit) {
     at => fragment_of(moved, at, unit),
     at => fragment_of(atoms, at, unit),
   )
+}
+
+proof fn contacts_decide_well_bonded(atoms: [Atom], moved: [Atom], unit: Unit) {
+  require have_same_elements(atoms, moved), have_same_contacts(atoms, moved, unit)
+  claim shapes.well_bonded_count(moved, unit) == shapes.well_bonded_count(atoms, unit)
+
+  prove every at in 0..atoms.size {
+    shapes.is_well_bonded(moved, at, unit) == shapes.is_well_bonded(atoms, at, unit)
+  }
 }

@@ -69,6 +69,15 @@ test "a title needn't be UTF-8, and control characters aren't echoed" with scena
   })
 }
 
+test "a setting that isn't UTF-8 isn't taken for another one" with scenarios {
+  with_tool(() => {
+    // These are μB97X and ωB97X, in Windows' encoding for Greek.
+    write_file("greek", concat(["element H 1 0.31 1\nsetting method ", [0xec], "B97X\n"]))
+    write_file("job", concat(["1\ncharge=0 unpaired=1 method=", [0xf9], "B97X\nH 0 0 0\n"]))
+    expect run_command("-t greek job") == unreadable("greek:2: a setting has to be in UTF-8")
+  })
+}
+
 test "a warning can be allowed, but an error can't" with scenarios {
   with_tool(() => {
     write_file("short", job_text("charge=0 unpaired=0", "H 0 0 0\nH 0 0 0.4"))

@@ -78,6 +78,20 @@ test "a setting that isn't UTF-8 isn't taken for another one" with scenarios {
   })
 }
 
+test "a setting passes only if the table has its very bytes, and they're text" with scenarios {
+  // These are w, ω and μ in UTF-8, ω and μ in one byte, and half a character.
+  letters: List<List<u8>> = [['w'], [0xcf, 0x89], [0xce, 0xbc], [0xf9], [0xec], [0xcf]]
+  (listed, asked) = (letters[each(0..6)], letters[each(0..6)])
+  (before, after) = each(("", "=name"), ("kind=", ""))
+  with_tool(() => {
+    setting = concat([before, listed, after]).replace("=", " ")
+    write_file("odd", concat(["element H 1 0.31 1\nsetting ", setting]))
+    write_file("job", concat(["1\ncharge=0 unpaired=1 ", before, asked, after, "\nH 0 0 0"]))
+    expected = if listed.utf8() is none { 2 } else if asked == listed { 0 } else { 1 }
+    expect run_command("-t odd job").exit_code == expected
+  })
+}
+
 test "a warning can be allowed, but an error can't" with scenarios {
   with_tool(() => {
     write_file("short", job_text("charge=0 unpaired=0", "H 0 0 0\nH 0 0 0.4"))

@@ -41,3 +41,4 @@
 - Of two fragments with as many atoms, the later in the file is the stray one.
 - In the table, atomic numbers run from 1 to 118, and radii from 0.1 to 5 Å with at most 3 decimals.
   An element comes before any setting that names it, and nothing may be listed twice.
+- A table's settings have to be in UTF-8. Titles and comments needn't be.

@@ -90,6 +90,12 @@ fn Table.add_element(edit self, words: [Str], line: Int) {
 
 fn Table.add_setting(edit self, words: [Str], line: Int) {
   [kind, name, ..] = words else fail mistake(line, "expected 'setting KIND NAME', then any limits")
+
+  // Any bytes that weren't UTF-8 have become this character, so they'd all match each other.
+  if kind.contains("\u{fffd}") or name.contains("\u{fffd}") {
+    fail mistake(line, "a setting has to be in UTF-8")
+  }
+
   setting = Setting { kind: kind.lower_ascii(), name: name.lower_ascii() }
   if @settings.has(setting) { fail mistake(line, "{setting} is listed twice") }
 

@@ -6,11 +6,28 @@
   digit is kept, so an exact move or rotation changes nothing, as long as the coordinates stay
   within the limits below. Lengths are also judged to the nearest 0.001 Å, so that a length typed
   exactly at a limit is half of that away from changing sides. Only a length that's within the
-  file's own rounding of such a halfway point can still change.
+  file's own rounding of such a halfway point can still change. With three decimals, H2 at 0.806 Å
+  passes along an axis, and is two fragments along a diagonal.
 - **Which input format?** The spec names none. Jobs are XYZ files, with the charge, the unpaired
   electrons and the settings on the comment line. Gaussian and ORCA decks aren't read.
 - **What's a stray fragment, when a job is meant to hold two molecules?** A job is taken to be one
-  molecule unless it says otherwise, as in `fragments=2`.
+  molecule unless it says otherwise, as in `fragments=2`. That's a most, and what isn't used can
+  hide a mistake. Na+ on water is one fragment, so with `fragments=2` it passes with a hydrogen 7 Å
+  adrift, and water in bohr passes as three atoms with `fragments=3`. A job could name each
+  fragment's atoms instead. An exact count wouldn't catch either of those.
+- **Is it a collision when atoms that shouldn't be bonded are too close?** The table has only
+  covalent radii, so it isn't. With `fragments=2`, two waters pass with their oxygens 1.0 Å apart,
+  and two HF with their hydrogens 0.82 Å apart. An exact count of fragments would catch the first,
+  and van der Waals radii in the table the second.
+- **Should a chemist be able to overrule a mix-up?** Unusual bonds get a wrong suggestion, which is
+  an error. H2+ at its real 1.057 Å is said to be in bohr, unless it has `fragments=2`. Cr2 at its
+  real length, in bohr, is said to be in angstroms, and no option passes it.
+- **Should `--allow-warnings` pass a job in the wrong unit?** It does if the job has only warnings
+  and gets no suggestion, as with Ar2, or H2 beside Cl-, in angstroms but declared as bohr. Making a
+  short bond or an overbonded atom an error would stop that, and also real molecules like diborane.
+- **Should the table be able to limit `units`, `charge`, `unpaired` or `fragments`?** They aren't
+  settings, so a line such as `setting units angstrom` is accepted, and has no effect. It could be
+  refused, or enforced.
 - **What's "plausible throughout"?** It's taken strictly: the rescaled geometry has nothing at all
   to report. So a job that's in the wrong unit and also has a misplaced atom gets its findings as
   written, and no suggestion. It also needs more than twice as many well-bonded atoms, so that one

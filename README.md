@@ -16,7 +16,8 @@ Build it with `stet release -o out/molcheck`, and give it a table and some job f
 
 It exits with 0 if every job passes, 1 if one doesn't, and 2 if a file can't be read, so it can go
 before `&& sbatch …`. A warning fails a job too, unless you pass `--allow-warnings`. A thousand
-atoms take a moment and 10,000 take up to 3 seconds, since time grows with the square.
+atoms take a moment and 10,000 take a few seconds, since time grows with the square. A file that's
+contrived to have millions of pairs exactly on the edge of a limit takes about a minute.
 
 ## Jobs
 A job is in XYZ format, with its options on the comment line. A file may hold several.
@@ -32,7 +33,7 @@ A job is in XYZ format, with its options on the comment line. A file may hold se
 | `charge` | Required. |
 | `unpaired` | Required. The number of unpaired electrons, which is the multiplicity minus 1. |
 | `units` | `angstrom` (the default), `bohr`, `nm` or `pm`. |
-| `fragments` | The most separate molecules or ions that the job should have. The default is 1. |
+| `fragments` | The most separate pieces that the job should have. The default is 1. An ion within bonding distance is part of its neighbor's piece. Too high a number can hide a stray atom or a wrong unit. |
 | any other `KIND=NAME` | A calculation setting, which has to be in the table. |
 
 An atom is an element's symbol or atomic number, and three coordinates. Case doesn't matter.

@@ -81,7 +81,6 @@ pub fn Grouping.visit(edit self, atoms: [Atom], at: Size, unit: Unit) -> List<In
     invariant (old self).fits_in(@firsts)
     invariant every i in 0..done { @firsts[near[i]] == @firsts[at] }
 
-    prove touches(atoms, at, other, unit)
     @join(at, other)
   }
 

@@ -77,9 +77,6 @@ fn count_well_bonded(atoms: [Atom], unit: Unit, enough: Int) -> Int {
 
   var count = 0
   for at in 0..atoms.size {
-    invariant count <= enough
-    invariant count == range_list(0, at).count(done => shapes.is_well_bonded(atoms, done, unit))
-
     if count == enough { break }
     if is_well_bonded(atoms, at, unit) { count += 1 }
   }

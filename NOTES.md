@@ -11,7 +11,7 @@
 - **Which input format?** The spec names none. Jobs are XYZ files, with the charge, the unpaired
   electrons and the settings on the comment line. Gaussian and ORCA decks aren't read.
 - **What's a stray fragment, when a job is meant to hold two molecules?** A job is taken to be one
-  molecule unless it says otherwise, as in `fragments=2`. That's a most, and what isn't used can
+  molecule unless it says otherwise, as in `fragments=2`. That's only a limit, and any slack can
   hide a mistake. Na+ on water is one fragment, so with `fragments=2` it passes with a hydrogen 7 Å
   adrift, and water in bohr passes as three atoms with `fragments=3`. A job could name each
   fragment's atoms instead. An exact count wouldn't catch either of those.

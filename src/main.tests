@@ -2,6 +2,8 @@
 import server/scenarios { CommandResult, run_command, write_file }
 import ./samples { job_text, water }
 
+const neutral = "charge=0 unpaired=0"
+
 fn good_job() -> Text { job_text("charge=0 unpaired=0", water) }
 fn bad_job() -> Text { job_text("charge=0 unpaired=1", water) }
 
@@ -122,6 +124,25 @@ test "a later job's findings count atoms from its start, and lines from the file
         + "and a bond between them is usually 0.620 Å",
       "many:18: error: stray fragment: nothing else is bonded to He3 (line 18), "
         + "and the job has 2 fragments where fragments=1 is expected",
+    ]
+  })
+}
+
+test "atoms that nearly touch without a bond fail a job" with scenarios {
+  with_tool(() => {
+    head_on = job_text("{neutral} fragments=2", "F 0 0 -0.917\nH 0 0 0\nH 0 0 0.82\nF 0 0 1.737")
+    bent = job_text("Bent water {neutral}", "O 0 0 0\nH 0 0.443 0.852\nH 0 -0.443 0.852")
+    heap = job_text("charge=0 unpaired=1 fragments=2", "H 0 0 0\nH 0 0 0.1\nH 0 0 1.0")
+    write_file("hf", head_on + bent + heap)
+    run = run_command("-t table hf")
+    expect run.exit_code == 1
+    expect run.stdout.lines() == [
+      "hf:4: warning: close contact: H2 (line 4) and H3 (line 5) are 0.820 Å apart, "
+        + "and aren't bonded",
+      "hf:10: warning: close contact: H2 (line 10) and H3 (line 11) are 0.886 Å apart, "
+        + "and aren't bonded",
+      "hf:14: error: overlap: H1 (line 14) and H2 (line 15) are 0.100 Å apart, "
+        + "and a bond between them is usually 0.620 Å",
     ]
   })
 }

@@ -29,6 +29,9 @@ pub fn check_job(job: Job, known: Table) -> List<Finding> {
   claim if not has_error(result) { is_safe(molecule, job.options) }
   claim if not has_error(result) { molecule.size == job.atoms.size }
 
+  // Unless warnings are allowed, atoms that nearly touch in a job that passes have a proper bond.
+  claim if result.is_empty() { shapes.has_room(molecule, job.options.unit) }
+
   // Every finding is true, so a possible count isn't refused, and a suggested unit fits.
   claim every finding in result { rules.is_true(finding, job, molecule, known) }
 

@@ -208,3 +208,58 @@ test "a length that's exactly at a limit survives a rotation that's rounded to f
   expect findings_for("charge=0 unpaired=0", "H {first}\nH {second}")
     == findings_for("charge=0 unpaired=0", "H 0 0 0\nH 0 0 {length}")
 }
+
+// Two of one molecule, each turned at random, with their first atoms up to 4 Å apart.
+fn random_dimer(edit rng: Rng, molecule: [Site]) -> Sample {
+  var sites = List<Site>()
+  for height in [0.0, 4.0 * rng.float()] {
+    [w, x, y, z] = [rng.between(1, 99), rng.below(99), rng.below(99) - 49, rng.below(99) - 49]
+    scale = F64(w * w + x * x + y * y + z * z)
+    for site in molecule {
+      var place = [0.0, 0.0, height]
+      for axis, row in rotation(w, x, y, z) {
+        for from in 0..3 { place[axis] += F64(row[from]) * site.place[from] / scale }
+      }
+
+      sites.push(Site { kind: site.kind, place })
+    }
+  }
+
+  Sample { sites, declared: :angstrom, fragments: 2 }
+}
+
+// The least distance from an atom of one molecule to an atom of the other.
+fn gap_in(dimer: Sample) -> F64 {
+  half = dimer.sites.size / 2
+  var gap = F64.infinity()
+  for one in dimer.sites[..half] {
+    for other in dimer.sites[half..] { gap = min(gap, distance(one.place, other.place)) }
+  }
+
+  gap
+}
+
+const methane: List<Site> = [
+  Site { kind: :carbon, place: [0.0, 0.0, 0.0] },
+  Site { kind: :hydrogen, place: [0.629, 0.629, 0.629] },
+  Site { kind: :hydrogen, place: [0.629, -0.629, -0.629] },
+  Site { kind: :hydrogen, place: [-0.629, 0.629, -0.629] },
+  Site { kind: :hydrogen, place: [-0.629, -0.629, 0.629] },
+]
+
+test "two molecules fail when they're pushed into each other, and pass when they're well apart" {
+  var rng = random.new(1), pushed = 0, apart = 0
+  for _ in 0..2000 {
+    dimer = random_dimer(edit rng, methane)
+    passes = dimer.findings(written).is_empty()
+    if gap_in(dimer) < 1.1995 {
+      expect not passes
+      pushed += 1
+    } else if gap_in(dimer) > 2.0 {
+      expect passes
+      apart += 1
+    }
+  }
+
+  expect pushed >= 100 and apart >= 100
+}

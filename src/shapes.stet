@@ -166,3 +166,13 @@ pub proof fn one_molecule_has_no_lone_atom(atoms: [Atom], unit: Unit) {
     fragments.lone_atom_is_a_fragment(atoms, at, unit)
   }
 }
+
+// Whether every two atoms have a plausible bond, or are at least 1.200 Å apart.
+pub spec fn has_room(atoms: [Atom], unit: Unit) -> Bool {
+  every second in 0..atoms.size {
+    every first in 0..second {
+      contact_of(atoms[first], atoms[second], unit) == :bond
+        or length_between(atoms[first], atoms[second], unit) >= 1200
+    }
+  }
+}

@@ -15,10 +15,9 @@
   hide a mistake. Na+ on water is one fragment, so with `fragments=2` it passes with a hydrogen 7 Å
   adrift, and water in bohr passes as three atoms with `fragments=3`. A job could name each
   fragment's atoms instead. An exact count wouldn't catch either of those.
-- **Is it a collision when atoms that shouldn't be bonded are too close?** The table has only
-  covalent radii, so it isn't. With `fragments=2`, two waters pass with their oxygens 1.0 Å apart,
-  and two HF with their hydrogens 0.82 Å apart. An exact count of fragments would catch the first,
-  and van der Waals radii in the table the second.
+- **Is it a collision when two molecules are close enough to bond?** The table has only
+  covalent radii, so it isn't. With `fragments=2`, two waters pass with their oxygens 1.0 Å apart.
+  An exact count of fragments would catch that.
 - **Should a chemist be able to overrule a mix-up?** Unusual bonds get a wrong suggestion, which is
   an error. H2+ at its real 1.057 Å is said to be in bohr, unless it has `fragments=2`. Cr2 at its
   real length, in bohr, is said to be in angstroms, and no option passes it.
@@ -39,11 +38,12 @@
 ## Rules that must always hold
 1. A job never passes unless its electron count minus its unpaired electrons is even and not
    negative, and a count that's possible is never refused.
-2. A job with colliding atoms never passes.
+2. A job with overlapping atoms never passes.
 3. Moving or rotating the whole molecule never changes a verdict.
 4. Another unit is suggested only when it makes the bond lengths plausible throughout.
 5. A finding names the right atoms and their input lines.
 6. A job that couldn't be read or checked in full is never called fine.
+7. Without `--allow-warnings`, a job never passes with two unbonded atoms closer than 1.200 Å.
 
 ## Other rules
 - Coordinates run from -1e8 to 1e8, may have an E or D exponent, and are never rounded. One with a
@@ -54,7 +54,10 @@
 - A file with a mistake in its format has its first mistake reported, and none of its jobs checked.
   The other files are still checked.
 - If a job has an unknown element, its settings are checked, but not its electrons or its geometry.
-- Every overlapping atom is named, but not every pair, and such an atom's own bonds aren't judged.
+- Every overlapping atom is named, but not every pair, and such an atom's own bonds and close
+  contacts aren't judged.
+- A close contact is reported once, on its earlier atom's line, after that line's other findings
+  about the geometry.
 - Of two fragments with as many atoms, the later in the file is the stray one.
 - In the table, atomic numbers run from 1 to 118, and radii from 0.1 to 5 Å with at most 3 decimals.
   An element comes before any setting that names it, and nothing may be listed twice.

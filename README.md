@@ -51,7 +51,8 @@ An atom is an element's symbol or atomic number, and three coordinates. Case doe
 
 ## What it finds
 Two atoms are bonded if they're no farther apart than 130% of the sum of their radii. An atom
-is well bonded if it has a bond, and no overlap, short bond or excess of bonds.
+is well bonded if it has a bond, and no overlap, short bond or excess of bonds. The *four flaws*
+are overlaps, short bonds, overbonded atoms and stray fragments.
 
 | Finding | When | |
 |-|-|-|
@@ -60,7 +61,8 @@ is well bonded if it has a bond, and no overlap, short bond or excess of bonds.
 | short bond | They're closer than 70% of it. | warning |
 | overbonded atom | An atom has more bonds than the table allows. | warning |
 | stray fragment | There are more fragments than `fragments` says. The smallest are named. | error |
-| unit mix-up | The geometry has one of the four flaws above, and in another unit it has none of them, and more than twice as many well-bonded atoms. This replaces those findings. | error |
+| close contact | Two atoms that aren't bonded are closer than 1.200 Å, in one fragment or in two. | warning |
+| unit mix-up | The geometry has one of the four flaws, and in another unit it has none of them, and more than twice as many well-bonded atoms. This replaces the other findings about the geometry. | error |
 | unavailable setting | It isn't in the table, doesn't cover an atom, or needs a closed shell. | error |
 | an unknown element | It isn't in the table. | error |
 
@@ -68,12 +70,16 @@ is well bonded if it has a bond, and no overlap, short bond or excess of bonds.
 These are proved, for a job and a table as they were read. src/rules.stet and src/shapes.stet define
 the terms, and most of the claims are on `check_job` in src/checks.stet.
 - **The verdict.** A job passes exactly when its elements are known, its electron count is possible,
-  its settings are available, and its geometry has none of the four flaws. `--allow-warnings` lets
-  off only short bonds and overbonded atoms, and only if there's no unit mix-up.
+  its settings are available, and its geometry has none of the four flaws and no close contact.
+  `--allow-warnings` lets off only short bonds, overbonded atoms and close contacts, and only if
+  there's no unit mix-up.
+- **Room.** Without `--allow-warnings`, every two atoms in a job that passes have a plausible bond,
+  or are at least 1.200 Å apart.
 - **Electrons.** If the elements are known, the count is reported exactly when the electrons minus
   the unpaired ones are odd or negative.
-- **Lengths.** Two atoms count as overlapping, too close, bonded or apart by exactly the limits
-  above, with their exact distance rounded once, to 0.001 Å. Two in the same place always overlap.
+- **Lengths.** Two atoms count as overlapping, too close, bonded, in close contact or apart by
+  exactly the limits above, with their exact distance rounded once, to 0.001 Å. Two in the same
+  place always overlap.
 - **Motion.** Moving, rotating or mirroring a whole job, exactly, changes neither its verdict nor
   whether a unit is suggested. That every word of the report stays the same is only tested. A
   rotation that rounds the coordinates can still tip a length that's on the very edge of a limit

@@ -67,7 +67,10 @@ pub fn check_job(job: Job, known: Table) -> List<Finding> {
   // With an atom left out, the molecule's checks would report things that aren't so.
   unknown = unknown_atoms(job, known)
   found = if unknown.is_empty() { check_molecule(atoms, job.options) } else { unknown }
-  (found + calculation.problems(atoms, job.options, known)).sorted_by(finding => finding.line())
+  prove every finding in found { rules.is_true(finding, job, atoms, known) }
+  problems = calculation.problems(atoms, job.options, known)
+  prove every finding in problems { rules.is_true(finding, job, atoms, known) }
+  (found + problems).sorted_by(finding => finding.line())
 }
 
 pub fn passes(findings: [Finding], allows_warnings: Bool) -> Bool {
@@ -172,7 +175,7 @@ fn check_molecule(atoms: [Atom], options: Options) -> List<Finding> {
   check_electrons(atoms, options) + check_geometry(atoms, options)
 }
 
-// A mix-up stands in for the flaws, since it explains them all.
+// A mix-up stands in for the other findings, since it explains them all.
 fn check_geometry(atoms: [Atom], options: Options) -> List<Finding> {
   claim result.is_empty() == has_passing_shape(atoms, options, false)
   claim has_error(result) == not has_passing_shape(atoms, options, true)
@@ -180,11 +183,13 @@ fn check_geometry(atoms: [Atom], options: Options) -> List<Finding> {
   claim not has_bad_count(result)
   claim every finding in result { rules.is_true_of_molecule(finding, atoms, options) }
 
-  flaws = geometry.flaws(atoms, options.unit, options.max_fragments)
-  if flaws.is_empty() { return [] }
+  survey = geometry.survey(atoms, options.unit, options.max_fragments)
+  if not survey.flaws.is_empty()
+      and mixups.suggest(atoms, options.unit, options.max_fragments) is some(mixup) {
+    return [:unit_mixup(options.line, mixup)]
+  }
 
-  mixup = mixups.suggest(atoms, options.unit, options.max_fragments) else return flaws
-  [:unit_mixup(options.line, mixup)]
+  survey.flaws + survey.close_contacts
 }
 
 fn check_electrons(atoms: [Atom], options: Options) -> List<Finding> {

@@ -4,7 +4,8 @@ import ./points
 import ./units { Length, Unit }
 
 // A short bond is still a bond. An overlap holds two atoms together too, but no molecule has one.
-pub type Contact = overlap | short_bond | bond | apart
+// A close contact holds nothing together.
+pub type Contact = overlap | short_bond | bond | close_contact | apart
 
 // Limits on a length, in percent of the usual one. Triple bonds such as N2's are at about 77, the
 // shortest between metals at 62, and F2's long bond at 124.
@@ -12,12 +13,16 @@ const overlap_below = 60
 const short_below = 70
 const bond_up_to = 130
 
+// Atoms that aren't bonded should be at least this far apart, whatever their radii.
+const close_below: Length = 1200
+
 pub fn usual_length(a: Atom, b: Atom) -> Length { a.element.radius + b.element.radius }
 
 pub spec fn contact_at(length: Int, radii: Int) -> Contact {
   if 10 * length < 6 * radii { return :overlap }
   if 10 * length < 7 * radii { return :short_bond }
-  if 10 * length <= 13 * radii { :bond } else { :apart }
+  if 10 * length <= 13 * radii { return :bond }
+  if length < 1200 { :close_contact } else { :apart }
 }
 
 // In thousandths of an angstrom.
@@ -44,9 +49,14 @@ pub fn contact(a: Atom, b: Atom, unit: Unit) -> Contact {
   p = a.position
   q = b.position
   usual = usual_length(a, b)
-  if not unit.is_within(p, q, usual * bond_up_to / 100) { return :apart }
+  longest_bond = usual * bond_up_to / 100
+
+  // Nearly every pair is apart, so one comparison settles that.
+  reach = max(longest_bond, close_below - 1)
+  if not unit.is_within(p, q, reach) { return :apart }
   if unit.is_within(p, q, (usual * overlap_below - 1) / 100) { return :overlap }
-  if unit.is_within(p, q, (usual * short_below - 1) / 100) { :short_bond } else { :bond }
+  if unit.is_within(p, q, (usual * short_below - 1) / 100) { return :short_bond }
+  if longest_bond == reach or unit.is_within(p, q, longest_bond) { :bond } else { :close_contact }
 }
 
 // Moving or rotating two atoms together doesn't change their contact.
@@ -70,22 +80,36 @@ pub spec fn touches(atoms: [Atom], at: Int, other: Int, unit: Unit) -> Bool {
   0 <= at < atoms.size
     and 0 <= other < atoms.size
     and other != at
-    and contact_of(atoms[at], atoms[other], unit) != :apart
+    and contact_of(atoms[at], atoms[other], unit) is :overlap | :short_bond | :bond
 }
 
-// The indexes of the other atoms that aren't apart from this one.
+// The indexes of the other atoms that are bonded to this one, or overlap it.
 pub spec fn neighbors_of(atoms: [Atom], at: Int, unit: Unit) -> [Int] {
   range_list(0, atoms.size).filter(other => touches(atoms, at, other, unit))
 }
 
-pub fn neighbors(atoms: [Atom], at: Size, unit: Unit) -> List<Int> {
+// Returns the indexes of an atom's neighbors, and of the earlier atoms in close contact with it.
+pub fn surroundings(atoms: [Atom], at: Size, unit: Unit) -> (List<Int>, List<Int>) {
   require at < atoms.size
-  claim result == neighbors_of(atoms, at, unit)
-
-  var near = List<Int>()
-  for other, atom in atoms {
-    if other != at and contact(atoms[at], atom, unit) != :apart { near.push(other) }
+  claim result.0 == neighbors_of(atoms, at, unit)
+  claim every other in result.1 { is_close_before(atoms, at, other, unit) }
+  claim every other in 0..at {
+    if is_close_before(atoms, at, other, unit) { result.1.has(other) }
   }
 
-  near
+  var near = List<Int>(), close = List<Int>()
+  for other, atom in atoms {
+    if other == at { continue }
+    match contact(atoms[at], atom, unit) {
+      :overlap | :short_bond | :bond => near.push(other)
+      :close_contact => if other < at { close.push(other) }
+      :apart => {}
+    }
+  }
+
+  (near, close)
+}
+
+pub spec fn is_close_before(atoms: [Atom], at: Int, other: Int, unit: Unit) -> Bool {
+  0 <= other < at < atoms.size and contact_of(atoms[other], atoms[at], unit) == :close_contact
 }

@@ -9,6 +9,7 @@ pub type Finding =
   | impossible_electrons(Electrons)
   | overlap(Pair)
   | short_bond(Pair)
+  | close_contact(Pair)
   | overbonded(Overbonded)
   | stray_fragment(Stray)
   | unit_mixup(line: Int, Mixup)
@@ -40,8 +41,8 @@ pub data Mixup {
   suggested_length: Length,
 }
 
-// Some real molecules get a warning, as diborane does for its bridging hydrogens. A stray fragment
-// is an error, because a job that's meant to have several fragments can say so.
+// Some real molecules get a warning, as diborane does for its bridging hydrogens, and H2+ for its
+// long bond. A stray fragment is an error, because a job that's meant to have several can say so.
 pub type Severity = error | warning
 
 pub fn Finding.severity(self) -> Severity {
@@ -49,7 +50,7 @@ pub fn Finding.severity(self) -> Severity {
     :unknown_element(_) | :impossible_electrons(_) => :error
     :overlap(_) | :stray_fragment(_) | :unit_mixup(_, _) => :error
     :unavailable_setting(_, _, _) | :needs_closed_shell(_, _) | :uncovered_atoms(_, _) => :error
-    :short_bond(_) | :overbonded(_) => :warning
+    :short_bond(_) | :close_contact(_) | :overbonded(_) => :warning
   }
 }
 
@@ -62,7 +63,7 @@ pub fn Finding.line(self) -> Int {
   match self {
     :unknown_element(atom) => atom.line
     :impossible_electrons(found) => found.line
-    :overlap(pair) | :short_bond(pair) => pair.first.line
+    :overlap(pair) | :short_bond(pair) | :close_contact(pair) => pair.first.line
     :overbonded(found) => found.atom.line
     :stray_fragment(stray) => stray.atoms[0].line
     :unit_mixup(line, _) | :unavailable_setting(line, _, _) | :needs_closed_shell(line, _) => line
@@ -77,6 +78,7 @@ pub fn Finding.message(self) -> Text {
     :impossible_electrons(found) => "impossible electron count: {found.explanation()}"
     :overlap(pair) => "overlap: {pair.explanation()}"
     :short_bond(pair) => "short bond: {pair.explanation()}"
+    :close_contact(pair) => "close contact: {pair.separation()}, and aren't bonded"
     :overbonded(found) => "overbonded atom: {found.explanation()}"
     :stray_fragment(stray) => "stray fragment: {stray.explanation()}"
     :unit_mixup(_, mixup) => "unit mix-up: {mixup.explanation()}"
@@ -100,9 +102,10 @@ fn Electrons.explanation(self) -> Text {
   }
 }
 
+fn Pair.separation(self) -> Text { "{@first} and {@second} are {in_angstroms(@length)} apart" }
+
 fn Pair.explanation(self) -> Text {
-  "{@first} and {@second} are {in_angstroms(@length)} apart, "
-    + "and a bond between them is usually {in_angstroms(@usual)}"
+  "{@separation()}, and a bond between them is usually {in_angstroms(@usual)}"
 }
 
 fn Overbonded.explanation(self) -> Text {

@@ -70,13 +70,12 @@ pub fn Grouping.new(atoms: [Atom]) -> Grouping {
   Grouping { firsts: List.filled_by(atoms.size, at => Size(at)) }
 }
 
-// Joins an atom to its neighbors, and returns them.
-pub fn Grouping.visit(edit self, atoms: [Atom], at: Size, unit: Unit) -> List<Int> {
+// Joins an atom to its neighbors.
+pub fn Grouping.visit(edit self, atoms: [Atom], at: Size, near: [Int], unit: Unit) {
   proved require at < atoms.size, @has_visited(atoms, at, unit)
-  claim result == contacts.neighbors_of(atoms, at, unit)
+  proved require near == contacts.neighbors_of(atoms, at, unit)
   claim @has_visited(atoms, at + 1, unit)
 
-  near = contacts.neighbors(atoms, at, unit)
   for done, other in near {
     invariant (old self).fits_in(@firsts)
     invariant every i in 0..done { @firsts[near[i]] == @firsts[at] }
@@ -87,8 +86,6 @@ pub fn Grouping.visit(edit self, atoms: [Atom], at: Size, unit: Unit) -> List<In
   prove every b in 0..atoms.size {
     if touches(atoms, at, b, unit) { near.has(b) }
   }
-
-  near
 }
 
 // It takes a pass over the atoms, but only when it leaves one fragment fewer.

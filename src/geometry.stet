@@ -6,12 +6,20 @@ import ./fragments { Grouping, fragments_of }
 import ./shapes { has_flaw }
 import ./units { Unit }
 
-pub fn flaws(atoms: [Atom], unit: Unit, max_fragments: Size) -> List<Finding> {
-  claim result.is_empty() == shapes.is_sound(atoms, unit, max_fragments)
-  claim has_error(result) == shapes.is_broken(atoms, unit, max_fragments)
-  claim every finding in result { has_flaw(atoms, finding, unit, max_fragments) }
+// The flaws are overlaps, short bonds, overbonded atoms and stray fragments. They're kept apart
+// because only they have a say in whether another unit is suggested.
+pub data Survey { flaws: List<Finding>, close_contacts: List<Finding> }
 
-  (near_flaws, fragments) = compare_pairs(atoms, unit)
+pub fn survey(atoms: [Atom], unit: Unit, max_fragments: Size) -> Survey {
+  claim result.flaws.is_empty() == shapes.is_sound(atoms, unit, max_fragments)
+  claim has_error(result.flaws) == shapes.is_broken(atoms, unit, max_fragments)
+  claim every finding in result.flaws { has_flaw(atoms, finding, unit, max_fragments) }
+  claim every finding in result.close_contacts { shapes.has_close_contact(atoms, finding, unit) }
+  claim if result.flaws.is_empty() {
+    result.close_contacts.is_empty() == not shapes.has_contact(atoms, :close_contact, unit)
+  }
+
+  (near_flaws, close_contacts, fragments) = compare_pairs(atoms, unit)
   stray_flaws = strays(atoms, fragments, max_fragments)
   found = near_flaws + stray_flaws
   prove every finding in found {
@@ -21,22 +29,27 @@ pub fn flaws(atoms: [Atom], unit: Unit, max_fragments: Size) -> List<Finding> {
     shapes.flaws_are_real(atoms, finding, unit, max_fragments)
   }
 
-  found
+  Survey { flaws: found, close_contacts }
 }
 
-// Returns the flaws between neighbors, and the fragments. Every pair is compared, but bonds are
-// kept for only one atom at a time, since a geometry that's far too small bonds everything to
-// everything.
-fn compare_pairs(atoms: [Atom], unit: Unit) -> (List<Finding>, List<List<Int>>) {
-  claim result.1 == fragments_of(atoms, unit)
+// Returns the flaws between neighbors, the close contacts and the fragments. Every pair is
+// compared, but bonds are kept for only one atom at a time, since a geometry that's far too small
+// bonds everything to everything.
+fn compare_pairs(atoms: [Atom], unit: Unit) -> (List<Finding>, List<Finding>, List<List<Int>>) {
+  claim result.2 == fragments_of(atoms, unit)
   claim every finding in result.0 { shapes.has_near_flaw(atoms, finding, unit) }
   claim if shapes.has_contact(atoms, :overlap, unit) { has_error(result.0) }
   claim if result.0.is_empty() {
     not shapes.has_contact(atoms, :short_bond, unit) and not shapes.has_overbonded(atoms, unit)
   }
 
-  var found = List<Finding>(), is_overlapping = List.filled(atoms.size, false)
-  var grouping = Grouping(atoms)
+  claim every finding in result.1 { shapes.has_close_contact(atoms, finding, unit) }
+  claim if result.0.is_empty() and result.1.is_empty() {
+    not shapes.has_contact(atoms, :close_contact, unit)
+  }
+
+  var found = List<Finding>(), close_contacts = List<Finding>()
+  var is_overlapping = List.filled(atoms.size, false), grouping = Grouping(atoms)
   for at, atom in atoms {
     // The fragments are built in the same pass, so that no pair has to be measured again.
     invariant grouping.has_visited(atoms, at, unit)
@@ -56,12 +69,20 @@ fn compare_pairs(atoms: [Atom], unit: Unit) -> (List<Finding>, List<List<Int>>) 
       every i in 0..at { is_plausible_at(atoms, i, unit) }
     }
 
-    near = grouping.visit(atoms, at, unit)
-    prove every other in 0..at {
-      if contact_of(atom, atoms[other], unit) != :apart { near.has(other) }
+    invariant every finding in close_contacts { shapes.has_close_contact(atoms, finding, unit) }
+    invariant if found.is_empty() and close_contacts.is_empty() {
+      every i in 0..at {
+        every j in 0..i { contact_of(atoms[j], atoms[i], unit) != :close_contact }
+      }
     }
 
-    // Each colliding atom is named, but not each of its pairs, and its bonds aren't judged.
+    (near, close) = contacts.surroundings(atoms, at, unit)
+    grouping.visit(atoms, at, near, unit)
+    prove every other in 0..at {
+      if contacts.touches(atoms, at, other, unit) { near.has(other) }
+    }
+
+    // Each colliding atom is named, but not each of its pairs, and isn't judged any further.
     if near.first_where(other => contact(atom, atoms[other], unit) == :overlap) is some(other) {
       if not is_overlapping[at] { found.push(:overlap(pair(atoms, at, other, unit))) }
       is_overlapping[at] = true
@@ -74,6 +95,7 @@ fn compare_pairs(atoms: [Atom], unit: Unit) -> (List<Finding>, List<List<Int>>) 
     }
 
     prove every other in 0..at { contact_of(atoms[other], atom, unit) != :overlap }
+    close_contacts.append(close_pairs(atoms, at, close, is_overlapping, unit))
     found.append(bond_flaws(atoms, at, near, is_overlapping, unit))
     prove if found.is_empty() {
       every other in 0..at { contact_of(atoms[other], atom, unit) != :short_bond }
@@ -82,7 +104,7 @@ fn compare_pairs(atoms: [Atom], unit: Unit) -> (List<Finding>, List<List<Int>>) 
     prove if found.is_empty() { is_plausible_at(atoms, at, unit) }
   }
 
-  (found, grouping.fragments())
+  (found, close_contacts, grouping.fragments())
 }
 
 spec fn is_plausible_at(atoms: [Atom], at: Int, unit: Unit) -> Bool {
@@ -122,6 +144,27 @@ fn bond_flaws(
   if near.size > max_bonds {
     overbonded = Overbonded { atom: atom.label, neighbors: labels(atoms, near), max_bonds }
     found.push(:overbonded(overbonded))
+  }
+
+  found
+}
+
+fn close_pairs(
+  atoms: [Atom],
+  at: Size,
+  close: [Int],
+  is_overlapping: [Bool],
+  unit: Unit,
+) -> List<Finding> {
+  proved require every other in close { contacts.is_close_before(atoms, at, other, unit) }
+  claim every finding in result { shapes.has_close_contact(atoms, finding, unit) }
+  claim if result.is_empty() {
+    every other in close { is_overlapping[other] }
+  }
+
+  var found = List<Finding>()
+  for other in close {
+    if not is_overlapping[other] { found.push(:close_contact(pair(atoms, at, other, unit))) }
   }
 
   found

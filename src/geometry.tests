@@ -5,6 +5,12 @@ const neutral = "charge=0 unpaired=0"
 
 fn hydrogen(length: Str) -> List<Text> { findings_for(neutral, "H 0 0 0\nH 0 0 {length}") }
 
+fn close_hydrogens(length: Str) -> Text {
+  "3: close contact: H1 (line 3) and H2 (line 4) are {length} Å apart, and aren't bonded"
+}
+
+const stray_hydrogen = "4: stray fragment: nothing else is bonded to H2 (line 4), and the job has 2 fragments where fragments=1 is expected"
+
 test "the limits for an overlap and a short bond are exact" {
   usual = "and a bond between them is usually 0.620 Å"
   expect hydrogen(each("0.371", "0.37149"))
@@ -39,10 +45,32 @@ test "a job is measured in the unit that it declares" {
 
 test "the limit for a bond is exact, and of two equal fragments the later one is stray" {
   expect hydrogen(each("0.806", "0.80649")) == []
-  expect hydrogen(each("0.8065", "100000000")) == [
-    "4: stray fragment: nothing else is bonded to H2 (line 4), "
-      + "and the job has 2 fragments where fragments=1 is expected",
+  expect hydrogen("0.8065") == [close_hydrogens("0.807"), stray_hydrogen]
+  expect hydrogen("100000000") == [stray_hydrogen]
+}
+
+test "the limit for a close contact is exact" {
+  apart = "{neutral} fragments=2"
+  close = close_hydrogens("1.199")
+  expect findings_for(apart, "H 0 0 0\nH 0 0 {each("1.199", "1.19949")}") == [close]
+  expect findings_for(apart, "H 0 0 0\nH 0 0 {each("1.1995", "1.2")}") == []
+  expect findings_for("{apart} units=pm", "H 0 0 0\nH 0 0 119.9") == [close]
+}
+
+test "each close pair is reported once, on its earlier atom's line" {
+  found = findings_for("{neutral} fragments=3", "He 0 0 0\nHe 1 0 0\nNe 0.5 1.03 0")
+  expect found == [
+    "3: close contact: He1 (line 3) and He2 (line 4) are 1.000 Å apart, and aren't bonded",
+    "3: close contact: He1 (line 3) and Ne3 (line 5) are 1.145 Å apart, and aren't bonded",
+    "4: close contact: He2 (line 4) and Ne3 (line 5) are 1.145 Å apart, and aren't bonded",
   ]
+}
+
+test "an atom that overlaps has no close contacts, wherever its partner is in the file" {
+  places = each([0, 1, 10], [0, 10, 1], [1, 0, 10], [1, 10, 0], [10, 0, 1], [10, 1, 0])
+  atoms = places.map(place => "H 0 0 {place}e-1").join("\n")
+  found = findings_for("charge=0 unpaired=1 fragments=2", atoms)
+  expect found.size == 1 and found[0].contains("overlap")
 }
 
 test "the smaller fragment is the stray one, wherever it is in the file" {

@@ -19,7 +19,7 @@ pub fn suggest(atoms: [Atom], declared: Unit, max_fragments: Size) -> Mixup? {
   for unit in Unit.all {
     if unit == declared { continue }
     (first, second) = first_bond_if_none_is_short(atoms, unit) else continue
-    if not geometry.flaws(atoms, unit, max_fragments).is_empty() { continue }
+    if not geometry.survey(atoms, unit, max_fragments).flaws.is_empty() { continue }
 
     // If the job may have several fragments, a unit can fit by making a bond of one collision and
     // pulling the rest apart. Those two atoms mustn't outweigh even one that's fine as it is.
@@ -62,7 +62,7 @@ fn first_bond_if_none_is_short(atoms: [Atom], unit: Unit) -> (Size, Size)? {
       match contact(atoms[first], atoms[second], unit) {
         :overlap | :short_bond => return none
         :bond => if bond is none { bond = (first, second) }
-        :apart => {}
+        :close_contact | :apart => {}
       }
     }
   }
@@ -96,7 +96,7 @@ fn is_well_bonded(atoms: [Atom], at: Size, unit: Unit) -> Bool {
     match contact(atoms[at], atom, unit) {
       :overlap | :short_bond => return false
       :bond => bonds += 1
-      :apart => {}
+      :close_contact | :apart => {}
     }
   }
 

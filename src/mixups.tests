@@ -114,3 +114,16 @@ test "a mix-up is found in a molecule that has unbonded atoms beside it" {
   found = findings_for(options, written_in(real, atoms))
   expect found.any(text => text.contains("plausible with units={real.name}:")) == (real != declared)
 }
+
+test "a close contact neither prompts a suggestion nor prevents one" {
+  long_hydrogen = "H 0 0 0\nH 0 0 1.057"  // This would be a good bond in bohr.
+  expect findings_for("charge=1 unpaired=1 fragments=2", long_hydrogen)
+    == ["3: close contact: H1 (line 3) and H2 (line 4) are 1.057 Å apart, and aren't bonded"]
+  expect findings_for("charge=1 unpaired=1", long_hydrogen) == [
+    "2: unit mix-up: the coordinates are read as angstrom, but every bond is plausible with "
+      + "units=bohr: H1 (line 3) and H2 (line 4) would be 0.559 Å apart, not 1.057 Å",
+  ]
+
+  bent_water = "O 0 0 0\nH 0 0.443 0.852\nH 0 -0.443 0.852"
+  expect has_suggestion(neutral, written_in(:bohr, bent_water))
+}

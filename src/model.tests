@@ -54,13 +54,17 @@ fn Sample.findings(self, write: fn([F64; 3]) -> Text) -> List<Text> {
 
 fn written(place: [F64; 3]) -> Text { place.map(x => x.to_fixed(10)).join(" ") }
 
+// In thousandths of an angstrom.
+fn Sample.length(self, at: Int, other: Int, scale: Scale) -> F64 {
+  (distance(@sites[other].place, @sites[at].place) * scale.angstroms * 1000.0).round()
+}
+
 // The atoms, other than this one, whose distance from it passes the test, in percent of the radii.
 fn Sample.around(self, at: Int, scale: Scale, passes: fn(F64) -> Bool) -> List<Int> {
   var found = List<Int>()
   for other, site in @sites {
-    length = (distance(site.place, @sites[at].place) * scale.angstroms * 1000.0).round()
     radii = ((site.kind.radius + @sites[at].kind.radius) * 1000.0).round()
-    if other != at and passes(100.0 * length / radii) { found.push(other) }
+    if other != at and passes(100.0 * @length(at, other, scale) / radii) { found.push(other) }
   }
 
   found
@@ -106,6 +110,20 @@ fn Sample.model_flaws(self, scale: Scale) -> Set<(Text, List<Int>)> {
   flaws
 }
 
+fn Sample.model_close_contacts(self) -> Set<(Text, List<Int>)> {
+  var found = Set<(Text, List<Int>)>()
+  for at in 0..@sites.size {
+    for other in @around(at, @declared, p => p > 130.0) {
+      collides = [at, other].any(one => @around(one, @declared, p => p < 60.0).size > 0)
+      if at < other and @length(at, other, @declared) < 1200.0 and not collides {
+        found.add(("close contact", [at + 3, other + 3]))
+      }
+    }
+  }
+
+  found
+}
+
 fn Sample.well_bonded(self, scale: Scale) -> Int {
   var count = 0
   for at, site in @sites {
@@ -125,7 +143,11 @@ fn Sample.model(self) -> Set<(Text, List<Int>)> {
     if is_better and @model_flaws(scale).is_empty() { fitting.add(("units={scale.name}", [])) }
   }
 
-  if flaws.is_empty() or fitting.is_empty() { flaws } else { fitting }
+  if flaws.is_empty() or fitting.is_empty() {
+    flaws.union(@model_close_contacts())
+  } else {
+    fitting
+  }
 }
 
 // Puts the program's messages in the model's form.
@@ -156,8 +178,8 @@ test "the findings and their lines match the model" {
     for flaw in expected { seen.increment(flaw.0) }
   }
 
-  // The four flaws, the four suggestions and a fine job have all come up often.
-  expect seen.count((_, times) => times >= 20) == 9
+  // The five findings, the four suggestions and a fine job have all come up often.
+  expect seen.count((_, times) => times >= 20) == 10
 }
 
 // The rotation of a whole-number quaternion, times the square of the quaternion's length.
@@ -200,13 +222,14 @@ test "a length that's exactly at a limit survives a rotation that's rounded to f
   tilt: u16,
   swing: u16,
 ) {
-  length = each(0.371, 0.372, 0.433, 0.434, 0.806, 0.807)
+  length = each(0.371, 0.372, 0.433, 0.434, 0.806, 0.807, 1.199, 1.2)
+  options = "charge=0 unpaired=0 fragments={if length < 1.0 { 1 } else { 2 }}"
   (a, b) = (F64(tilt), F64(swing))
   way = [a.sin() * b.cos(), a.sin() * b.sin(), a.cos()]
   first = way.map(part => (a + part * 0.3).to_fixed(5)).join(" ")
   second = way.map(part => (a + part * (0.3 + length)).to_fixed(5)).join(" ")
-  expect findings_for("charge=0 unpaired=0", "H {first}\nH {second}")
-    == findings_for("charge=0 unpaired=0", "H 0 0 0\nH 0 0 {length}")
+  expect findings_for(options, "H {first}\nH {second}")
+    == findings_for(options, "H 0 0 0\nH 0 0 {length}")
 }
 
 // Two of one molecule, each turned at random, with their first atoms up to 4 Å apart.

@@ -30,6 +30,7 @@ pub spec fn has_possible_electrons(atoms: [Atom], options: Options) -> Bool {
 pub spec fn has_passing_shape(atoms: [Atom], options: Options, allows_warnings: Bool) -> Bool {
   if not allows_warnings {
     return shapes.is_sound(atoms, options.unit, options.max_fragments)
+      and not shapes.has_contact(atoms, :close_contact, options.unit)
   }
 
   not shapes.is_broken(atoms, options.unit, options.max_fragments)
@@ -65,6 +66,7 @@ pub spec fn is_true_of_molecule(finding: Finding, atoms: [Atom], options: Option
     :unit_mixup(line, mixup) => line == options.line
       and is_mixed_up(atoms, options)
       and shapes.has_mixup(atoms, mixup, options.unit, options.max_fragments)
+    :close_contact(_) => shapes.has_close_contact(atoms, finding, options.unit)
     else => shapes.has_flaw(atoms, finding, options.unit, options.max_fragments)
   }
 }

@@ -99,6 +99,10 @@ pub spec fn has_near_flaw(atoms: [Atom], finding: Finding, unit: Unit) -> Bool {
   }
 }
 
+pub spec fn has_close_contact(atoms: [Atom], finding: Finding, unit: Unit) -> Bool {
+  finding is :close_contact(pair) and has_pair(atoms, pair, :close_contact, unit)
+}
+
 pub spec fn has_pair(atoms: [Atom], pair: Pair, contact: Contact, unit: Unit) -> Bool {
   any second in 0..atoms.size {
     any first in 0..second {

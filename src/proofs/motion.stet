@@ -39,6 +39,8 @@ spec fn are_judged_alike(atoms: [Atom], moved: [Atom], unit: Unit, max_fragments
   shapes.is_broken(moved, unit, max_fragments) == shapes.is_broken(atoms, unit, max_fragments)
     and shapes.is_sound(moved, unit, max_fragments) == shapes.is_sound(atoms, unit, max_fragments)
     and shapes.fits(moved, unit, max_fragments) == shapes.fits(atoms, unit, max_fragments)
+    and shapes.has_contact(moved, :close_contact, unit)
+      == shapes.has_contact(atoms, :close_contact, unit)
     and shapes.well_bonded_count(moved, unit) == shapes.well_bonded_count(atoms, unit)
 }
 

@@ -43,7 +43,7 @@ pub fn check_job(job: Job, known: Table) -> List<Finding> {
 
   // A chemist who takes the suggestion for a job of one molecule is left with no unbonded atom.
   claim every finding in result {
-    if finding is :unit_mixup(_, mixup) and job.options.max_fragments == 1 {
+    if finding is :unit_mixup(_, mixup) and job.options.fragments.high == 1 {
       shapes.has_no_lone_atom(molecule, mixup.suggested)
     }
   }
@@ -183,9 +183,9 @@ fn check_geometry(atoms: [Atom], options: Options) -> List<Finding> {
   claim not has_bad_count(result)
   claim every finding in result { rules.is_true_of_molecule(finding, atoms, options) }
 
-  survey = geometry.survey(atoms, options.unit, options.max_fragments)
+  survey = geometry.survey(atoms, options.unit, options.fragments)
   if not survey.flaws.is_empty()
-      and mixups.suggest(atoms, options.unit, options.max_fragments) is some(mixup) {
+      and mixups.suggest(atoms, options.unit, options.fragments) is some(mixup) {
     return [:unit_mixup(options.line, mixup)]
   }
 

@@ -1,6 +1,7 @@
 // What can be wrong with a job, and how it's worded.
 import ./atoms { Label }
 import ./electrons
+import ./jobs { FragmentRange }
 import ./tables { Setting }
 import ./units { Length, Unit, in_angstroms }
 
@@ -29,7 +30,7 @@ pub data Electrons {
 pub data Pair { first: Label, second: Label, length: Length, usual: Length }
 
 pub data Overbonded { atom: Label, neighbors: List<Label>, max_bonds: Size }
-pub data Stray { atoms: List<Label>, fragment_count: Size, max_fragments: Int }
+pub data Stray { atoms: List<Label>, fragment_count: Size, expected: FragmentRange }
 
 // Has one of the bonds, as an example.
 pub data Mixup {
@@ -115,7 +116,7 @@ fn Overbonded.explanation(self) -> Text {
 
 fn Stray.explanation(self) -> Text {
   "nothing else is bonded to {listed(@atoms)}, "
-    + "and the job has {@fragment_count} fragments where fragments={@max_fragments} is expected"
+    + "and the job has {@fragment_count} fragments where fragments={@expected} is expected"
 }
 
 fn Mixup.explanation(self) -> Text {

@@ -3,6 +3,7 @@ import ./atoms { Atom, Label }
 import ./contacts { contact, contact_of, neighbors_of }
 import ./findings { Finding, Overbonded, Pair, Stray, has_error }
 import ./fragments { Grouping, fragments_of }
+import ./jobs { FragmentRange }
 import ./shapes { has_flaw }
 import ./units { Unit }
 
@@ -10,23 +11,23 @@ import ./units { Unit }
 // because only they have a say in whether another unit is suggested.
 pub data Survey { flaws: List<Finding>, close_contacts: List<Finding> }
 
-pub fn survey(atoms: [Atom], unit: Unit, max_fragments: Size) -> Survey {
-  claim result.flaws.is_empty() == shapes.is_sound(atoms, unit, max_fragments)
-  claim has_error(result.flaws) == shapes.is_broken(atoms, unit, max_fragments)
-  claim every finding in result.flaws { has_flaw(atoms, finding, unit, max_fragments) }
+pub fn survey(atoms: [Atom], unit: Unit, expected: FragmentRange) -> Survey {
+  claim result.flaws.is_empty() == shapes.is_sound(atoms, unit, expected.high)
+  claim has_error(result.flaws) == shapes.is_broken(atoms, unit, expected.high)
+  claim every finding in result.flaws { has_flaw(atoms, finding, unit, expected) }
   claim every finding in result.close_contacts { shapes.has_close_contact(atoms, finding, unit) }
   claim if result.flaws.is_empty() {
     result.close_contacts.is_empty() == not shapes.has_contact(atoms, :close_contact, unit)
   }
 
   (near_flaws, close_contacts, fragments) = compare_pairs(atoms, unit)
-  stray_flaws = strays(atoms, fragments, max_fragments)
+  stray_flaws = strays(atoms, fragments, expected)
   found = near_flaws + stray_flaws
   prove every finding in found {
-    not shapes.is_sound(atoms, unit, max_fragments)
-      and (finding.severity() == :warning or shapes.is_broken(atoms, unit, max_fragments))
+    not shapes.is_sound(atoms, unit, expected.high)
+      and (finding.severity() == :warning or shapes.is_broken(atoms, unit, expected.high))
   } by {
-    shapes.flaws_are_real(atoms, finding, unit, max_fragments)
+    shapes.flaws_are_real(atoms, finding, unit, expected)
   }
 
   Survey { flaws: found, close_contacts }
@@ -172,24 +173,19 @@ fn close_pairs(
 
 // The largest fragments are taken to be the intended ones. A tie goes to the earlier in the file,
 // and never by position.
-fn strays(atoms: [Atom], fragments: [List<Int>], max_fragments: Size) -> List<Finding> {
-  claim result.is_empty() == (fragments.size <= max_fragments)
+fn strays(atoms: [Atom], fragments: [List<Int>], expected: FragmentRange) -> List<Finding> {
+  claim result.is_empty() == (fragments.size <= expected.high)
   claim every finding in result {
-    finding is :stray_fragment(stray) and any fragment in fragments {
-      shapes.is_stray(atoms, fragment, fragments, stray, max_fragments)
-    }
+    finding is :stray_fragment(stray)
+      and any fragment in fragments { shapes.is_stray(atoms, fragment, fragments, stray, expected) }
   }
 
-  if fragments.size <= max_fragments { return [] }
+  if fragments.size <= expected.high { return [] }
 
   ranked = fragments.sorted_by(fragment => -fragment.size)
   var found = List<Finding>()
-  for rank in max_fragments..ranked.size {
-    stray = Stray {
-      atoms: labels(atoms, ranked[rank]),
-      fragment_count: fragments.size,
-      max_fragments,
-    }
+  for rank in expected.high..ranked.size {
+    stray = Stray { atoms: labels(atoms, ranked[rank]), fragment_count: fragments.size, expected }
 
     proof rank_counts_larger(fragments, ranked, rank)
     found.push(:stray_fragment(stray))

@@ -82,6 +82,14 @@ test "the smaller fragment is the stray one, wherever it is in the file" {
   expect findings_for("{neutral} fragments={each(2, 3)}", atoms) == []
 }
 
+test "fragments beyond a range are stray, and equal ends are shown as one number" {
+  (written, shown) = each(("1-2", "1-2"), ("2-2", "2"))
+  expect findings_for("{neutral} fragments={written}", "He 0 0 0\nHe 0 0 3\nHe 0 0 6") == [
+    "5: stray fragment: nothing else is bonded to He3 (line 5), "
+      + "and the job has 3 fragments where fragments={shown} is expected",
+  ]
+}
+
 test "an overbonded atom is named with its neighbors" {
   square = "C 0 0 0\nH 1.1 0 0\nH -1.1 0 0\nH 0 1.1 0\nH 0 -1.1 0"
   expect findings_for(neutral, square) == []

@@ -8,14 +8,21 @@ import ./units { Unit }
 // An atom as it was written. The table may not know its symbol.
 pub data AtomLine { symbol: Text, line: Int, position: Point }
 
-pub type FragmentCount = Size where it >= 1
+// How many fragments a job should have. Both ends are included.
+pub data FragmentRange { low: Size, high: Size } where 1 <= low <= high
+
+pub FragmentRange is Shown {
+  fn text(self) -> Text {
+    if @low == @high { "{@low}" } else { "{@low}-{@high}" }
+  }
+}
 
 pub data Options {
   line: Int,
   charge: Int,
   unpaired: Size,
   unit: Unit,
-  max_fragments: FragmentCount,
+  fragments: FragmentRange,
   settings: List<Setting>,
 }
 
@@ -120,8 +127,10 @@ fn parse_options(content: Str, line: Int) -> Options {
       else fail mistake(line, "unpaired must be a whole number, 0 or more"),
     unit: Unit.from_name(pairs.get("units") else "angstrom")
       else fail mistake(line, "units must be angstrom, bohr, nm or pm"),
-    max_fragments: parse_fragment_count(pairs.get("fragments") else "1")
-      else fail mistake(line, "fragments must be a whole number, 1 or more"),
+    fragments: parse_fragment_range(pairs.get("fragments") else "1") else fail mistake(
+      line,
+      "fragments must be a whole number, 1 or more, or a range such as 1-2",
+    ),
     settings: pairs.filter_map((kind, name) => {
       if kind is "charge" | "unpaired" | "units" | "fragments" {
         none
@@ -132,7 +141,13 @@ fn parse_options(content: Str, line: Int) -> Options {
   }
 }
 
-fn parse_fragment_count(word: Str) -> FragmentCount? { FragmentCount.of(try parse_count(word)) }
+fn parse_fragment_range(word: Str) -> FragmentRange? {
+  (from, to) = word.cut('-')
+  low = try parse_count(from)
+  high = try parse_count(to else from)
+  if not (1 <= low <= high) { return none }
+  FragmentRange { low, high }
+}
 
 // Returns the KEY=VALUE words, in lower case. The other words are the job's title.
 fn parse_pairs(content: Str, line: Int) -> Map<Text, Text> {

@@ -2,6 +2,7 @@ import ./lines { Mistake }
 import ./samples { point }
 
 const hydroxide = "2\nHydroxide charge=-1 unpaired=0\nO 0 0 0\nH 0 0 0.96\n"
+const bad_fragments = "fragments must be a whole number, 1 or more, or a range such as 1-2"
 
 fn refusal(text: Str) -> Text {
   _ = parse(text) catch e { return "{e.line}: {e.message}" }
@@ -20,7 +21,7 @@ test "a job is read with its line numbers" {
         charge: -1,
         unpaired: 0,
         unit: :angstrom,
-        max_fragments: 1,
+        fragments: FragmentRange { low: 1, high: 1 },
         settings: [],
       },
       atoms: [
@@ -50,7 +51,7 @@ test "options may come in any order and any case" {
       charge: 1,
       unpaired: 2,
       unit: :bohr,
-      max_fragments: 3,
+      fragments: FragmentRange { low: 3, high: 3 },
       settings: [Setting { kind: "basis", name: "6-31g*" }],
     }
 }
@@ -77,11 +78,26 @@ test "an option has to make sense" {
   expect options_refusal("charge=0 unpaired=-1") == "2: unpaired must be a whole number, 0 or more"
   expect options_refusal("charge=0 unpaired=1 units=m")
     == "2: units must be angstrom, bohr, nm or pm"
-  expect options_refusal("charge=0 unpaired=1 fragments=0")
-    == "2: fragments must be a whole number, 1 or more"
+  expect options_refusal("charge=0 unpaired=1 fragments=0") == "2: {bad_fragments}"
   expect options_refusal("charge=0 unpaired=1 CHARGE=1") == "2: charge is given twice"
   expect options_refusal("charge=0 unpaired=1 {each("units = bohr", "units= bohr", "units =bohr")}")
     == "2: write an option as KEY=VALUE, with no spaces"
+}
+
+test "fragments may be a range, from 1 up, whose ends are in order" {
+  (low, high) = (each(0..=3), each(0..=3))
+  text = "1\ncharge=0 unpaired=1 fragments={low}-{high}\nH 0 0 0"
+  if 1 <= low <= high {
+    expect parse(text)[0].options.fragments == FragmentRange { low, high }
+  } else {
+    expect refusal(text) == "2: {bad_fragments}"
+  }
+}
+
+test "a range has two whole numbers and nothing else" {
+  word =
+    each("-", "1-", "-2", "1--2", "1-2-3", "+1-2", "1-+2", "1-2.0", "1..2", "1-{"9".repeat(20)}")
+  expect options_refusal("charge=0 unpaired=1 fragments={word}") == "2: {bad_fragments}"
 }
 
 test "an atom has a symbol and exactly three coordinates" {

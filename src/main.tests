@@ -146,3 +146,32 @@ test "atoms that nearly touch without a bond fail a job" with scenarios {
     ]
   })
 }
+
+test "a scan that breaks a bond passes with a range, if warnings are allowed" with scenarios {
+  with_tool(() => {
+    lengths = ["0.806", "0.807", "1.1994", "1.1996"]
+    scan = lengths.map(length => job_text("{neutral} fragments=1-2", "H 0 0 0\nH 0 0 {length}"))
+    write_file("scan", scan.join(""))
+    run = run_command("-t table --allow-warnings scan")
+    expect run.exit_code == 0
+    expect run.stdout.lines() == [
+      "scan:1: ok",
+      "scan:7: warning: close contact: H1 (line 7) and H2 (line 8) are 0.807 Å apart, "
+        + "and aren't bonded",
+      "scan:5: ok",
+      "scan:11: warning: close contact: H1 (line 11) and H2 (line 12) are 1.199 Å apart, "
+        + "and aren't bonded",
+      "scan:9: ok",
+      "scan:13: ok",
+    ]
+  })
+}
+
+test "a range that runs backward is a mistake in the file's format" with scenarios {
+  with_tool(() => {
+    write_file("backward", job_text("{neutral} fragments=2-1", water))
+    expect run_command("-t table backward") == unreadable(
+      "backward:2: fragments must be a whole number, 1 or more, or a range such as 1-2"
+    )
+  })
+}

@@ -3,23 +3,24 @@ import ./atoms { Atom }
 import ./contacts { contact, contact_of }
 import ./findings { Mixup }
 import ./geometry
+import ./jobs { FragmentRange }
 import ./shapes
 import ./units { Unit }
 
 // Suggests the unit in which the geometry has no flaw at all, and far more well-bonded atoms. At
 // most one can fit, since the range of plausible bonds is narrower than the gap between any two.
-pub fn suggest(atoms: [Atom], declared: Unit, max_fragments: Size) -> Mixup? {
-  claim if result is some(mixup) { shapes.has_mixup(atoms, mixup, declared, max_fragments) }
+pub fn suggest(atoms: [Atom], declared: Unit, expected: FragmentRange) -> Mixup? {
+  claim if result is some(mixup) { shapes.has_mixup(atoms, mixup, declared, expected.high) }
   claim if result is none {
     every unit: Unit {
-      unit == declared or not shapes.fits_better(atoms, unit, declared, max_fragments)
+      unit == declared or not shapes.fits_better(atoms, unit, declared, expected.high)
     }
   }
 
   for unit in Unit.all {
     if unit == declared { continue }
     (first, second) = first_bond_if_none_is_short(atoms, unit) else continue
-    if not geometry.survey(atoms, unit, max_fragments).flaws.is_empty() { continue }
+    if not geometry.survey(atoms, unit, expected).flaws.is_empty() { continue }
 
     // If the job may have several fragments, a unit can fit by making a bond of one collision and
     // pulling the rest apart. Those two atoms mustn't outweigh even one that's fine as it is.

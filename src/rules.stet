@@ -29,16 +29,16 @@ pub spec fn has_possible_electrons(atoms: [Atom], options: Options) -> Bool {
 
 pub spec fn has_passing_shape(atoms: [Atom], options: Options, allows_warnings: Bool) -> Bool {
   if not allows_warnings {
-    return shapes.is_sound(atoms, options.unit, options.max_fragments)
+    return shapes.is_sound(atoms, options.unit, options.fragments.high)
       and not shapes.has_contact(atoms, :close_contact, options.unit)
   }
 
-  not shapes.is_broken(atoms, options.unit, options.max_fragments)
+  not shapes.is_broken(atoms, options.unit, options.fragments.high)
     and not is_mixed_up(atoms, options)
 }
 
 pub spec fn is_mixed_up(atoms: [Atom], options: Options) -> Bool {
-  shapes.is_mixed_up(atoms, options.unit, options.max_fragments)
+  shapes.is_mixed_up(atoms, options.unit, options.fragments.high)
 }
 
 // Whether the finding is so, of the atoms and the lines that it names.
@@ -65,9 +65,9 @@ pub spec fn is_true_of_molecule(finding: Finding, atoms: [Atom], options: Option
     :impossible_electrons(found) => is_impossible(found, atoms, options)
     :unit_mixup(line, mixup) => line == options.line
       and is_mixed_up(atoms, options)
-      and shapes.has_mixup(atoms, mixup, options.unit, options.max_fragments)
+      and shapes.has_mixup(atoms, mixup, options.unit, options.fragments.high)
     :close_contact(_) => shapes.has_close_contact(atoms, finding, options.unit)
-    else => shapes.has_flaw(atoms, finding, options.unit, options.max_fragments)
+    else => shapes.has_flaw(atoms, finding, options.unit, options.fragments)
   }
 }
 

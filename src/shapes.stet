@@ -4,6 +4,7 @@ import ./atoms { Atom, Label }
 import ./contacts { Contact, contact_of, length_between, neighbors_of }
 import ./findings { Finding, Mixup, Overbonded, Pair, Stray }
 import ./fragments { fragments_of }
+import ./jobs { FragmentRange }
 import ./units { Unit }
 
 pub spec fn has_contact(atoms: [Atom], contact: Contact, unit: Unit) -> Bool {
@@ -80,12 +81,12 @@ pub spec fn is_example(first: Atom, second: Atom, mixup: Mixup) -> Bool {
 }
 
 // Whether the finding is true of these atoms, with the labels and the numbers that it gives.
-pub spec fn has_flaw(atoms: [Atom], finding: Finding, unit: Unit, max_fragments: Int) -> Bool {
+pub spec fn has_flaw(atoms: [Atom], finding: Finding, unit: Unit, expected: FragmentRange) -> Bool {
   opaque
 
   :stray_fragment(stray) = finding else return has_near_flaw(atoms, finding, unit)
   all = fragments_of(atoms, unit)
-  any fragment in all { is_stray(atoms, fragment, all, stray, max_fragments) }
+  any fragment in all { is_stray(atoms, fragment, all, stray, expected) }
 }
 
 pub spec fn has_near_flaw(atoms: [Atom], finding: Finding, unit: Unit) -> Bool {
@@ -133,12 +134,12 @@ pub spec fn is_stray(
   fragment: [Int],
   all: [[Int]],
   stray: Stray,
-  max_fragments: Int,
+  expected: FragmentRange,
 ) -> Bool {
   are_labels_of(stray.atoms, atoms, fragment)
-    and all.count(other => other.size >= fragment.size) > max_fragments
+    and all.count(other => other.size >= fragment.size) > expected.high
     and stray.fragment_count == all.size
-    and stray.max_fragments == max_fragments
+    and stray.expected == expected
 }
 
 pub spec fn are_labels_of(labels: [Label], atoms: [Atom], indexes: [Int]) -> Bool {
@@ -147,10 +148,10 @@ pub spec fn are_labels_of(labels: [Label], atoms: [Atom], indexes: [Int]) -> Boo
 }
 
 // A sound geometry has no true finding, and one that isn't broken has no true error.
-pub proof fn flaws_are_real(atoms: [Atom], finding: Finding, unit: Unit, max_fragments: Int) {
-  require has_flaw(atoms, finding, unit, max_fragments)
-  claim not is_sound(atoms, unit, max_fragments)
-  claim if finding.severity() == :error { is_broken(atoms, unit, max_fragments) }
+pub proof fn flaws_are_real(atoms: [Atom], finding: Finding, unit: Unit, expected: FragmentRange) {
+  require has_flaw(atoms, finding, unit, expected)
+  claim not is_sound(atoms, unit, expected.high)
+  claim if finding.severity() == :error { is_broken(atoms, unit, expected.high) }
 }
 
 pub spec fn has_no_lone_atom(atoms: [Atom], unit: Unit) -> Bool {

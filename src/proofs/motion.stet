@@ -17,9 +17,9 @@ proof fn motion_keeps_rules(
   claim has_passing_shape(moved, options, false) == has_passing_shape(atoms, options, false)
   claim has_passing_shape(moved, options, true) == has_passing_shape(atoms, options, true)
 
-  prove every unit: Unit { are_judged_alike(atoms, moved, unit, options.max_fragments) } by {
+  prove every unit: Unit { are_judged_alike(atoms, moved, unit, options.fragments.high) } by {
     motion_keeps_contacts(m, atoms, moved, unit)
-    contacts_decide(atoms, moved, unit, options.max_fragments)
+    contacts_decide(atoms, moved, unit, options.fragments.high)
   }
 }
 

@@ -175,3 +175,34 @@ test "a range that runs backward is a mistake in the file's format" with scenari
     )
   })
 }
+
+test "two molecules that have merged into one fail a job" with scenarios {
+  with_tool(() => {
+    lower = "O 0 0 0\nH 0 0.757 -0.586\nH 0 -0.757 -0.586"
+    merged = "{lower}\nO 0 0 1.0\nH 0.757 0 1.586\nH -0.757 0 1.586"
+    apart = "{lower}\nO 0 0 2.9\nH 0.757 0 3.486\nH -0.757 0 3.486"
+    options = "{neutral} fragments=2"
+    write_file("dimer", job_text(options, merged) + job_text(options, apart))
+    expect run_command("-t table dimer") == CommandResult {
+      exit_code: 1,
+      stdout: "dimer:2: error: too few fragments: "
+        + "the job has 1 fragment where fragments=2 is expected\ndimer:9: ok\n",
+    }
+  })
+}
+
+test "fragments that merge in the wrong unit fail, even if warnings are allowed" with scenarios {
+  with_tool(() => {
+    options = "charge=-1 unpaired=0 fragments=2 units=bohr"
+    write_file("ion", job_text(options, "H 0 0 0\nH 0 0 0.74\nCl 0 0 3.5"))
+    run = run_command("-t table --allow-warnings ion")
+    expect run.exit_code == 1
+    expect run.stdout.lines() == [
+      "ion:2: error: too few fragments: the job has 1 fragment where fragments=2 is expected",
+      "ion:3: warning: short bond: H1 (line 3) and H2 (line 4) are 0.392 Å apart, "
+        + "and a bond between them is usually 0.620 Å",
+      "ion:4: warning: overbonded atom: H2 (line 4) has 2 bonds where the table allows 1, "
+        + "to H1 (line 3), Cl3 (line 5)",
+    ]
+  })
+}

@@ -19,6 +19,7 @@ import ./units { Unit }
 // Returns the findings in the order of their lines.
 pub fn check_job(job: Job, known: Table) -> List<Finding> {
   spec molecule = known_atoms(job, known)
+  spec stated = job.options.fragments
 
   // The verdict, without and with --allow-warnings.
   claim result.is_empty() == should_pass(job, molecule, known, false)
@@ -28,6 +29,11 @@ pub fn check_job(job: Job, known: Table) -> List<Finding> {
   // has possible electrons and no collision.
   claim if not has_error(result) { is_safe(molecule, job.options) }
   claim if not has_error(result) { molecule.size == job.atoms.size }
+
+  // It also has as many fragments as it states.
+  claim if not has_error(result) {
+    stated.low <= fragments_of(molecule, job.options.unit).size <= stated.high
+  }
 
   // Unless warnings are allowed, atoms that nearly touch in a job that passes have a proper bond.
   claim if result.is_empty() { shapes.has_room(molecule, job.options.unit) }

@@ -270,10 +270,18 @@ const methane: List<Site> = [
   Site { kind: :hydrogen, place: [-0.629, -0.629, 0.629] },
 ]
 
+// Unlike methane's carbon, water's oxygen has room for one more bond.
+const water: List<Site> = [
+  Site { kind: :oxygen, place: [0.0, 0.0, 0.0] },
+  Site { kind: :hydrogen, place: [0.0, 0.757, -0.586] },
+  Site { kind: :hydrogen, place: [0.0, -0.757, -0.586] },
+]
+
 test "two molecules fail when they're pushed into each other, and pass when they're well apart" {
+  molecule = each(methane, water)
   var rng = random.new(1), pushed = 0, apart = 0
   for _ in 0..2000 {
-    dimer = random_dimer(edit rng, methane)
+    dimer = random_dimer(edit rng, molecule)
     passes = dimer.findings(written).is_empty()
     if gap_in(dimer) < 1.1995 {
       expect not passes

@@ -10,19 +10,11 @@
   passes along an axis, and is two fragments along a diagonal.
 - **Which input format?** The spec names none. Jobs are XYZ files, with the charge, the unpaired
   electrons and the settings on the comment line. Gaussian and ORCA decks aren't read.
-- **What's a stray fragment, when a job is meant to hold two molecules?** A job is taken to be one
-  molecule unless it says otherwise, as in `fragments=2`. That's only a limit, and any slack can
-  hide a mistake. Na+ on water is one fragment, so with `fragments=2` it passes with a hydrogen 7 Å
-  adrift, and water in bohr passes as three atoms with `fragments=3`. A job could name each
-  fragment's atoms instead. An exact count wouldn't catch either of those.
-- **Is it a collision when two molecules are close enough to bond?** The table has only
-  covalent radii, so it isn't. With `fragments=2`, two waters pass with their oxygens 1.0 Å apart.
-  An exact count of fragments would catch that.
 - **Should a chemist be able to overrule a mix-up?** Unusual bonds get a wrong suggestion, which is
   an error. H2+ at its real 1.057 Å is said to be in bohr, unless it has `fragments=2`. Cr2 at its
   real length, in bohr, is said to be in angstroms, and no option passes it.
 - **Should `--allow-warnings` pass a job in the wrong unit?** It does if the job has only warnings
-  and gets no suggestion, as with Ar2, or H2 beside Cl-, in angstroms but declared as bohr. Making a
+  and gets no suggestion, as with Ar2 and `fragments=1-2`, in angstroms but declared as bohr. Making a
   short bond or an overbonded atom an error would stop that, and also real molecules like diborane.
 - **Should the table be able to limit `units`, `charge`, `unpaired` or `fragments`?** They aren't
   settings, so a line such as `setting units angstrom` is accepted, and has no effect. It could be
@@ -44,6 +36,8 @@
 5. A finding names the right atoms and their input lines.
 6. A job that couldn't be read or checked in full is never called fine.
 7. Without `--allow-warnings`, a job never passes with two unbonded atoms closer than 1.200 Å.
+8. A job never passes with a number of fragments outside what it states, with or without
+   `--allow-warnings`.
 
 ## Other rules
 - Coordinates run from -1e8 to 1e8, may have an E or D exponent, and are never rounded. One with a
@@ -58,6 +52,7 @@
   contacts aren't judged.
 - A close contact is reported once, on its earlier atom's line, after that line's other findings
   about the geometry.
+- Atoms that overlap are in one fragment, and too few fragments are reported even beside an overlap.
 - Of two fragments with as many atoms, the later in the file is the stray one.
 - In the table, atomic numbers run from 1 to 118, and radii from 0.1 to 5 Å with at most 3 decimals.
   An element comes before any setting that names it, and nothing may be listed twice.

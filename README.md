@@ -33,7 +33,7 @@ A job is in XYZ format, with its options on the comment line. A file may hold se
 | `charge` | Required. |
 | `unpaired` | Required. The number of unpaired electrons, which is the multiplicity minus 1. |
 | `units` | `angstrom` (the default), `bohr`, `nm` or `pm`. |
-| `fragments` | The most separate pieces that the job should have. The default is 1. An ion within bonding distance is part of its neighbor's piece. Too high a number can hide a stray atom or a wrong unit. |
+| `fragments` | Exactly how many separate pieces the job has. The default is 1. A scan that breaks a bond can give a range, as in `fragments=1-2`, which includes both ends. An ion within bonding distance is part of its neighbor's piece. |
 | any other `KIND=NAME` | A calculation setting, which has to be in the table. |
 
 An atom is an element's symbol or atomic number, and three coordinates. Case doesn't matter.
@@ -60,7 +60,8 @@ are overlaps, short bonds, overbonded atoms and stray fragments.
 | overlap | Two atoms are closer than 60% of the sum of their radii. | error |
 | short bond | They're closer than 70% of it. | warning |
 | overbonded atom | An atom has more bonds than the table allows. | warning |
-| stray fragment | There are more fragments than `fragments` says. The smallest are named. | error |
+| stray fragment | There are more fragments than `fragments` allows. The smallest are named. | error |
+| too few fragments | There are fewer than it allows, as when two molecules have merged. | error |
 | close contact | Two atoms that aren't bonded are closer than 1.200 Å, in one fragment or in two. | warning |
 | unit mix-up | The geometry has one of the four flaws, and in another unit it has none of them, and more than twice as many well-bonded atoms. This replaces the other findings about the geometry. | error |
 | unavailable setting | It isn't in the table, doesn't cover an atom, or needs a closed shell. | error |
@@ -70,9 +71,11 @@ are overlaps, short bonds, overbonded atoms and stray fragments.
 These are proved, for a job and a table as they were read. src/rules.stet and src/shapes.stet define
 the terms, and most of the claims are on `check_job` in src/checks.stet.
 - **The verdict.** A job passes exactly when its elements are known, its electron count is possible,
-  its settings are available, and its geometry has none of the four flaws and no close contact.
-  `--allow-warnings` lets off only short bonds, overbonded atoms and close contacts, and only if
-  there's no unit mix-up.
+  its settings are available, and its geometry has none of the four flaws, no close contact and not
+  too few fragments. `--allow-warnings` lets off only short bonds, overbonded atoms and close
+  contacts, and only if there's no unit mix-up.
+- **Fragments.** With or without `--allow-warnings`, a job that passes has as many fragments as it
+  states, or a number within its range.
 - **Room.** Without `--allow-warnings`, every two atoms in a job that passes have a plausible bond,
   or are at least 1.200 Å apart.
 - **Electrons.** If the elements are known, the count is reported exactly when the electrons minus

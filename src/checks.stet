@@ -195,7 +195,12 @@ fn check_geometry(atoms: [Atom], options: Options) -> List<Finding> {
     return [:unit_mixup(options.line, mixup)]
   }
 
-  survey.flaws + survey.close_contacts
+  var found = survey.flaws + survey.close_contacts
+  if survey.fragment_count < options.fragments.low {
+    found.push(:too_few_fragments(options.line, survey.fragment_count, options.fragments))
+  }
+
+  found
 }
 
 fn check_electrons(atoms: [Atom], options: Options) -> List<Finding> {

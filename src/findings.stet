@@ -13,6 +13,7 @@ pub type Finding =
   | close_contact(Pair)
   | overbonded(Overbonded)
   | stray_fragment(Stray)
+  | too_few_fragments(line: Int, count: Size, expected: FragmentRange)
   | unit_mixup(line: Int, Mixup)
   | unavailable_setting(line: Int, Setting, alternatives: List<Text>)
   | needs_closed_shell(line: Int, Setting)
@@ -49,7 +50,7 @@ pub type Severity = error | warning
 pub fn Finding.severity(self) -> Severity {
   match self {
     :unknown_element(_) | :impossible_electrons(_) => :error
-    :overlap(_) | :stray_fragment(_) | :unit_mixup(_, _) => :error
+    :overlap(_) | :stray_fragment(_) | :too_few_fragments(_, _, _) | :unit_mixup(_, _) => :error
     :unavailable_setting(_, _, _) | :needs_closed_shell(_, _) | :uncovered_atoms(_, _) => :error
     :short_bond(_) | :close_contact(_) | :overbonded(_) => :warning
   }
@@ -67,7 +68,8 @@ pub fn Finding.line(self) -> Int {
     :overlap(pair) | :short_bond(pair) | :close_contact(pair) => pair.first.line
     :overbonded(found) => found.atom.line
     :stray_fragment(stray) => stray.atoms[0].line
-    :unit_mixup(line, _) | :unavailable_setting(line, _, _) | :needs_closed_shell(line, _) => line
+    :too_few_fragments(line, _, _) | :unit_mixup(line, _) => line
+    :unavailable_setting(line, _, _) | :needs_closed_shell(line, _) => line
     :uncovered_atoms(_, atoms) => atoms[0].line
   }
 }
@@ -82,6 +84,7 @@ pub fn Finding.message(self) -> Text {
     :close_contact(pair) => "close contact: {pair.separation()}, and aren't bonded"
     :overbonded(found) => "overbonded atom: {found.explanation()}"
     :stray_fragment(stray) => "stray fragment: {stray.explanation()}"
+    :too_few_fragments(_, count, expected) => "too few fragments: {compare_count(count, expected)}"
     :unit_mixup(_, mixup) => "unit mix-up: {mixup.explanation()}"
     :unavailable_setting(_, setting, others) => {
       offer = if others.is_empty() { "no {setting.kind} settings" } else { others.join(", ") }
@@ -115,8 +118,11 @@ fn Overbonded.explanation(self) -> Text {
 }
 
 fn Stray.explanation(self) -> Text {
-  "nothing else is bonded to {listed(@atoms)}, "
-    + "and the job has {@fragment_count} fragments where fragments={@expected} is expected"
+  "nothing else is bonded to {listed(@atoms)}, and {compare_count(@fragment_count, @expected)}"
+}
+
+fn compare_count(count: Size, expected: FragmentRange) -> Text {
+  "the job has {count.with_noun("fragment")} where fragments={expected} is expected"
 }
 
 fn Mixup.explanation(self) -> Text {

@@ -9,7 +9,7 @@ import ./units { Unit }
 
 // The flaws are overlaps, short bonds, overbonded atoms and stray fragments. They're kept apart
 // because only they have a say in whether another unit is suggested.
-pub data Survey { flaws: List<Finding>, close_contacts: List<Finding> }
+pub data Survey { flaws: List<Finding>, close_contacts: List<Finding>, fragment_count: Size }
 
 pub fn survey(atoms: [Atom], unit: Unit, expected: FragmentRange) -> Survey {
   claim result.flaws.is_empty() == shapes.is_sound(atoms, unit, expected.high)
@@ -19,6 +19,8 @@ pub fn survey(atoms: [Atom], unit: Unit, expected: FragmentRange) -> Survey {
   claim if result.flaws.is_empty() {
     result.close_contacts.is_empty() == not shapes.has_contact(atoms, :close_contact, unit)
   }
+
+  claim result.fragment_count == fragments_of(atoms, unit).size
 
   (near_flaws, close_contacts, fragments) = compare_pairs(atoms, unit)
   stray_flaws = strays(atoms, fragments, expected)
@@ -30,7 +32,7 @@ pub fn survey(atoms: [Atom], unit: Unit, expected: FragmentRange) -> Survey {
     shapes.flaws_are_real(atoms, finding, unit, expected)
   }
 
-  Survey { flaws: found, close_contacts }
+  Survey { flaws: found, close_contacts, fragment_count: fragments.size }
 }
 
 // Returns the flaws between neighbors, the close contacts and the fragments. Every pair is

@@ -79,7 +79,9 @@ test "the smaller fragment is the stray one, wherever it is in the file" {
     "3: stray fragment: nothing else is bonded to Cl1 (line 3), H5 (line 7), "
       + "and the job has 2 fragments where fragments=1 is expected",
   ]
-  expect findings_for("{neutral} fragments={each(2, 3)}", atoms) == []
+  expect findings_for("{neutral} fragments={each("2", "1-2", "2-3", "1-3")}", atoms) == []
+  expect findings_for("{neutral} fragments=3", atoms)
+    == ["2: too few fragments: the job has 2 fragments where fragments=3 is expected"]
 }
 
 test "fragments beyond a range are stray, and equal ends are shown as one number" {
@@ -88,6 +90,18 @@ test "fragments beyond a range are stray, and equal ends are shown as one number
     "5: stray fragment: nothing else is bonded to He3 (line 5), "
       + "and the job has 3 fragments where fragments={shown} is expected",
   ]
+}
+
+test "too few fragments are reported beside an overlap, but not beside an unknown element" {
+  heap = "H 0 0 0\nH 0 0 0.1"
+  expect findings_for("{neutral} fragments=2", heap) == [
+    "2: too few fragments: the job has 1 fragment where fragments=2 is expected",
+    "3: overlap: H1 (line 3) and H2 (line 4) are 0.100 Å apart, "
+      + "and a bond between them is usually 0.620 Å",
+  ]
+
+  found = findings_for("{neutral} fragments=4", "H 0 0 0\nH 0 0 1\nXx 0 0 5")
+  expect found.size == 1 and found[0].starts_with("5: atom 3 is 'Xx'")
 }
 
 test "an overbonded atom is named with its neighbors" {

@@ -206,3 +206,20 @@ test "fragments that merge in the wrong unit fail, even if warnings are allowed"
     ]
   })
 }
+
+test "a job has to be within its range of fragments, at both ends" with scenarios {
+  with_tool(() => {
+    helium = "He 0 0 0\nHe 0 0 3\nHe 0 0 6"
+    ranges = ["1-2", "4-5", "3-5", "4-4"]
+    write_file("he", ranges.map(range => job_text("{neutral} fragments={range}", helium)).join(""))
+    run = run_command(each("-t table he", "-t table --allow-warnings he"))
+    expect run.exit_code == 1
+    expect run.stdout.lines() == [
+      "he:5: error: stray fragment: nothing else is bonded to He3 (line 5), "
+        + "and the job has 3 fragments where fragments=1-2 is expected",
+      "he:7: error: too few fragments: the job has 3 fragments where fragments=4-5 is expected",
+      "he:11: ok",
+      "he:17: error: too few fragments: the job has 3 fragments where fragments=4 is expected",
+    ]
+  })
+}

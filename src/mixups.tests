@@ -64,7 +64,7 @@ test "a mix-up is found in a job of several molecules, if it says how many" {
 }
 
 test "a unit that leaves no bond isn't suggested, though it would cure an overlap" {
-  found = findings_for("{neutral} fragments=2", "H 0 0 0\nH 0 0 0.2")
+  found = findings_for("{neutral} fragments=1-2", "H 0 0 0\nH 0 0 0.2")
   expect found.size == 1 and found[0].starts_with("3: overlap")
 }
 
@@ -77,6 +77,7 @@ test "a misplaced ion in a salt cluster is an overlap, and not a mix-up" {
   below = "Na 0 0 0\nCl 0.26 0 0\nCl 0 2.6 0\nNa 2.6 2.6 0"  // 0.26 is a slip for 2.6.
   above = "Cl 0 0 2.6\nNa 2.6 0 2.6\nNa 0 2.6 2.6\nCl 2.6 2.6 2.6"
   expect findings_for("{neutral} fragments=8", "{below}\n{above}") == [
+    "2: too few fragments: the job has 1 fragment where fragments=8 is expected",
     "3: overlap: Na1 (line 3) and Cl2 (line 4) are 0.260 Å apart, "
       + "and a bond between them is usually 2.680 Å",
   ]
@@ -92,7 +93,7 @@ fn chain(size: Int, first_length: F64) -> Text {
 test "one atom that's too close is named, whatever the unit and the fragments allowed" {
   size = each(3..=6)
   unit = each(Unit.all)
-  options = "{neutral} units={unit.name} fragments={each(1..=7)}"
+  options = "{neutral} units={unit.name} fragments=1-{each(1..=7)}"
 
   // These are what a good bond would shrink to, between each two units.
   found = findings_for(
@@ -126,4 +127,19 @@ test "a close contact neither prompts a suggestion nor prevents one" {
 
   bent_water = "O 0 0 0\nH 0 0.443 0.852\nH 0 -0.443 0.852"
   expect has_suggestion(neutral, written_in(:bohr, bent_water))
+}
+
+test "too few fragments neither prompt a suggestion nor prevent one" {
+  // In bohr these would be a good bond and a lone atom. In angstroms they're all apart.
+  expect findings_for("{neutral} fragments=4", "H 0 0 0\nH 0 0 1.4\nHe 0 0 9")
+    == ["2: too few fragments: the job has 3 fragments where fragments=4 is expected"]
+  expect findings_for("{neutral} fragments=2", "O 0 0 0\nH 0 1.431 -1.107\nH 0 -1.431 -1.107") == [
+    "2: unit mix-up: the coordinates are read as angstrom, but every bond is plausible with "
+      + "units=bohr: O1 (line 3) and H2 (line 4) would be 0.957 Å apart, not 1.809 Å",
+  ]
+}
+
+test "a mix-up replaces the finding of too few fragments" {
+  found = findings_for("{neutral} fragments=2 units=pm", "{water}\nHe 0 0 9")
+  expect found.size == 1 and found[0].contains("plausible with units=angstrom:")
 }

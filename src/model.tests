@@ -19,7 +19,7 @@ table Scale | angstroms: F64 {
 }
 
 data Site { kind: Kind, place: [F64; 3] }
-data Sample { sites: List<Site>, declared: Scale, fragments: Int }
+data Sample { sites: List<Site>, declared: Scale, fewest: Int, most: Int }
 
 // Grows a molecule an atom at a time. Most bonds are plausible, and most jobs have the right unit.
 fn random_sample(edit rng: Rng) -> Sample {
@@ -38,7 +38,8 @@ fn random_sample(edit rng: Rng) -> Sample {
   }
 
   declared = if rng.chance(0.6) { real } else { Scale.all[rng.below(4)] }
-  Sample { sites, declared, fragments: rng.between(1, if rng.chance(0.8) { 2 } else { 7 }) }
+  most = rng.between(1, if rng.chance(0.8) { 2 } else { 7 })
+  Sample { sites, declared, fewest: rng.between(1, most), most }
 }
 
 fn distance(a: [F64; 3], b: [F64; 3]) -> F64 {
@@ -47,7 +48,7 @@ fn distance(a: [F64; 3], b: [F64; 3]) -> F64 {
 
 // The program's findings, without those about electrons, which have no effect on the others.
 fn Sample.findings(self, write: fn([F64; 3]) -> Text) -> List<Text> {
-  options = "charge=0 unpaired=0 units={@declared.name} fragments={@fragments}"
+  options = "charge=0 unpaired=0 units={@declared.name} fragments={@fewest}-{@most}"
   atoms = @sites.map(site => "{site.kind.symbol} {write(site.place)}").join("\n")
   findings_for(options, atoms).filter(text => not text.contains("electron count"))
 }
@@ -70,17 +71,25 @@ fn Sample.around(self, at: Int, scale: Scale, passes: fn(F64) -> Bool) -> List<I
   found
 }
 
-// Each flaw is its kind and the lines that it names. Overlaps are taken an atom at a time.
-fn Sample.model_flaws(self, scale: Scale) -> Set<(Text, List<Int>)> {
-  var flaws = Set<(Text, List<Int>)>(), group = List.filled_by(@sites.size, at => at)
-  collides = List.filled_by(@sites.size, at => @around(at, scale, p => p < 60.0).size > 0)
-  for at, site in @sites {
-    bonded = @around(at, scale, p => p <= 130.0)
-    for other in bonded {
+// Gives each atom the number of the first one in its fragment.
+fn Sample.groups(self, scale: Scale) -> List<Int> {
+  var group = List.filled_by(@sites.size, at => Int(at))
+  for at in 0..@sites.size {
+    for other in @around(at, scale, p => p <= 130.0) {
       (low, high) = (min(group[at], group[other]), max(group[at], group[other]))
       group = group.map(label => if label == high { low } else { label })
     }
+  }
 
+  group
+}
+
+// Each flaw is its kind and the lines that it names. Overlaps are taken an atom at a time.
+fn Sample.model_flaws(self, scale: Scale) -> Set<(Text, List<Int>)> {
+  var flaws = Set<(Text, List<Int>)>()
+  collides = List.filled_by(@sites.size, at => @around(at, scale, p => p < 60.0).size > 0)
+  for at, site in @sites {
+    bonded = @around(at, scale, p => p <= 130.0)
     if collides[at] {
       flaws.add(("overlap", [at + 3]))
       continue
@@ -95,10 +104,11 @@ fn Sample.model_flaws(self, scale: Scale) -> Set<(Text, List<Int>)> {
     }
   }
 
+  group = @groups(scale)
   sizes = List.filled_by(group.size, label => group.count(each_label => each_label == label))
   for label, size in sizes {
     ahead = sizes.count(other => other > size) + sizes[..label].count(other => other == size)
-    if size == 0 or ahead < @fragments { continue }
+    if size == 0 or ahead < @most { continue }
     var members = List<Int>()
     for at, its_label in group {
       if its_label == label { members.push(at + 3) }
@@ -110,8 +120,10 @@ fn Sample.model_flaws(self, scale: Scale) -> Set<(Text, List<Int>)> {
   flaws
 }
 
-fn Sample.model_close_contacts(self) -> Set<(Text, List<Int>)> {
+// These have no say in whether a unit is suggested.
+fn Sample.model_other_findings(self) -> Set<(Text, List<Int>)> {
   var found = Set<(Text, List<Int>)>()
+  if Set.of(@groups(@declared)).size < @fewest { found.add(("too few fragments", [])) }
   for at in 0..@sites.size {
     for other in @around(at, @declared, p => p > 130.0) {
       collides = [at, other].any(one => @around(one, @declared, p => p < 60.0).size > 0)
@@ -144,7 +156,7 @@ fn Sample.model(self) -> Set<(Text, List<Int>)> {
   }
 
   if flaws.is_empty() or fitting.is_empty() {
-    flaws.union(@model_close_contacts())
+    flaws.union(@model_other_findings())
   } else {
     fitting
   }
@@ -178,8 +190,8 @@ test "the findings and their lines match the model" {
     for flaw in expected { seen.increment(flaw.0) }
   }
 
-  // The five findings, the four suggestions and a fine job have all come up often.
-  expect seen.count((_, times) => times >= 20) == 10
+  // The six findings, the four suggestions and a fine job have all come up often.
+  expect seen.count((_, times) => times >= 20) == 11
 }
 
 // The rotation of a whole-number quaternion, times the square of the quaternion's length.
@@ -248,7 +260,7 @@ fn random_dimer(edit rng: Rng, molecule: [Site]) -> Sample {
     }
   }
 
-  Sample { sites, declared: :angstrom, fragments: 2 }
+  Sample { sites, declared: :angstrom, fewest: 2, most: 2 }
 }
 
 // The least distance from an atom of one molecule to an atom of the other.

@@ -3,6 +3,7 @@
 import ./atoms { Atom, Label }
 import ./calculation
 import ./findings { Electrons, Finding }
+import ./fragments { fragments_of }
 import ./jobs { Job, Options }
 import ./shapes
 import ./tables { Table }
@@ -28,6 +29,7 @@ pub spec fn has_possible_electrons(atoms: [Atom], options: Options) -> Bool {
 }
 
 pub spec fn has_passing_shape(atoms: [Atom], options: Options, allows_warnings: Bool) -> Bool {
+  if fragments_of(atoms, options.unit).size < options.fragments.low { return false }
   if not allows_warnings {
     return shapes.is_sound(atoms, options.unit, options.fragments.high)
       and not shapes.has_contact(atoms, :close_contact, options.unit)
@@ -66,6 +68,10 @@ pub spec fn is_true_of_molecule(finding: Finding, atoms: [Atom], options: Option
     :unit_mixup(line, mixup) => line == options.line
       and is_mixed_up(atoms, options)
       and shapes.has_mixup(atoms, mixup, options.unit, options.fragments.high)
+    :too_few_fragments(line, count, expected) => line == options.line
+      and count == fragments_of(atoms, options.unit).size
+      and expected == options.fragments
+      and count < expected.low
     :close_contact(_) => shapes.has_close_contact(atoms, finding, options.unit)
     else => shapes.has_flaw(atoms, finding, options.unit, options.fragments)
   }

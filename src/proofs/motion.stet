@@ -41,6 +41,7 @@ spec fn are_judged_alike(atoms: [Atom], moved: [Atom], unit: Unit, max_fragments
     and shapes.fits(moved, unit, max_fragments) == shapes.fits(atoms, unit, max_fragments)
     and shapes.has_contact(moved, :close_contact, unit)
       == shapes.has_contact(atoms, :close_contact, unit)
+    and fragments_of(moved, unit).size == fragments_of(atoms, unit).size
     and shapes.well_bonded_count(moved, unit) == shapes.well_bonded_count(atoms, unit)
 }
 

@@ -223,3 +223,13 @@ test "a job has to be within its range of fragments, at both ends" with scenario
     ]
   })
 }
+
+test "a table can't pretend to limit a job's units" with scenarios {
+  with_tool(() => {
+    write_file("limit", "element H 1 0.31 1\nelement O 8 0.66 3\nsetting Units angstrom\n")
+    expect run_command("-t limit good") == unreadable(
+      "limit:3: 'Units' can't be a setting, "
+        + "since charge, unpaired, units and fragments are a job's own options"
+    )
+  })
+}

@@ -1,3 +1,5 @@
+import ./jobs
+import ./tables
 import ./samples { findings_for, water }
 
 const neutral = "charge=0 unpaired=0"
@@ -30,4 +32,28 @@ test "a setting has to cover every atom" {
 
 test "settings are still checked when an element is unknown" {
   expect findings_for("{neutral} basis=none", "Xx 0 0 0").size == 2
+}
+
+// Each bit says whether a letter is a capital.
+fn in_any_case(word: Str, capitals: u16) -> Text {
+  List
+    .filled_by(word.size, at => {
+      letter = word[at..at + 1]
+      if (capitals >> at) & 1 == 1 { letter.upper_ascii() } else { letter.lower_ascii() }
+    })
+    .join("")
+}
+
+test "a table is accepted only if its setting binds a job that asks for it" (capitals: u16) {
+  options = "charge=0 unpaired=1 units=bohr fragments=1 method=hf unit=bohr charges=esp"
+  job = jobs.parse(samples.job_text(options, "H 0 0 0"))[0]
+  (kind, some(name)) = options.words().list()[each(0..7)].cut('=') else panic("it's an option")
+  line = "setting {in_any_case(kind, capitals)} {name} closed-shell"
+  known = tables.parse("element H 1 0.31 1\n{line}") catch e {
+    expect e.line == 2 and e.message.contains(in_any_case(kind, capitals))
+    expect not job.options.settings.any(setting => setting.kind == kind)
+    return
+  }
+
+  expect problems([], job.options, known).has(:needs_closed_shell(2, Setting { kind, name }))
 }

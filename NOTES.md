@@ -16,9 +16,6 @@
 - **Should `--allow-warnings` pass a job in the wrong unit?** It does if the job has only warnings
   and gets no suggestion, as with Ar2 and `fragments=1-2`, in angstroms but declared as bohr. Making a
   short bond or an overbonded atom an error would stop that, and also real molecules like diborane.
-- **Should the table be able to limit `units`, `charge`, `unpaired` or `fragments`?** They aren't
-  settings, so a line such as `setting units angstrom` is accepted, and has no effect. It could be
-  refused, or enforced.
 - **What's "plausible throughout"?** It's taken strictly: the rescaled geometry has nothing at all
   to report. So a job that's in the wrong unit and also has a misplaced atom gets its findings as
   written, and no suggestion. It also needs more than twice as many well-bonded atoms, so that one

@@ -132,11 +132,7 @@ fn parse_options(content: Str, line: Int) -> Options {
       "fragments must be a whole number, 1 or more, or a range such as 1-2",
     ),
     settings: pairs.filter_map((kind, name) => {
-      if kind is "charge" | "unpaired" | "units" | "fragments" {
-        none
-      } else {
-        Setting { kind, name }
-      }
+      if tables.is_job_option(kind) { none } else { Setting { kind, name } }
     }),
   }
 }

@@ -18,6 +18,9 @@ pub Setting is Shown {
   fn text(self) -> Text { "{@kind}={@name}" }
 }
 
+// A job reads these itself, and never looks them up in the table. The kind is in lower case.
+pub fn is_job_option(kind: Str) -> Bool { kind is "charge" | "unpaired" | "units" | "fragments" }
+
 // What a setting can be used for. Each range has its first and last atomic number.
 pub data Limits { is_closed_shell: Bool = false, ranges: List<(Int, Int)> = [] }
 
@@ -97,6 +100,11 @@ fn Table.add_setting(edit self, words: [Str], line: Int) {
   }
 
   setting = Setting { kind: kind.lower_ascii(), name: name.lower_ascii() }
+  if is_job_option(setting.kind) {
+    options = "charge, unpaired, units and fragments"
+    fail mistake(line, "'{kind}' can't be a setting, since {options} are a job's own options")
+  }
+
   if @settings.has(setting) { fail mistake(line, "{setting} is listed twice") }
 
   var limits = Limits {}

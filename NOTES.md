@@ -1,35 +1,17 @@
 # Notes
 
 ## Open questions
-- **Can rotating really never change a verdict?** A file holds only so many digits, so writing out a
-  rotated molecule rounds it, and any limit on a length can be crossed by that rounding. Here every
-  digit is kept, so an exact move or rotation changes nothing, as long as the coordinates stay
-  within the limits below. Lengths are also judged to the nearest 0.001 Å, so that a length typed
-  exactly at a limit is half of that away from changing sides. Only a length that's within the
-  file's own rounding of such a halfway point can still change. With three decimals, H2 at 0.806 Å
-  passes along an axis, and is two fragments along a diagonal.
-- **Which input format?** The spec names none. Jobs are XYZ files, with the charge, the unpaired
-  electrons and the settings on the comment line. Gaussian and ORCA decks aren't read.
-- **Should a chemist be able to overrule a mix-up?** Unusual bonds get a wrong suggestion, which is
-  an error. H2+ at its real 1.057 Å is said to be in bohr, unless it has `fragments=2`. Cr2 at its
-  real length, in bohr, is said to be in angstroms, and no option passes it.
-- **Should `--allow-warnings` pass a job in the wrong unit?** It does if the job has only warnings
-  and gets no suggestion, as with Ar2 and `fragments=1-2`, in angstroms but declared as bohr. Making a
-  short bond or an overbonded atom an error would stop that, and also real molecules like diborane.
-- **What's "plausible throughout"?** It's taken strictly: the rescaled geometry has nothing at all
-  to report. So a job that's in the wrong unit and also has a misplaced atom gets its findings as
-  written, and no suggestion. It also needs more than twice as many well-bonded atoms, so that one
-  collision isn't cured by pulling a molecule apart. Requiring that no good bond is lost would be
-  stricter, but would miss real mix-ups, where shrinking makes a nearby ion look bonded.
-- **What's "overbonded"?** The spec's table has no such limit, so each element has one more column:
-  the most atoms that it may be bonded to.
+- **Should a table be refused if a setting's kind has an `=` in it?** No job can ask for such a
+  kind, so a line like `setting units=angstrom only` is accepted and does nothing. The ticket names
+  just four kinds to refuse, and refusing more could stop a table that works today.
 
 ## Rules that must always hold
 1. A job never passes unless its electron count minus its unpaired electrons is even and not
    negative, and a count that's possible is never refused.
 2. A job with overlapping atoms never passes.
-3. Moving or rotating the whole molecule never changes a verdict.
-4. Another unit is suggested only when it makes the bond lengths plausible throughout.
+3. Moving or rotating the whole molecule never changes a verdict, if the motion is exact.
+4. Another unit is suggested only when it makes the bond lengths plausible throughout: it
+   leaves none of the four flaws, and more than twice as many well-bonded atoms.
 5. A finding names the right atoms and their input lines.
 6. A job that couldn't be read or checked in full is never called fine.
 7. Without `--allow-warnings`, a job never passes with two unbonded atoms closer than 1.200 Å.

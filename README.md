@@ -20,7 +20,8 @@ atoms take a moment and 10,000 take a few seconds, since time grows with the squ
 contrived to have millions of pairs exactly on the edge of a limit takes about a minute.
 
 ## Jobs
-A job is in XYZ format, with its options on the comment line. A file may hold several.
+A job is in XYZ format, with its options on the comment line. A file may hold several. Other
+formats, such as Gaussian and ORCA decks, aren't read.
 
     3
     Water charge=0 unpaired=0 method=b3lyp basis=def2-svp
@@ -69,6 +70,24 @@ are overlaps, short bonds, overbonded atoms and stray fragments.
 | unavailable setting | It isn't in the table, doesn't cover an atom, or needs a closed shell. | error |
 | an unknown element | It isn't in the table. | error |
 
+## Limits
+- **Lengths are judged to 0.001 Å,** and only an exact move or rotation is promised to keep a
+  verdict. Writing out a rotated molecule rounds its coordinates, which can tip a length that's on
+  the very edge of a limit. With three decimals, H2 at 0.806 Å passes along an axis, and is two
+  fragments along a diagonal.
+- **A unit is suggested only if it cures all four flaws.** A job that's in the wrong unit and also
+  has a misplaced atom gets its findings as written. Close contacts and too few fragments have no
+  say, so a job can still get those in the suggested unit. If a job in the wrong unit gets only
+  warnings, `--allow-warnings` passes it.
+- **No option overrules a mix-up,** and an unusual bond can get a wrong one.
+  - To pass H2+ at 1.057 Å, give it `fragments=2`, and use `--allow-warnings` for its close contact.
+  - To pass Cr2 at 1.679 Å, write it in angstroms and not in bohr, and use `--allow-warnings` for
+    its short bond.
+- **A count of fragments that's too high, or a range, can hide a stray atom or a wrong unit.** Na+
+  on water is one fragment, so with `fragments=2` it passes with a hydrogen adrift. Water in bohr
+  passes as three atoms with `fragments=3` or `fragments=1-3`. A range can also hide two molecules
+  that have merged.
+
 ## What's proved, and what's tested
 These are proved, for a job and a table as they were read. src/rules.stet and src/shapes.stet define
 the terms, and most of the claims are on `check_job` in src/checks.stet.
@@ -86,24 +105,24 @@ the terms, and most of the claims are on `check_job` in src/checks.stet.
   exactly the limits above, with their exact distance rounded once, to 0.001 Å. Two in the same
   place always overlap.
 - **Motion.** Moving, rotating or mirroring a whole job, exactly, changes neither its verdict nor
-  whether a unit is suggested. That every word of the report stays the same is only tested. A
-  rotation that rounds the coordinates can still tip a length that's on the very edge of a limit
-  (see NOTES.md).
-- **Units.** If the elements are known, a unit is suggested exactly when the geometry has a flaw,
-  and in another unit has no flaw and more than twice as many well-bonded atoms. The suggested one
-  is such a unit. With `fragments=1` it leaves no atom without a bond, and otherwise it may.
+  whether a unit is suggested. That every word of the report stays the same is only tested.
+- **Units.** If the elements are known, a unit is suggested exactly when the geometry has one of
+  the four flaws, and in another unit has none and more than twice as many well-bonded atoms. The
+  suggested one is such a unit. With `fragments=1` it leaves no atom without a bond, and otherwise
+  it may.
 - **Findings.** The atoms that a finding names do have that fault, and it has their own numbers and
   lines, and the right lengths and counts. A stray fragment is a whole fragment, and the job's
   allowance is used up by others that are no smaller. That *every* faulty atom gets named is only
-  tested, and so is which of two equal fragments is the stray one.
+  tested. So are which of two equal fragments is the stray one, that a close pair is named once, and
+  what's left out beside an overlap or a mix-up.
 - **Lines.** If a job file is accepted, each atom and each job's options were read from the line
   that they name, and no line was skipped unless it's blank.
 - **Exit code 0.** If the command line is accepted, a run exits with 0 only if the table was read,
   and for each file that was named, every job that was read passed.
 
 The proofs stop at these, which are only tested:
-- Opening the files, and reading the table and the words of a line, including a coordinate's digits.
-  Nothing proves that a valid file is accepted.
+- Opening the files, and reading the table and the words of a line, including a coordinate's digits
+  and a range's ends. Nothing proves that a valid file is accepted.
 - Looking up an element or a setting, and whether a setting's ranges cover an element. The claims
   use the same code for those as the checks do.
 - The sizes of the units.

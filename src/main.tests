@@ -233,3 +233,13 @@ test "a table can't pretend to limit a job's units" with scenarios {
     )
   })
 }
+
+test "H2+ and Cr2 pass when they're written as README.md says" with scenarios {
+  with_tool(() => {
+    write_file("h2", job_text("charge=1 unpaired=1 fragments=2", "H 0 0 0\nH 0 0 1.057"))
+    write_file("cr2", job_text(neutral, "Cr 0 0 0\nCr 0 0 1.679"))
+    write_file("bohr", job_text("{neutral} units=bohr", "Cr 0 0 0\nCr 0 0 3.173"))
+    expect run_command("-t table --allow-warnings h2 cr2").exit_code == 0
+    expect run_command("-t table --allow-warnings bohr").exit_code == 1
+  })
+}

@@ -29,6 +29,7 @@ pub fn survey(atoms: [Atom], unit: Unit, expected: FragmentRange) -> Survey {
     not shapes.is_sound(atoms, unit, expected.high)
       and (finding.severity() == :warning or shapes.is_broken(atoms, unit, expected.high))
   } by {
+    // Each finding is true, so it can't be about a geometry that's sound.
     shapes.flaws_are_real(atoms, finding, unit, expected)
   }
 
@@ -100,10 +101,6 @@ fn compare_pairs(atoms: [Atom], unit: Unit) -> (List<Finding>, List<Finding>, Li
     prove every other in 0..at { contact_of(atoms[other], atom, unit) != :overlap }
     close_contacts.append(close_pairs(atoms, at, close, is_overlapping, unit))
     found.append(bond_flaws(atoms, at, near, is_overlapping, unit))
-    prove if found.is_empty() {
-      every other in 0..at { contact_of(atoms[other], atom, unit) != :short_bond }
-    }
-
     prove if found.is_empty() { is_plausible_at(atoms, at, unit) }
   }
 

@@ -1,9 +1,12 @@
 # Notes
 
 ## Open questions
-- **Should a table be refused if a setting's kind has an `=` in it?** No job can ask for such a
-  kind, so a line like `setting units=angstrom only` is accepted and does nothing. The ticket names
-  just four kinds to refuse, and refusing more could stop a table that works today.
+- **Should an atom with a coordinate such as `0` be caught after a stray blank line?** The ticket
+  asks for a point in each coordinate, so `H 0 0 0.96` is skipped there, and the deck can pass
+  without it. It can't be told from a basis set's `S 1 1.00 0.0` without reading those sections.
+- **Should `%chk=w` and `%chk=w.chk` be one checkpoint?** Names are compared as they're written, as
+  the ticket says. If a deck spells one file in two ways, a later step may find no source, or an
+  older one than Gaussian will use.
 
 ## Rules that must always hold
 1. A job never passes unless its electron count minus its unpaired electrons is even and not
@@ -17,12 +20,17 @@
 7. Without `--allow-warnings`, a job never passes with two unbonded atoms closer than 1.200 Å.
 8. A job never passes with a number of fragments outside what it states, with or without
    `--allow-warnings`.
+9. A deck's job gets the same verdict as the XYZ job with its atoms, options and settings, unless
+   its route lacks a method or a basis.
+10. A deck never passes with an atom's line left unchecked.
+11. Every finding gives the deck's own lines, also for atoms that come from an earlier step.
 
 ## Other rules
 - Coordinates run from -1e8 to 1e8, may have an E or D exponent, and are never rounded. One with a
   digit other than 0 past the 400th decimal place is refused.
-- An atom's line has exactly four words, so that a stray column is never taken for a coordinate.
-- On the comment line, a word with no `=` is part of the title. Every word with one is an option,
+- An atom's line has exactly four words, apart from a deck's freeze code, so that a stray column is
+  never taken for a coordinate.
+- On XYZ's comment line, a word with no `=` is part of the title. Every word with one is an option,
   including extended XYZ's `Properties=…`, so that a misspelled option isn't ignored.
 - A file with a mistake in its format has its first mistake reported, and none of its jobs checked.
   The other files are still checked.
@@ -36,3 +44,12 @@
 - In the table, atomic numbers run from 1 to 118, and radii from 0.1 to 5 Å with at most 3 decimals.
   An element comes before any setting that names it, and nothing may be listed twice.
 - A table's settings have to be in UTF-8. Titles and comments needn't be.
+- A deck's lines may be indented. Its title is free text, even if it reads as an atom, but a line of
+  the route that reads as one is a mistake. Four numbers with points, as in a point charge, aren't
+  an atom.
+- `--Link1--` never stands in for a blank line, and needs a job on each side. A comment on that line
+  belongs to the job that it begins, and one among the skipped lines to the job before them.
+- A route's parentheses have to match, since an open one would hide the keywords after it. A route
+  may name several settings of one kind, and each is checked once.
+- If a job has two `%chk` or two `%oldchk` lines, the later one counts. A source's name can't be
+  empty, and has to be in UTF-8.

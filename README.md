@@ -50,7 +50,8 @@ An atom is an element's symbol or atomic number, and three coordinates. Case doe
     setting method rhf closed-shell
     setting basis  6-31g* H-O
 
-A table is refused if a setting's kind is `charge`, `unpaired`, `units` or `fragments`, in any case.
+A table is refused if a setting's kind is `charge`, `unpaired`, `units` or `fragments`, in any case,
+or has an `=` in it.
 
 ## What it finds
 Two atoms are bonded if they're no farther apart than 130% of the sum of their radii. An atom

@@ -234,6 +234,15 @@ test "a table can't pretend to limit a job's units" with scenarios {
   })
 }
 
+test "a table can't have a setting whose kind has an =" with scenarios {
+  with_tool(() => {
+    write_file("table.txt", "element H 1 0.31 1\nsetting units=angstrom only\n")
+    write_file("h2.xyz", job_text(neutral, "H 0 0 0\nH 0 0 0.741"))
+    expect run_command("--table table.txt h2.xyz")
+      == unreadable("table.txt:2: 'units=angstrom' can't be a setting's kind, since it has an =")
+  })
+}
+
 test "H2+ and Cr2 pass when they're written as README.md says" with scenarios {
   with_tool(() => {
     write_file("h2", job_text("charge=1 unpaired=1 fragments=2", "H 0 0 0\nH 0 0 1.057"))

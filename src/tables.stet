@@ -105,6 +105,11 @@ fn Table.add_setting(edit self, words: [Str], line: Int) {
     fail mistake(line, "'{kind}' can't be a setting, since {options} are a job's own options")
   }
 
+  // An XYZ job's option is cut at its first =, so it could never ask for this kind.
+  if kind.has('=') {
+    fail mistake(line, "'{kind}' can't be a setting's kind, since it has an =")
+  }
+
   if @settings.has(setting) { fail mistake(line, "{setting} is listed twice") }
 
   var limits = Limits {}

@@ -47,3 +47,10 @@ test "a mistake in a setting is reported with its line" {
   expect refusal("element He 2 0.28 0\nsetting basis a {limit}")
     == "3: '{limit}' isn't closed-shell, an element above or a range such as H-Kr"
 }
+
+test "a setting's name may have an =, but its kind may not" {
+  kind = each("units=angstrom", "=", "method=", "=hf")
+  expect refusal("setting {kind} only")
+    == "2: '{kind}' can't be a setting's kind, since it has an ="
+  expect refusal("setting scf scf=tight") == "accepted"
+}

@@ -165,11 +165,11 @@ fn parse_pairs(content: Str, line: Int) -> Map<Text, Text> {
 fn parse_atom(content: Str, line: Int) -> AtomLine {
   words = content.words().list()
   [symbol, x, y, z] = words else fail mistake(line, "expected an atom, as 'SYMBOL X Y Z'")
-  AtomLine {
-    symbol,
-    line,
-    position: Point(coordinate(x, line), coordinate(y, line), coordinate(z, line)),
-  }
+  AtomLine { symbol, line, position: parse_position(x, y, z, line) }
+}
+
+pub fn parse_position(x: Str, y: Str, z: Str, line: Int) -> Point {
+  Point(coordinate(x, line), coordinate(y, line), coordinate(z, line))
 }
 
 fn coordinate(word: Str, line: Int) -> points.Coordinate {

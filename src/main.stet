@@ -4,6 +4,7 @@ import io
 import printf
 import system
 import ./checks
+import ./decks
 import ./jobs { Job }
 import ./lines { Mistake }
 import ./tables { Table }
@@ -13,7 +14,7 @@ import ./tables { Table }
 data Options {
   table_file: cli.File,  // the elements and the available settings
   allow_warnings: Bool,  // pass a job that has only warnings
-  job_files: JobFiles,   // XYZ files, with charge=N unpaired=N on each job's second line
+  job_files: JobFiles,   // Gaussian decks (.gjf or .com), or XYZ jobs with charge=N unpaired=N
 }
 
 type JobFiles = List<cli.File> where it.size > 0
@@ -70,9 +71,17 @@ fn report_file(file: cli.File, known: Table, allows_warnings: Bool) -> u8 {
     any jobs.parse(_) returned parsed {
       every job in parsed { job_passes(job, known, allows_warnings) }
     }
+      or any decks.parse(_) returned parsed {
+        every job in parsed { job_passes(job, known, allows_warnings) }
+      }
   }
 
-  loaded = load(file, text => jobs.parse(text)) catch e { return report_unreadable(e) }
+  loaded = load(file, text => {
+    if decks.is_deck(file.text()) { decks.parse(text) } else { jobs.parse(text) }
+  }) catch e {
+    return report_unreadable(e)
+  }
+
   var code = exit_passed
   for done, job in loaded {
     invariant if code == exit_passed {

@@ -252,3 +252,57 @@ test "H2+ and Cr2 pass when they're written as README.md says" with scenarios {
     expect run_command("-t table --allow-warnings bohr").exit_code == 1
   })
 }
+
+fn with_gaussian_table(scene: fn()) {
+  scenarios.run(main, autostart: false, files: [("table.txt", samples.gaussian_table)], scene)
+}
+
+test "decks and XYZ files are checked in one run" with scenarios {
+  with_gaussian_table(() => {
+    write_file(
+      "water.gjf",
+      "%nprocshared=8\n%chk=water.chk\n#P opt B3LYP/6-31G(d,p) geom=connectivity\n\n"
+        + "Title Card Required\n\n0 1\nO 0.0 0.0 0.1173\nH 0.0 0.7572 -0.4692\n"
+        + "H 0.0 -0.7572 -0.4692\n\n 1 2 1.0 3 1.0\n 2\n 3\n\n",
+    )
+    write_file(
+      "FROZEN.COM",
+      "%mem=4GB\n\n#CCSD(T),IOp(3/33=1)\n Gen ! the basis is below\n\n"
+        + "Water, charge=5 in a title\nmeans nothing\n\n0,1\nO12 -1 0.0 0.0 0.1173\n"
+        + "! H 0.0 0.0 0.1173\nh2,0,0.0,0.7572,-0.4692\n1 0 -0.7572 -0.4692 ! by number\n\n"
+        + "O H 0\nS 1 1.00 0.0\n 0.48D+00 1.0\n****\n\n",
+    )
+    write_file(
+      "water.xyz",
+      "3\ncharge=0 unpaired=0\nO 0.0 0.0 0.1173\nH 0.0 0.7572 -0.4692\n"
+        + "H 0.0 -0.7572 -0.4692\n",
+    )
+    run = run_command("--table table.txt water.gjf FROZEN.COM water.xyz")
+    expect run.exit_code == 0
+    expect run.stdout.lines() == [
+      "water.gjf:3: ok",
+      "FROZEN.COM:3: ok",
+      "water.xyz:1: ok",
+    ]
+  })
+}
+
+test "a stray blank line in a deck doesn't lose an atom" with scenarios {
+  with_gaussian_table(() => {
+    write_file(
+      "gap.gjf",
+      "# pm6\n\nA stray blank line leaves a good hydroxide\n\n-1 1\nO 0.0 0.0 0.0\n"
+        + "H 0.0 0.0 0.964\n\nH3 0 0.0 0.0 0.964\n\n",
+    )
+    write_file(
+      "good.gjf",
+      "# pm6\n\nWater\n\n0 1\nO 0.0 0.0 0.1173\nH 0.0 0.7572 -0.4692\n"
+        + "H 0.0 -0.7572 -0.4692\n\n",
+    )
+    run = run_command("--table table.txt gap.gjf good.gjf")
+    expect run.exit_code == 2
+    expect run.stdout.lines() == ["good.gjf:1: ok"]
+    expect run.stderr.lines()
+      == ["molcheck: gap.gjf:9: this atom would be lost, since the job ends at blank line 8"]
+  })
+}

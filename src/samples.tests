@@ -12,6 +12,20 @@ pub fn example_table() -> Table {
   tables.parse(table_text()) catch _ { panic("the example table is valid") }
 }
 
+pub const gaussian_table = """
+  element H 1 0.31 1
+  element C 6 0.76 4
+  element O 8 0.66 3
+  setting method rhf closed-shell
+  setting method b3lyp
+  setting method ccsd(t)
+  setting method pm6
+  setting basis sto-3g H C
+  setting basis 6-31g(d,p)
+  setting basis gen
+  setting basis pm6
+  """
+
 pub fn point(x: Str, y: Str, z: Str) -> Point { Point(coordinate(x), coordinate(y), coordinate(z)) }
 
 fn coordinate(word: Str) -> points.Coordinate {

@@ -1,0 +1,55 @@
+import ./lines { Mistake }
+import ./samples { point }
+
+test "a line with only a comment isn't blank" {
+  expect kind_of(each("", " \t")) == :blank
+  expect kind_of(each("!", "  ! --Link1--")) == :comment
+  expect kind_of(each("--Link1--", " --LINK1-- ! next")) == :link
+  expect kind_of(each("--Link2--", "--Link1-- next", ",", "0 1 ! neutral")) == :content
+}
+
+test "the multiplicity is one more than the unpaired electrons" {
+  expect parse_charge(each("-1 3", "-1,3", " -1, 3 ! triplet"), 5)
+    == ChargeLine { line: 5, charge: -1, unpaired: 2 }
+  expect parse_charge(each("0", "0 0", "0 -1", "0.0 1", "0 1.0", "0 1 0 1 0 1"), 5) fails Mistake {
+    line: 5,
+    ..,
+  }
+}
+
+test "digits after a symbol, a freeze code and commas make no difference" {
+  row = "{each("Cl", "Cl12")}{each(" ", ",", " 0 ", ",-1,")}0 -1,2.5{each("", "! 7")}"
+  expect parse_atom(row, 6) == AtomLine { symbol: "Cl", line: 6, position: point("0", "-1", "2.5") }
+}
+
+test "only a symbol loses its digits" {
+  name = each("12", "-1", "1.5", "C1a", "C(Iso=13)")
+  expect parse_atom("{name} 0 0 0", 6).symbol == name
+}
+
+test "an atom has nothing else on its line" {
+  row = each("O", "H 1 0.96", "H 1 0.96 2 104.5", "H 1 0.0 0.0 0.0", "H 0 0 0 0 L", "H 0 x y z")
+  expect parse_atom(row, 6) fails Mistake { line: 6, .. }
+}
+
+test "a line reads as an atom if each coordinate has a point" {
+  expect reads_as_atom(
+    each(
+      "H 0.0 0. .96",
+      "h3,-1,0.0,0.0,9.6D-1 ! frozen",
+      "1 0 0.0 0.0 0.96",
+      "Xx 0.0 0.0 1.0e9",
+      "C(Fragment=1) 0.0 0.0 0.0",
+    )
+  )
+  expect not reads_as_atom(
+    each(
+      " 1 2 1.0 3 1.0",
+      "S 1 1.00 0.0",
+      "B 1 2 F",
+      "2.0 0.0 0.0 -0.8",
+      "read a.wfn b.wfn c.wfn",
+      "! H 0.0 0.0 0.0",
+    )
+  )
+}

@@ -1,0 +1,84 @@
+import ./samples { point }
+
+// The atoms are on lines 6 and 7, and line 8 is blank.
+const hydroxide = "# pm6\n\nHydroxide\n\n-1 1\nO 0.0 0.0 0.0\nH 0.0 0.0 0.96\n\n"
+
+fn jobs_in(text: Str) -> List<Job> { parse(text) }
+
+fn refusal(text: Str) -> Text {
+  _ = jobs_in(text) catch e { return "{e.line}: {e.message}" }
+  "accepted"
+}
+
+fn lines_of(job: Job) -> List<Int> {
+  var found: List<Int> = [job.line, job.options.line]
+  for atom in job.atoms { found.push(atom.line) }
+  found
+}
+
+test "a deck is known by the end of its name" {
+  expect is_deck(each("a.gjf", "jobs/a.com", "A.GJF", "a.xyz.Com"))
+  expect not is_deck(each("a.xyz", "gjf", "dotcom", "a.gjf.xyz", "a.com/job"))
+}
+
+test "a job is read with its line numbers" {
+  [job] = jobs_in(hydroxide) else panic("there's one job")
+  expect (job.line, job.options.line, job.options.charge, job.options.unpaired) == (1, 5, -1, 0)
+  expect job.atoms == [
+    AtomLine { symbol: "O", line: 6, position: point("0", "0", "0") },
+    AtomLine { symbol: "H", line: 7, position: point("0", "0", "0.96") },
+  ]
+}
+
+test "a byte-order mark, indents and Windows line endings make no difference" {
+  expect jobs_in("\u{feff} " + hydroxide.replace("\n", "\t\r\n ")) == jobs_in(hydroxide)
+}
+
+test "a comment may come before any line" {
+  commented = hydroxide.lines().map(row => "! H 0.0 0.0 0.0\n{row}\n").join("")
+  expect jobs_in(commented).map(job => lines_of(job)) == [[2, 10, 12, 14]]
+}
+
+test "a title is free text" {
+  title = each("0 1", "H 0.0 0.0 0.0", "# rhf", "%chk=a")
+  expect lines_of(jobs_in(hydroxide.replace("Hydroxide", "{title}\nand more"))[0]) == [1, 6, 7, 8]
+}
+
+test "--Link1-- begins another job, after whatever is skipped" {
+  parsed = jobs_in("\n%mem=1GB\n\n{hydroxide}1 2 1.0\n\n# rhf\n--link1--\n\n%mem=2GB\n{hydroxide}")
+  expect parsed.map(job => lines_of(job)) == [[4, 8, 9, 10], [18, 22, 23, 24]]
+}
+
+test "a deck that's cut short at any line is refused" {
+  rows = "{hydroxide}--Link1--\n{hydroxide}".lines()
+  kept = each(1..17)
+  answer = refusal(rows[..kept].join("\n") + "\n")
+  expect if kept == 8 { answer == "accepted" } else { answer.starts_with("{kept}: the file ends") }
+}
+
+test "each part of a job has to be in its place" {
+  expect refusal("") == "1: the file has no jobs"
+  expect refusal("{each("Water", "--Link1--")}\n{hydroxide}")
+    == "1: expected a route, which begins with #"
+  expect refusal("{hydroxide}--Link1--\n--Link1--\n{hydroxide}")
+    == "10: expected a route, which begins with #"
+  expect refusal(hydroxide.replace("Hydroxide", "! Hydroxide")) == "4: expected a title"
+  expect refusal(hydroxide.replace("-1 1", "\n-1 1"))
+    == "5: expected the charge and the multiplicity, as in '0 1'"
+  expect refusal("# pm6\n\nNothing\n\n0 1\n\n") == "6: expected an atom, as 'SYMBOL X Y Z'"
+}
+
+test "--Link1-- doesn't stand in for a blank line" {
+  (kept, section) = each((1, "the route"), (3, "the title"), (7, "the atoms"))
+  expect refusal(hydroxide.lines()[..kept].join("\n") + "\n--Link1--\n{hydroxide}")
+    == "{kept + 1}: expected a blank line after {section}"
+}
+
+test "an atom is never skipped" {
+  lost = "this atom would be lost, since the job ends at blank line"
+  expect refusal(hydroxide.replace("\nH 0", "\n\nH 0")) == "8: {lost} 7"
+  expect refusal(hydroxide + hydroxide) == "14: {lost} 8"
+  expect refusal("{hydroxide}\nH 0.0 0.0 5.0\n--Link1--\n{hydroxide}") == "10: {lost} 8"
+  expect refusal(hydroxide.replace("pm6", "pm6\nH 0.0 0.0 5.0"))
+    == "2: an atom can't come before the title"
+}

@@ -62,6 +62,6 @@ test "a damaged job or table is refused or checked, with no panic" (position: u1
   known = tables.parse(table_text) catch _ { return }
   parsed = jobs.parse(job_text) catch _ { return }
   for finding in check_job(parsed[0], known) {
-    expect 2 <= finding.line() <= 5 and not finding.message().is_empty()
+    expect 2 <= finding.line() <= 5 and not finding.message(:xyz).is_empty()
   }
 }

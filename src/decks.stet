@@ -47,6 +47,7 @@ fn parse_job(rows: [Str], start: Size, end: Size) -> Job {
   refuse_atoms(rows, rest, end, "this atom would be lost, since the job ends at blank line {rest}")
 
   options = Options {
+    format: :deck(route.lines[0]),
     line,
     charge: charged.charge,
     unpaired: charged.unpaired,

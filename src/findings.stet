@@ -1,7 +1,7 @@
 // What can be wrong with a job, and how it's worded.
 import ./atoms { Label }
 import ./electrons
-import ./jobs { FragmentRange }
+import ./jobs { Format, FragmentRange }
 import ./tables { Setting }
 import ./units { Length, Unit, in_angstroms }
 
@@ -74,11 +74,11 @@ pub fn Finding.line(self) -> Int {
   }
 }
 
-pub fn Finding.message(self) -> Text {
+pub fn Finding.message(self, format: Format) -> Text {
   match self {
     :unknown_element(atom) => "atom {atom.number} is '{atom.symbol}', which isn't in the table, "
       + "so the electrons and the geometry weren't checked"
-    :impossible_electrons(found) => "impossible electron count: {found.explanation()}"
+    :impossible_electrons(found) => "impossible electron count: {found.explanation(format)}"
     :overlap(pair) => "overlap: {pair.explanation()}"
     :short_bond(pair) => "short bond: {pair.explanation()}"
     :close_contact(pair) => "close contact: {pair.separation()}, and aren't bonded"
@@ -90,20 +90,29 @@ pub fn Finding.message(self) -> Text {
       offer = if others.is_empty() { "no {setting.kind} settings" } else { others.join(", ") }
       "unavailable setting: {setting} isn't in the table, which has {offer}"
     }
-    :needs_closed_shell(_, setting) => "unavailable setting: {setting} needs unpaired=0"
+    :needs_closed_shell(_, setting) => match format {
+      :xyz => "unavailable setting: {setting} needs unpaired=0"
+      :deck(_) => "unavailable setting: {setting} needs multiplicity 1"
+    }
     :uncovered_atoms(setting, atoms) =>
       "unavailable setting: {setting} doesn't cover {listed(atoms)}"
   }
 }
 
-fn Electrons.explanation(self) -> Text {
+fn Electrons.explanation(self, format: Format) -> Text {
   noun = if @count == 1 { "electron" } else { "electrons" }
-  parity = if @count % 2 == 0 { "even" } else { "odd" }
   "{@formula} with charge {@charge} " + match @fault {
     :negative_count => "would have {@count} {noun}"
     :too_many_unpaired => "has {@count} {noun}, so {@unpaired} can't be unpaired"
-    :odd_remainder => "has {@count} {noun}, so unpaired must be {parity}, not {@unpaired}"
+    :odd_remainder => "has {@count} {noun}, so " + match format {
+      :xyz => "unpaired must be {parity(@count)}, not {@unpaired}"
+      :deck(_) => "the multiplicity must be {parity(@count + 1)}, not {@unpaired + 1}"
+    }
   }
+}
+
+fn parity(number: i128) -> Str {
+  if number % 2 == 0 { "even" } else { "odd" }
 }
 
 fn Pair.separation(self) -> Text { "{@first} and {@second} are {in_angstroms(@length)} apart" }

@@ -17,7 +17,11 @@ pub FragmentRange is Shown {
   }
 }
 
+pub type Format = xyz | deck(route_line: Int)
+
+// `line` is XYZ's comment line, or a deck's charge line.
 pub data Options {
+  format: Format = :xyz,
   line: Int,
   charge: Int,
   unpaired: Size,

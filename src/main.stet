@@ -57,7 +57,8 @@ fn report_job(file: cli.File, job: Job, known: Table, allows_warnings: Bool) -> 
 
   findings = checks.check_job(job, known)
   for finding in findings {
-    print_at(file, finding.line(), "{finding.severity().name}: {finding.message()}")
+    message = finding.message(job.options.format)
+    print_at(file, finding.line(), "{finding.severity().name}: {message}")
   }
 
   if not checks.passes(findings, allows_warnings) { return exit_failed }

@@ -306,3 +306,16 @@ test "a stray blank line in a deck doesn't lose an atom" with scenarios {
       == ["molcheck: gap.gjf:9: this atom would be lost, since the job ends at blank line 8"]
   })
 }
+
+test "a deck's electron count is explained by its multiplicity" with scenarios {
+  with_gaussian_table(() => {
+    jobs = ["0 2", "1 1", "9 4"].map(charge => "# pm6\n\nWater\n\n{charge}\n{water}\n\n")
+    write_file("a.gjf", jobs.join("--Link1--\n"))
+    start = "error: impossible electron count: OH2 with charge"
+    expect run_command("-t table.txt a.gjf").stdout.lines() == [
+      "a.gjf:5: {start} 0 has 10 electrons, so the multiplicity must be odd, not 2",
+      "a.gjf:15: {start} 1 has 9 electrons, so the multiplicity must be even, not 1",
+      "a.gjf:25: {start} 9 has 1 electron, so 3 can't be unpaired",
+    ]
+  })
+}

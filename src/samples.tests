@@ -40,5 +40,5 @@ pub fn job_text(options: Str, atoms: Str) -> Text { "{atoms.lines().size}\n{opti
 // Checks one job against the example table, and returns a line of text for each finding.
 pub fn findings_for(options: Str, atoms: Str) -> List<Text> {
   parsed = jobs.parse(job_text(options, atoms)) catch e { panic("line {e.line}: {e.message}") }
-  checks.check_job(parsed[0], example_table()).map(found => "{found.line()}: {found.message()}")
+  checks.check_job(parsed[0], example_table()).map(found => "{found.line()}: {found.message(:xyz)}")
 }

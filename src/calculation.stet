@@ -17,9 +17,10 @@ spec fn can_use(setting: Setting, atoms: [Atom], options: Options, known: Table)
 // Whether the finding is true of one of the job's settings.
 pub spec fn has_problem(atoms: [Atom], finding: Finding, options: Options, known: Table) -> Bool {
   match finding {
-    :unavailable_setting(line, setting, _) =>
-      line == options.line and options.settings.has(setting) and known.limits(setting) is none
-    :needs_closed_shell(line, setting) => line == options.line
+    :unavailable_setting(line, setting, _) => line == options.settings_line()
+      and options.settings.has(setting)
+      and known.limits(setting) is none
+    :needs_closed_shell(line, setting) => line == options.settings_line()
       and options.settings.has(setting)
       and options.unpaired > 0
       and known.limits(setting) is some(limits)
@@ -40,12 +41,14 @@ pub fn problems(atoms: [Atom], options: Options, known: Table) -> List<Finding> 
   var found = List<Finding>()
   for setting in options.settings {
     limits = known.limits(setting) else {
-      found.push(:unavailable_setting(options.line, setting, known.names_of(setting.kind)))
+      found.push(
+        :unavailable_setting(options.settings_line(), setting, known.names_of(setting.kind))
+      )
       continue
     }
 
     if limits.is_closed_shell and options.unpaired > 0 {
-      found.push(:needs_closed_shell(options.line, setting))
+      found.push(:needs_closed_shell(options.settings_line(), setting))
     }
 
     uncovered = atoms.filter(atom => not limits.covers(atom.element)).map(atom => atom.label)

@@ -3,13 +3,16 @@
 import ./deck_lines { content_of, kind_of, parse_atom, parse_charge, reads_as_atom }
 import ./jobs { AtomLine, FragmentRange, Job, Options }
 import ./lines { mistake }
+import ./routes
+import ./tables { Table }
 
 pub fn is_deck(file_name: Str) -> Bool {
   lowered = file_name.lower_ascii()
   lowered.ends_with(".gjf") or lowered.ends_with(".com")
 }
 
-pub fn parse(text: Str) -> List<Job> {
+// The table says which of a route's keywords are settings.
+pub fn parse(text: Str, known: Table) -> List<Job> {
   rows = text.lines()
   if rows.is_empty() { fail mistake(1, "the file has no jobs") }
 
@@ -17,7 +20,7 @@ pub fn parse(text: Str) -> List<Job> {
   while start < rows.size {
     var end = start + 1
     while end < rows.size and kind_of(rows[end]) != :link { end += 1 }
-    jobs.push(parse_job(rows, start, end))
+    jobs.push(parse_job(rows, start, end, known))
     start = end
   }
 
@@ -25,9 +28,10 @@ pub fn parse(text: Str) -> List<Job> {
 }
 
 // Reads the job in rows[start..end]. Unless it's the first, that begins with its --Link1-- line.
-fn parse_job(rows: [Str], start: Size, end: Size) -> Job {
+fn parse_job(rows: [Str], start: Size, end: Size, known: Table) -> Job {
   route = section_at(rows, find_route(rows, if start == 0 { 0 } else { start + 1 }))
   refuse_atoms(rows, start, route.end, "an atom can't come before the title")
+  asked = routes.parse(rows, route.lines, known)
 
   title = section_at(rows, after_blank(rows, route, "the route"))
   if title.lines.is_empty() { fail expected(rows, title.end, "a title") }
@@ -53,7 +57,7 @@ fn parse_job(rows: [Str], start: Size, end: Size) -> Job {
     unpaired: charged.unpaired,
     unit: :angstrom,
     fragments: FragmentRange { low: 1, high: 1 },
-    settings: [],
+    settings: asked.settings,
   }
 
   Job { line: route.lines[0], options, atoms }

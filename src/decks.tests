@@ -3,7 +3,7 @@ import ./samples { point }
 // The atoms are on lines 6 and 7, and line 8 is blank.
 const hydroxide = "# pm6\n\nHydroxide\n\n-1 1\nO 0.0 0.0 0.0\nH 0.0 0.0 0.96\n\n"
 
-fn jobs_in(text: Str) -> List<Job> { parse(text) }
+fn jobs_in(text: Str) -> List<Job> { parse(text, samples.example_table()) }
 
 fn refusal(text: Str) -> Text {
   _ = jobs_in(text) catch e { return "{e.line}: {e.message}" }

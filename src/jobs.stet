@@ -30,6 +30,13 @@ pub data Options {
   settings: List<Setting>,
 }
 
+pub fn Options.settings_line(self) -> Int {
+  match @format {
+    :xyz => @line
+    :deck(route_line) => route_line
+  }
+}
+
 pub data Job { line: Int, options: Options, atoms: List<AtomLine> }
 
 // Whether the job's options and atoms are what's on the lines that they name, counting from 1.

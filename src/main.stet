@@ -72,13 +72,13 @@ fn report_file(file: cli.File, known: Table, allows_warnings: Bool) -> u8 {
     any jobs.parse(_) returned parsed {
       every job in parsed { job_passes(job, known, allows_warnings) }
     }
-      or any decks.parse(_) returned parsed {
+      or any decks.parse(_, _) returned parsed {
         every job in parsed { job_passes(job, known, allows_warnings) }
       }
   }
 
   loaded = load(file, text => {
-    if decks.is_deck(file.text()) { decks.parse(text) } else { jobs.parse(text) }
+    if decks.is_deck(file.text()) { decks.parse(text, known) } else { jobs.parse(text) }
   }) catch e {
     return report_unreadable(e)
   }

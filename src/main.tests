@@ -319,3 +319,13 @@ test "a deck's electron count is explained by its multiplicity" with scenarios {
     ]
   })
 }
+
+test "a deck's settings are checked, and reported on its route's first line" with scenarios {
+  with_gaussian_table(() => {
+    write_file("a.gjf", "%mem=1GB\n# opt\nrhf/sto-3g\n\nWater\n\n0 3\n{water}\n\n")
+    expect run_command("-t table.txt a.gjf").stdout.lines() == [
+      "a.gjf:2: error: unavailable setting: method=rhf needs multiplicity 1",
+      "a.gjf:8: error: unavailable setting: basis=sto-3g doesn't cover O1 (line 8)",
+    ]
+  })
+}

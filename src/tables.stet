@@ -46,6 +46,11 @@ pub fn Table.names_of(self, kind: Str) -> List<Text> {
   @settings.keys().filter(setting => setting.kind == kind).map(setting => setting.name)
 }
 
+// The name is in lower case.
+pub fn Table.settings_named(self, name: Str) -> List<Setting> {
+  @settings.filter_map((setting, _) => if setting.name == name { setting } else { none })
+}
+
 pub fn parse(text: Str) -> Table {
   var parsed = Table {}
   for index, content in text.lines() {

@@ -1,0 +1,47 @@
+// Reads what a Gaussian deck's route asks for, as in "#P opt B3LYP/6-31G(d,p)".
+import ./deck_lines { content_of }
+import ./lines { mistake }
+import ./tables { Setting, Table }
+
+pub data Route { settings: List<Setting> }
+
+// The route is on these lines of the deck, and the first begins with #.
+pub fn parse(rows: [Str], route_lines: [Int], known: Table) -> Route {
+  var route = Route { settings: [] }
+  for keyword in keywords(rows, route_lines) {
+    for setting in known.settings_named(keyword.text) { route.settings.push_unique(setting) }
+  }
+
+  route
+}
+
+// The text is in lower case, and has the keyword's options. The line is the one that it begins on.
+data Keyword { text: Text, line: Int }
+
+const unmatched = "the route's parentheses don't match"
+
+fn keywords(rows: [Str], route_lines: [Int]) -> List<Keyword> {
+  var found = List<Keyword>(), keyword = Keyword { text: "", line: 0 }, depth = 0
+  for index, line in route_lines {
+    content = content_of(rows[line - 1])
+    words = if index == 0 { content.trim_prefix("#") } else { content }
+
+    // A line's end counts as a space.
+    for letter in "{words.lower_ascii()} ".chars {
+      if depth == 0 and (letter.is_space() or letter is ',' | '/') {
+        if not keyword.text.is_empty() { found.push(keyword) }
+        keyword.text.clear()
+        continue
+      }
+
+      if keyword.text.is_empty() { keyword.line = line }
+      keyword.text.push_char(letter)
+      if letter == '(' { depth += 1 }
+      if letter == ')' { depth -= 1 }
+      if depth < 0 { fail mistake(line, unmatched) }
+    }
+  }
+
+  if depth > 0 { fail mistake(keyword.line, unmatched) }
+  found
+}

@@ -1,0 +1,33 @@
+import ./lines { Mistake }
+import ./samples
+
+fn route_of(text: Str) -> Route {
+  rows = text.lines()
+  parse(rows, List.filled_by(rows.size, at => at + 1), tables.parse(samples.gaussian_table))
+}
+
+fn settings_of(text: Str) -> Text {
+  route_of(text).settings.map(setting => "{setting}").join(" ")
+}
+
+test "spaces, commas, slashes and new lines separate keywords, except inside parentheses" {
+  gap = each(" ", "\t", ",", "/", " , ", "\n", " ! gen\n")
+  expect settings_of("#{each("", " ", "P ")}CCSD(T){gap}6-31G(d,p)")
+    == "method=ccsd(t) basis=6-31g(d,p)"
+  expect settings_of("# opt=(a{gap}rhf{gap}b(c){gap}pm6{gap}d) gen") == "basis=gen"
+}
+
+test "only a setting's whole name asks for it" {
+  expect settings_of("# ub3lyp ccsd 6-31g(d) gen=read rhf(a) method=pm6") == ""
+}
+
+test "a name asks for each of its kinds, once" {
+  expect settings_of("# pm6 rhf PM6") == "method=pm6 basis=pm6 method=rhf"
+}
+
+test "parentheses have to match" {
+  expect route_of(each("# pm6\nopt(tight\nrhf", "# pm6\nopt) (rhf", "# opt(a\nb))")) fails Mistake {
+    line: 2,
+    message: "the route's parentheses don't match",
+  }
+}

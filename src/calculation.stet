@@ -5,7 +5,19 @@ import ./jobs { Options }
 import ./tables { Setting, Table }
 
 pub spec fn can_run(atoms: [Atom], options: Options, known: Table) -> Bool {
-  every setting in options.settings { can_use(setting, atoms, options, known) }
+  not lacks_method_or_basis(options, known)
+    and every setting in options.settings { can_use(setting, atoms, options, known) }
+}
+
+pub spec fn lacks_method_or_basis(options: Options, known: Table) -> Bool {
+  lacks("method", options, known) or lacks("basis", options, known)
+}
+
+// Whether the job is a deck's, and its route names no setting of a kind that the table has.
+spec fn lacks(kind: Str, options: Options, known: Table) -> Bool {
+  options.format is :deck(_)
+    and known.names_of(kind).size > 0
+    and every setting in options.settings { setting.kind != kind }
 }
 
 spec fn can_use(setting: Setting, atoms: [Atom], options: Options, known: Table) -> Bool {
@@ -20,6 +32,9 @@ pub spec fn has_problem(atoms: [Atom], finding: Finding, options: Options, known
     :unavailable_setting(line, setting, _) => line == options.settings_line()
       and options.settings.has(setting)
       and known.limits(setting) is none
+    :missing_setting(line, kind, _) => line == options.settings_line()
+      and (kind == "method" or kind == "basis")
+      and lacks(kind, options, known)
     :needs_closed_shell(line, setting) => line == options.settings_line()
       and options.settings.has(setting)
       and options.unpaired > 0
@@ -55,5 +70,13 @@ pub fn problems(atoms: [Atom], options: Options, known: Table) -> List<Finding> 
     if not uncovered.is_empty() { found.push(:uncovered_atoms(setting, uncovered)) }
   }
 
-  found
+  found + missing("method", options, known) + missing("basis", options, known)
+}
+
+// A route's unknown keywords are ignored, so without this a misspelled one would pass.
+fn missing(kind: Str, options: Options, known: Table) -> List<Finding> {
+  :deck(line) = options.format else return []
+  offered = known.names_of(kind)
+  if offered.is_empty() or options.settings.any(setting => setting.kind == kind) { return [] }
+  [:missing_setting(line, kind, offered)]
 }

@@ -16,6 +16,7 @@ pub type Finding =
   | too_few_fragments(line: Int, count: Size, expected: FragmentRange)
   | unit_mixup(line: Int, Mixup)
   | unavailable_setting(line: Int, Setting, alternatives: List<Text>)
+  | missing_setting(line: Int, kind: Text, alternatives: List<Text>)
   | needs_closed_shell(line: Int, Setting)
   | uncovered_atoms(Setting, List<Label>)
 
@@ -51,7 +52,8 @@ pub fn Finding.severity(self) -> Severity {
   match self {
     :unknown_element(_) | :impossible_electrons(_) => :error
     :overlap(_) | :stray_fragment(_) | :too_few_fragments(_, _, _) | :unit_mixup(_, _) => :error
-    :unavailable_setting(_, _, _) | :needs_closed_shell(_, _) | :uncovered_atoms(_, _) => :error
+    :unavailable_setting(_, _, _) | :missing_setting(_, _, _) => :error
+    :needs_closed_shell(_, _) | :uncovered_atoms(_, _) => :error
     :short_bond(_) | :close_contact(_) | :overbonded(_) => :warning
   }
 }
@@ -69,7 +71,9 @@ pub fn Finding.line(self) -> Int {
     :overbonded(found) => found.atom.line
     :stray_fragment(stray) => stray.atoms[0].line
     :too_few_fragments(line, _, _) | :unit_mixup(line, _) => line
-    :unavailable_setting(line, _, _) | :needs_closed_shell(line, _) => line
+    :unavailable_setting(line, _, _)
+      | :missing_setting(line, _, _)
+      | :needs_closed_shell(line, _) => line
     :uncovered_atoms(_, atoms) => atoms[0].line
   }
 }
@@ -90,6 +94,8 @@ pub fn Finding.message(self, format: Format) -> Text {
       offer = if others.is_empty() { "no {setting.kind} settings" } else { others.join(", ") }
       "unavailable setting: {setting} isn't in the table, which has {offer}"
     }
+    :missing_setting(_, kind, others) =>
+      "unavailable setting: the route has no {kind} from the table, which has {others.join(", ")}"
     :needs_closed_shell(_, setting) => match format {
       :xyz => "unavailable setting: {setting} needs unpaired=0"
       :deck(_) => "unavailable setting: {setting} needs multiplicity 1"

@@ -329,3 +329,50 @@ test "a deck's settings are checked, and reported on its route's first line" wit
     ]
   })
 }
+
+test "a deck's jobs each need a method, a basis and a multiplicity that fits" with scenarios {
+  with_gaussian_table(() => {
+    write_file(
+      "spin.gjf",
+      "# b3lyp/sto-3g\n\nMethyl\n\n0 1\nC 0.0 0.0 0.0\nH 1.079 0.0 0.0\n"
+        + "H -0.5395 0.9344 0.0\nH -0.5395 -0.9344 0.0\n\n"
+        + "--Link1--\n# RHF/sto-3g\n\nOxygen\n\n0 3\nO7 0.0 0.0 0.0\nO8 0.0 0.0 1.208\n\n"
+        + "--link1--\n# b3lyp/6-31g(p,d)\n\nA wrong basis\n\n0 1\nO 0.0 0.0 0.1173\n"
+        + "H 0.0 0.7572 -0.4692\nH 0.0 -0.7572 -0.4692\n\n"
+        + "--Link1--\n# b3lpy/gen\n\nA wrong method\n\n0 2\nO 0.0 0.0 0.1173\n"
+        + "H 0.0 0.7572 -0.4692\nH 0.0 -0.7572 -0.4692\n\n"
+        + "--Link1--\n# pm6\n\nOne name of two kinds\n\n-1 1\nO 0.0 0.0 0.0\nH 0.0 0.0 0.964\n\n",
+    )
+    run = run_command("--table table.txt spin.gjf")
+    expect run.exit_code == 1
+    expect run.stdout.lines() == [
+      "spin.gjf:5: error: impossible electron count: CH3 with charge 0 has 9 electrons, "
+        + "so the multiplicity must be even, not 1",
+      "spin.gjf:12: error: unavailable setting: method=rhf needs multiplicity 1",
+      "spin.gjf:17: error: unavailable setting: basis=sto-3g doesn't cover O1 (line 17), "
+        + "O2 (line 18)",
+      "spin.gjf:21: error: unavailable setting: the route has no basis from the table, "
+        + "which has sto-3g, 6-31g(d,p), gen, pm6",
+      "spin.gjf:31: error: unavailable setting: the route has no method from the table, "
+        + "which has rhf, b3lyp, ccsd(t), pm6",
+      "spin.gjf:35: error: impossible electron count: OH2 with charge 0 has 10 electrons, "
+        + "so the multiplicity must be odd, not 2",
+      "spin.gjf:41: ok",
+    ]
+  })
+}
+
+test "a route needs a method or a basis only if the table has one" with scenarios {
+  with_tool(() => {
+    kind = each("method", "basis", "solvent")
+    write_file("one", "element H 1 0.31 1\nsetting {kind} a\nsetting {kind} b\n")
+    write_file("h.gjf", "#\n\nHydrogen\n\n0 2\nH 0 0 0\n\n")
+    missing = "error: unavailable setting: the route has no {kind} from the table, which has a, b"
+    expect run_command("-t one --allow-warnings h.gjf")
+      == if kind == "solvent" {
+        CommandResult { stdout: "h.gjf:1: ok\n" }
+      } else {
+        CommandResult { exit_code: 1, stdout: "h.gjf:1: {missing}\n" }
+      }
+  })
+}

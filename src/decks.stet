@@ -55,7 +55,7 @@ fn parse_job(rows: [Str], start: Size, end: Size, known: Table) -> Job {
     line,
     charge: charged.charge,
     unpaired: charged.unpaired,
-    unit: :angstrom,
+    unit: asked.unit,
     fragments: FragmentRange { low: 1, high: 1 },
     settings: asked.settings,
   }

@@ -2,14 +2,23 @@
 import ./deck_lines { content_of }
 import ./lines { mistake }
 import ./tables { Setting, Table }
+import ./units { Unit }
 
-pub data Route { settings: List<Setting> }
+pub data Route { settings: List<Setting> = [], unit: Unit = :angstrom }
 
 // The route is on these lines of the deck, and the first begins with #.
 pub fn parse(rows: [Str], route_lines: [Int], known: Table) -> Route {
-  var route = Route { settings: [] }
+  var route = Route {}
   for keyword in keywords(rows, route_lines) {
     for setting in known.settings_named(keyword.text) { route.settings.push_unique(setting) }
+
+    if keyword.options_of("units") is some(options) {
+      if options.is_empty() {
+        fail mistake(keyword.line, "Units needs an option, as in Units=AU")
+      }
+
+      if options.has("au") or options.has("bohr") { route.unit = :bohr }
+    }
   }
 
   route
@@ -17,6 +26,15 @@ pub fn parse(rows: [Str], route_lines: [Int], known: Table) -> Route {
 
 // The text is in lower case, and has the keyword's options. The line is the one that it begins on.
 data Keyword { text: Text, line: Int }
+
+const between_options = ascii_set("(),/ \t")
+
+// Reads NAME=A, NAME(A) or NAME=(A,B). Returns none if the keyword has another name.
+fn Keyword.options_of(self, name: Str) -> List<Str>? {
+  rest = try @text.strip_prefix(name)
+  if not (rest.is_empty() or rest.starts_with("=") or rest.starts_with("(")) { return none }
+  rest.trim_prefix("=").split_in(between_options).filter(option => not option.is_empty())
+}
 
 const unmatched = "the route's parentheses don't match"
 

@@ -31,3 +31,18 @@ test "parentheses have to match" {
     message: "the route's parentheses don't match",
   }
 }
+
+test "lengths are angstroms, unless Units has AU or Bohr" {
+  option = each("AU", "bohr")
+  form = each("Units=_", "UNITS(_)", "Units=(_,Deg)", "Units( Deg\n_ )", "Units=_ Units=Deg")
+  expect route_of("#{form.replace("_", option)}").unit == :bohr
+  expect route_of(
+    "# {each("", "Units=Ang", "Units=nm", "Units=Deg,AU", "Unit=AU", "UnitsAU")}"
+  ).unit == :angstrom
+}
+
+test "Units needs an option" {
+  expect route_of(
+    "# pm6\n{each("Units", "units = au", "Units= AU", "Units (AU)", "Units=( )")}"
+  ) fails Mistake { line: 2, message: "Units needs an option, as in Units=AU" }
+}

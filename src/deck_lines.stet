@@ -17,6 +17,8 @@ pub fn kind_of(row: Str) -> Kind {
 
 pub fn content_of(row: Str) -> Str { row.cut('!').0.trim() }
 
+pub fn comment_of(row: Str) -> Str { row.cut('!').1 else "" }
+
 fn words_of(row: Str) -> List<Text> {
   spaced = content_of(row).replace(",", " ")
   spaced.words().map(word => "{word}")

@@ -1,6 +1,6 @@
 // Reads jobs from a Gaussian deck. Each has a route, a title, and a charge line with its atoms, and
 // each of those three sections ends with a blank line. A --Link1-- line begins the next job.
-import ./deck_lines { content_of, kind_of, parse_atom, parse_charge, reads_as_atom }
+import ./deck_lines { comment_of, content_of, kind_of, parse_atom, parse_charge, reads_as_atom }
 import ./jobs { AtomLine, FragmentRange, Job, Options }
 import ./lines { mistake }
 import ./routes
@@ -29,6 +29,30 @@ pub fn parse(text: Str, known: Table) -> List<Job> {
 
 // Reads the job in rows[start..end]. Unless it's the first, that begins with its --Link1-- line.
 fn parse_job(rows: [Str], start: Size, end: Size, known: Table) -> Job {
+  var job = parse_sections(rows, start, end, known) catch e {
+    _ = stated_fragments(rows, start, e.line - 1)  // A mistake in an earlier comment comes first.
+    fail e
+  }
+
+  if stated_fragments(rows, start, end) is some(range) { job.options.fragments = range }
+  job
+}
+
+fn stated_fragments(rows: [Str], start: Size, end: Int) -> FragmentRange? {
+  var stated: FragmentRange? = none
+  for at in start..end {
+    comment = comment_of(rows[at]).lower_ascii()
+    for word in comment.words() {
+      value = word.strip_prefix("fragments=") else continue
+      if stated is not none { fail mistake(at + 1, "fragments is given twice") }
+      stated = jobs.parse_fragments(value, at + 1)
+    }
+  }
+
+  stated
+}
+
+fn parse_sections(rows: [Str], start: Size, end: Size, known: Table) -> Job {
   route = section_at(rows, find_route(rows, if start == 0 { 0 } else { start + 1 }))
   refuse_atoms(rows, start, route.end, "an atom can't come before the title")
   asked = routes.parse(rows, route.lines, known)

@@ -82,3 +82,30 @@ test "an atom is never skipped" {
   expect refusal(hydroxide.replace("pm6", "pm6\nH 0.0 0.0 5.0"))
     == "2: an atom can't come before the title"
 }
+
+fn fragments_in(text: Str) -> List<Text> { jobs_in(text).map(job => "{job.options.fragments}") }
+
+test "a comment on any of a job's lines may give its fragments" {
+  var rows = "{hydroxide}\n--Link1--\n{hydroxide}\n".lines().map(row => "{row}")
+  at = each(0..19)
+  comment = "!{each("", " charge=5 so ")}Fragments=2-3"
+  rows[at] += if rows[at].is_empty() { "\n{comment}" } else { comment }
+  expect fragments_in(rows.join("\n") + "\n") == if at < 9 { ["2-3", "1"] } else { ["1", "2-3"] }
+}
+
+test "only a comment's whole word gives the fragments" {
+  expect fragments_in(hydroxide.replace(each("pm6", "Hydroxide"), "fragments=2")) == ["1"]
+  expect fragments_in("! two fragments, nofragments=2\n{hydroxide}") == ["1"]
+}
+
+test "fragments are given once, as a count or a range" {
+  expect refusal("{hydroxide}! fragments={each("", "0", "2-1", "two", "2,")}")
+    == "9: fragments must be a whole number, 1 or more, or a range such as 1-2"
+  expect refusal("! fragments=2\n{hydroxide}! fragments=2") == "10: fragments is given twice"
+}
+
+test "the first mistake is reported, whether or not it's in a comment" {
+  untitled = hydroxide.replace("Hydroxide", "")
+  expect refusal("! fragments=0\n{untitled}").starts_with("1: fragments must be")
+  expect refusal("{untitled}! fragments=0") == "3: expected a title"
+}

@@ -138,14 +138,16 @@ fn parse_options(content: Str, line: Int) -> Options {
       else fail mistake(line, "unpaired must be a whole number, 0 or more"),
     unit: Unit.from_name(pairs.get("units") else "angstrom")
       else fail mistake(line, "units must be angstrom, bohr, nm or pm"),
-    fragments: parse_fragment_range(pairs.get("fragments") else "1") else fail mistake(
-      line,
-      "fragments must be a whole number, 1 or more, or a range such as 1-2",
-    ),
+    fragments: parse_fragments(pairs.get("fragments") else "1", line),
     settings: pairs.filter_map((kind, name) => {
       if tables.is_job_option(kind) { none } else { Setting { kind, name } }
     }),
   }
+}
+
+pub fn parse_fragments(value: Str, line: Int) -> FragmentRange {
+  parse_fragment_range(value)
+    else fail mistake(line, "fragments must be a whole number, 1 or more, or a range such as 1-2")
 }
 
 fn parse_fragment_range(word: Str) -> FragmentRange? {

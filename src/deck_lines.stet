@@ -19,6 +19,12 @@ pub fn content_of(row: Str) -> Str { row.cut('!').0.trim() }
 
 pub fn comment_of(row: Str) -> Str { row.cut('!').1 else "" }
 
+// Reads a line such as %chk=water.chk, whose key is "%chk".
+pub fn value_of(row: Str, key: Str) -> Str? {
+  (written, value) = content_of(row).cut('=')
+  if written.trim().equals_no_case_ascii(key) { (value else "").trim() } else { none }
+}
+
 fn words_of(row: Str) -> List<Text> {
   spaced = content_of(row).replace(",", " ")
   spaced.words().map(word => "{word}")

@@ -1,26 +1,32 @@
 // Reads jobs from a Gaussian deck. Each has a route, a title, and a charge line with its atoms, and
 // each of those three sections ends with a blank line. A --Link1-- line begins the next job.
-import ./deck_lines { comment_of, content_of, kind_of, parse_atom, parse_charge, reads_as_atom }
+import ./deck_lines { ChargeLine, content_of, kind_of, parse_atom, parse_charge, reads_as_atom }
 import ./jobs { AtomLine, FragmentRange, Job, Options }
 import ./lines { mistake }
 import ./routes
 import ./tables { Table }
+import ./units { Unit }
 
 pub fn is_deck(file_name: Str) -> Bool {
   lowered = file_name.lower_ascii()
   lowered.ends_with(".gjf") or lowered.ends_with(".com")
 }
 
+// The latest job with each %chk.
+type Checkpoints = Map<Text, Job>
+
 // The table says which of a route's keywords are settings.
 pub fn parse(text: Str, known: Table) -> List<Job> {
   rows = text.lines()
   if rows.is_empty() { fail mistake(1, "the file has no jobs") }
 
-  var jobs = List<Job>(), start = 0
+  var jobs = List<Job>(), checkpoints = Checkpoints(), start = 0
   while start < rows.size {
     var end = start + 1
     while end < rows.size and kind_of(rows[end]) != :link { end += 1 }
-    jobs.push(parse_job(rows, start, end, known))
+    job = parse_job(rows, start, end, checkpoints, known)
+    if last_value(rows[start..job.line], "%chk") is some(name) { checkpoints[name] = job }
+    jobs.push(job)
     start = end
   }
 
@@ -28,8 +34,8 @@ pub fn parse(text: Str, known: Table) -> List<Job> {
 }
 
 // Reads the job in rows[start..end]. Unless it's the first, that begins with its --Link1-- line.
-fn parse_job(rows: [Str], start: Size, end: Size, known: Table) -> Job {
-  var job = parse_sections(rows, start, end, known) catch e {
+fn parse_job(rows: [Str], start: Size, end: Size, checkpoints: Checkpoints, known: Table) -> Job {
+  var job = parse_sections(rows, start, end, checkpoints, known) catch e {
     _ = stated_fragments(rows, start, e.line - 1)  // A mistake in an earlier comment comes first.
     fail e
   }
@@ -41,7 +47,7 @@ fn parse_job(rows: [Str], start: Size, end: Size, known: Table) -> Job {
 fn stated_fragments(rows: [Str], start: Size, end: Int) -> FragmentRange? {
   var stated: FragmentRange? = none
   for at in start..end {
-    comment = comment_of(rows[at]).lower_ascii()
+    comment = deck_lines.comment_of(rows[at]).lower_ascii()
     for word in comment.words() {
       value = word.strip_prefix("fragments=") else continue
       if stated is not none { fail mistake(at + 1, "fragments is given twice") }
@@ -52,39 +58,99 @@ fn stated_fragments(rows: [Str], start: Size, end: Int) -> FragmentRange? {
   stated
 }
 
-fn parse_sections(rows: [Str], start: Size, end: Size, known: Table) -> Job {
+// What a job lists, or takes from its source.
+data Molecule { charged: ChargeLine, atoms: List<AtomLine>, unit: Unit, fragments: FragmentRange }
+
+fn parse_sections(
+  rows: [Str],
+  start: Size,
+  end: Size,
+  checkpoints: Checkpoints,
+  known: Table,
+) -> Job {
   route = section_at(rows, find_route(rows, if start == 0 { 0 } else { start + 1 }))
   refuse_atoms(rows, start, route.end, "an atom can't come before the title")
   asked = routes.parse(rows, route.lines, known)
+  line = route.lines[0]
 
-  title = section_at(rows, after_blank(rows, route, "the route"))
-  if title.lines.is_empty() { fail expected(rows, title.end, "a title") }
-
-  molecule = section_at(rows, after_blank(rows, title, "the title"))
-  line = molecule.lines.first()
-    else fail expected(rows, molecule.end, "the charge and the multiplicity, as in '0 1'")
-  charged = parse_charge(rows[line - 1], line)
-
-  var atoms = List<AtomLine>()
-  for atom_line in molecule.lines[1..] { atoms.push(parse_atom(rows[atom_line - 1], atom_line)) }
-  if atoms.is_empty() {
-    fail expected(rows, molecule.end, "an atom, as 'SYMBOL X Y Z'")
+  (molecule, rest) = match asked.geometry {
+    :listed => parse_molecule(rows, after_title(rows, route), asked.unit)
+    :check => {
+      source = find_source(rows[start..line], line, checkpoints)
+      parse_new_charge(rows, after_title(rows, route), source)
+    }
+    :all_check =>
+      (find_source(rows[start..line], line, checkpoints), after_blank(rows, route, "the route"))
   }
 
-  rest = after_blank(rows, molecule, "the atoms")
   refuse_atoms(rows, rest, end, "this atom would be lost, since the job ends at blank line {rest}")
 
   options = Options {
-    format: :deck(route.lines[0]),
-    line,
-    charge: charged.charge,
-    unpaired: charged.unpaired,
-    unit: asked.unit,
-    fragments: FragmentRange { low: 1, high: 1 },
+    format: :deck(line),
+    line: molecule.charged.line,
+    charge: molecule.charged.charge,
+    unpaired: molecule.charged.unpaired,
+    unit: molecule.unit,
+    fragments: molecule.fragments,
     settings: asked.settings,
   }
 
-  Job { line: route.lines[0], options, atoms }
+  Job { line, options, atoms: molecule.atoms }
+}
+
+// Reads a charge line and its atoms, and also returns where the skipped rows begin.
+fn parse_molecule(rows: [Str], start: Size, unit: Unit) -> (Molecule, Size) {
+  section = section_at(rows, start)
+  charged = parse_first_line(rows, section)
+  var atoms = List<AtomLine>()
+  for line in section.lines[1..] { atoms.push(parse_atom(rows[line - 1], line)) }
+  if atoms.is_empty() {
+    fail expected(rows, section.end, "an atom, as 'SYMBOL X Y Z'")
+  }
+
+  molecule = Molecule { charged, atoms, unit, fragments: FragmentRange { low: 1, high: 1 } }
+  (molecule, after_blank(rows, section, "the atoms"))
+}
+
+// The same, for a charge line that stands alone.
+fn parse_new_charge(rows: [Str], start: Size, source: Molecule) -> (Molecule, Size) {
+  section = section_at(rows, start)
+  charged = parse_first_line(rows, section)
+  if section.lines.get(1) is some(line) {
+    fail mistake(line, "expected a blank line, since a job with Geom=Check lists no atoms")
+  }
+
+  (Molecule { ..source, charged }, after_blank(rows, section, "the charge and the multiplicity"))
+}
+
+fn parse_first_line(rows: [Str], section: Section) -> ChargeLine {
+  line = section.lines.first()
+    else fail expected(rows, section.end, "the charge and the multiplicity, as in '0 1'")
+  parse_charge(rows[line - 1], line)
+}
+
+// `head` has the job's % lines.
+fn find_source(head: [Str], route_line: Int, checkpoints: Checkpoints) -> Molecule {
+  name = last_value(head, "%oldchk") else last_value(head, "%chk") else ""
+  if name.is_empty() {
+    fail mistake(route_line, "this job needs a %oldchk or a %chk, to say where its atoms come from")
+  }
+
+  // Any bytes that weren't UTF-8 have become this character, so they'd all match each other.
+  if name.contains("\u{fffd}") {
+    fail mistake(route_line, "a source's name has to be in UTF-8")
+  }
+
+  Job { options, atoms, .. } = checkpoints.get(name)
+    else fail mistake(route_line, "no earlier job has %chk={name}, so this one has no atoms")
+  charged = ChargeLine { line: options.line, charge: options.charge, unpaired: options.unpaired }
+  Molecule { charged, atoms, unit: options.unit, fragments: options.fragments }
+}
+
+fn last_value(head: [Str], key: Str) -> Str? {
+  var found: Str? = none
+  for row in head { found = deck_lines.value_of(row, key) else found }
+  found
 }
 
 fn find_route(rows: [Str], start: Size) -> Size {
@@ -115,6 +181,12 @@ fn section_at(rows: [Str], start: Size) -> Section {
 fn after_blank(rows: [Str], section: Section, name: Str) -> Size {
   if section.end < rows.size and kind_of(rows[section.end]) == :blank { return section.end + 1 }
   fail expected(rows, section.end, "a blank line after {name}")
+}
+
+fn after_title(rows: [Str], route: Section) -> Size {
+  title = section_at(rows, after_blank(rows, route, "the route"))
+  if title.lines.is_empty() { fail expected(rows, title.end, "a title") }
+  after_blank(rows, title, "the title")
 }
 
 fn refuse_atoms(rows: [Str], start: Size, end: Size, message: Str) {

@@ -109,3 +109,49 @@ test "the first mistake is reported, whether or not it's in a comment" {
   expect refusal("! fragments=0\n{untitled}").starts_with("1: fragments must be")
   expect refusal("{untitled}! fragments=0") == "3: expected a title"
 }
+
+// A job of hydroxide that's saved as w, and then a later step whose first line is 11.
+fn two_steps(later: Str) -> Text { "%chk=w\n{hydroxide}--Link1--\n{later}" }
+
+test "a later step has its source's atoms, unit and fragments, but its own settings" {
+  first = "%chk=w ! fragments=2\n{hydroxide.replace("pm6", "rhf units=au")}"
+  second = "%OldChk = w\n%chk=x\n# uhf geom=check units=ang\n\nRadical\n\n0 2\n\n"
+  parsed = jobs_in("{first}--Link1--\n{second}--Link1--\n%chk=x\n# geom=allcheck\n\n")
+  expect parsed.map(job => lines_of(job)) == [[2, 6, 7, 8], [13, 17, 7, 8], [21, 17, 7, 8]]
+  expect parsed.map(job => (job.options.charge, job.options.unpaired)) == [(-1, 0), (0, 1), (0, 1)]
+  expect parsed.map(job => "{job.options.settings}") == ["[method=rhf]", "[method=uhf]", "[]"]
+  for job in parsed {
+    expect job.atoms == parsed[0].atoms
+    expect job.options.unit == :bohr and job.options.fragments.low == 2
+  }
+}
+
+test "a later step needs a source" {
+  step = "# geom={each("check", "allcheck")}\n\nTitle\n\n0 2\n\n"
+  expect refusal("%chk=w\n{step}") == "2: no earlier job has %chk=w, so this one has no atoms"
+  expect refusal(two_steps("%oldchk=x\n%chk=w\n{step}"))
+    .starts_with("13: no earlier job has %chk=x")
+  expect refusal(two_steps("%chk=w\n%chk=W\n{step}")).starts_with("13: no earlier job has %chk=W")
+
+  unnamed = each("%mem=1GB", "%chk", "%chk=")
+  expect refusal(two_steps("%chk=w\n{step}").replace("%chk=w", unnamed))
+    == "12: this job needs a %oldchk or a %chk, to say where its atoms come from"
+  expect refusal(two_steps("%chk=w\n{step}").replace("%chk=w", "%chk=\u{fffd}"))
+    == "12: a source's name has to be in UTF-8"
+}
+
+test "a later step lists no atoms" {
+  check = "%chk=w\n# geom=check\n\nTitle\n\n0 2\n"
+  expect refusal(two_steps("{check}H 0 0 0\n\n"))
+    == "17: expected a blank line, since a job with Geom=Check lists no atoms"
+  expect refusal(two_steps("{check}\nH 0.0 0.0 0.0\n\n")).starts_with("18: this atom would be lost")
+  expect refusal(two_steps("%chk=w\n{hydroxide.replace("pm6", "geom=allcheck")}"))
+    .starts_with("17: this atom would be lost")
+}
+
+test "a later step ends with a blank line too" {
+  expect refusal(two_steps("%chk=w\n# geom=allcheck\n"))
+    == "12: the file ends without a blank line after the route"
+  expect refusal(two_steps("%chk=w\n# geom=check\n\nTitle\n\n0 2\n"))
+    == "16: the file ends without a blank line after the charge and the multiplicity"
+}

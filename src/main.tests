@@ -376,3 +376,32 @@ test "a route needs a method or a basis only if the table has one" with scenario
       }
   })
 }
+
+test "a later step is checked in full, on the lines of its source" with scenarios {
+  with_gaussian_table(() => {
+    write_file(
+      "steps.gjf",
+      "%chk=w.chk\n# b3lyp/gen opt\n\nWater\n\n0 1\nO 0.0 0.0 0.1173\nH 0.0 0.7572 -0.4692\n"
+        + "H 0.0 -0.7572 -0.4692\n\n"
+        + "--Link1--\n%chk=h.chk\n# b3lyp/gen opt\n\nHydrogen\n\n0 1\nH 0.0 0.0 0.0\n"
+        + "H 0.0 0.0 0.741\n\n"
+        + "--Link1--\n%OldChk=w.chk\n%Chk=h.chk\n# b3lyp/gen Geom=Check Guess=Read\n\n"
+        + "The cation, left as a singlet\n\n1 1\n\n"
+        + "--Link1--\n%chk=h.chk\n# b3lyp/sto-3g Geom(AllCheck) freq\n\n"
+        + "--Link1--\n%chk=w.chk\n# b3lyp/gen geom=(checkpoint,newdefinition)\n\nThe cation\n\n"
+        + "1 2\n\n",
+    )
+    run = run_command("--table table.txt steps.gjf")
+    expect run.exit_code == 1
+    expect run.stdout.lines() == [
+      "steps.gjf:2: ok",
+      "steps.gjf:13: ok",
+      "steps.gjf:28: error: impossible electron count: OH2 with charge 1 has 9 electrons, "
+        + "so the multiplicity must be even, not 1",
+      "steps.gjf:7: error: unavailable setting: basis=sto-3g doesn't cover O1 (line 7)",
+      "steps.gjf:28: error: impossible electron count: OH2 with charge 1 has 9 electrons, "
+        + "so the multiplicity must be even, not 1",
+      "steps.gjf:36: ok",
+    ]
+  })
+}

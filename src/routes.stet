@@ -4,7 +4,15 @@ import ./lines { mistake }
 import ./tables { Setting, Table }
 import ./units { Unit }
 
-pub data Route { settings: List<Setting> = [], unit: Unit = :angstrom }
+// Where the atoms come from. Both `check` and `all_check` take them from an earlier job, and
+// `all_check` takes its charge line too.
+pub type Geometry = listed | check | all_check
+
+pub data Route {
+  settings: List<Setting> = [],
+  unit: Unit = :angstrom,
+  geometry: Geometry = :listed,
+}
 
 // The route is on these lines of the deck, and the first begins with #.
 pub fn parse(rows: [Str], route_lines: [Int], known: Table) -> Route {
@@ -18,6 +26,11 @@ pub fn parse(rows: [Str], route_lines: [Int], known: Table) -> Route {
       }
 
       if options.has("au") or options.has("bohr") { route.unit = :bohr }
+    }
+
+    for option in keyword.options_of("geom") else [] {
+      if option is "allcheck" | "allcheckpoint" { route.geometry = :all_check }
+      if option is "check" | "checkpoint" and route.geometry == :listed { route.geometry = :check }
     }
   }
 

@@ -46,3 +46,12 @@ test "Units needs an option" {
     "# pm6\n{each("Units", "units = au", "Units= AU", "Units (AU)", "Units=( )")}"
   ) fails Mistake { line: 2, message: "Units needs an option, as in Units=AU" }
 }
+
+test "Geom says where the atoms come from" {
+  expect route_of("# {each("Geom=Check", "geom(checkpoint)", "Geom=(Step=2,Check)")}").geometry
+    == :check
+  expect route_of("# Geom={each("AllCheck", "AllCheckpoint", "(AllCheck,Check)")}").geometry
+    == :all_check
+  expect route_of("# {each("Geom", "Geom=Connectivity", "Guess=Check", "Check")}").geometry
+    == :listed
+}

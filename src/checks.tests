@@ -1,3 +1,4 @@
+import ./decks
 import ./jobs
 import ./tables
 import ./samples { findings_for, water }
@@ -63,5 +64,23 @@ test "a damaged job or table is refused or checked, with no panic" (position: u1
   parsed = jobs.parse(job_text) catch _ { return }
   for finding in check_job(parsed[0], known) {
     expect 2 <= finding.line() <= 5 and not finding.message(:xyz).is_empty()
+  }
+}
+
+test "a damaged deck is refused or checked, with no panic" (position: u16, new_byte: u8?) {
+  deck = "%chk=w\n# rhf/sto-3g units=(au) ! fragments=1-2\n\nWater\n\n0 3\n{water}\n\n"
+    + "--Link1--\n%chk=w\n# pm6 geom=check\n\nIon\n\n1 2\n\n"
+  text = damaged(deck, position, new_byte)
+  known = tables.parse(samples.gaussian_table)
+  parsed = decks.parse(text, known) catch e {
+    expect 1 <= e.line <= max(text.lines().size, 1)
+    return
+  }
+
+  for job in parsed {
+    for finding in check_job(job, known) {
+      expect 1 <= finding.line() <= text.lines().size
+      expect not finding.message(job.options.format).is_empty()
+    }
   }
 }

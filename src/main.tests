@@ -405,3 +405,104 @@ test "a later step is checked in full, on the lines of its source" with scenario
     ]
   })
 }
+
+test "a deck's unit mix-up is reported on its charge line" with scenarios {
+  with_gaussian_table(() => {
+    write_file(
+      "units.gjf",
+      "%chk=b\n# pm6 Units=(Deg,AU)\n\nIn bohr\n\n0 1\nO 0.0 0.0 0.2217\n"
+        + "H 0.0 1.4309 -0.8867\nH 0.0 -1.4309 -0.8867\n\n"
+        + "--Link1--\n# pm6\n\nIn bohr, and doesn't say so\n\n0 1\nO 0.0 0.0 0.2217\n"
+        + "H 0.0 1.4309 -0.8867\nH 0.0 -1.4309 -0.8867\n\n"
+        + "--Link1--\n# pm6 units(bohr)\n\nIn angstroms\n\n0 1\nO 0.0 0.0 0.1173\n"
+        + "H 0.0 0.7572 -0.4692\nH 0.0 -0.7572 -0.4692\n\n"
+        + "--Link1--\n%chk=b\n# pm6 Geom=AllCheck\n\n",
+    )
+    run = run_command("--table table.txt units.gjf")
+    expect run.exit_code == 1
+    expect run.stdout.lines() == [
+      "units.gjf:2: ok",
+      "units.gjf:16: error: unit mix-up: the coordinates are read as angstrom, "
+        + "but every bond is plausible with units=bohr: O1 (line 17) and H2 (line 18) would be "
+        + "0.958 Å apart, not 1.810 Å",
+      "units.gjf:26: error: unit mix-up: the coordinates are read as bohr, "
+        + "but every bond is plausible with units=angstrom: "
+        + "O1 (line 27) and H2 (line 28) would be 0.958 Å apart, not 0.507 Å",
+      "units.gjf:33: ok",
+    ]
+  })
+}
+
+test "a later step keeps its source's fragments, unless it gives its own" with scenarios {
+  with_gaussian_table(() => {
+    write_file(
+      "pair.com",
+      "! two molecules, so fragments=2\n%chk=p\n# pm6\n\nPair\n\n0 1\nH 0.0 0.0 0.0\n"
+        + "H 0.0 0.0 0.741\nH 0.0 0.0 1.841\nH 0.0 0.0 2.582\n\n"
+        + "--Link1--\n%chk=p\n# pm6 geom=allcheck\n\n"
+        + "--Link1--\n%chk=p\n# pm6 geom=check ! fragments=3-4\n\nToo many asked for\n\n0 1\n\n"
+        + "--Link1--\n# pm6\n\nNot a comment: fragments=2\n\n0 2\nH 0.0 0.0 0.0\n"
+        + "H 0.0 0.0 0.741\nH 0.0 0.0 4.0\n\n",
+    )
+    run = run_command("--table table.txt --allow-warnings pair.com")
+    expect run.exit_code == 1
+    expect run.stdout.lines() == [
+      "pair.com:9: warning: close contact: H2 (line 9) and H3 (line 10) are 1.100 Å apart, "
+        + "and aren't bonded",
+      "pair.com:3: ok",
+      "pair.com:9: warning: close contact: H2 (line 9) and H3 (line 10) are 1.100 Å apart, "
+        + "and aren't bonded",
+      "pair.com:15: ok",
+      "pair.com:9: warning: close contact: H2 (line 9) and H3 (line 10) are 1.100 Å apart, "
+        + "and aren't bonded",
+      "pair.com:23: error: too few fragments: the job has 2 fragments where fragments=3-4 "
+        + "is expected",
+      "pair.com:33: error: stray fragment: nothing else is bonded to H3 (line 33), "
+        + "and the job has 2 fragments where fragments=1 is expected",
+    ]
+  })
+}
+
+test "any other layout is a mistake in the deck's format" with scenarios {
+  with_gaussian_table(() => {
+    write_file("zmatrix.gjf", "# pm6\n\nWater\n\n0 1\nO\nH 1 0.96\nH 1 0.96 2 104.5\n\n")
+    write_file(
+      "unended.gjf",
+      "# pm6\n\nWater\n\n0 1\nO 0.0 0.0 0.1173\nH 0.0 0.7572 -0.4692\nH 0.0 -0.7572 -0.4692\n",
+    )
+    write_file(
+      "untitled.gjf",
+      "# pm6\n\n0 1\nO 0.0 0.0 0.1173\nH 0.0 0.7572 -0.4692\nH 0.0 -0.7572 -0.4692\n\n",
+    )
+    write_file(
+      "zero.gjf",
+      "# pm6\n\nWater\n\n0 0\nO 0.0 0.0 0.1173\nH 0.0 0.7572 -0.4692\n"
+        + "H 0.0 -0.7572 -0.4692\n\n",
+    )
+    write_file(
+      "spaced.gjf",
+      "# pm6 units = au\n\nWater\n\n0 1\nO 0.0 0.0 0.1173\nH 0.0 0.7572 -0.4692\n"
+        + "H 0.0 -0.7572 -0.4692\n\n",
+    )
+    write_file(
+      "source.gjf",
+      "%chk=w\n# pm6\n\nWater\n\n0 1\nO 0.0 0.0 0.1173\nH 0.0 0.7572 -0.4692\n"
+        + "H 0.0 -0.7572 -0.4692\n\n"
+        + "--Link1--\n%chk=W\n# pm6 geom=allcheck\n\n",
+    )
+    run = run_command(
+      "--table table.txt zmatrix.gjf unended.gjf untitled.gjf zero.gjf spaced.gjf source.gjf"
+    )
+    expect run.exit_code == 2
+    expect run.stdout.lines() == []
+    expect run.stderr.lines() == [
+      "molcheck: zmatrix.gjf:6: expected an atom, as 'SYMBOL X Y Z'",
+      "molcheck: unended.gjf:8: the file ends without a blank line after the atoms",
+      "molcheck: untitled.gjf:7: the file ends without the charge and the multiplicity, "
+        + "as in '0 1'",
+      "molcheck: zero.gjf:5: the multiplicity must be a whole number, 1 or more",
+      "molcheck: spaced.gjf:1: Units needs an option, as in Units=AU",
+      "molcheck: source.gjf:13: no earlier job has %chk=W, so this one has no atoms",
+    ]
+  })
+}

@@ -5,8 +5,7 @@ import ./jobs { Options }
 import ./tables { Setting, Table }
 
 pub spec fn can_run(atoms: [Atom], options: Options, known: Table) -> Bool {
-  not lacks_method_or_basis(options, known)
-    and every setting in options.settings { can_use(setting, atoms, options, known) }
+  not lacks_method_or_basis(options, known) and can_use_all(atoms, options, known)
 }
 
 pub spec fn lacks_method_or_basis(options: Options, known: Table) -> Bool {
@@ -15,9 +14,15 @@ pub spec fn lacks_method_or_basis(options: Options, known: Table) -> Bool {
 
 // Whether the job is a deck's, and its route names no setting of a kind that the table has.
 spec fn lacks(kind: Str, options: Options, known: Table) -> Bool {
+  opaque
+
   options.format is :deck(_)
     and known.names_of(kind).size > 0
     and every setting in options.settings { setting.kind != kind }
+}
+
+spec fn can_use_all(atoms: [Atom], options: Options, known: Table) -> Bool {
+  every setting in options.settings { can_use(setting, atoms, options, known) }
 }
 
 spec fn can_use(setting: Setting, atoms: [Atom], options: Options, known: Table) -> Bool {
@@ -53,6 +58,16 @@ pub fn problems(atoms: [Atom], options: Options, known: Table) -> List<Finding> 
   claim result.is_empty() or has_error(result)
   claim every finding in result { has_problem(atoms, finding, options, known) }
 
+  unusable(atoms, options, known)
+    + missing("method", options, known)
+    + missing("basis", options, known)
+}
+
+fn unusable(atoms: [Atom], options: Options, known: Table) -> List<Finding> {
+  claim result.is_empty() == can_use_all(atoms, options, known)
+  claim result.is_empty() or has_error(result)
+  claim every finding in result { has_problem(atoms, finding, options, known) }
+
   var found = List<Finding>()
   for setting in options.settings {
     limits = known.limits(setting) else {
@@ -70,11 +85,18 @@ pub fn problems(atoms: [Atom], options: Options, known: Table) -> List<Finding> 
     if not uncovered.is_empty() { found.push(:uncovered_atoms(setting, uncovered)) }
   }
 
-  found + missing("method", options, known) + missing("basis", options, known)
+  found
 }
 
 // A route's unknown keywords are ignored, so without this a misspelled one would pass.
 fn missing(kind: Str, options: Options, known: Table) -> List<Finding> {
+  claim result.is_empty() == not lacks(kind, options, known)
+  claim every finding in result {
+    finding is :missing_setting(line, named, _)
+      and line == options.settings_line()
+      and named == kind
+  }
+
   :deck(line) = options.format else return []
   offered = known.names_of(kind)
   if offered.is_empty() or options.settings.any(setting => setting.kind == kind) { return [] }

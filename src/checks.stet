@@ -1,5 +1,5 @@
 // Runs every check on a job.
-part proofs/motion
+part proofs/motion, proofs/formats
 
 import ./atoms { Atom, Label, formula }
 import ./calculation
@@ -115,6 +115,38 @@ pub proof fn motion_keeps_verdict(
     atoms = known_atoms(job, known)
     others = known_atoms(moved, known)
     motion_keeps_rules(m, atoms, others, job.options, known)
+  }
+}
+
+// Whether the two jobs have the same atoms, options and settings, whatever their formats and lines.
+spec fn says_the_same(one: Job, other: Job) -> Bool {
+  have_same_options(one.options, other.options)
+    and other.atoms.size == one.atoms.size
+    and every at, atom in one.atoms {
+      other.atoms[at].symbol == atom.symbol and other.atoms[at].position == atom.position
+    }
+}
+
+spec fn have_same_options(one: Options, other: Options) -> Bool {
+  other == Options { ..one, format: other.format, line: other.line }
+}
+
+// A deck's job gets its XYZ job's verdict, unless its route lacks a method or a basis. Then it
+// fails.
+pub proof fn deck_gets_xyz_verdict(deck: Job, xyz: Job, known: Table, allows_warnings: Bool) {
+  require xyz.options.format == :xyz, says_the_same(xyz, deck)
+  claim if check_job(xyz, known) returns as_xyz and check_job(deck, known) returns as_deck {
+    passes(as_deck, allows_warnings)
+      == (passes(as_xyz, allows_warnings)
+        and not calculation.lacks_method_or_basis(deck.options, known))
+  }
+
+  prove knows_all(deck, known) == knows_all(xyz, known)
+
+  if knows_all(xyz, known) {
+    atoms = known_atoms(xyz, known)
+    others = known_atoms(deck, known)
+    lines_keep_rules(atoms, others, xyz.options, deck.options, known)
   }
 }
 

@@ -54,6 +54,7 @@ pub fn parse_atom(row: Str, line: Int) -> AtomLine {
 // Whether a line that's outside a job's list of atoms is one all the same. The points tell it from
 // connectivity and basis sets, and its first word from a point charge, which is four numbers.
 pub fn reads_as_atom(row: Str) -> Bool {
+  if kind_of(row) != :content { return false }
   [name, x, y, z] = atom_words(row) else return false
   not has_point(name) and has_point(x) and has_point(y) and has_point(z)
 }

@@ -1,5 +1,7 @@
 // Reads jobs from a Gaussian deck. Each has a route, a title, and a charge line with its atoms, and
 // each of those three sections ends with a blank line. A --Link1-- line begins the next job.
+part deck_rules
+
 import ./deck_lines { ChargeLine, content_of, kind_of, parse_atom, parse_charge, reads_as_atom }
 import ./jobs { AtomLine, FragmentRange, Job, Options }
 import ./lines { mistake }
@@ -17,11 +19,33 @@ type Checkpoints = Map<Text, Job>
 
 // The table says which of a route's keywords are settings.
 pub fn parse(text: Str, known: Table) -> List<Job> {
+  // Each job gives the deck's own lines, even if it's a later step, and has all of its atoms.
+  claim if succeeds {
+    result.size > 0 and every job in result { is_read_from(job, text.lines()) }
+  }
+
+  // Wherever it is, a line that reads as an atom is in some job, as an atom or in its title.
+  claim if succeeds {
+    every index, row in text.lines() {
+      if reads_as_atom(row) {
+        any job in result { accounts_for(job, index + 1) }
+      }
+    }
+  }
+
   rows = text.lines()
   if rows.is_empty() { fail mistake(1, "the file has no jobs") }
 
   var jobs = List<Job>(), checkpoints = Checkpoints(), start = 0
   while start < rows.size {
+    invariant every job in jobs { is_read_from(job, rows) }
+    invariant are_read_from(checkpoints, rows)
+    invariant every index in 0..start {
+      if reads_as_atom(rows[index]) {
+        any job in jobs { accounts_for(job, index + 1) }
+      }
+    }
+
     var end = start + 1
     while end < rows.size and kind_of(rows[end]) != :link { end += 1 }
     job = parse_job(rows, start, end, checkpoints, known)
@@ -35,6 +59,11 @@ pub fn parse(text: Str, known: Table) -> List<Job> {
 
 // Reads the job in rows[start..end]. Unless it's the first, that begins with its --Link1-- line.
 fn parse_job(rows: [Str], start: Size, end: Size, checkpoints: Checkpoints, known: Table) -> Job {
+  proved require start < end <= rows.size, are_read_from(checkpoints, rows)
+  claim if succeeds {
+    is_read_from(result, rows) and loses_no_atom(result, rows, start, end)
+  }
+
   var job = parse_sections(rows, start, end, checkpoints, known) catch e {
     _ = stated_fragments(rows, start, e.line - 1)  // A mistake in an earlier comment comes first.
     fail e
@@ -68,6 +97,11 @@ fn parse_sections(
   checkpoints: Checkpoints,
   known: Table,
 ) -> Job {
+  proved require start < end <= rows.size, are_read_from(checkpoints, rows)
+  claim if succeeds {
+    is_read_from(result, rows) and loses_no_atom(result, rows, start, end)
+  }
+
   route = section_at(rows, find_route(rows, if start == 0 { 0 } else { start + 1 }))
   refuse_atoms(rows, start, route.end, "an atom can't come before the title")
   asked = routes.parse(rows, route.lines, known)
@@ -100,10 +134,29 @@ fn parse_sections(
 
 // Reads a charge line and its atoms, and also returns where the skipped rows begin.
 fn parse_molecule(rows: [Str], start: Size, unit: Unit) -> (Molecule, Size) {
+  proved require start <= rows.size
+  claim if succeeds { is_on(result.0, rows) and start < result.0.charged.line }
+  claim if succeeds {
+    every index in result.0.charged.line..result.1 {
+      if reads_as_atom(rows[index]) { has_line(result.0.atoms, index + 1) }
+    }
+  }
+
   section = section_at(rows, start)
   charged = parse_first_line(rows, section)
   var atoms = List<AtomLine>()
-  for line in section.lines[1..] { atoms.push(parse_atom(rows[line - 1], line)) }
+  for at in 1..section.lines.size {
+    invariant are_on(atoms, rows)
+    invariant atoms.size == at - 1 and every i in 1..at { atoms[i - 1].line == section.lines[i] }
+
+    line = section.lines[at]
+    atoms.push(parse_atom(rows[line - 1], line))
+  }
+
+  prove every index in charged.line..section.end {
+    kind_of(rows[index]) == :comment or has_line(atoms, index + 1)
+  }
+
   if atoms.is_empty() {
     fail expected(rows, section.end, "an atom, as 'SYMBOL X Y Z'")
   }
@@ -114,6 +167,12 @@ fn parse_molecule(rows: [Str], start: Size, unit: Unit) -> (Molecule, Size) {
 
 // The same, for a charge line that stands alone.
 fn parse_new_charge(rows: [Str], start: Size, source: Molecule) -> (Molecule, Size) {
+  proved require start <= rows.size, is_on(source, rows)
+  claim if succeeds { is_on(result.0, rows) and start < result.0.charged.line }
+  claim if succeeds {
+    every index in result.0.charged.line..result.1 { not reads_as_atom(rows[index]) }
+  }
+
   section = section_at(rows, start)
   charged = parse_first_line(rows, section)
   if section.lines.get(1) is some(line) {
@@ -169,6 +228,21 @@ fn can_precede_route(row: Str) -> Bool {
 data Section { lines: List<Int>, end: Size }
 
 fn section_at(rows: [Str], start: Size) -> Section {
+  proved require start <= rows.size
+  claim start <= result.end <= rows.size
+  claim every line in result.lines { start < line <= result.end }
+  claim if start < rows.size and kind_of(rows[start]) == :content {
+    result.lines.size > 0 and result.lines[0] == start + 1
+  }
+
+  claim every index in start..result.end {
+    kind_of(rows[index]) == :comment or result.lines.has(index + 1)
+  }
+
+  claim every index in start..result.end {
+    if kind_of(rows[index]) != :comment { result.lines.size > 0 and result.lines[0] <= index + 1 }
+  }
+
   var found = List<Int>(), at = start
   while at < rows.size and kind_of(rows[at]) is :content | :comment {
     if kind_of(rows[at]) == :content { found.push(at + 1) }
@@ -190,6 +264,10 @@ fn after_title(rows: [Str], route: Section) -> Size {
 }
 
 fn refuse_atoms(rows: [Str], start: Size, end: Size, message: Str) {
+  claim if succeeds {
+    every at in start..end { not reads_as_atom(rows[at]) }
+  }
+
   for at in start..end {
     if reads_as_atom(rows[at]) { fail mistake(at + 1, message) }
   }

@@ -19,9 +19,9 @@ before `&& sbatch …`. A warning fails a job too, unless you pass `--allow-warn
 atoms take a moment and 10,000 take a few seconds, since time grows with the square. A file that's
 contrived to have millions of pairs exactly on the edge of a limit takes about a minute.
 
-## Jobs
-A job is in XYZ format, with its options on the comment line. A file may hold several. Other
-formats, such as Gaussian and ORCA decks, aren't read.
+## XYZ jobs
+A file is read as XYZ, unless it's a [Gaussian deck](#gaussian-decks). It may hold several jobs,
+each with its options on the comment line. Other formats, such as ORCA's, aren't read.
 
     3
     Water charge=0 unpaired=0 method=b3lyp basis=def2-svp
@@ -39,6 +39,62 @@ formats, such as Gaussian and ORCA decks, aren't read.
 
 An atom is an element's symbol or atomic number, and three coordinates. Case doesn't matter.
 
+## Gaussian decks
+A file whose name ends in `.gjf` or `.com` is read as a deck. This is
+[examples/water.gjf](examples/water.gjf), whose last line is blank:
+
+    %chk=water.chk
+    #P B3LYP/6-31G(d,p) Opt
+
+    Water
+
+    0 1
+    O  0.0000   0.0000   0.1173
+    H  0.0000   0.7572  -0.4692
+    H  0.0000  -0.7572  -0.4692
+
+    --Link1--
+    %chk=water.chk
+    #P UB3LYP/Def2SVP Geom=Check
+
+    The cation
+
+    1 2  ! a doublet
+
+It's checked against a table that has Gaussian's spellings:
+
+    $ out/molcheck --table examples/gaussian.txt examples/water.gjf
+    examples/water.gjf:2: ok
+    examples/water.gjf:13: ok
+
+A job has these parts:
+1. Any `%` lines and blank lines.
+2. The route, from a line that begins with `#` to a blank line.
+3. The title, of one or more lines, and a blank line.
+4. The charge and the multiplicity, which is `unpaired` plus 1.
+5. The atoms, and a blank line, even at the file's end.
+
+The rest is skipped, until a `--Link1--` line begins another job. But a skipped line that reads as
+an atom, with a point in each coordinate, is a mistake, so that a stray blank line doesn't lose it.
+
+- **Lines.** Case matters only in checkpoint names. `!` begins a comment, and a line with only a
+  comment is passed over, and isn't blank. A comment's word `fragments=…` works as in XYZ, for its
+  job. Commas count as spaces on charge and atom lines. An atom is as in XYZ, but digits after its
+  symbol (`C12`) and a freeze code (`0` or `-1`) before its coordinates are ignored.
+- **The route.** Spaces, commas and slashes separate keywords, except inside parentheses. Options
+  are written `Units=AU`, `Units(AU)` or `Units=(AU,Deg)`. Lengths are angstroms, unless `Units` has
+  `AU` or `Bohr`, and `Units` without an option is a mistake.
+- **Settings.** A keyword that's the whole name of a setting in the table asks for it, in every kind
+  with that name. Other keywords are ignored. So that a typo fails, it's an error if the table has a
+  `method` and the route names none, and likewise for `basis`.
+- **Later steps.** A job whose `Geom` has `Check` or `Checkpoint` lists no atoms. Its source is the
+  latest earlier job in the file whose `%chk` is this job's `%oldchk`, or, without one, this job's
+  `%chk`. It's checked in full with the source's atoms, their lines and their unit, and with the
+  source's `fragments` unless it gives its own. `AllCheck` or `AllCheckpoint` also drops parts 3 to
+  5, and uses the source's charge line.
+- **The report.** `ok`, and findings about settings that name no atom, are on the route's first
+  line. Other findings that name no atom, and a unit mix-up, are on the charge line.
+
 ## The table
 [examples/table.txt](examples/table.txt) covers H to Xe. Change it to suit your cluster.
 
@@ -52,6 +108,22 @@ An atom is an element's symbol or atomic number, and three coordinates. Case doe
 
 A table is refused if a setting's kind is `charge`, `unpaired`, `units` or `fragments`, in any case,
 or has an `=` in it.
+
+For decks, list each name as you write it in a route, as
+[examples/gaussian.txt](examples/gaussian.txt) does:
+
+    setting method  b3lyp
+    setting method  ub3lyp
+    setting method  pbe1pbe
+    setting basis   6-31g*
+    setting basis   6-31g(d)
+    setting basis   6-31g(d,p)
+    setting basis   def2svp
+    setting basis   gen
+
+    # A method that brings its own basis is listed as both.
+    setting method  pm6
+    setting basis   pm6
 
 ## What it finds
 Two atoms are bonded if they're no farther apart than 130% of the sum of their radii. An atom
@@ -68,7 +140,7 @@ are overlaps, short bonds, overbonded atoms and stray fragments.
 | too few fragments | There are fewer than it allows, as when two molecules have merged. | error |
 | close contact | Two atoms that aren't bonded are closer than 1.200 Å, in one fragment or in two. | warning |
 | unit mix-up | The geometry has one of the four flaws, and in another unit it has none of them, and more than twice as many well-bonded atoms. This replaces the other findings about the geometry. | error |
-| unavailable setting | It isn't in the table, doesn't cover an atom, or needs a closed shell. | error |
+| unavailable setting | It isn't in the table, doesn't cover an atom, or needs a closed shell. Or a deck's route has no method or no basis from the table. | error |
 | an unknown element | It isn't in the table. | error |
 
 ## Limits
@@ -88,6 +160,18 @@ are overlaps, short bonds, overbonded atoms and stray fragments.
   on water is one fragment, so with `fragments=2` it passes with a hydrogen adrift. Water in bohr
   passes as three atoms with `fragments=3` or `fragments=1-3`. A range can also hide two molecules
   that have merged.
+- **A deck in any other layout is a mistake in the file's format.** That includes a Z-matrix, a
+  multiplicity of 0, a charge for each fragment, ONIOM layers, a second geometry as for QST2, and a
+  later step with no source. An atom such as `C(Iso=13)` or `Bq` is an unknown element.
+- **Checkpoint files aren't opened.** A later step's source has to be in the same deck, under the
+  very same name, so `w` isn't `w.chk`. The step is checked with the source's atoms as they were
+  written, and not as an optimization will leave them.
+- **A deck's skipped lines aren't checked,** so nor is a `Gen` basis. An atom there is noticed only
+  if each coordinate has a point: after a stray blank line, `H 0.0 0.0 0.96` is a mistake, but
+  `H 0 0 0.96` is lost. A title is free text, and is never taken for atoms.
+- **Keywords aren't expanded.** `UB3LYP` isn't `B3LYP`, and `6-31G*` isn't `6-31G(d)`. A short form
+  such as `Unit=AU` is ignored, and so is a typo in anything but the method or the basis. A mix-up
+  names its unit as XYZ does, so for `units=nm` or `units=pm`, convert the deck's coordinates.
 
 ## What's proved, and what's tested
 These are proved, for a job and a table as they were read. src/rules.stet and src/shapes.stet define
@@ -116,14 +200,25 @@ the terms, and most of the claims are on `check_job` in src/checks.stet.
   allowance is used up by others that are no smaller. That *every* faulty atom gets named is only
   tested. So are which of two equal fragments is the stray one, that a close pair is named once, and
   what's left out beside an overlap or a mix-up.
-- **Lines.** If a job file is accepted, each atom and each job's options were read from the line
-  that they name, and no line was skipped unless it's blank.
+- **Formats.** A deck's job gets the same verdict as an XYZ job with the same atoms, options and
+  settings, unless its route lacks a method or a basis, and then it fails.
+- **A deck's lines.** If a deck is accepted, each job's atoms, charge and multiplicity were read
+  from the lines that they name, in a later step too, and its route's line begins with `#`. Every
+  line from a job's charge line to the next blank one is one of its atoms, or only a comment. Any
+  line that reads as an atom, with a point in each coordinate, is an atom of some job, unless it's
+  between a route and its charge line, where the title is.
+- **XYZ's lines.** If an XYZ file is accepted, each atom and each job's options were read from the
+  line that they name, and no line was skipped unless it's blank.
 - **Exit code 0.** If the command line is accepted, a run exits with 0 only if the table was read,
   and for each file that was named, every job that was read passed.
 
 The proofs stop at these, which are only tested:
 - Opening the files, and reading the table and the words of a line, including a coordinate's digits
   and a range's ends. Nothing proves that a valid file is accepted.
+- Telling a deck by its name, and what each of its lines is: blank, a comment, `--Link1--` or one
+  that reads as an atom. The claims use the same code for those as the reader does.
+- Reading a route's keywords and a comment's `fragments`, that each `--Link1--` begins a job, and
+  which job is a later step's source, with the unit and the fragments that it passes on.
 - Looking up an element or a setting, and whether a setting's ranges cover an element. The claims
   use the same code for those as the checks do.
 - The sizes of the units.
@@ -131,6 +226,7 @@ The proofs stop at these, which are only tested:
   start, and the order of the findings.
 - The choice between exit codes 1 and 2, and that a run of good jobs exits with 0.
 
-The geometry's findings are also compared with an independent model on 3,000 random molecules.
+The geometry's findings are also compared with an independent model on 3,000 random molecules, and
+the jobs of 1,000 random decks with the lines, sources and XYZ jobs that they were written from.
 Overflow and indexes are checked at run time, and the proofs are about runs that such a check
 doesn't stop.

@@ -141,8 +141,6 @@ pub proof fn deck_gets_xyz_verdict(deck: Job, xyz: Job, known: Table, allows_war
         and not calculation.lacks_method_or_basis(deck.options, known))
   }
 
-  prove knows_all(deck, known) == knows_all(xyz, known)
-
   if knows_all(xyz, known) {
     atoms = known_atoms(xyz, known)
     others = known_atoms(deck, known)

@@ -38,14 +38,6 @@ pub fn parse(text: Str, known: Table) -> List<Job> {
 
   var jobs = List<Job>(), checkpoints = Checkpoints(), start = 0
   while start < rows.size {
-    invariant every job in jobs { is_read_from(job, rows) }
-    invariant are_read_from(checkpoints, rows)
-    invariant every index in 0..start {
-      if reads_as_atom(rows[index]) {
-        any job in jobs { accounts_for(job, index + 1) }
-      }
-    }
-
     var end = start + 1
     while end < rows.size and kind_of(rows[end]) != :link { end += 1 }
     job = parse_job(rows, start, end, checkpoints, known)

@@ -1,17 +1,13 @@
 # Notes
 
 ## Open questions
-- **Should an atom with a coordinate such as `0` be caught after a stray blank line?** The ticket
-  asks for a point in each coordinate, so `H 0 0 0.96` is skipped there, and the deck can pass
-  without it. It can't be told from a basis set's `S 1 1.00 0.0` without reading those sections.
-- **Should `%chk=w` and `%chk=w.chk` be one checkpoint?** Names are compared as they're written, as
-  the ticket says. If a deck spells one file in two ways, a later step may find no source, or an
-  older one than Gaussian will use.
+- **Should a job with only ghosts fail?** The ticket doesn't say. It has no nuclei, so it's probably
+  a slip, but `0 1` is a possible count of no electrons, and it passes if nothing else is wrong.
 
 ## Rules that must always hold
 1. A job never passes unless its electron count minus its unpaired electrons is even and not
-   negative, and a count that's possible is never refused.
-2. A job with overlapping atoms never passes.
+   negative, and a count that's possible is never refused. A ghost brings no electrons.
+2. A job with overlapping atoms never passes, even if they're ghosts.
 3. Moving or rotating the whole molecule never changes a verdict, if the motion is exact.
 4. Another unit is suggested only when it makes the bond lengths plausible throughout: it
    leaves none of the four flaws, and more than twice as many well-bonded atoms.
@@ -22,8 +18,10 @@
    `--allow-warnings`.
 9. A deck's job gets the same verdict as the XYZ job with its atoms, options and settings, unless
    its route lacks a method or a basis.
-10. A deck never passes with an atom's line left unchecked.
+10. A deck never passes with an atom's line left unchecked, with one limit: after a stray blank
+    line, an atom is noticed only if each coordinate has a point, so `H 0 0 0.96` is lost there.
 11. Every finding gives the deck's own lines, also for atoms that come from an earlier step.
+12. Turning an atom into a ghost never hides a fault in the geometry, or adds one.
 
 ## Other rules
 - Coordinates run from -1e8 to 1e8, may have an E or D exponent, and are never rounded. One with a
@@ -35,6 +33,10 @@
 - A file with a mistake in its format has its first mistake reported, and none of its jobs checked.
   The other files are still checked.
 - If a job has an unknown element, its settings are checked, but not its electrons or its geometry.
+- The formula in an impossible electron count leaves out the ghosts. If there's nothing else, it's
+  "a job of only ghosts".
+- An unknown element with `-Bq` is quoted just as it was written, even with a deck's digits, as in
+  `Xx4-bq`. Nothing may follow `-Bq`, so `O-Bq4` is unknown too.
 - Every overlapping atom is named, but not every pair, and such an atom's own bonds and close
   contacts aren't judged.
 - A close contact is reported once, on its earlier atom's line, after that line's other findings
@@ -52,4 +54,5 @@
 - A route's parentheses have to match, since an open one would hide the keywords after it. A route
   may name several settings of one kind, and each is checked once.
 - If a job has two `%chk` or two `%oldchk` lines, the later one counts. A source's name can't be
-  empty, and has to be in UTF-8.
+  empty, and has to be in UTF-8. An empty name isn't `.chk`, and a source that isn't found is
+  quoted as it was written, with no `.chk` added.

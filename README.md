@@ -92,6 +92,9 @@ an atom, with a point in each coordinate, is a mistake, so that a stray blank li
   `%chk`. It's checked in full with the source's atoms, their lines and their unit, and with the
   source's `fragments` unless it gives its own. `AllCheck` or `AllCheckpoint` also drops parts 3 to
   5, and uses the source's charge line.
+- **Checkpoint names.** A `%chk` or `%oldchk` name is read with `.chk` added if it has no point,
+  leaving aside its folders (up to the last `/` or `\`). So `w` is `w.chk`, but `w.1` isn't
+  `w.1.chk`. An empty name is no source.
 - **The report.** `ok`, and findings about settings that name no atom, are on the route's first
   line. Other findings that name no atom, and a unit mix-up, are on the charge line.
 
@@ -163,9 +166,9 @@ are overlaps, short bonds, overbonded atoms and stray fragments.
 - **A deck in any other layout is a mistake in the file's format.** That includes a Z-matrix, a
   multiplicity of 0, a charge for each fragment, ONIOM layers, a second geometry as for QST2, and a
   later step with no source. An atom such as `C(Iso=13)` or `Bq` is an unknown element.
-- **Checkpoint files aren't opened.** A later step's source has to be in the same deck, under the
-  very same name, so `w` isn't `w.chk`. The step is checked with the source's atoms as they were
-  written, and not as an optimization will leave them.
+- **Checkpoint files aren't opened.** A later step's source has to be in the same deck, with its
+  folders written the same way, so `w` isn't `./w`. The step is checked with the source's atoms as
+  they were written, and not as an optimization will leave them.
 - **A deck's skipped lines aren't checked,** so nor is a `Gen` basis. An atom there is noticed only
   if each coordinate has a point: after a stray blank line, `H 0.0 0.0 0.96` is a mistake, but
   `H 0 0 0.96` is lost. A title is free text, and is never taken for atoms.

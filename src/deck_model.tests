@@ -34,13 +34,16 @@ fn Writer.add(edit self, row: Str) -> Int {
   @rows.size
 }
 
+// Writes a checkpoint's name in either of its spellings.
+fn Writer.spell(edit self, name: Str) -> Text { "{name}{@pick(["", ".chk"])}" }
+
 // Returns the route's line if the job has no source.
 fn Writer.add_job(edit self) -> Int? {
   if not @written.is_empty() { _ = @add("--Link1--") }
   checkpoint = @pick(["", "a", "a", "a", "A"])
   old_checkpoint = @pick(["", "", "", "a", "A"])
-  if checkpoint != "" { _ = @add("%Chk={checkpoint}") }
-  if old_checkpoint != "" { _ = @add("%OldChk={old_checkpoint}") }
+  if checkpoint != "" { _ = @add("%Chk={@spell(checkpoint)}") }
+  if old_checkpoint != "" { _ = @add("%OldChk={@spell(old_checkpoint)}") }
 
   geom = if @written.is_empty() { "Cartesian" } else { @pick(["Cartesian", "Check", "AllCheck"]) }
   method = @pick(["b3lyp", "b3lyp", "b3lyp", "rhf", "rhf", "b3lpy"])

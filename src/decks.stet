@@ -14,7 +14,7 @@ pub fn is_deck(file_name: Str) -> Bool {
   lowered.ends_with(".gjf") or lowered.ends_with(".com")
 }
 
-// The latest job with each %chk.
+// The latest job that wrote each checkpoint file.
 type Checkpoints = Map<Text, Job>
 
 // The table says which of a route's keywords are settings.
@@ -41,7 +41,10 @@ pub fn parse(text: Str, known: Table) -> List<Job> {
     var end = start + 1
     while end < rows.size and kind_of(rows[end]) != :link { end += 1 }
     job = parse_job(rows, start, end, checkpoints, known)
-    if last_value(rows[start..job.line], "%chk") is some(name) { checkpoints[name] = job }
+    if last_value(rows[start..job.line], "%chk") is some(name) {
+      checkpoints[checkpoint_file(name)] = job
+    }
+
     jobs.push(job)
     start = end
   }
@@ -192,11 +195,19 @@ fn find_source(head: [Str], route_line: Int, checkpoints: Checkpoints) -> Molecu
     fail mistake(route_line, "a source's name has to be in UTF-8")
   }
 
-  Job { options, atoms, .. } = checkpoints.get(name)
+  Job { options, atoms, .. } = checkpoints.get(checkpoint_file(name))
     else fail mistake(route_line, "no earlier job has %chk={name}, so this one has no atoms")
   charged = ChargeLine { line: options.line, charge: options.charge, unpaired: options.unpaired }
   Molecule { charged, atoms, unit: options.unit, fragments: options.fragments }
 }
+
+// Gaussian adds .chk to a name that has no point after its folders. An empty name is no file.
+fn checkpoint_file(name: Str) -> Text {
+  after_folders = name.split_in(folder_ends).last() else name
+  if name.is_empty() or after_folders.has('.') { name } else { "{name}.chk" }
+}
+
+const folder_ends = ascii_set(`/\`)
 
 fn last_value(head: [Str], key: Str) -> Str? {
   var found: Str? = none

@@ -140,6 +140,41 @@ test "a later step needs a source" {
     == "12: a source's name has to be in UTF-8"
 }
 
+fn finds_source(saved: Str, key: Str, asked: Str) -> Bool {
+  answer = refusal("%chk={saved}\n{hydroxide}--Link1--\n{key}={asked}\n# geom=allcheck\n\n")
+  expect answer == "accepted"
+    or answer == "12: no earlier job has %chk={asked}, so this one has no atoms"
+  answer == "accepted"
+}
+
+test "a checkpoint's name gets .chk if it has no point after its folders" {
+  key = each("%chk", "%oldchk")
+  name = each("w", "./w", "v1.2/w", `v1.2\w`, `a.b/c.d\w`, `a.b\c.d/w`, "v1.2/")
+  expect finds_source(name, key, "{name}.chk") and finds_source("{name}.chk", key, name)
+}
+
+test "any other two names are two checkpoints" {
+  key = each("%chk", "%oldchk")
+  (one, other) = each(
+    ("w.1", "w.1.chk"),
+    ("a/w.1", "a/w.1.chk"),
+    ("w.", "w..chk"),
+    (".w", ".w.chk"),
+    ("w.chk", "w.chk.chk"),
+    ("w", "w.CHK"),
+    ("a/w", "w.chk"),
+    ("a/w", `a\w.chk`),
+  )
+  expect not finds_source(one, key, other) and not finds_source(other, key, one)
+}
+
+test "an empty name isn't .chk" {
+  key = each("%chk", "%oldchk")
+  expect not finds_source("", key, ".chk")
+  expect refusal("%chk=.chk\n{hydroxide}--Link1--\n{key}=\n# geom=allcheck\n\n")
+    == "12: this job needs a %oldchk or a %chk, to say where its atoms come from"
+}
+
 test "a later step lists no atoms" {
   check = "%chk=w\n# geom=check\n\nTitle\n\n0 2\n"
   expect refusal(two_steps("{check}H 0 0 0\n\n"))

@@ -506,3 +506,52 @@ test "any other layout is a mistake in the deck's format" with scenarios {
     ]
   })
 }
+
+const ghost_table = """
+  element H 1 0.31 1
+  element O 8 0.66 3
+  element Ne 10 0.58 0
+  setting method mp2
+  setting basis sto-3g H O
+  setting basis cc-pvtz
+  """
+
+fn with_ghost_table(scene: fn()) {
+  scenarios.run(main, autostart: false, files: [("t.txt", ghost_table)], scene)
+}
+
+const flat_water = "O 0.000 0.000 0.000\nH 0.960 0.000 0.000\nH -0.240 0.930 0.000"
+
+test "a later step's source is the latest, however its checkpoint is spelled" with scenarios {
+  with_ghost_table(() => {
+    write_file(
+      "a.gjf",
+      "%chk=v1.2/w.chk\n# MP2/STO-3G\n\nWater\n\n0 1\n{flat_water}\n\n"
+        + "--Link1--\n%chk=v1.2/w\n# MP2/STO-3G\n\nHydroxyl\n\n0 2\nO 0.000 0.000 0.000\n"
+        + "H 0.970 0.000 0.000\n\n"
+        + "--Link1--\n%oldchk=v1.2/w.chk\n# MP2/cc-pVTZ Geom=Check\n\nFrom the hydroxyl\n\n0 1\n\n",
+    )
+    run = run_command("--table t.txt a.gjf")
+    expect run.exit_code == 1
+    expect run.stdout.lines() == [
+      "a.gjf:2: ok",
+      "a.gjf:13: ok",
+      "a.gjf:27: error: impossible electron count: OH with charge 0 has 9 electrons, "
+        + "so the multiplicity must be even, not 1",
+    ]
+  })
+}
+
+test "w is w.chk, but w.1 isn't w.1.chk" with scenarios {
+  with_ghost_table(() => {
+    first = "# MP2/STO-3G\n\nWater\n\n0 1\n{flat_water}\n\n--Link1--"
+    second = "# MP2/cc-pVTZ Geom=AllCheck\n\n"
+    write_file("a.gjf", "%chk=w.chk\n{first}\n%chk=w\n{second}")
+    write_file("b.gjf", "%chk=w.1.chk\n{first}\n%chk=w.1\n{second}")
+    expect run_command("--table t.txt a.gjf b.gjf") == CommandResult {
+      exit_code: 2,
+      stdout: "a.gjf:2: ok\na.gjf:13: ok\n",
+      stderr: "molcheck: b.gjf:13: no earlier job has %chk=w.1, so this one has no atoms\n",
+    }
+  })
+}

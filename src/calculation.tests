@@ -30,6 +30,12 @@ test "a setting has to cover every atom" {
     == ["4: unavailable setting: basis=cc-pvdz doesn't cover K2 (line 4), I3 (line 5)"]
 }
 
+test "a setting has to cover a ghost's element too" {
+  expect findings_for("{neutral} basis=cc-pvdz fragments=2", "Ar 0 0 0\nKr-Bq 0 0 4") == []
+  expect findings_for("{neutral} basis=cc-pvdz fragments=2", "Ar 0 0 0\nXe-Bq 0 0 4")
+    == ["4: unavailable setting: basis=cc-pvdz doesn't cover Xe2-Bq (line 4)"]
+}
+
 test "settings are still checked when an element is unknown" {
   expect findings_for("{neutral} basis=none", "Xx 0 0 0").size == 2
 }

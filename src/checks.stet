@@ -174,7 +174,13 @@ fn known_atoms(job: Job, known: Table) -> List<Atom> {
     }
 
     element = known.element(written.symbol) else continue
-    label = Label { symbol: element.symbol, number: index + 1, line: written.line }
+    label = Label {
+      symbol: element.symbol,
+      number: index + 1,
+      is_ghost: written.is_ghost(),
+      line: written.line,
+    }
+
     atoms.push(Atom { label, element, position: written.position })
   }
 
@@ -191,7 +197,7 @@ fn unknown_atoms(job: Job, known: Table) -> List<Finding> {
   for index, written in job.atoms {
     if known.element(written.symbol) is not none { continue }
     found.push(:unknown_element(Label {
-      symbol: written.symbol,
+      symbol: written.name(),
       number: index + 1,
       line: written.line,
     }))

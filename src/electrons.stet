@@ -4,9 +4,9 @@ import ./atoms { Atom }
 pub type Fault = negative_count | too_many_unpaired | odd_remainder
 
 pub fn count(atoms: [Atom], charge: Int) -> i128 {
-  claim result == atoms.sum(atom => atom.element.number) - charge
+  claim result == atoms.sum(atom => if atom.is_ghost() { 0 } else { atom.element.number }) - charge
 
-  i128(atoms.sum(atom => Int(atom.element.number))) - charge
+  i128(atoms.sum(atom => if atom.is_ghost() { 0 } else { Int(atom.element.number) })) - charge
 }
 
 pub fn fault(electrons: i128, unpaired: Size) -> Fault? {

@@ -107,7 +107,8 @@ pub fn Finding.message(self, format: Format) -> Text {
 
 fn Electrons.explanation(self, format: Format) -> Text {
   noun = if @count == 1 { "electron" } else { "electrons" }
-  "{@formula} with charge {@charge} " + match @fault {
+  subject = if @formula.is_empty() { "a job of only ghosts" } else { @formula }
+  "{subject} with charge {@charge} " + match @fault {
     :negative_count => "would have {@count} {noun}"
     :too_many_unpaired => "has {@count} {noun}, so {@unpaired} can't be unpaired"
     :odd_remainder => "has {@count} {noun}, so " + match format {

@@ -5,8 +5,14 @@ import ./points { Point }
 import ./tables { Setting }
 import ./units { Unit }
 
-// An atom as it was written. The table may not know its symbol.
-pub data AtomLine { symbol: Text, line: Int, position: Point }
+// An atom as it was written. The table may not know its symbol. A ghost's symbol is its element's,
+// and `ghost_name` is its whole word, as in "o-bq".
+pub data AtomLine { symbol: Text, ghost_name: Text? = none, line: Int, position: Point }
+
+pub fn AtomLine.is_ghost(self) -> Bool { @ghost_name is not none }
+
+// What to call it if the table doesn't know its symbol.
+pub fn AtomLine.name(self) -> Text { @ghost_name else @symbol }
 
 // How many fragments a job should have. Both ends are included.
 pub data FragmentRange { low: Size, high: Size } where 1 <= low <= high
@@ -177,8 +183,15 @@ fn parse_pairs(content: Str, line: Int) -> Map<Text, Text> {
 
 fn parse_atom(content: Str, line: Int) -> AtomLine {
   words = content.words().list()
-  [symbol, x, y, z] = words else fail mistake(line, "expected an atom, as 'SYMBOL X Y Z'")
-  AtomLine { symbol, line, position: parse_position(x, y, z, line) }
+  [name, x, y, z] = words else fail mistake(line, "expected an atom, as 'SYMBOL X Y Z'")
+  (symbol, ghost_name) = split_ghost(name)
+  AtomLine { symbol, ghost_name, line, position: parse_position(x, y, z, line) }
+}
+
+// Returns the part of an atom's name that gives its element, and the whole name if it's a ghost's.
+pub fn split_ghost(name: Str) -> (Str, Str?) {
+  (element, some(suffix)) = name.cut_last('-') else return (name, none)
+  if suffix.equals_no_case_ascii("bq") { (element, name) } else { (name, none) }
 }
 
 pub fn parse_position(x: Str, y: Str, z: Str, line: Int) -> Point {

@@ -555,3 +555,41 @@ test "w is w.chk, but w.1 isn't w.1.chk" with scenarios {
     }
   })
 }
+
+test "a ghost water is a fragment of its own" with scenarios {
+  with_ghost_table(() => {
+    pair = "{flat_water}\nO-Bq 2.910 0.000 0.000\nH-Bq 3.250 -0.470 0.760\n1-bq 3.250 -0.470 -0.760"
+    write_file("a.xyz", job_text("{neutral} fragments=2", pair) + job_text(neutral, pair))
+    run = run_command("--table t.txt a.xyz")
+    expect run.exit_code == 1
+    expect run.stdout.lines() == [
+      "a.xyz:1: ok",
+      "a.xyz:14: error: stray fragment: nothing else is bonded to O4-Bq (line 14), "
+        + "H5-Bq (line 15), H6-Bq (line 16), and the job has 2 fragments where fragments=1 "
+        + "is expected",
+    ]
+  })
+}
+
+test "a ghost can overlap an atom" with scenarios {
+  with_ghost_table(() => {
+    write_file("a.xyz", job_text(neutral, "Ne 0.0 0.0 0.0\nNe-Bq 0.0 0.0 0.31"))
+    expect run_command("--table t.txt a.xyz") == CommandResult {
+      exit_code: 1,
+      stdout: "a.xyz:3: error: overlap: Ne1 (line 3) and Ne2-Bq (line 4) are 0.310 Å apart, "
+        + "and a bond between them is usually 1.160 Å\n",
+    }
+  })
+}
+
+test "a ghost can be in close contact with an atom" with scenarios {
+  with_ghost_table(() => {
+    atoms = "H 0.0 0.0 0.0\nH 0.0 0.0 0.74\nH-Bq 0.0 0.0 1.84\nH-Bq 0.0 0.0 2.58"
+    write_file("a.xyz", job_text("{neutral} fragments=2", atoms))
+    expect run_command("--table t.txt a.xyz") == CommandResult {
+      exit_code: 1,
+      stdout: "a.xyz:4: warning: close contact: H2 (line 4) and H3-Bq (line 5) are 1.100 Å apart, "
+        + "and aren't bonded\n",
+    }
+  })
+}

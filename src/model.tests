@@ -18,8 +18,12 @@ table Scale | angstroms: F64 {
   pm        | 0.01
 }
 
-data Site { kind: Kind, place: [F64; 3] }
+data Site { kind: Kind, place: [F64; 3], is_ghost: Bool = false }
 data Sample { sites: List<Site>, declared: Scale, fewest: Int, most: Int }
+
+fn Site.name(self) -> Text {
+  if @is_ghost { "{@kind.symbol}-Bq" } else { @kind.symbol }
+}
 
 // Grows a molecule an atom at a time. Most bonds are plausible, and most jobs have the right unit.
 fn random_sample(edit rng: Rng) -> Sample {
@@ -49,7 +53,7 @@ fn distance(a: [F64; 3], b: [F64; 3]) -> F64 {
 // The program's findings, without those about electrons, which have no effect on the others.
 fn Sample.findings(self, write: fn([F64; 3]) -> Text) -> List<Text> {
   options = "charge=0 unpaired=0 units={@declared.name} fragments={@fewest}-{@most}"
-  atoms = @sites.map(site => "{site.kind.symbol} {write(site.place)}").join("\n")
+  atoms = @sites.map(site => "{site.name()} {write(site.place)}").join("\n")
   findings_for(options, atoms).filter(text => not text.contains("electron count"))
 }
 
@@ -228,6 +232,26 @@ test "an exact move and rotation changes no word" (
   turn = rotation(Int(w) + 1, x, y, z)
   expect sample.findings(place => turned_exactly(place, turn, scale, Int(move) * 123_456_789))
     == sample.findings(place => turned_exactly(place, still, scale, 0))
+}
+
+test "making ghosts of any atoms changes only their names in the geometry's findings" {
+  var rng = random.new(2), renamed = 0
+  for _ in 0..1000 {
+    sample = random_sample(edit rng)
+    before = sample.findings(written)
+    var haunted = copy sample, expected = copy before
+    for at, site in sample.sites {
+      if rng.chance(0.5) { continue }
+      haunted.sites[at].is_ghost = true
+      name = "{site.kind.symbol}{at + 1}"
+      expected = expected.map(text => text.replace("{name} (line", "{name}-Bq (line"))
+    }
+
+    expect haunted.findings(written) == expected
+    if expected != before { renamed += 1 }
+  }
+
+  expect renamed >= 300
 }
 
 test "a length that's exactly at a limit survives a rotation that's rounded to five places" (

@@ -20,7 +20,7 @@ pub spec fn knows_all(job: Job, known: Table) -> Bool {
 }
 
 spec fn electron_count(atoms: [Atom], options: Options) -> Int {
-  atoms.sum(atom => atom.element.number) - options.charge
+  atoms.sum(atom => if atom.is_ghost() { 0 } else { atom.element.number }) - options.charge
 }
 
 pub spec fn has_possible_electrons(atoms: [Atom], options: Options) -> Bool {
@@ -60,7 +60,7 @@ pub spec fn is_true(finding: Finding, job: Job, atoms: [Atom], known: Table) -> 
 pub spec fn is_unknown(label: Label, job: Job, known: Table) -> Bool {
   written = job.atoms.get(label.number - 1) else return false
   known.element(written.symbol) is none
-    and label.symbol == written.symbol
+    and label.symbol == written.name()
     and label.line == written.line
 }
 
@@ -93,5 +93,6 @@ pub spec fn is_from(atom: Atom, job: Job, known: Table) -> Bool {
   known.element(written.symbol) == atom.element
     and atom.position == written.position
     and atom.label.symbol == atom.element.symbol
+    and atom.label.is_ghost == written.is_ghost()
     and atom.label.line == written.line
 }

@@ -48,7 +48,9 @@ fn parse_unpaired(multiplicity: Str) -> Size? { Size.of(try multiplicity.parse_d
 
 pub fn parse_atom(row: Str, line: Int) -> AtomLine {
   [name, x, y, z] = atom_words(row) else fail mistake(line, "expected an atom, as 'SYMBOL X Y Z'")
-  AtomLine { symbol: symbol_of(name), line, position: jobs.parse_position(x, y, z, line) }
+  (element, ghost_name) = jobs.split_ghost(name)
+  position = jobs.parse_position(x, y, z, line)
+  AtomLine { symbol: symbol_of(element), ghost_name, line, position }
 }
 
 // Whether a line that's outside a job's list of atoms is one all the same. The points tell it from

@@ -27,6 +27,16 @@ test "only a symbol loses its digits" {
   expect parse_atom("{name} 0 0 0", 6).symbol == name
 }
 
+test "a ghost's digits come before its -Bq" {
+  (name, symbol) = each(("O-Bq", "O"), ("O4-bq", "O"), ("8-BQ", "8"), ("Xx12-Bq", "Xx"))
+  expect parse_atom("{name}{each(" ", ",-1,")}0 -1 2.5", 6)
+    == AtomLine { symbol, ghost_name: name, line: 6, position: point("0", "-1", "2.5") }
+
+  other = each("O-Bq4", "O4-Bq4", "Bq")
+  expect parse_atom("{other} 0 0 0", 6)
+    == AtomLine { symbol: other, line: 6, position: point("0", "0", "0") }
+}
+
 test "an atom has nothing else on its line" {
   row = each("O", "H 1 0.96", "H 1 0.96 2 104.5", "H 1 0.0 0.0 0.0", "H 0 0 0 0 L", "H 0 x y z")
   expect parse_atom(row, 6) fails Mistake { line: 6, .. }
@@ -39,6 +49,7 @@ test "a line reads as an atom if each coordinate has a point" {
       "h3,-1,0.0,0.0,9.6D-1 ! frozen",
       "1 0 0.0 0.0 0.96",
       "Xx 0.0 0.0 1.0e9",
+      "O4-Bq 0 0.0 0.0 2.9",
       "C(Fragment=1) 0.0 0.0 0.0",
     )
   )

@@ -85,9 +85,11 @@ fn Writer.add_atoms(edit self, edit job: Expected) {
   for at in 0..=@rng.below(3) {
     symbol = @pick(["H", "h", "O", "C", "C", "Xx"])
     z = "{at}.{@pick(["0", "2", "5", "9"])}"
-    extras = @pick(["", "12", " 0", "3,-1"])
-    job.atoms.push("{symbol} 0.0 0.0 {z}")
-    job.atom_lines.push(@add("{symbol}{extras} 0.0,0.0 {z}"))
+    digits = @pick(["", "", "12", "3"])
+    ghost = @pick(["", "", "", "", "-Bq", "-bq"])
+    freeze_code = @pick(["", "", " 0", ",-1"])
+    job.atoms.push("{symbol}{ghost} 0.0 0.0 {z}")
+    job.atom_lines.push(@add("{symbol}{digits}{ghost}{freeze_code} 0.0,0.0 {z}"))
   }
 }
 

@@ -593,3 +593,65 @@ test "a ghost can be in close contact with an atom" with scenarios {
     }
   })
 }
+
+test "a deck's ghosts pass, and so does a later step that takes them along" with scenarios {
+  with_ghost_table(() => {
+    write_file(
+      "a.gjf",
+      "%chk=a.chk\n# MP2/STO-3G\n\nWater with its partner as ghosts\n\n0 1 ! fragments=2\n"
+        + "{flat_water}\nO4-Bq 2.910 0.000 0.000\nh-bq 0 3.250 -0.470 0.760\n"
+        + "1-BQ 3.250 -0.470 -0.760\n\n--Link1--\n%chk=a.chk\n# MP2/cc-pVTZ Geom=AllCheck\n\n",
+    )
+    expect run_command("--table t.txt a.gjf")
+      == CommandResult { stdout: "a.gjf:2: ok\na.gjf:16: ok\n" }
+  })
+}
+
+test "a later step's basis has to cover its source's ghosts" with scenarios {
+  with_ghost_table(() => {
+    write_file(
+      "a.gjf",
+      "%chk=a.chk\n# MP2/cc-pVTZ\n\nWater beside a ghost neon\n\n0 1 ! fragments=2\n"
+        + "Ne-Bq 0.000 0.000 3.200\n{flat_water}\n\n"
+        + "--Link1--\n%chk=a.chk\n# MP2/STO-3G Geom=AllCheck\n\n",
+    )
+    run = run_command("--table t.txt a.gjf")
+    expect run.exit_code == 1
+    expect run.stdout.lines() == [
+      "a.gjf:2: ok",
+      "a.gjf:7: error: unavailable setting: basis=sto-3g doesn't cover Ne1-Bq (line 7)",
+    ]
+  })
+}
+
+test "a ghost hydroxyl doesn't change the multiplicity, in a later step either" with scenarios {
+  with_ghost_table(() => {
+    write_file(
+      "a.gjf",
+      "%chk=a\n# MP2/STO-3G\n\nWater\n\n0 1 ! fragments=2\n{flat_water}\n"
+        + "O4-Bq 2.910 0.000 0.000\nH5-Bq 3.880 0.000 0.000\n\n"
+        + "--Link1--\n%chk=a\n# MP2/STO-3G Geom=Check\n\nThe pair's multiplicity\n\n0 2\n\n",
+    )
+    expect run_command("--table t.txt a.gjf").stdout.lines() == [
+      "a.gjf:2: ok",
+      "a.gjf:19: error: impossible electron count: OH2 with charge 0 has 10 electrons, "
+        + "so the multiplicity must be odd, not 2",
+    ]
+  })
+}
+
+test "a bare Bq and an unknown element's ghost are unknown elements" with scenarios {
+  with_ghost_table(() => {
+    name = each("Xx-Bq", "xx5-bq")
+    write_file(
+      "a.gjf",
+      "# MP2/STO-3G\n\nNot ghosts of an element\n\n0 1\n{flat_water}\n"
+        + "Bq 0.000 0.000 3.000\n{name} 0.000 0.000 6.000\n\n",
+    )
+    rest = "which isn't in the table, so the electrons and the geometry weren't checked"
+    run = run_command("--table t.txt a.gjf")
+    expect run.exit_code == 1
+    expect run.stdout.lines()
+      == ["a.gjf:9: error: atom 4 is 'Bq', {rest}", "a.gjf:10: error: atom 5 is '{name}', {rest}"]
+  })
+}

@@ -37,7 +37,8 @@ each with its options on the comment line. Other formats, such as ORCA's, aren't
 | `fragments` | Exactly how many separate pieces the job has. The default is 1. A scan that breaks a bond can give a range, as in `fragments=1-2`, which includes both ends. An ion within bonding distance is part of its neighbor's piece. |
 | any other `KIND=NAME` | A calculation setting, which has to be in the table. |
 
-An atom is an element's symbol or atomic number, and three coordinates. Case doesn't matter.
+An atom is an element's symbol or atomic number, and three coordinates. Case doesn't matter. It may
+be a [ghost](#ghost-atoms).
 
 ## Gaussian decks
 A file whose name ends in `.gjf` or `.com` is read as a deck. This is
@@ -97,6 +98,30 @@ an atom, with a point in each coordinate, is a mistake, so that a stray blank li
   `w.1.chk`. An empty name is no source.
 - **The report.** `ok`, and findings about settings that name no atom, are on the route's first
   line. Other findings that name no atom, and a unit mix-up, are on the charge line.
+
+## Ghost atoms
+A ghost puts an element's basis functions where there's no atom. In either format, write `-Bq`, in
+any case, after whatever names the element: `O-Bq`, `8-bq`, or in a deck `O4-Bq`. This is
+[examples/ghosts.gjf](examples/ghosts.gjf), whose last line is blank:
+
+    #P B3LYP/Def2SVP
+
+    Water, with its partner as ghosts
+
+    0 1  ! fragments=2
+    O      0.000   0.000   0.000
+    H      0.960   0.000   0.000
+    H     -0.240   0.930   0.000
+    O-Bq   2.910   0.000   0.000
+    H-Bq   3.250  -0.470   0.760
+    H-Bq   3.250  -0.470  -0.760
+
+- **Electrons.** A ghost brings none, so give the charge and the multiplicity of the real atoms.
+- **Geometry.** A ghost counts as its element for bonds, overlaps, close contacts, fragments and
+  unit mix-ups. So one water beside a ghost water has `fragments=2`.
+- **Settings.** One that covers only some elements has to cover a ghost's.
+- **Later steps** take their source's ghosts along.
+- **The report.** Ghosts are numbered with the other atoms, and named as in `O4-Bq (line 9)`.
 
 ## The table
 [examples/table.txt](examples/table.txt) covers H to Xe. Change it to suit your cluster.
@@ -165,7 +190,8 @@ are overlaps, short bonds, overbonded atoms and stray fragments.
   that have merged.
 - **A deck in any other layout is a mistake in the file's format.** That includes a Z-matrix, a
   multiplicity of 0, a charge for each fragment, ONIOM layers, a second geometry as for QST2, and a
-  later step with no source. An atom such as `C(Iso=13)` or `Bq` is an unknown element.
+  later step with no source. An atom such as `C(Iso=13)`, `Xx-Bq` or a bare `Bq` is an unknown
+  element.
 - **Checkpoint files aren't opened.** A later step's source has to be in the same deck, with its
   folders written the same way, so `w` isn't `./w`. The step is checked with the source's atoms as
   they were written, and not as an optimization will leave them.

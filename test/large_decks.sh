@@ -14,17 +14,24 @@ check_deck() {
 }
 
 # The block as a deck, with its connectivity, and a later step whose basis doesn't cover one atom.
-awk 'BEGIN {
-  print "%chk=block\n# hf/def2-svp geom=connectivity\n\nBlock\n\n0 1"
-  for (i = 0; i < 10000; i++) {
-    symbol = i < 9999 ? "Si" : "Sn"
-    printf "%s%d 0 %.2f %.2f %.2f\n", symbol, i + 1, i % 20 * 2.35, int(i / 20) % 20 * 2.35, int(i / 400) * 2.35
-  }
-  print ""
-  for (i = 1; i < 10000; i++) print i, i + 1, "1.0"
-  print "\n--Link1--\n%chk=block\n# hf/6-31g* geom=allcheck\n"
-}' > block.gjf
+# Takes what to put after the name of every second atom.
+write_block() {
+  awk -v suffix="$1" 'BEGIN {
+    print "%chk=block\n# hf/def2-svp geom=connectivity\n\nBlock\n\n0 1"
+    for (i = 0; i < 10000; i++) {
+      name = (i < 9999 ? "Si" : "Sn") (i + 1) (i % 2 ? suffix : "")
+      printf "%s 0 %.2f %.2f %.2f\n", name, i % 20 * 2.35, int(i / 20) % 20 * 2.35, int(i / 400) * 2.35
+    }
+    print ""
+    for (i = 1; i < 10000; i++) print i, i + 1, "1.0"
+    print "\n--Link1--\n%chk=block\n# hf/6-31g* geom=allcheck\n"
+  }'
+}
+
+write_block "" > block.gjf
 check_deck block.gjf 1 2 "cover Sn10000 (line 10006)"
+write_block -Bq > ghosts.gjf
+check_deck ghosts.gjf 1 2 "cover Sn10000-Bq (line 10006)"
 
 # Each of 50,000 steps takes its atoms from the one before it.
 awk 'BEGIN {

@@ -21,3 +21,4 @@ expect_report missing.xyz 2 'no such file or folder'
 
 table=gaussian.txt
 expect_report water.gjf 0 'water.gjf:13: ok'
+expect_report ghosts.gjf 0 'ghosts.gjf:1: ok'

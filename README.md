@@ -214,7 +214,10 @@ the terms, and most of the claims are on `check_job` in src/checks.stet.
 - **Room.** Without `--allow-warnings`, every two atoms in a job that passes have a plausible bond,
   or are at least 1.200 Å apart.
 - **Electrons.** If the elements are known, the count is reported exactly when the electrons minus
-  the unpaired ones are odd or negative.
+  the unpaired ones are odd or negative. Ghosts bring none.
+- **Ghosts.** Turning any of a job's atoms into ghosts changes neither whether it has a finding about
+  its geometry, nor whether it has such an error, nor whether a unit is suggested. That each finding
+  stays the same, apart from the ghosts' names, is only tested.
 - **Lengths.** Two atoms count as overlapping, too close, bonded, in close contact or apart by
   exactly the limits above, with their exact distance rounded once, to 0.001 Å. Two in the same
   place always overlap.
@@ -242,12 +245,13 @@ the terms, and most of the claims are on `check_job` in src/checks.stet.
   and for each file that was named, every job that was read passed.
 
 The proofs stop at these, which are only tested:
-- Opening the files, and reading the table and the words of a line, including a coordinate's digits
-  and a range's ends. Nothing proves that a valid file is accepted.
+- Opening the files, and reading the table and the words of a line, including a coordinate's digits,
+  a ghost's `-Bq` and a range's ends. Nothing proves that a valid file is accepted.
 - Telling a deck by its name, and what each of its lines is: blank, a comment, `--Link1--` or one
   that reads as an atom. The claims use the same code for those as the reader does.
 - Reading a route's keywords and a comment's `fragments`, that each `--Link1--` begins a job, and
-  which job is a later step's source, with the unit and the fragments that it passes on.
+  which job is a later step's source, with the unit and the fragments that it passes on. That
+  includes adding `.chk` to a name.
 - Looking up an element or a setting, and whether a setting's ranges cover an element. The claims
   use the same code for those as the checks do.
 - The sizes of the units.

@@ -1,5 +1,5 @@
 // Runs every check on a job.
-part proofs/motion, proofs/formats
+part proofs/motion, proofs/formats, proofs/ghosts
 
 import ./atoms { Atom, Label, formula }
 import ./calculation
@@ -8,7 +8,7 @@ import ./electrons
 import ./findings { Electrons, Finding, has_error }
 import ./fragments { begins_fragment, cuts_no_bond, fragment_of, fragments_of, is_joined }
 import ./geometry
-import ./jobs { Job, Options }
+import ./jobs { AtomLine, Job, Options }
 import ./mixups
 import ./points { Motion }
 import ./rules { has_passing_shape, has_possible_electrons, knows_all, should_pass }
@@ -46,6 +46,12 @@ pub fn check_job(job: Job, known: Table) -> List<Finding> {
     == (knows_all(job, known) and not has_possible_electrons(molecule, job.options))
   claim has_suggestion(result)
     == (knows_all(job, known) and rules.is_mixed_up(molecule, job.options))
+
+  // The geometry is judged whatever else is wrong, unless an element is unknown.
+  claim has_shape_finding(result)
+    == (knows_all(job, known) and not has_passing_shape(molecule, job.options, false))
+  claim has_shape_error(result)
+    == (knows_all(job, known) and not has_passing_shape(molecule, job.options, true))
 
   // A chemist who takes the suggestion for a job of one molecule is left with no unbonded atom.
   claim every finding in result {
@@ -85,12 +91,16 @@ pub fn passes(findings: [Finding], allows_warnings: Bool) -> Bool {
   findings.all(finding => allows_warnings and finding.severity() == :warning)
 }
 
+spec fn is_same_kind(one: AtomLine, other: AtomLine) -> Bool {
+  one.symbol == other.symbol and one.is_ghost() == other.is_ghost()
+}
+
 // Whether the second job is the first, with the motion applied to each of its atoms.
 pub spec fn is_moved(m: Motion, job: Job, moved: Job) -> Bool {
   moved.options == job.options
     and moved.atoms.size == job.atoms.size
     and every at, atom in job.atoms {
-      moved.atoms[at].symbol == atom.symbol
+      is_same_kind(moved.atoms[at], atom)
         and points.carries(m, atom.position, moved.atoms[at].position)
     }
 }
@@ -123,7 +133,7 @@ spec fn says_the_same(one: Job, other: Job) -> Bool {
   have_same_options(one.options, other.options)
     and other.atoms.size == one.atoms.size
     and every at, atom in one.atoms {
-      other.atoms[at].symbol == atom.symbol and other.atoms[at].position == atom.position
+      is_same_kind(other.atoms[at], atom) and other.atoms[at].position == atom.position
     }
 }
 
@@ -146,6 +156,48 @@ pub proof fn deck_gets_xyz_verdict(deck: Job, xyz: Job, known: Table, allows_war
     others = known_atoms(deck, known)
     lines_keep_rules(atoms, others, xyz.options, deck.options, known)
   }
+}
+
+// Whether the two jobs differ only in which of their atoms are ghosts.
+spec fn differs_in_ghosts(one: Job, other: Job) -> Bool {
+  other.options == one.options
+    and other.atoms.size == one.atoms.size
+    and every at, atom in one.atoms {
+      other.atoms[at].symbol == atom.symbol and other.atoms[at].position == atom.position
+    }
+}
+
+// Turning atoms into ghosts never makes a faulty geometry pass or a good one fail, with or without
+// --allow-warnings, and doesn't change whether a unit is suggested.
+pub proof fn ghosts_keep_geometry(job: Job, ghosted: Job, known: Table) {
+  require differs_in_ghosts(job, ghosted)
+  claim if check_job(job, known) returns before and check_job(ghosted, known) returns after {
+    has_shape_finding(after) == has_shape_finding(before)
+      and has_shape_error(after) == has_shape_error(before)
+      and has_suggestion(after) == has_suggestion(before)
+  }
+
+  prove knows_all(ghosted, known) == knows_all(job, known)
+
+  if knows_all(job, known) {
+    ghosts_keep_shape(known_atoms(job, known), known_atoms(ghosted, known), job.options)
+  }
+}
+
+spec fn is_about_shape(finding: Finding) -> Bool {
+  match finding {
+    :overlap(_) | :short_bond(_) | :close_contact(_) | :overbonded(_) => true
+    :stray_fragment(_) | :too_few_fragments(_, _, _) | :unit_mixup(_, _) => true
+    else => false
+  }
+}
+
+spec fn has_shape_finding(findings: [Finding]) -> Bool {
+  any finding in findings { is_about_shape(finding) }
+}
+
+spec fn has_shape_error(findings: [Finding]) -> Bool {
+  any finding in findings { is_about_shape(finding) and finding.severity() == :error }
 }
 
 spec fn has_bad_count(findings: [Finding]) -> Bool {
@@ -211,6 +263,8 @@ fn check_molecule(atoms: [Atom], options: Options) -> List<Finding> {
   claim result.is_empty() == (is_possible and has_passing_shape(atoms, options, false))
   claim has_error(result) == not (is_possible and has_passing_shape(atoms, options, true))
   claim has_bad_count(result) == not is_possible
+  claim has_shape_finding(result) == not has_passing_shape(atoms, options, false)
+  claim has_shape_error(result) == not has_passing_shape(atoms, options, true)
   claim has_suggestion(result) == rules.is_mixed_up(atoms, options)
   claim every finding in result { rules.is_true_of_molecule(finding, atoms, options) }
 
@@ -223,6 +277,8 @@ fn check_geometry(atoms: [Atom], options: Options) -> List<Finding> {
   claim has_error(result) == not has_passing_shape(atoms, options, true)
   claim has_suggestion(result) == rules.is_mixed_up(atoms, options)
   claim not has_bad_count(result)
+  claim has_shape_finding(result) == not result.is_empty()
+  claim has_shape_error(result) == has_error(result)
   claim every finding in result { rules.is_true_of_molecule(finding, atoms, options) }
 
   survey = geometry.survey(atoms, options.unit, options.fragments)

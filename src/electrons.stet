@@ -9,6 +9,14 @@ pub fn count(atoms: [Atom], charge: Int) -> i128 {
   i128(atoms.sum(atom => if atom.is_ghost() { 0 } else { Int(atom.element.number) })) - charge
 }
 
+// A job has just the electrons that it would have with its ghosts deleted.
+pub proof fn ghosts_bring_none(atoms: [Atom], charge: Int) {
+  claim if count(atoms, charge) returns with_ghosts {
+    with_ghosts
+      == atoms.filter(atom => not atom.is_ghost()).sum(atom => atom.element.number) - charge
+  }
+}
+
 pub fn fault(electrons: i128, unpaired: Size) -> Fault? {
   claim (result is none) == (electrons - unpaired >= 0 and (electrons - unpaired) % 2 == 0)
 

@@ -9,6 +9,7 @@ proof fn lines_keep_rules(
   known: Table,
 ) {
   require xyz.format == :xyz, have_same_options(xyz, deck), have_same_elements(atoms, others)
+  require have_same_ghosts(atoms, others)
   require every at in 0..atoms.size { others[at].position == atoms[at].position }
   claim has_possible_electrons(others, deck) == has_possible_electrons(atoms, xyz)
   claim calculation.can_run(others, deck, known)

@@ -9,7 +9,7 @@ proof fn motion_keeps_rules(
   options: Options,
   known: Table,
 ) {
-  require points.is_rigid(m), have_same_elements(atoms, moved)
+  require points.is_rigid(m), have_same_elements(atoms, moved), have_same_ghosts(atoms, moved)
   require every at in 0..atoms.size { points.carries(m, atoms[at].position, moved[at].position) }
   claim has_possible_electrons(moved, options) == has_possible_electrons(atoms, options)
   claim calculation.can_run(moved, options, known) == calculation.can_run(atoms, options, known)
@@ -25,6 +25,11 @@ proof fn motion_keeps_rules(
 
 spec fn have_same_elements(atoms: [Atom], moved: [Atom]) -> Bool {
   moved.size == atoms.size and every at in 0..atoms.size { moved[at].element == atoms[at].element }
+}
+
+spec fn have_same_ghosts(atoms: [Atom], moved: [Atom]) -> Bool {
+  moved.size == atoms.size
+    and every at in 0..atoms.size { moved[at].is_ghost() == atoms[at].is_ghost() }
 }
 
 spec fn have_same_contacts(atoms: [Atom], moved: [Atom], unit: Unit) -> Bool {

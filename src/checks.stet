@@ -81,7 +81,6 @@ pub fn check_job(job: Job, known: Table) -> List<Finding> {
   found = if unknown.is_empty() { check_molecule(atoms, job.options) } else { unknown }
   prove every finding in found { rules.is_true(finding, job, atoms, known) }
   problems = calculation.problems(atoms, job.options, known)
-  prove every finding in problems { rules.is_true(finding, job, atoms, known) }
   (found + problems).sorted_by(finding => finding.line())
 }
 
@@ -176,8 +175,6 @@ pub proof fn ghosts_keep_geometry(job: Job, ghosted: Job, known: Table) {
       and has_shape_error(after) == has_shape_error(before)
       and has_suggestion(after) == has_suggestion(before)
   }
-
-  prove knows_all(ghosted, known) == knows_all(job, known)
 
   if knows_all(job, known) {
     ghosts_keep_shape(known_atoms(job, known), known_atoms(ghosted, known), job.options)

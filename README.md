@@ -203,8 +203,9 @@ are overlaps, short bonds, overbonded atoms and stray fragments.
   names its unit as XYZ does, so for `units=nm` or `units=pm`, convert the deck's coordinates.
 
 ## What's proved, and what's tested
-These are proved, for a job and a table as they were read. src/rules.stet and src/shapes.stet define
-the terms, and most of the claims are on `check_job` in src/checks.stet.
+The proofs cover a job and a table as they were read, and not what a deck's reader skips. It skips a
+keyword that isn't in the table, so `CCSD(T)/Typo//B3LYP/6-31G*` can pass. It also skips a later step
+whose `--Link1--` is mistyped. These are proved:
 - **The verdict.** A job passes exactly when its elements are known, its electron count is possible,
   its settings are available, and its geometry has none of the four flaws, no close contact and not
   too few fragments. `--allow-warnings` lets off only short bonds, overbonded atoms and close
@@ -235,31 +236,36 @@ the terms, and most of the claims are on `check_job` in src/checks.stet.
 - **Formats.** A deck's job gets the same verdict as an XYZ job with the same atoms, options and
   settings, unless its route lacks a method or a basis, and then it fails.
 - **A deck's lines.** If a deck is accepted, each job's atoms, charge and multiplicity were read
-  from the lines that they name, in a later step too, and its route's line begins with `#`. Every
-  line from a job's charge line to the next blank one is one of its atoms, or only a comment. Any
-  line that reads as an atom, with a point in each coordinate, is an atom of some job, unless it's
-  between a route and its charge line, where the title is.
+  from the lines that they name, in a later step too, and its route's line begins with `#`.
+- **A deck's atoms.** In an accepted deck, every line from a job's charge line to the next blank one
+  is one of its atoms, or only a comment. And no *plain atom* is skipped, except in a title. That's a
+  line with just a name, perhaps a freeze code, and three numbers with points. Other atoms can be
+  lost after a stray blank line, such as `H 0 0 0.96`, `H 0.0 0.0 0.96 0.417` and
+  `H(Iso=2,Spin=1) 0.0 0.0 0.96`.
 - **XYZ's lines.** If an XYZ file is accepted, each atom and each job's options were read from the
   line that they name, and no line was skipped unless it's blank.
-- **Exit code 0.** If the command line is accepted, a run exits with 0 only if the table was read,
-  and for each file that was named, every job that was read passed.
+- **Exit code 0.** A run that checks files exits with 0 only if it read the table and each file, and
+  every job that it found passed. `--help` checks nothing, and exits with 0 too.
 
 The proofs stop at these, which are only tested:
 - Opening the files, and reading the table and the words of a line, including a coordinate's digits,
   a ghost's `-Bq` and a range's ends. Nothing proves that a valid file is accepted.
-- Telling a deck by its name, and what each of its lines is: blank, a comment, `--Link1--` or one
-  that reads as an atom. The claims use the same code for those as the reader does.
-- Reading a route's keywords and a comment's `fragments`, that each `--Link1--` begins a job, and
-  which job is a later step's source, with the unit and the fragments that it passes on. That
-  includes adding `.chk` to a name.
+- Telling a deck by its name, and what each of its lines is: blank, a comment, `--Link1--` or a
+  plain atom. The claims use the same code for those as the reader does.
+- Reading a route's keywords and a comment's `fragments`, and that each `--Link1--` begins a job.
+- That a deck's job has each of its atoms once, in order, and no others.
+- Finding a later step's source, which includes adding `.chk` to a name, and that the step gets all
+  of the source's atoms, its unit and its `fragments`.
 - Looking up an element or a setting, and whether a setting's ranges cover an element. The claims
   use the same code for those as the checks do.
 - The sizes of the units.
-- Printing a finding: its wording, its formula or list of other settings, the line number at its
-  start, and the order of the findings.
+- Printing the report: that every finding is shown, and `ok` only for a job that passes. So too a
+  finding's wording, its formula or list of other settings, the line number at its start, and the
+  order of the findings.
 - The choice between exit codes 1 and 2, and that a run of good jobs exits with 0.
 
 The geometry's findings are also compared with an independent model on 3,000 random molecules, and
 the jobs of 1,000 random decks with the lines, sources and XYZ jobs that they were written from.
 Overflow and indexes are checked at run time, and the proofs are about runs that such a check
-doesn't stop.
+doesn't stop. src/rules.stet and src/shapes.stet define the proofs' terms, and most of the claims are
+on `check_job` in src/checks.stet.

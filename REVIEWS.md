@@ -64,3 +64,68 @@ rotation can tip H2 at 0.806 Å.
 - CR LF, CR and UTF-16 files, a link, a pipe, a folder, a file named twice and a full output.
 - Size: 10,000 atoms took 1 to 3 s, in the right unit or a wrong one, and 30,000 took 10 s. A 56 MB
   file of 10,000 jobs took 4 s and 1 GB.
+
+## 2027-01-07, second review, of f298e56
+One small bug was found, and it can't make a bad job pass. The bug above is still there, and is the
+worse of the two. The decks were run with `--table examples/gaussian.txt`.
+
+### Bug: a route of several lines can have a later mistake reported before its first
+This is a.gjf, whose last line is blank:
+
+    # B3LYP/6-31G* Units
+    Opt=(Tight
+
+    Title
+
+    0 1
+    O 0.0 0.0 0.1173
+    H 0.0 0.7572 -0.4692
+    H 0.0 -0.7572 -0.4692
+
+- **The right answer** is `a.gjf:1: Units needs an option, as in Units=AU`, which it gives once the
+  parenthesis is closed. NOTES.md says that a file "has its first mistake reported".
+- **The program** prints `a.gjf:2: the route's parentheses don't match`. The exit code, 2, is right.
+- **It also happens** when an atom on a later line of the route follows a bare `Units` or an open
+  parenthesis. And a step's missing source, which belongs to the route's first line, is passed over
+  for any of those three mistakes on a later line of the route.
+
+### For the owner to decide
+These are new, and break no written rule. The first six exit with 0. Gaussian wasn't tried.
+1. **A later step can be checked with the wrong molecule.** Water has `%chk=w`, then OH has
+   `%chk=./w`, and then a step has `%chk=w`, `Geom=Check` and `0 1`. All three get `ok`, though the
+   file now holds OH, for which `0 1` is impossible. README.md says that `w` isn't `./w`, but not
+   that an older job is then taken as the source. It's the same if OH has `%chk="w"`, `%chk w` or
+   `%mem=1GB %chk=w`, or has its `%chk=w` just below the route. Should `./` be dropped, and those
+   lines be mistakes?
+2. **A second geometry isn't always refused,** though README.md lists QST2's as a mistake. With
+   `Opt=QST2`, a second water with `0 2` and colliding atoms passes if it's a Z-matrix, or if each x
+   is written `0`. This follows from the accepted limit on skipped lines.
+3. **An option switches off a setting's limits.** With `setting job nmr closed-shell` in the table,
+   a doublet fails with `NMR`, and passes with `NMR=GIAO`.
+4. **Commenting out a line leaves its `fragments` in force.** Water in bohr passes as three atoms if
+   `! 0 1 ! fragments=3` is left above its new charge line.
+5. **Joining two files can hide a step.** If the second begins with a byte order mark and
+   `--Link1--`, its `Geom=Check` step is skipped, even with the impossible `1 1` for water. This is
+   like the first case of the review above, but nothing looks mistyped.
+6. **A file that's cut short in its last line can pass.** The water above passes as XYZ with its
+   last `-0.4692` cut to `-0`. A table that's cut after `setting method rhf` loses `closed-shell`,
+   and passes a triplet. Should a missing line end be a mistake?
+7. **A failed step may not be named.** If a `Geom=AllCheck` step's basis doesn't cover an atom, the
+   report has the source's `ok`, and an error on the source's atom. No line points to the step.
+8. **Two more real molecules fail with examples/table.txt,** even with `--allow-warnings`: H3+ at
+   0.873 Å and HeH+ at 0.774 Å have stray fragments. Mg2 at 3.89 Å is told to use bohr.
+
+### What else was tried
+- 3,000 random decks with 9,102 jobs, each deck with its own random table, against a new model of
+  the report. They had chains of checkpoints, ghosts, routes of several lines and settings with
+  limits. The exit codes, the order by line and every finding's words agreed, but overlaps were
+  compared only by their atoms, and mix-ups by their line and unit.
+- About 4,000 files with no ghost, most of them damaged, in the build from before the ticket
+  (7105f51), today's build and today's release. All three gave the same output, as the ticket asks.
+- About 6,000 decks with two mistakes each, which found the bug.
+- File names that aren't UTF-8 or hold a line break, byte order marks, joined files, every cut of a
+  deck and of an XYZ job, odd options on the command line, closed outputs, huge exponents, near
+  misses of `-Bq`, 15 real diatomics in two units, and README.md's ways to pass H2+ and Cr2.
+- Size, in the release: 10,000 atoms took 1 to 3 s with 19 digits, in wrong units or all in one
+  place, and 15 s with 20 later steps. 10,000 jobs with a table of 3,000 settings took 2 s. A
+  trajectory of 5,000 frames of 99 atoms took 2 s and 520 MB.

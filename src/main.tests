@@ -655,3 +655,43 @@ test "a bare Bq and an unknown element's ghost are unknown elements" with scenar
       == ["a.gjf:9: error: atom 4 is 'Bq', {rest}", "a.gjf:10: error: atom 5 is '{name}', {rest}"]
   })
 }
+
+const small_table = """
+  element H 1 0.31 1
+  element O 8 0.66 3
+  setting method b3lyp
+  setting method ccsd(t)
+  setting method pm6
+  setting basis cc-pvqz
+  setting basis 6-31g*
+  setting basis pm6
+  """
+
+fn with_small_table(scene: fn()) {
+  scenarios.run(main, autostart: false, files: [("t.txt", small_table)], scene)
+}
+
+fn check_deck(text: Str) -> CommandResult {
+  write_file("a.gjf", text)
+  run_command("--table t.txt a.gjf")
+}
+
+const water_atoms = "O 0.0 0.0 0.1173\nH 0.0 0.7572 -0.4692\nH 0.0 -0.7572 -0.4692"
+
+// With a route of one line, this has nine, and the last is blank.
+fn water_job(route: Str = "B3LYP/6-31G*") -> Text { "# {route}\n\nTitle\n\n0 1\n{water_atoms}\n\n" }
+
+test "an atom after a stray blank line is noticed, whatever it was pasted from" with scenarios {
+  atom = each(
+    "O(PDBName=O,ResName=HOH,ResNum=2) 0.0 0.0 0.1173",
+    "H(Iso=2,Spin=1) -1 0.0 0.0 0.96",
+    "H 0.0 0.0 0.96 0.417",
+    "H 0 0.0 0.0 0.96 H",
+    "H 0.0 \u{2013}0.5 \u{2212}0.96",
+    "H\u{a0}0.0 0.0 0.96",
+  )
+  with_small_table(() => {
+    expect check_deck("{water_job()}{atom}\n\n")
+      == unreadable("a.gjf:10: this atom would be lost, since the job ends at blank line 9")
+  })
+}

@@ -18,8 +18,7 @@
    `--allow-warnings`.
 9. A deck's job gets the same verdict as the XYZ job with its atoms, options and settings, unless
    its route lacks a method or a basis.
-10. A deck never passes with an atom's line left unchecked, with one limit: after a stray blank
-    line, an atom is noticed only if each coordinate has a point, so `H 0 0 0.96` is lost there.
+10. A deck never passes with an atom left unchecked, beyond README.md's limits.
 11. Every finding gives the deck's own lines, also for atoms that come from an earlier step.
 12. Turning an atom into a ghost never hides a fault in the geometry, or adds one.
 
@@ -47,8 +46,8 @@
   An element comes before any setting that names it, and nothing may be listed twice.
 - A table's settings have to be in UTF-8. Titles and comments needn't be.
 - A deck's lines may be indented. Its title is free text, even if it reads as an atom, but a line of
-  the route that reads as one is a mistake. Four numbers with points, as in a point charge, aren't
-  an atom.
+  the route that reads as one, by the rule for skipped lines, is a mistake. A line that begins with
+  `%` is never an atom. If a name's parenthesis is left open, the name is the line's first word.
 - `--Link1--` never stands in for a blank line, and needs a job on each side. A comment on that line
   belongs to the job that it begins, and one among the skipped lines to the job before them.
 - A route's parentheses have to match, since an open one would hide the keywords after it. A route

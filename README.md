@@ -75,8 +75,11 @@ A job has these parts:
 4. The charge and the multiplicity, which is `unpaired` plus 1.
 5. The atoms, and a blank line, even at the file's end.
 
-The rest is skipped, until a `--Link1--` line begins another job. But a skipped line that reads as
-an atom, with a point in each coordinate, is a mistake, so that a stray blank line doesn't lose it.
+The rest is skipped, until a `--Link1--` line begins another job. But a skipped line that *reads as
+an atom* is a mistake, so that a stray blank line doesn't lose it. Such a line has a name, perhaps a
+freeze code, and three numbers with points, whatever words follow them. The name includes anything
+in its parentheses, and isn't a number with a point, so point charges pass. For this rule alone, `−`
+and `–` count as minus signs, and a no-break space (U+00A0) as a space.
 
 - **Lines.** Case matters only in checkpoint names. `!` begins a comment, and a line with only a
   comment is passed over, and isn't blank. A comment's word `fragments=…` works as in XYZ, for its
@@ -238,10 +241,8 @@ whose `--Link1--` is mistyped. These are proved:
 - **A deck's lines.** If a deck is accepted, each job's atoms, charge and multiplicity were read
   from the lines that they name, in a later step too, and its route's line begins with `#`.
 - **A deck's atoms.** In an accepted deck, every line from a job's charge line to the next blank one
-  is one of its atoms, or only a comment. And no *plain atom* is skipped, except in a title. That's a
-  line with just a name, perhaps a freeze code, and three numbers with points. Other atoms can be
-  lost after a stray blank line, such as `H 0 0 0.96`, `H 0.0 0.0 0.96 0.417` and
-  `H(Iso=2,Spin=1) 0.0 0.0 0.96`.
+  is one of its atoms, or only a comment. And no line that reads as an atom is skipped, except in a
+  title. Other atoms can be lost after a stray blank line, such as `H 0 0 0.96`.
 - **XYZ's lines.** If an XYZ file is accepted, each atom and each job's options were read from the
   line that they name, and no line was skipped unless it's blank.
 - **Exit code 0.** A run that checks files exits with 0 only if it read the table and each file, and
@@ -250,8 +251,8 @@ whose `--Link1--` is mistyped. These are proved:
 The proofs stop at these, which are only tested:
 - Opening the files, and reading the table and the words of a line, including a coordinate's digits,
   a ghost's `-Bq` and a range's ends. Nothing proves that a valid file is accepted.
-- Telling a deck by its name, and what each of its lines is: blank, a comment, `--Link1--` or a
-  plain atom. The claims use the same code for those as the reader does.
+- Telling a deck by its name, and what each of its lines is: blank, a comment, `--Link1--` or one
+  that reads as an atom. The claims use the same code for those as the reader does.
 - Reading a route's keywords and a comment's `fragments`, and that each `--Link1--` begins a job.
 - That a deck's job has each of its atoms once, in order, and no others.
 - Finding a later step's source, which includes adding `.chk` to a name, and that the step gets all

@@ -54,11 +54,36 @@ pub fn parse_atom(row: Str, line: Int) -> AtomLine {
 }
 
 // Whether a line that's outside a job's list of atoms is one all the same. The points tell it from
-// connectivity and basis sets, and its first word from a point charge, which is four numbers.
+// connectivity and basis sets, and its name from a point charge, which is four numbers. This takes
+// more than parse_atom does, since an atom that can't be read mustn't be lost either.
 pub fn reads_as_atom(row: Str) -> Bool {
-  if kind_of(row) != :content { return false }
-  [name, x, y, z] = atom_words(row) else return false
+  if kind_of(row) != :content or content_of(row).starts_with("%") { return false }
+
+  plain = in_plain_characters(content_of(row))
+  name = plain[..name_size(plain)]
+  words = plain[name.size..].words().list()
+  start = if words.size > 0 and is_freeze_code(words[0]) { 1 } else { 0 }
+  [x, y, z, ..] = words[start..] else return false
   not has_point(name) and has_point(x) and has_point(y) and has_point(z)
+}
+
+// Text that's copied from a paper may have its minus signs, en dashes and no-break spaces.
+fn in_plain_characters(content: Str) -> Text {
+  spaced = content.replace(",", " ").replace("\u{a0}", " ")
+  spaced.trim().replace("\u{2212}", "-").replace("\u{2013}", "-")
+}
+
+// A name ends at the first space outside its parentheses. If one is left open, it's the first word.
+fn name_size(text: Str) -> Size {
+  var depth = 0
+  for at, byte in text.bytes {
+    if byte == '(' { depth += 1 }
+    if byte == ')' { depth -= 1 }
+    if depth <= 0 and byte.is_space() { return at }
+  }
+
+  if depth <= 0 { return text.size }
+  text.bytes.find_where(byte => byte.is_space()) else text.size
 }
 
 // The number's size doesn't matter here, so that an atom that's out of range isn't lost either.
@@ -70,9 +95,11 @@ fn has_point(word: Str) -> Bool {
 // Leaves out the freeze code.
 fn atom_words(row: Str) -> List<Text> {
   var words = words_of(row)
-  if words.size == 5 and words[1] is "0" | "-1" { _ = words.remove(1) }
+  if words.size == 5 and is_freeze_code(words[1]) { _ = words.remove(1) }
   words
 }
+
+fn is_freeze_code(word: Str) -> Bool { word is "0" | "-1" }
 
 const digits = ascii_set("0123456789")
 

@@ -61,6 +61,13 @@ test "a line reads as an atom if each coordinate has a point" {
       "2.0 0.0 0.0 -0.8",
       "read a.wfn b.wfn c.wfn",
       "! H 0.0 0.0 0.0",
+      "H(1 0.0 0.0 0.96 2)",
+      "%chk=scan 1.0 2.0 3.0 again",
     )
   )
+}
+
+test "a paper's characters are still a mistake in a job's own atoms" {
+  row = each("H 0.0 0.0 \u{2212}0.96", "H 0.0 0.0 \u{2013}0.96", "H\u{a0}0.0 0.0 0.96")
+  expect parse_atom(row, 6) fails Mistake { line: 6, .. }
 }

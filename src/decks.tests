@@ -79,7 +79,7 @@ test "an atom is never skipped" {
   expect refusal(hydroxide.replace("\nH 0", "\n\nH 0")) == "8: {lost} 7"
   expect refusal(hydroxide + hydroxide) == "14: {lost} 8"
   expect refusal("{hydroxide}\nH 0.0 0.0 5.0\n--Link1--\n{hydroxide}") == "10: {lost} 8"
-  expect refusal(hydroxide.replace("pm6", "pm6\nH 0.0 0.0 5.0"))
+  expect refusal(hydroxide.replace("pm6", "pm6\nH 0.0 0.0 5.0{each("", " 0.417")}"))
     == "2: an atom can't come before the title"
 }
 

@@ -695,3 +695,30 @@ test "an atom after a stray blank line is noticed, whatever it was pasted from" 
       == unreadable("a.gjf:10: this atom would be lost, since the job ends at blank line 9")
   })
 }
+
+test "a later step isn't skipped when its --Link1-- is mistyped or missing" with scenarios {
+  first = "%chk=w\n{water_job()}"
+  step = "%chk=w\n# B3LYP/6-31G* Geom=Check\n\nTitle\n\n1 1\n\n"
+  lost = "this line would be skipped, since no --Link1-- comes after blank line 10"
+  with_small_table(() => {
+    for link in ["-Link1-", "--Link2--", "--Link1-- step 2"] {
+      expect check_deck("{first}{link}\n{step}") == unreadable("a.gjf:12: {lost}")
+    }
+
+    expect check_deck(first + step) == unreadable("a.gjf:11: {lost}")
+    expect check_deck("{first}--Link1\n  # B3LYP/6-31G* Geom=AllCheck\n\n")
+      == unreadable("a.gjf:12: {lost}")
+  })
+}
+
+test "connectivity, basis sets, point charges, titles and comments still pass" with scenarios {
+  with_small_table(() => {
+    expect check_deck(
+      "%chk=C:\\My Jobs\\w.chk ! was %chk w\n%mem=1GB\n# B3LYP/6-31G*\n\n"
+        + "# 2, with %chk w\n% yield\n\n0 1\n{water_atoms}\n\n1 2 1.0 3 1.0\n2\n3\n\n"
+        + "B 1 2 S 10 0.05\n\nO 0\nSP 2 1.00 0.000000000000\n15.539616 -0.110777 0.070874\n"
+        + "3.599934 -0.148026 0.339753\n****\n\n0.0 0.0 3.0 0.417\n! # MP2/6-31G*\n\n"
+        + "--Link1--\n%chk=C:\\My Jobs\\w\n# B3LYP/6-31G* Geom=Check\n\nTitle\n\n1 2\n\n"
+    ) == CommandResult { stdout: "a.gjf:3: ok\na.gjf:30: ok\n" }
+  })
+}

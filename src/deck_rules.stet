@@ -66,3 +66,20 @@ spec fn loses_no_atom(job: Job, rows: [Str], start: Size, end: Size) -> Bool {
     if reads_as_atom(rows[index]) { accounts_for(job, index + 1) }
   }
 }
+
+// Whether the line is in the job's route or title, or is one of its atoms.
+spec fn has_read(job: Job, rows: [Str], line: Int) -> Bool {
+  accounts_for(job, line) or is_in_section(rows, job.line, line)
+}
+
+// Whether the line is `first`, or follows it with no blank line or --Link1-- between them.
+spec fn is_in_section(rows: [Str], first: Int, line: Int) -> Bool {
+  1 <= first <= line <= rows.size
+    and every index in first..line { kind_of(rows[index]) is :content | :comment }
+}
+
+spec fn loses_no_step(job: Job, rows: [Str], start: Size, end: Size) -> Bool {
+  end <= rows.size and every index in start..end {
+    if content_of(rows[index]).starts_with("#") { has_read(job, rows, index + 1) }
+  }
+}

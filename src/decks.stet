@@ -33,6 +33,15 @@ pub fn parse(text: Str, known: Table) -> List<Job> {
     }
   }
 
+  // Every step has a route, so none goes unread if each line that begins with # is in some job.
+  claim if succeeds {
+    every index, row in text.lines() {
+      if content_of(row).starts_with("#") {
+        any job in result { has_read(job, text.lines(), index + 1) }
+      }
+    }
+  }
+
   rows = text.lines()
   if rows.is_empty() { fail mistake(1, "the file has no jobs") }
 
@@ -58,6 +67,8 @@ fn parse_job(rows: [Str], start: Size, end: Size, checkpoints: Checkpoints, know
   claim if succeeds {
     is_read_from(result, rows) and loses_no_atom(result, rows, start, end)
   }
+
+  claim if succeeds { loses_no_step(result, rows, start, end) }
 
   var job = parse_sections(rows, start, end, checkpoints, known) catch e {
     _ = stated_fragments(rows, start, e.line - 1)  // A mistake in an earlier comment comes first.
@@ -96,6 +107,8 @@ fn parse_sections(
   claim if succeeds {
     is_read_from(result, rows) and loses_no_atom(result, rows, start, end)
   }
+
+  claim if succeeds { loses_no_step(result, rows, start, end) }
 
   route = section_at(rows, find_route(rows, if start == 0 { 0 } else { start + 1 }))
   refuse_atoms(rows, start, route.end, "an atom can't come before the title")

@@ -18,7 +18,7 @@
    `--allow-warnings`.
 9. A deck's job gets the same verdict as the XYZ job with its atoms, options and settings, unless
    its route lacks a method or a basis.
-10. A deck never passes with an atom left unchecked, beyond README.md's limits.
+10. A deck never passes with an atom or a step left unchecked, beyond README.md's limits.
 11. Every finding gives the deck's own lines, also for atoms that come from an earlier step.
 12. Turning an atom into a ghost never hides a fault in the geometry, or adds one.
 

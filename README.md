@@ -79,7 +79,8 @@ The rest is skipped, until a `--Link1--` line begins another job. But a skipped 
 an atom* is a mistake, so that a stray blank line doesn't lose it. Such a line has a name, perhaps a
 freeze code, and three numbers with points, whatever words follow them. The name includes anything
 in its parentheses, and isn't a number with a point, so point charges pass. For this rule alone, `−`
-and `–` count as minus signs, and a no-break space (U+00A0) as a space.
+and `–` count as minus signs, and a no-break space (U+00A0) as a space. A skipped line that begins
+with `#` or `%` is a mistake too, so that a mistyped or missing `--Link1--` doesn't lose a step.
 
 - **Lines.** Case matters only in checkpoint names. `!` begins a comment, and a line with only a
   comment is passed over, and isn't blank. A comment's word `fragments=…` works as in XYZ, for its
@@ -207,8 +208,7 @@ are overlaps, short bonds, overbonded atoms and stray fragments.
 
 ## What's proved, and what's tested
 The proofs cover a job and a table as they were read, and not what a deck's reader skips. It skips a
-keyword that isn't in the table, so `CCSD(T)/Typo//B3LYP/6-31G*` can pass. It also skips a later step
-whose `--Link1--` is mistyped. These are proved:
+keyword that isn't in the table, so `CCSD(T)/Typo//B3LYP/6-31G*` can pass. These are proved:
 - **The verdict.** A job passes exactly when its elements are known, its electron count is possible,
   its settings are available, and its geometry has none of the four flaws, no close contact and not
   too few fragments. `--allow-warnings` lets off only short bonds, overbonded atoms and close
@@ -243,6 +243,8 @@ whose `--Link1--` is mistyped. These are proved:
 - **A deck's atoms.** In an accepted deck, every line from a job's charge line to the next blank one
   is one of its atoms, or only a comment. And no line that reads as an atom is skipped, except in a
   title. Other atoms can be lost after a stray blank line, such as `H 0 0 0.96`.
+- **A deck's steps.** In an accepted deck, no line that begins with `#` is skipped. Each is in a job's
+  route, title or atoms. That a skipped `%` line is refused is only tested.
 - **XYZ's lines.** If an XYZ file is accepted, each atom and each job's options were read from the
   line that they name, and no line was skipped unless it's blank.
 - **Exit code 0.** A run that checks files exits with 0 only if it read the table and each file, and

@@ -125,7 +125,7 @@ fn parse_sections(
       (find_source(rows[start..line], line, checkpoints), after_blank(rows, route, "the route"))
   }
 
-  refuse_atoms(rows, rest, end, "this atom would be lost, since the job ends at blank line {rest}")
+  skip(rows, rest, end)
 
   options = Options {
     format: :deck(line),
@@ -287,6 +287,30 @@ fn refuse_atoms(rows: [Str], start: Size, end: Size, message: Str) {
   for at in start..end {
     if reads_as_atom(rows[at]) { fail mistake(at + 1, message) }
   }
+}
+
+// Passes over what follows a job's last blank line, which mustn't hide an atom or a step.
+fn skip(rows: [Str], start: Size, end: Size) {
+  claim if succeeds {
+    every at in start..end { not reads_as_atom(rows[at]) and not begins_step(rows[at]) }
+  }
+
+  for at in start..end {
+    if reads_as_atom(rows[at]) {
+      fail mistake(at + 1, "this atom would be lost, since the job ends at blank line {start}")
+    }
+
+    if begins_step(rows[at]) {
+      fail mistake(
+        at + 1,
+        "this line would be skipped, since no --Link1-- comes after blank line {start}",
+      )
+    }
+  }
+}
+
+fn begins_step(row: Str) -> Bool {
+  content_of(row).starts_with("#") or content_of(row).starts_with("%")
 }
 
 fn expected(rows: [Str], at: Size, wanted: Str) -> lines.Mistake {

@@ -45,7 +45,7 @@ test "a title is free text" {
 }
 
 test "--Link1-- begins another job, after whatever is skipped" {
-  parsed = jobs_in("\n%mem=1GB\n\n{hydroxide}1 2 1.0\n\n# rhf\n--link1--\n\n%mem=2GB\n{hydroxide}")
+  parsed = jobs_in("\n%mem=1GB\n\n{hydroxide}1 2 1.0\n\nO 0\n--link1--\n\n%mem=2GB\n{hydroxide}")
   expect parsed.map(job => lines_of(job)) == [[4, 8, 9, 10], [18, 22, 23, 24]]
 }
 
@@ -77,10 +77,19 @@ test "--Link1-- doesn't stand in for a blank line" {
 test "an atom is never skipped" {
   lost = "this atom would be lost, since the job ends at blank line"
   expect refusal(hydroxide.replace("\nH 0", "\n\nH 0")) == "8: {lost} 7"
-  expect refusal(hydroxide + hydroxide) == "14: {lost} 8"
+  expect refusal(hydroxide + hydroxide.replace("# pm6", "pm6")) == "14: {lost} 8"
   expect refusal("{hydroxide}\nH 0.0 0.0 5.0\n--Link1--\n{hydroxide}") == "10: {lost} 8"
   expect refusal(hydroxide.replace("pm6", "pm6\nH 0.0 0.0 5.0{each("", " 0.417")}"))
     == "2: an atom can't come before the title"
+}
+
+test "a skipped line can't begin with # or %" {
+  row = "{each("", " \t")}{each("#", "# rhf", "%", "%mem=1GB", "%chk=w")}"
+  message = "this line would be skipped, since no --Link1-- comes after blank line 8"
+  expect refusal("{hydroxide}{row}\n--Link1--\n{hydroxide}") == "9: {message}"
+  expect refusal("{hydroxide}1 2 1.0\n\n{row}\nH 0.0 0.0 5.0\n") == "11: {message}"
+  expect refusal(hydroxide + hydroxide) == "9: {message}"
+  expect refusal("{hydroxide}{each("!", "1 2 1.0")} {row}") == "accepted"
 }
 
 fn fragments_in(text: Str) -> List<Text> { jobs_in(text).map(job => "{job.options.fragments}") }

@@ -722,3 +722,27 @@ test "connectivity, basis sets, point charges, titles and comments still pass" w
     ) == CommandResult { stdout: "a.gjf:3: ok\na.gjf:30: ok\n" }
   })
 }
+
+test "files that each begin with a byte order mark can be joined" with scenarios {
+  with_small_table(() => {
+    write_file(
+      "t.txt",
+      "\u{feff}" + small_table.replace("setting method b", "\u{feff}setting method b"),
+    )
+    write_file(
+      "a.gjf",
+      "\u{feff}%chk=w\n{water_job()}"
+        + "\u{feff}--Link1--\n%chk=w\n# B3LYP/6-31G* Geom=Check\n\nTitle\n\n1 1\n\n",
+    )
+    write_file("b.xyz", "\u{feff}{job_text(neutral, water_atoms)}".repeat(2))
+    run = run_command("--table t.txt a.gjf b.xyz")
+    expect run.exit_code == 1
+    expect run.stdout.lines() == [
+      "a.gjf:2: ok",
+      "a.gjf:17: error: impossible electron count: OH2 with charge 1 has 9 electrons, "
+        + "so the multiplicity must be even, not 1",
+      "b.xyz:1: ok",
+      "b.xyz:6: ok",
+    ]
+  })
+}

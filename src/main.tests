@@ -746,3 +746,33 @@ test "files that each begin with a byte order mark can be joined" with scenarios
     ]
   })
 }
+
+// Puts marks at the start of one line, or after the last line's end.
+fn with_marks(text: Str, line: Size, count: Size) -> Text {
+  var rows = text.split('\n').map(row => "{row}")
+  rows[line].insert(0, "\u{feff}".repeat(count))
+  rows.join("\n")
+}
+
+test "byte order marks change no report, at the start of any line of any file" with scenarios {
+  deck = "%chk=w\n{water_job()}1 2 1.0\n--Link1--\n%chk=w\n# PM6\nGeom=Check\n\nTitle\n\n1 1\n"
+  files = [
+    ("t.txt", small_table),
+    ("a.gjf", deck + "\n"),
+    ("unended.gjf", deck),
+    ("a.xyz", "{job_text(neutral, water_atoms)}\n".repeat(2)),
+  ]
+  (name, text) = files[each(0..4)]
+  with_small_table(() => {
+    for (other, contents) in files { write_file(other, contents) }
+    command = "--table t.txt a.gjf unended.gjf a.xyz"
+    unmarked = run_command(command)
+    expect unmarked.stdout.lines().size == 4
+    for line in 0..=text.count("\n") {
+      for count in 1..=3 {
+        write_file(name, with_marks(text, line, count))
+        expect run_command(command) == unmarked
+      }
+    }
+  })
+}

@@ -19,6 +19,9 @@ before `&& sbatch …`. A warning fails a job too, unless you pass `--allow-warn
 atoms take a moment and 10,000 take a few seconds, since time grows with the square. A file that's
 contrived to have millions of pairs exactly on the edge of a limit takes about a minute.
 
+A byte order mark is ignored at the start of any line, in a job file or a table, so files can be
+joined.
+
 ## XYZ jobs
 A file is read as XYZ, unless it's a [Gaussian deck](#gaussian-decks). It may hold several jobs,
 each with its options on the comment line. Other formats, such as ORCA's, aren't read.
@@ -251,8 +254,9 @@ keyword that isn't in the table, so `CCSD(T)/Typo//B3LYP/6-31G*` can pass. These
   every job that it found passed. `--help` checks nothing, and exits with 0 too.
 
 The proofs stop at these, which are only tested:
-- Opening the files, and reading the table and the words of a line, including a coordinate's digits,
-  a ghost's `-Bq` and a range's ends. Nothing proves that a valid file is accepted.
+- Opening the files, dropping their byte order marks, and reading the table and the words of a line,
+  including a coordinate's digits, a ghost's `-Bq` and a range's ends. Nothing proves that a valid
+  file is accepted.
 - Telling a deck by its name, and what each of its lines is: blank, a comment, `--Link1--` or one
   that reads as an atom. The claims use the same code for those as the reader does.
 - Reading a route's keywords and a comment's `fragments`, and that each `--Link1--` begins a job.

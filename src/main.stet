@@ -33,7 +33,7 @@ fn load<T: Owned>(file: cli.File, parse: fn(Str) -> T fails Mistake) -> T {
   bytes = io.read(file.path()) catch e { fail Unreadable { message: "{e.unquoted()}" } }
 
   // Bytes that aren't UTF-8 are harmless in a title, and are refused wherever they'd matter.
-  parse(bytes.utf8_lossy()) catch e {
+  parse(lines.without_marks(bytes.utf8_lossy())) catch e {
     fail Unreadable { message: "{file.text()}:{e.line}: {e.message}" }
   }
 }

@@ -776,3 +776,37 @@ test "byte order marks change no report, at the start of any line of any file" w
     }
   })
 }
+
+// Saves water as w, then runs OH with these lines at its start, from line 12, and then checks w.
+fn overwritten(head: Str) -> Text {
+  "%chk=w\n{water_job()}--Link1--\n{head}\n\nTitle\n\n0 2\nO 0.0 0.0 0.0\nH 0.0 0.0 0.97\n\n"
+    + "--Link1--\n%chk=w\n# B3LYP/6-31G* Geom=Check\n\nTitle\n\n0 1\n\n"
+}
+
+test "./w is the checkpoint w" with scenarios {
+  with_small_table(() => {
+    expect check_deck(overwritten("%chk=./w\n# B3LYP/6-31G*")) == CommandResult {
+      exit_code: 1,
+      stdout: "a.gjf:2: ok\na.gjf:13: ok\n"
+        + "a.gjf:27: error: impossible electron count: OH with charge 0 has 9 electrons, "
+        + "so the multiplicity must be even, not 1\n",
+    }
+
+    step = "%oldchk=././w.chk\n# B3LYP/6-31G* Geom=Check\n\nTitle\n\n1 2\n\n"
+    expect check_deck("%chk=w\n{water_job()}--Link1--\n{step}")
+      == CommandResult { stdout: "a.gjf:2: ok\na.gjf:13: ok\n" }
+  })
+}
+
+test "a %chk that wouldn't be read is a mistake" with scenarios {
+  route = "# B3LYP/6-31G*"
+  (head, message) = each(
+    ("%chk w\n{route}", "12: a %chk or %oldchk needs an =, as in %chk=water"),
+    ("%mem=1GB %chk=w\n{route}", "12: a %chk or %oldchk needs a line of its own"),
+    ("%Chk=w %mem=1GB\n{route}", "12: a %chk or %oldchk needs a line of its own"),
+    ("{route}\n%chk=w", "13: a %chk or %oldchk has to come before the route"),
+  )
+  with_small_table(() => {
+    expect check_deck(overwritten(head)) == unreadable("a.gjf:{message}")
+  })
+}

@@ -53,5 +53,7 @@
 - A route's parentheses have to match, since an open one would hide the keywords after it. A route
   may name several settings of one kind, and each is checked once.
 - If a job has two `%chk` or two `%oldchk` lines, the later one counts. A source's name can't be
-  empty, and has to be in UTF-8. An empty name isn't `.chk`, and a source that isn't found is
-  quoted as it was written, with no `.chk` added.
+  empty, and has to be in UTF-8. An empty name isn't `.chk`, and `./` alone is empty. A source that
+  isn't found is quoted as it was written.
+- A word is a `%chk` or a `%oldchk` unless a letter or a digit comes next, so `%chk:w` is one with no
+  `=`, as is `%chk w=1`. Commas separate words on a `%` line, so `%mem=1GB,%chk=w` is a mistake.

@@ -102,7 +102,9 @@ with `#` or `%` is a mistake too, so that a mistyped or missing `--Link1--` does
   5, and uses the source's charge line.
 - **Checkpoint names.** A `%chk` or `%oldchk` name is read with `.chk` added if it has no point,
   leaving aside its folders (up to the last `/` or `\`). So `w` is `w.chk`, but `w.1` isn't
-  `w.1.chk`. An empty name is no source.
+  `w.1.chk`. Any `./` at its start is dropped, and it may have spaces. An empty name is no source.
+  A `%chk` or `%oldchk` is a mistake if it has no `=`, shares its line with another word that begins
+  with `%`, or is in the route.
 - **The report.** `ok`, and findings about settings that name no atom, are on the route's first
   line. Other findings that name no atom, and a unit mix-up, are on the charge line.
 
@@ -200,8 +202,9 @@ are overlaps, short bonds, overbonded atoms and stray fragments.
   later step with no source. An atom such as `C(Iso=13)`, `Xx-Bq` or a bare `Bq` is an unknown
   element.
 - **Checkpoint files aren't opened.** A later step's source has to be in the same deck, with its
-  folders written the same way, so `w` isn't `./w`. The step is checked with the source's atoms as
-  they were written, and not as an optimization will leave them.
+  folders and quotes written the same way, apart from a `./` at the start. So if a job overwrites `w`
+  as `"w"` or `a/../w`, a step on `w` is checked with the older molecule. A step is checked with its
+  source's atoms as they were written, and not as an optimization will leave them.
 - **A deck's skipped lines aren't checked,** so nor is a `Gen` basis. An atom there is noticed only
   if each coordinate has a point: after a stray blank line, `H 0.0 0.0 0.96` is a mistake, but
   `H 0 0 0.96` is lost. A title is free text, and is never taken for atoms.
@@ -261,8 +264,8 @@ The proofs stop at these, which are only tested:
   that reads as an atom. The claims use the same code for those as the reader does.
 - Reading a route's keywords and a comment's `fragments`, and that each `--Link1--` begins a job.
 - That a deck's job has each of its atoms once, in order, and no others.
-- Finding a later step's source, which includes adding `.chk` to a name, and that the step gets all
-  of the source's atoms, its unit and its `fragments`.
+- Finding a later step's source, which includes comparing names and refusing a miswritten `%chk`,
+  and that the step gets all of the source's atoms, its unit and its `fragments`.
 - Looking up an element or a setting, and whether a setting's ranges cover an element. The claims
   use the same code for those as the checks do.
 - The sizes of the units.
@@ -272,7 +275,7 @@ The proofs stop at these, which are only tested:
 - The choice between exit codes 1 and 2, and that a run of good jobs exits with 0.
 
 The geometry's findings are also compared with an independent model on 3,000 random molecules, and
-the jobs of 1,000 random decks with the lines, sources and XYZ jobs that they were written from.
+the jobs of 1,500 random decks with the lines, sources and XYZ jobs that they were written from.
 Overflow and indexes are checked at run time, and the proofs are about runs that such a check
 doesn't stop. src/rules.stet and src/shapes.stet define the proofs' terms, and most of the claims are
 on `check_job` in src/checks.stet.

@@ -98,7 +98,7 @@ fn Writer.add_atoms(edit self, edit job: Expected) {
 test "a deck's job has its own lines, and the verdict of its XYZ job" {
   known = tables.parse(samples.gaussian_table)
   var passed = 0, later_steps = 0
-  for seed in 0..1000 {
+  for seed in 0..1500 {
     var writer = Writer { rng: random.new(seed) }, unsourced: Int? = none
     for _ in 0..=seed % 5 {
       if unsourced is none { unsourced = writer.add_job() }

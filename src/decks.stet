@@ -199,7 +199,8 @@ fn parse_first_line(rows: [Str], section: Section) -> ChargeLine {
 // `head` has the job's % lines.
 fn find_source(head: [Str], route_line: Int, checkpoints: Checkpoints) -> Molecule {
   name = last_value(head, "%oldchk") else last_value(head, "%chk") else ""
-  if name.is_empty() {
+  file = checkpoint_file(name)
+  if file.is_empty() {
     fail mistake(route_line, "this job needs a %oldchk or a %chk, to say where its atoms come from")
   }
 
@@ -208,14 +209,15 @@ fn find_source(head: [Str], route_line: Int, checkpoints: Checkpoints) -> Molecu
     fail mistake(route_line, "a source's name has to be in UTF-8")
   }
 
-  Job { options, atoms, .. } = checkpoints.get(checkpoint_file(name))
+  Job { options, atoms, .. } = checkpoints.get(file)
     else fail mistake(route_line, "no earlier job has %chk={name}, so this one has no atoms")
   charged = ChargeLine { line: options.line, charge: options.charge, unpaired: options.unpaired }
   Molecule { charged, atoms, unit: options.unit, fragments: options.fragments }
 }
 
 // Gaussian adds .chk to a name that has no point after its folders. An empty name is no file.
-fn checkpoint_file(name: Str) -> Text {
+fn checkpoint_file(written: Str) -> Text {
+  name = lines.without_leading(written, "./")
   after_folders = name.split_in(folder_ends).last() else name
   if name.is_empty() or after_folders.has('.') { name } else { "{name}.chk" }
 }
@@ -230,7 +232,11 @@ fn last_value(head: [Str], key: Str) -> Str? {
 
 fn find_route(rows: [Str], start: Size) -> Size {
   var at = start
-  while at < rows.size and can_precede_route(rows[at]) { at += 1 }
+  while at < rows.size and can_precede_route(rows[at]) {
+    deck_lines.check_checkpoint(rows[at], at + 1)
+    at += 1
+  }
+
   if at < rows.size and content_of(rows[at]).starts_with("#") { return at }
   fail expected(rows, at, "a route, which begins with #")
 }

@@ -142,7 +142,7 @@ test "a later step needs a source" {
     .starts_with("13: no earlier job has %chk=x")
   expect refusal(two_steps("%chk=w\n%chk=W\n{step}")).starts_with("13: no earlier job has %chk=W")
 
-  unnamed = each("%mem=1GB", "%chk", "%chk=")
+  unnamed = each("%mem=1GB", "%chk=", "%chk=./")
   expect refusal(two_steps("%chk=w\n{step}").replace("%chk=w", unnamed))
     == "12: this job needs a %oldchk or a %chk, to say where its atoms come from"
   expect refusal(two_steps("%chk=w\n{step}").replace("%chk=w", "%chk=\u{fffd}"))
@@ -173,13 +173,31 @@ test "any other two names are two checkpoints" {
     ("w", "w.CHK"),
     ("a/w", "w.chk"),
     ("a/w", `a\w.chk`),
+    ("../w", "w"),
+    ("a/./w", "a/w"),
+    (`.\w`, "w"),
+    (`"w"`, "w"),
   )
   expect not finds_source(one, key, other) and not finds_source(other, key, one)
 }
 
+test "a name may have spaces, and a % inside a word" {
+  name = each("my water", "scan 1.0 2.0 3.0 again", "%j", "/scratch/%j/w", "50%chk", "a=b")
+  expect finds_source(name, each("%chk", "%oldchk"), "./{name}")
+}
+
+test "only a %chk or a %oldchk needs an = and a line of its own" {
+  expect refusal("{each("%chk", "%OldChk ! =w")}\n{hydroxide}")
+    == "1: a %chk or %oldchk needs an =, as in %chk=water"
+  expect refusal(
+    "{each("%NoSave", "%mem=1GB %nproc=2", "%chkfile w", "%chk2=w", "! %chk")}\n{hydroxide}"
+  ) == "accepted"
+  expect refusal(hydroxide.replace("pm6", each("pm6\n%mem=1GB", "pm6 ! %chk=w"))) == "accepted"
+}
+
 test "an empty name isn't .chk" {
   key = each("%chk", "%oldchk")
-  expect not finds_source("", key, ".chk")
+  expect not finds_source(each("", "./"), key, ".chk")
   expect refusal("%chk=.chk\n{hydroxide}--Link1--\n{key}=\n# geom=allcheck\n\n")
     == "12: this job needs a %oldchk or a %chk, to say where its atoms come from"
 }

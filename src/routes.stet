@@ -16,6 +16,12 @@ pub data Route {
 
 // The route is on these lines of the deck, and the first begins with #.
 pub fn parse(rows: [Str], route_lines: [Int], known: Table) -> Route {
+  for line in route_lines {
+    if has_checkpoint(rows[line - 1]) {
+      fail mistake(line, "a %chk or %oldchk has to come before the route")
+    }
+  }
+
   var route = Route {}
   for keyword in keywords(rows, route_lines) {
     for setting in known.settings_named(keyword.text) { route.settings.push_unique(setting) }
@@ -35,6 +41,11 @@ pub fn parse(rows: [Str], route_lines: [Int], known: Table) -> Route {
   }
 
   route
+}
+
+fn has_checkpoint(row: Str) -> Bool {
+  words = content_of(row).trim_prefix("#").split_in(between_options)
+  words.any(word => deck_lines.is_checkpoint_word(word))
 }
 
 // The text is in lower case, and has the keyword's options. The line is the one that it begins on.

@@ -810,3 +810,22 @@ test "a %chk that wouldn't be read is a mistake" with scenarios {
     expect check_deck(overwritten(head)) == unreadable("a.gjf:{message}")
   })
 }
+
+test "each side of // needs its own method and basis" with scenarios {
+  start = "a.gjf:1: error: unavailable setting:"
+  no_method = "no method from the table, which has b3lyp, ccsd(t), pm6\n"
+  no_basis = "no basis from the table, which has cc-pvqz, 6-31g*, pm6\n"
+  side = "{start} one side of // has"
+  (route, stdout) = each(
+    ("CCSD(T)/cc-pVQZZ//B3LYP/6-31G*", "{side} {no_basis}"),
+    ("B3LPY/6-31G*//PM6", "{side} {no_method}"),
+    ("CCSD(T)/cc-pVQZ//PM7", "{side} {no_method}{side} {no_basis}"),
+    ("CCSD(T)/cc-pVQZZ//B3LYP/6-31GG*", "{start} the route has {no_basis}"),
+  )
+  with_small_table(() => {
+    expect check_deck(water_job(route)) == CommandResult { exit_code: 1, stdout }
+    for good in ["CCSD(T)/cc-pVQZ//PM6 SCF=Tight", "B3LYP/6-31G* Opt=(Tight//CalcFC)"] {
+      expect check_deck(water_job(good)) == CommandResult { stdout: "a.gjf:1: ok\n" }
+    }
+  })
+}

@@ -17,7 +17,7 @@
 8. A job never passes with a number of fragments outside what it states, with or without
    `--allow-warnings`.
 9. A deck's job gets the same verdict as the XYZ job with its atoms, options and settings, unless
-   its route lacks a method or a basis.
+   its route, or a side of its `//`, lacks a method or a basis.
 10. A deck never passes with an atom or a step left unchecked, beyond README.md's limits.
 11. Every finding gives the deck's own lines, also for atoms that come from an earlier step.
 12. Turning an atom into a ghost never hides a fault in the geometry, or adds one.
@@ -52,6 +52,8 @@
   belongs to the job that it begins, and one among the skipped lines to the job before them.
 - A route's parentheses have to match, since an open one would hide the keywords after it. A route
   may name several settings of one kind, and each is checked once.
+- The slashes of a `//` are side by side on one line. A route may have any number of sides, and an
+  empty one lacks both a method and a basis. Other keywords hold for the whole job, on any side.
 - If a job has two `%chk` or two `%oldchk` lines, the later one counts. A source's name can't be
   empty, and has to be in UTF-8. An empty name isn't `.chk`, and `./` alone is empty. A source that
   isn't found is quoted as it was written.

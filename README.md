@@ -94,7 +94,8 @@ with `#` or `%` is a mistake too, so that a mistyped or missing `--Link1--` does
   `AU` or `Bohr`, and `Units` without an option is a mistake.
 - **Settings.** A keyword that's the whole name of a setting in the table asks for it, in every kind
   with that name. Other keywords are ignored. So that a typo fails, it's an error if the table has a
-  `method` and the route names none, and likewise for `basis`.
+  `method` and the route names none, and likewise for `basis`. A `//` outside parentheses divides
+  the route into sides, as in `CCSD(T)/cc-pVQZ//B3LYP/6-31G*`, and each side needs its own.
 - **Later steps.** A job whose `Geom` has `Check` or `Checkpoint` lists no atoms. Its source is the
   latest earlier job in the file whose `%chk` is this job's `%oldchk`, or, without one, this job's
   `%chk`. It's checked in full with the source's atoms, their lines and their unit, and with the
@@ -177,7 +178,7 @@ are overlaps, short bonds, overbonded atoms and stray fragments.
 | too few fragments | There are fewer than it allows, as when two molecules have merged. | error |
 | close contact | Two atoms that aren't bonded are closer than 1.200 Å, in one fragment or in two. | warning |
 | unit mix-up | The geometry has one of the four flaws, and in another unit it has none of them, and more than twice as many well-bonded atoms. This replaces the other findings about the geometry. | error |
-| unavailable setting | It isn't in the table, doesn't cover an atom, or needs a closed shell. Or a deck's route has no method or no basis from the table. | error |
+| unavailable setting | It isn't in the table, doesn't cover an atom, or needs a closed shell. Or a deck's route, or a side of its `//`, has no method or no basis from the table. | error |
 | an unknown element | It isn't in the table. | error |
 
 ## Limits
@@ -214,7 +215,7 @@ are overlaps, short bonds, overbonded atoms and stray fragments.
 
 ## What's proved, and what's tested
 The proofs cover a job and a table as they were read, and not what a deck's reader skips. It skips a
-keyword that isn't in the table, so `CCSD(T)/Typo//B3LYP/6-31G*` can pass. These are proved:
+keyword that isn't in the table, so `B3LYP/6-31G* Typo` can pass. These are proved:
 - **The verdict.** A job passes exactly when its elements are known, its electron count is possible,
   its settings are available, and its geometry has none of the four flaws, no close contact and not
   too few fragments. `--allow-warnings` lets off only short bonds, overbonded atoms and close
@@ -243,7 +244,7 @@ keyword that isn't in the table, so `CCSD(T)/Typo//B3LYP/6-31G*` can pass. These
   tested. So are which of two equal fragments is the stray one, that a close pair is named once, and
   what's left out beside an overlap or a mix-up.
 - **Formats.** A deck's job gets the same verdict as an XYZ job with the same atoms, options and
-  settings, unless its route lacks a method or a basis, and then it fails.
+  settings, unless its route, or a side of its `//`, lacks a method or a basis, and then it fails.
 - **A deck's lines.** If a deck is accepted, each job's atoms, charge and multiplicity were read
   from the lines that they name, in a later step too, and its route's line begins with `#`.
 - **A deck's atoms.** In an accepted deck, every line from a job's charge line to the next blank one
@@ -262,7 +263,8 @@ The proofs stop at these, which are only tested:
   file is accepted.
 - Telling a deck by its name, and what each of its lines is: blank, a comment, `--Link1--` or one
   that reads as an atom. The claims use the same code for those as the reader does.
-- Reading a route's keywords and a comment's `fragments`, and that each `--Link1--` begins a job.
+- Reading a route's keywords and its sides, and a comment's `fragments`, and that each `--Link1--`
+  begins a job.
 - That a deck's job has each of its atoms once, in order, and no others.
 - Finding a later step's source, which includes comparing names and refusing a miswritten `%chk`,
   and that the step gets all of the source's atoms, its unit and its `fragments`.

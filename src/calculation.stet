@@ -12,13 +12,18 @@ pub spec fn lacks_method_or_basis(options: Options, known: Table) -> Bool {
   lacks("method", options, known) or lacks("basis", options, known)
 }
 
-// Whether the job is a deck's, and its route names no setting of a kind that the table has.
+// Whether the job is a deck's, and its route, or a side of it, names no setting of a kind that the
+// table has.
 spec fn lacks(kind: Str, options: Options, known: Table) -> Bool {
   opaque
 
-  options.format is :deck(_)
+  options.format is :deck(_, sides)
     and known.names_of(kind).size > 0
-    and every setting in options.settings { setting.kind != kind }
+    and (has_none(options.settings, kind) or any side in sides { has_none(side, kind) })
+}
+
+spec fn has_none(settings: [Setting], kind: Str) -> Bool {
+  every setting in settings { setting.kind != kind }
 }
 
 spec fn can_use_all(atoms: [Atom], options: Options, known: Table) -> Bool {
@@ -40,6 +45,11 @@ pub spec fn has_problem(atoms: [Atom], finding: Finding, options: Options, known
     :missing_setting(line, kind, _) => line == options.settings_line()
       and (kind == "method" or kind == "basis")
       and lacks(kind, options, known)
+      and has_none(options.settings, kind)
+    :missing_on_side(line, kind, _) => line == options.settings_line()
+      and (kind == "method" or kind == "basis")
+      and lacks(kind, options, known)
+      and not has_none(options.settings, kind)
     :needs_closed_shell(line, setting) => line == options.settings_line()
       and options.settings.has(setting)
       and options.unpaired > 0
@@ -92,13 +102,22 @@ fn unusable(atoms: [Atom], options: Options, known: Table) -> List<Finding> {
 fn missing(kind: Str, options: Options, known: Table) -> List<Finding> {
   claim result.is_empty() == not lacks(kind, options, known)
   claim every finding in result {
-    finding is :missing_setting(line, named, _)
-      and line == options.settings_line()
-      and named == kind
+    finding
+      == if has_none(options.settings, kind) {
+        :missing_setting(options.settings_line(), kind, known.names_of(kind))
+      } else {
+        :missing_on_side(options.settings_line(), kind, known.names_of(kind))
+      }
   }
 
-  :deck(line) = options.format else return []
+  :deck(line, sides) = options.format else return []
   offered = known.names_of(kind)
-  if offered.is_empty() or options.settings.any(setting => setting.kind == kind) { return [] }
-  [:missing_setting(line, kind, offered)]
+  if offered.is_empty() { return [] }
+  if not has_kind(options.settings, kind) { return [:missing_setting(line, kind, offered)] }
+  if sides.all(side => has_kind(side, kind)) { return [] }
+  [:missing_on_side(line, kind, offered)]
+}
+
+fn has_kind(settings: [Setting], kind: Str) -> Bool {
+  settings.any(setting => setting.kind == kind)
 }

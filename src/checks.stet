@@ -140,8 +140,8 @@ spec fn have_same_options(one: Options, other: Options) -> Bool {
   other == Options { ..one, format: other.format, line: other.line }
 }
 
-// A deck's job gets its XYZ job's verdict, unless its route lacks a method or a basis. Then it
-// fails.
+// A deck's job gets its XYZ job's verdict, unless its route, or a side of it, lacks a method or a
+// basis. Then it fails.
 pub proof fn deck_gets_xyz_verdict(deck: Job, xyz: Job, known: Table, allows_warnings: Bool) {
   require xyz.options.format == :xyz, says_the_same(xyz, deck)
   claim if check_job(xyz, known) returns as_xyz and check_job(deck, known) returns as_deck {

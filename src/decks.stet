@@ -128,7 +128,7 @@ fn parse_sections(
   skip(rows, rest, end)
 
   options = Options {
-    format: :deck(line),
+    format: :deck(line, asked.sides),
     line: molecule.charged.line,
     charge: molecule.charged.charge,
     unpaired: molecule.charged.unpaired,

@@ -17,6 +17,7 @@ pub type Finding =
   | unit_mixup(line: Int, Mixup)
   | unavailable_setting(line: Int, Setting, alternatives: List<Text>)
   | missing_setting(line: Int, kind: Text, alternatives: List<Text>)
+  | missing_on_side(line: Int, kind: Text, alternatives: List<Text>)
   | needs_closed_shell(line: Int, Setting)
   | uncovered_atoms(Setting, List<Label>)
 
@@ -52,7 +53,7 @@ pub fn Finding.severity(self) -> Severity {
   match self {
     :unknown_element(_) | :impossible_electrons(_) => :error
     :overlap(_) | :stray_fragment(_) | :too_few_fragments(_, _, _) | :unit_mixup(_, _) => :error
-    :unavailable_setting(_, _, _) | :missing_setting(_, _, _) => :error
+    :unavailable_setting(_, _, _) | :missing_setting(_, _, _) | :missing_on_side(_, _, _) => :error
     :needs_closed_shell(_, _) | :uncovered_atoms(_, _) => :error
     :short_bond(_) | :close_contact(_) | :overbonded(_) => :warning
   }
@@ -73,6 +74,7 @@ pub fn Finding.line(self) -> Int {
     :too_few_fragments(line, _, _) | :unit_mixup(line, _) => line
     :unavailable_setting(line, _, _)
       | :missing_setting(line, _, _)
+      | :missing_on_side(line, _, _)
       | :needs_closed_shell(line, _) => line
     :uncovered_atoms(_, atoms) => atoms[0].line
   }
@@ -96,9 +98,11 @@ pub fn Finding.message(self, format: Format) -> Text {
     }
     :missing_setting(_, kind, others) =>
       "unavailable setting: the route has no {kind} from the table, which has {others.join(", ")}"
+    :missing_on_side(_, kind, others) => "unavailable setting: one side of // has no {kind} "
+      + "from the table, which has {others.join(", ")}"
     :needs_closed_shell(_, setting) => match format {
       :xyz => "unavailable setting: {setting} needs unpaired=0"
-      :deck(_) => "unavailable setting: {setting} needs multiplicity 1"
+      :deck(_, _) => "unavailable setting: {setting} needs multiplicity 1"
     }
     :uncovered_atoms(setting, atoms) =>
       "unavailable setting: {setting} doesn't cover {listed(atoms)}"
@@ -113,7 +117,7 @@ fn Electrons.explanation(self, format: Format) -> Text {
     :too_many_unpaired => "has {@count} {noun}, so {@unpaired} can't be unpaired"
     :odd_remainder => "has {@count} {noun}, so " + match format {
       :xyz => "unpaired must be {parity(@count)}, not {@unpaired}"
-      :deck(_) => "the multiplicity must be {parity(@count + 1)}, not {@unpaired + 1}"
+      :deck(_, _) => "the multiplicity must be {parity(@count + 1)}, not {@unpaired + 1}"
     }
   }
 }

@@ -23,7 +23,10 @@ pub FragmentRange is Shown {
   }
 }
 
-pub type Format = xyz | deck(route_line: Int)
+// The settings on one side of a route's //. A route without one has a single side.
+pub type Side = List<Setting>
+
+pub type Format = xyz | deck(route_line: Int, sides: List<Side>)
 
 // `line` is XYZ's comment line, or a deck's charge line.
 pub data Options {
@@ -39,7 +42,7 @@ pub data Options {
 pub fn Options.settings_line(self) -> Int {
   match @format {
     :xyz => @line
-    :deck(route_line) => route_line
+    :deck(route_line, _) => route_line
   }
 }
 

@@ -1,5 +1,6 @@
 // Reads what a Gaussian deck's route asks for, as in "#P opt B3LYP/6-31G(d,p)".
 import ./deck_lines { content_of }
+import ./jobs { Side }
 import ./lines { mistake }
 import ./tables { Setting, Table }
 import ./units { Unit }
@@ -10,6 +11,7 @@ pub type Geometry = listed | check | all_check
 
 pub data Route {
   settings: List<Setting> = [],
+  sides: List<Side> = [[]],
   unit: Unit = :angstrom,
   geometry: Geometry = :listed,
 }
@@ -24,7 +26,15 @@ pub fn parse(rows: [Str], route_lines: [Int], known: Table) -> Route {
 
   var route = Route {}
   for keyword in keywords(rows, route_lines) {
-    for setting in known.settings_named(keyword.text) { route.settings.push_unique(setting) }
+    if keyword.text == divider {
+      route.sides.push([])
+      continue
+    }
+
+    for setting in known.settings_named(keyword.text) {
+      route.settings.push_unique(setting)
+      route.sides[route.sides.size - 1].push_unique(setting)
+    }
 
     if keyword.options_of("units") is some(options) {
       if options.is_empty() {
@@ -60,6 +70,9 @@ fn Keyword.options_of(self, name: Str) -> List<Str>? {
   rest.trim_prefix("=").split_in(between_options).filter(option => not option.is_empty())
 }
 
+// This is returned as a keyword of its own, which no other can equal.
+const divider = "//"
+
 const unmatched = "the route's parentheses don't match"
 
 fn keywords(rows: [Str], route_lines: [Int]) -> List<Keyword> {
@@ -69,9 +82,13 @@ fn keywords(rows: [Str], route_lines: [Int]) -> List<Keyword> {
     words = if index == 0 { content.trim_prefix("#") } else { content }
 
     // A line's end counts as a space.
+    var follows_slash = false
     for letter in "{words.lower_ascii()} ".chars {
+      is_divider = follows_slash and letter == '/'
+      follows_slash = depth == 0 and letter == '/' and not is_divider
       if depth == 0 and (letter.is_space() or letter is ',' | '/') {
         if not keyword.text.is_empty() { found.push(keyword) }
+        if is_divider { found.push(Keyword { text: divider, line }) }
         keyword.text.clear()
         continue
       }

@@ -25,6 +25,16 @@ test "a name asks for each of its kinds, once" {
   expect settings_of("# pm6 rhf PM6") == "method=pm6 basis=pm6 method=rhf"
 }
 
+fn sides_of(text: Str) -> Text { "{route_of(text).sides}" }
+
+test "two slashes in a row divide the route, and a setting may be on both sides" {
+  expect sides_of("# rhf/gen{each("//", "///", "\n// ")}b3lyp/gen")
+    == "[[method=rhf, basis=gen], [method=b3lyp, basis=gen]]"
+  expect settings_of("# rhf/gen//b3lyp/gen") == "method=rhf basis=gen method=b3lyp"
+  expect sides_of("#//rhf////gen//") == "[[], [method=rhf], [], [basis=gen], []]"
+  expect sides_of("# rhf{each("/ /", "/,/", "/\n/", " a(//)/")}gen") == "[[method=rhf, basis=gen]]"
+}
+
 test "parentheses have to match" {
   expect route_of(each("# pm6\nopt(tight\nrhf", "# pm6\nopt) (rhf", "# opt(a\nb))")) fails Mistake {
     line: 2,

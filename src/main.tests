@@ -829,3 +829,17 @@ test "each side of // needs its own method and basis" with scenarios {
     }
   })
 }
+
+test "a route's first mistake is the one reported" with scenarios {
+  (route, message) = each(
+    ("B3LYP/6-31G* Units\nOpt=(Tight", "Units needs an option, as in Units=AU"),
+    ("B3LYP/6-31G* Opt=(Tight\nH 0.0 0.0 0.96", "the route's parentheses don't match"),
+    (
+      "B3LYP/6-31G* Geom=Check\nUnits",
+      "this job needs a %oldchk or a %chk, to say where its atoms come from",
+    ),
+  )
+  with_small_table(() => {
+    expect check_deck(water_job(route)) == unreadable("a.gjf:1: {message}")
+  })
+}

@@ -21,6 +21,7 @@
 10. A deck never passes with an atom or a step left unchecked, beyond README.md's limits.
 11. Every finding gives the deck's own lines, also for atoms that come from an earlier step.
 12. Turning an atom into a ghost never hides a fault in the geometry, or adds one.
+13. A file's first mistake is the one reported.
 
 ## Other rules
 - Coordinates run from -1e8 to 1e8, may have an E or D exponent, and are never rounded. One with a
@@ -29,8 +30,10 @@
   never taken for a coordinate.
 - On XYZ's comment line, a word with no `=` is part of the title. Every word with one is an option,
   including extended XYZ's `Properties=…`, so that a misspelled option isn't ignored.
-- A file with a mistake in its format has its first mistake reported, and none of its jobs checked.
-  The other files are still checked.
+- A file with a mistake in its format has none of its jobs checked. The other files still are.
+- The first mistake is the one on the earliest line. A missing source is on its route's first line,
+  even if a `%chk` that would name it is misplaced further down. Of several on one line of a route,
+  the order is an atom, a parenthesis, `Units`, a `%chk`, and then the source.
 - If a job has an unknown element, its settings are checked, but not its electrons or its geometry.
 - The formula in an impossible electron count leaves out the ghosts. If there's nothing else, it's
   "a job of only ghosts".

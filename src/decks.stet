@@ -111,9 +111,15 @@ fn parse_sections(
   claim if succeeds { loses_no_step(result, rows, start, end) }
 
   route = section_at(rows, find_route(rows, if start == 0 { 0 } else { start + 1 }))
-  refuse_atoms(rows, start, route.end, "an atom can't come before the title")
-  asked = routes.parse(rows, route.lines, known)
   line = route.lines[0]
+  asked = routes.parse(rows, route.lines, known) catch e {
+    // A missing source is a mistake on the route's first line, so it comes before a later line's.
+    if e.line > line and routes.needs_source(rows, route.lines) {
+      _ = find_source(rows[start..line], line, checkpoints)
+    }
+
+    fail e
+  }
 
   (molecule, rest) = match asked.geometry {
     :listed => parse_molecule(rows, after_title(rows, route), asked.unit)
@@ -283,16 +289,6 @@ fn after_title(rows: [Str], route: Section) -> Size {
   title = section_at(rows, after_blank(rows, route, "the route"))
   if title.lines.is_empty() { fail expected(rows, title.end, "a title") }
   after_blank(rows, title, "the title")
-}
-
-fn refuse_atoms(rows: [Str], start: Size, end: Size, message: Str) {
-  claim if succeeds {
-    every at in start..end { not reads_as_atom(rows[at]) }
-  }
-
-  for at in start..end {
-    if reads_as_atom(rows[at]) { fail mistake(at + 1, message) }
-  }
 }
 
 // Passes over what follows a job's last blank line, which mustn't hide an atom or a step.

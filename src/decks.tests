@@ -149,6 +149,18 @@ test "a later step needs a source" {
     == "12: a source's name has to be in UTF-8"
 }
 
+test "a missing source comes before a mistake on a later line, but not on its own" {
+  unmatched = "the route's parentheses don't match"
+  expect refusal("# pm6\n{each("opt) geom=check", "geom=(check")}\n\n")
+    .starts_with("1: this job needs")
+  expect refusal("# geom=check units opt=(tight\n\n") == "1: {unmatched}"
+  expect refusal("# pm6\nopt=(tight geom=check\n\n") == "2: {unmatched}"
+}
+
+test "a miswritten %chk comes before a missing route" {
+  expect refusal("%chk w\n{each("", "Title")}").starts_with("1: a %chk or %oldchk needs an =")
+}
+
 fn finds_source(saved: Str, key: Str, asked: Str) -> Bool {
   answer = refusal("%chk={saved}\n{hydroxide}--Link1--\n{key}={asked}\n# geom=allcheck\n\n")
   expect answer == "accepted"

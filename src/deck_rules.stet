@@ -84,3 +84,8 @@ spec fn loses_no_step(job: Job, rows: [Str], start: Size, end: Size) -> Bool {
     if content_of(rows[index]).starts_with("#") { has_read(job, rows, index + 1) }
   }
 }
+
+// Whether the line can be passed over without losing an atom or a step.
+spec fn hides_nothing(row: Str) -> Bool {
+  not reads_as_atom(row) and not content_of(row).starts_with("#")
+}

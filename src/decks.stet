@@ -64,6 +64,7 @@ pub fn parse(text: Str, known: Table) -> List<Job> {
 // Reads the job in rows[start..end]. Unless it's the first, that begins with its --Link1-- line.
 fn parse_job(rows: [Str], start: Size, end: Size, checkpoints: Checkpoints, known: Table) -> Job {
   proved require start < end <= rows.size, are_read_from(checkpoints, rows)
+  proved require start == 0 or kind_of(rows[start]) == :link
   claim if succeeds {
     is_read_from(result, rows) and loses_no_atom(result, rows, start, end)
   }
@@ -104,6 +105,7 @@ fn parse_sections(
   known: Table,
 ) -> Job {
   proved require start < end <= rows.size, are_read_from(checkpoints, rows)
+  proved require start == 0 or kind_of(rows[start]) == :link
   claim if succeeds {
     is_read_from(result, rows) and loses_no_atom(result, rows, start, end)
   }
@@ -152,7 +154,7 @@ fn parse_molecule(rows: [Str], start: Size, unit: Unit) -> (Molecule, Size) {
   claim if succeeds { is_on(result.0, rows) and start < result.0.charged.line }
   claim if succeeds {
     every index in result.0.charged.line..result.1 {
-      if reads_as_atom(rows[index]) { has_line(result.0.atoms, index + 1) }
+      hides_nothing(rows[index]) or has_line(result.0.atoms, index + 1)
     }
   }
 
@@ -184,7 +186,7 @@ fn parse_new_charge(rows: [Str], start: Size, source: Molecule) -> (Molecule, Si
   proved require start <= rows.size, is_on(source, rows)
   claim if succeeds { is_on(result.0, rows) and start < result.0.charged.line }
   claim if succeeds {
-    every index in result.0.charged.line..result.1 { not reads_as_atom(rows[index]) }
+    every index in result.0.charged.line..result.1 { hides_nothing(rows[index]) }
   }
 
   section = section_at(rows, start)
@@ -237,6 +239,14 @@ fn last_value(head: [Str], key: Str) -> Str? {
 }
 
 fn find_route(rows: [Str], start: Size) -> Size {
+  claim if succeeds {
+    start <= result < rows.size and content_of(rows[result]).starts_with("#")
+  }
+
+  claim if succeeds {
+    every at in start..result { hides_nothing(rows[at]) }
+  }
+
   var at = start
   while at < rows.size and can_precede_route(rows[at]) {
     deck_lines.check_checkpoint(rows[at], at + 1)
@@ -259,6 +269,7 @@ fn section_at(rows: [Str], start: Size) -> Section {
   proved require start <= rows.size
   claim start <= result.end <= rows.size
   claim every line in result.lines { start < line <= result.end }
+  claim every index in start..result.end { kind_of(rows[index]) is :content | :comment }
   claim if start < rows.size and kind_of(rows[start]) == :content {
     result.lines.size > 0 and result.lines[0] == start + 1
   }
@@ -294,7 +305,7 @@ fn after_title(rows: [Str], route: Section) -> Size {
 // Passes over what follows a job's last blank line, which mustn't hide an atom or a step.
 fn skip(rows: [Str], start: Size, end: Size) {
   claim if succeeds {
-    every at in start..end { not reads_as_atom(rows[at]) and not begins_step(rows[at]) }
+    every at in start..end { hides_nothing(rows[at]) }
   }
 
   for at in start..end {

@@ -1,8 +1,7 @@
 # Notes
 
 ## Open questions
-- **Should a job with only ghosts fail?** The ticket doesn't say. It has no nuclei, so it's probably
-  a slip, but `0 1` is a possible count of no electrons, and it passes if nothing else is wrong.
+None.
 
 ## Rules that must always hold
 1. A job never passes unless its electron count minus its unpaired electrons is even and not

@@ -189,29 +189,44 @@ are overlaps, short bonds, overbonded atoms and stray fragments.
 - **A unit is suggested only if it cures all four flaws.** A job that's in the wrong unit and also
   has a misplaced atom gets its findings as written. Close contacts and too few fragments have no
   say, so a job can still get those in the suggested unit. If a job in the wrong unit gets only
-  warnings, `--allow-warnings` passes it.
+  warnings, `--allow-warnings` passes it. If it has no flaw, as with Cr2 in bohr, it just passes.
 - **No option overrules a mix-up,** and an unusual bond can get a wrong one.
   - To pass H2+ at 1.057 Å, give it `fragments=2`, and use `--allow-warnings` for its close contact.
   - To pass Cr2 at 1.679 Å, write it in angstroms and not in bohr, and use `--allow-warnings` for
     its short bond.
+  - With examples/table.txt, H3+ and HeH+ have stray fragments, and Mg2 is told to use bohr.
 - **A count of fragments that's too high, or a range, can hide a stray atom or a wrong unit.** Na+
   on water is one fragment, so with `fragments=2` it passes with a hydrogen adrift. Water in bohr
   passes as three atoms with `fragments=3` or `fragments=1-3`. A range can also hide two molecules
   that have merged.
+- **A comment's `fragments` has to be a whole word.** `! fragments = 2`, `!!fragments=2` and
+  `! dimer,fragments=2` are ignored. One on a line that's been commented out still counts.
+- **A job of only ghosts passes** if nothing else is wrong, as with `0 1`.
+- **A file that's cut short in its last line can pass,** if it's XYZ or a table, and what's left can
+  be read.
 - **A deck in any other layout is a mistake in the file's format.** That includes a Z-matrix, a
-  multiplicity of 0, a charge for each fragment, ONIOM layers, a second geometry as for QST2, and a
-  later step with no source. An atom such as `C(Iso=13)`, `Xx-Bq` or a bare `Bq` is an unknown
-  element.
+  multiplicity of 0, a charge for each fragment, ONIOM layers, and a later step with no source. An
+  atom such as `C(Iso=13)`, `Xx-Bq` or a bare `Bq` is an unknown element. But a line that only looks
+  blank, with a no-break or a zero-width space, counts as blank.
 - **Checkpoint files aren't opened.** A later step's source has to be in the same deck, with its
   folders and quotes written the same way, apart from a `./` at the start. So if a job overwrites `w`
-  as `"w"` or `a/../w`, a step on `w` is checked with the older molecule. A step is checked with its
-  source's atoms as they were written, and not as an optimization will leave them.
-- **A deck's skipped lines aren't checked,** so nor is a `Gen` basis. An atom there is noticed only
-  if each coordinate has a point: after a stray blank line, `H 0.0 0.0 0.96` is a mistake, but
-  `H 0 0 0.96` is lost. A title is free text, and is never taken for atoms.
+  as `"w"` or `a/../w`, or misspells `%chk` itself, a step on `w` is checked with the older molecule.
+  A step is checked with its source's atoms as they were written, and not as an optimization will
+  leave them. `%NoSave` and `ChkBasis` are taken on trust.
+- **A failed step may not be named.** Its findings about atoms are on its source's lines, and with
+  `AllCheck` so are those about its charge.
+- **A deck's skipped lines aren't checked,** so nor is a `Gen` basis, or a charge line that's left
+  after `Geom=AllCheck`. A title is free text, and is never taken for atoms or a step.
+  - An atom there is noticed only if it reads as one. After a stray blank line, `H 0.0 0.0 0.96` is
+    a mistake, but `H 0 0 0.96` and `H (Iso=2) 0.0 0.0 0.96` are lost. So a second geometry, as for
+    QST2, passes unchecked if it's a Z-matrix or is written like those.
+  - A step there is noticed only by a line that begins with `#` or `%`, after any plain spaces or
+    tabs.
 - **Keywords aren't expanded.** `UB3LYP` isn't `B3LYP`, and `6-31G*` isn't `6-31G(d)`. A short form
-  such as `Unit=AU` is ignored, and so is a typo in anything but the method or the basis. A mix-up
-  names its unit as XYZ does, so for `units=nm` or `units=pm`, convert the deck's coordinates.
+  such as `Unit=AU` is ignored, and so is a typo in anything but the method or the basis. So are the
+  units in `Units=Bohrs`, `Units=Deg,AU`, and `#Units=AU` on a route's later line. `NMR=GIAO` isn't
+  the setting `nmr`, so it escapes that setting's limits. A mix-up names its unit as XYZ does, so
+  for `units=nm` or `units=pm`, convert the deck's coordinates.
 
 ## What's proved, and what's tested
 The proofs cover a job and a table as they were read, and not what a deck's reader skips. It skips a
@@ -250,8 +265,8 @@ keyword that isn't in the table, so `B3LYP/6-31G* Typo` can pass. These are prov
 - **A deck's atoms.** In an accepted deck, every line from a job's charge line to the next blank one
   is one of its atoms, or only a comment. And no line that reads as an atom is skipped, except in a
   title. Other atoms can be lost after a stray blank line, such as `H 0 0 0.96`.
-- **A deck's steps.** In an accepted deck, no line that begins with `#` is skipped. Each is in a job's
-  route, title or atoms. That a skipped `%` line is refused is only tested.
+- **A deck's steps.** In an accepted deck, each line that begins with `#` is in a job's route, title
+  or atoms, so no step's route is skipped. That a skipped `%` line is refused is only tested.
 - **XYZ's lines.** If an XYZ file is accepted, each atom and each job's options were read from the
   line that they name, and no line was skipped unless it's blank.
 - **Exit code 0.** A run that checks files exits with 0 only if it read the table and each file, and
@@ -261,10 +276,11 @@ The proofs stop at these, which are only tested:
 - Opening the files, dropping their byte order marks, and reading the table and the words of a line,
   including a coordinate's digits, a ghost's `-Bq` and a range's ends. Nothing proves that a valid
   file is accepted.
-- Telling a deck by its name, and what each of its lines is: blank, a comment, `--Link1--` or one
-  that reads as an atom. The claims use the same code for those as the reader does.
+- Telling a deck by its name, and what each of its lines is: blank, a comment, `--Link1--`, or one
+  that begins with `#` or reads as an atom. The claims use the same code for those as the reader does.
 - Reading a route's keywords and its sides, and a comment's `fragments`, and that each `--Link1--`
   begins a job.
+- That a file's first mistake is the one reported.
 - That a deck's job has each of its atoms once, in order, and no others.
 - Finding a later step's source, which includes comparing names and refusing a miswritten `%chk`,
   and that the step gets all of the source's atoms, its unit and its `fragments`.

@@ -1,8 +1,6 @@
 import ./jobs
 import ./tables
-import ./samples { findings_for, water }
-
-const neutral = "charge=0 unpaired=0"
+import ./samples { findings_for, neutral, water }
 
 test "a setting has to be in the table" {
   expect findings_for("{neutral} Method=B3LYP basis=6-31G*", water) == []

@@ -1,7 +1,7 @@
 import ./decks
 import ./jobs
 import ./tables
-import ./samples { findings_for, water }
+import ./samples { findings_for, neutral, water }
 
 test "possible electron counts pass" {
   expect findings_for("charge=0 unpaired={each(0, 2, 10)}", water) == []
@@ -51,7 +51,7 @@ test "a job of only ghosts has only the electrons of its charge" {
 test "anything but an element and then -Bq is unknown, and is quoted as it was written" {
   name =
     each("Bq", "-Bq", "xX-bQ", "92-Bq", "O4-Bq", "O-Bq4", "O-Bq-Bq", "O--Bq", "OBq", "O-", "é-Bq")
-  expect findings_for("charge=0 unpaired=0", "{name} 0 0 0") == [
+  expect findings_for(neutral, "{name} 0 0 0") == [
     "3: atom 1 is '{name}', which isn't in the table, "
       + "so the electrons and the geometry weren't checked",
   ]
@@ -66,7 +66,7 @@ test "real molecules pass, from the shortest bonds to the longest" {
     "H 0 0 -1.665\nC 0 0 -0.602\nC 0 0 0.602\nH 0 0 1.665",
     "S 0 0 0\nF 1.56 0 0\nF -1.56 0 0\nF 0 1.56 0\nF 0 -1.56 0\nF 0 0 1.56\nF 0 0 -1.56",
   )
-  expect findings_for("charge=0 unpaired=0", atoms) == []
+  expect findings_for(neutral, atoms) == []
 }
 
 // Changes one byte, or cuts the file there.

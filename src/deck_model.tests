@@ -6,7 +6,7 @@ import ./checks
 import ./decks
 import ./jobs
 import ./lines { Mistake }
-import ./samples
+import ./samples { pick }
 import ./tables
 
 // What a job should be read as.
@@ -25,8 +25,6 @@ data Expected {
 
 type Writer { rng: random.Rng, rows: List<Text> = [], written: List<Expected> = [] }
 
-fn Writer.pick(edit self, choices: [Str]) -> Text { choices[@rng.below(choices.size)] }
-
 // Returns the row's line.
 fn Writer.add(edit self, row: Str) -> Int {
   if @rng.below(8) == 0 { @rows.push("! H 0.0 0.0 0.0") }
@@ -36,21 +34,26 @@ fn Writer.add(edit self, row: Str) -> Int {
 
 // Writes a checkpoint's name in any of its spellings.
 fn Writer.spell(edit self, name: Str) -> Text {
-  "{@pick(["", "", "./", "././"])}{name}{@pick(["", ".chk"])}"
+  "{pick(edit @rng, ["", "", "./", "././"])}{name}{pick(edit @rng, ["", ".chk"])}"
 }
 
 // Returns the route's line if the job has no source.
 fn Writer.add_job(edit self) -> Int? {
   if not @written.is_empty() { _ = @add("--Link1--") }
-  checkpoint = @pick(["", "a", "a", "a", "A"])
-  old_checkpoint = @pick(["", "", "", "a", "A"])
+  checkpoint = pick(edit @rng, ["", "a", "a", "a", "A"])
+  old_checkpoint = pick(edit @rng, ["", "", "", "a", "A"])
   if checkpoint != "" { _ = @add("%Chk={@spell(checkpoint)}") }
   if old_checkpoint != "" { _ = @add("%OldChk={@spell(old_checkpoint)}") }
 
-  geom = if @written.is_empty() { "Cartesian" } else { @pick(["Cartesian", "Check", "AllCheck"]) }
-  method = @pick(["b3lyp", "b3lyp", "b3lyp", "rhf", "rhf", "b3lpy"])
-  basis = @pick(["gen", "gen", "gen", "6-31g(d,p)", "sto-3g", "sto3g"])
-  unit = @pick(["angstrom", "angstrom", "bohr"])
+  geom = if @written.is_empty() {
+    "Cartesian"
+  } else {
+    pick(edit @rng, ["Cartesian", "Check", "AllCheck"])
+  }
+
+  method = pick(edit @rng, ["b3lyp", "b3lyp", "b3lyp", "rhf", "rhf", "b3lpy"])
+  basis = pick(edit @rng, ["gen", "gen", "gen", "6-31g(d,p)", "sto-3g", "sto3g"])
+  unit = pick(edit @rng, ["angstrom", "angstrom", "bohr"])
   route_line = @add("#P {method}/{basis}")
   _ = @add("Geom={geom} Units({unit})")
   _ = @add("")
@@ -73,7 +76,7 @@ fn Writer.add_job(edit self) -> Int? {
   }
 
   if @rng.below(3) == 0 {
-    job.fragments = @pick(["1", "2", "1-3"])
+    job.fragments = pick(edit @rng, ["1", "2", "1-3"])
     _ = @add("1 2 1.0 ! fragments={job.fragments}")
   }
 
@@ -85,11 +88,11 @@ fn Writer.add_job(edit self) -> Int? {
 
 fn Writer.add_atoms(edit self, edit job: Expected) {
   for at in 0..=@rng.below(3) {
-    symbol = @pick(["H", "h", "O", "C", "C", "Xx"])
-    z = "{at}.{@pick(["0", "2", "5", "9"])}"
-    digits = @pick(["", "", "12", "3"])
-    ghost = @pick(["", "", "", "", "-Bq", "-bq"])
-    freeze_code = @pick(["", "", " 0", ",-1"])
+    symbol = pick(edit @rng, ["H", "h", "O", "C", "C", "Xx"])
+    z = "{at}.{pick(edit @rng, ["0", "2", "5", "9"])}"
+    digits = pick(edit @rng, ["", "", "12", "3"])
+    ghost = pick(edit @rng, ["", "", "", "", "-Bq", "-bq"])
+    freeze_code = pick(edit @rng, ["", "", " 0", ",-1"])
     job.atoms.push("{symbol}{ghost} 0.0 0.0 {z}")
     job.atom_lines.push(@add("{symbol}{digits}{ghost}{freeze_code} 0.0,0.0 {z}"))
   }

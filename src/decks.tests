@@ -1,14 +1,6 @@
-import ./samples { point }
+import ./samples { deck_outcome, hydroxide, point }
 
-// The atoms are on lines 6 and 7, and line 8 is blank.
-const hydroxide = "# pm6\n\nHydroxide\n\n-1 1\nO 0.0 0.0 0.0\nH 0.0 0.0 0.96\n\n"
-
-fn jobs_in(text: Str) -> List<Job> { parse(text, samples.example_table()) }
-
-fn refusal(text: Str) -> Text {
-  _ = jobs_in(text) catch e { return "{e.line}: {e.message}" }
-  "accepted"
-}
+fn jobs_in(text: Str) -> List<Job> { parse(text, samples.example_table) }
 
 fn lines_of(job: Job) -> List<Int> {
   var found: List<Int> = [job.line, job.options.line]
@@ -52,44 +44,44 @@ test "--Link1-- begins another job, after whatever is skipped" {
 test "a deck that's cut short at any line is refused" {
   rows = "{hydroxide}--Link1--\n{hydroxide}".lines()
   kept = each(1..17)
-  answer = refusal(rows[..kept].join("\n") + "\n")
+  answer = deck_outcome(rows[..kept].join("\n") + "\n")
   expect if kept == 8 { answer == "accepted" } else { answer.starts_with("{kept}: the file ends") }
 }
 
 test "each part of a job has to be in its place" {
-  expect refusal("") == "1: the file has no jobs"
-  expect refusal("{each("Water", "--Link1--")}\n{hydroxide}")
+  expect deck_outcome("") == "1: the file has no jobs"
+  expect deck_outcome("{each("Water", "--Link1--")}\n{hydroxide}")
     == "1: expected a route, which begins with #"
-  expect refusal("{hydroxide}--Link1--\n--Link1--\n{hydroxide}")
+  expect deck_outcome("{hydroxide}--Link1--\n--Link1--\n{hydroxide}")
     == "10: expected a route, which begins with #"
-  expect refusal(hydroxide.replace("Hydroxide", "! Hydroxide")) == "4: expected a title"
-  expect refusal(hydroxide.replace("-1 1", "\n-1 1"))
+  expect deck_outcome(hydroxide.replace("Hydroxide", "! Hydroxide")) == "4: expected a title"
+  expect deck_outcome(hydroxide.replace("-1 1", "\n-1 1"))
     == "5: expected the charge and the multiplicity, as in '0 1'"
-  expect refusal("# pm6\n\nNothing\n\n0 1\n\n") == "6: expected an atom, as 'SYMBOL X Y Z'"
+  expect deck_outcome("# pm6\n\nNothing\n\n0 1\n\n") == "6: expected an atom, as 'SYMBOL X Y Z'"
 }
 
 test "--Link1-- doesn't stand in for a blank line" {
   (kept, section) = each((1, "the route"), (3, "the title"), (7, "the atoms"))
-  expect refusal(hydroxide.lines()[..kept].join("\n") + "\n--Link1--\n{hydroxide}")
+  expect deck_outcome(hydroxide.lines()[..kept].join("\n") + "\n--Link1--\n{hydroxide}")
     == "{kept + 1}: expected a blank line after {section}"
 }
 
 test "an atom is never skipped" {
   lost = "this atom would be lost, since the job ends at blank line"
-  expect refusal(hydroxide.replace("\nH 0", "\n\nH 0")) == "8: {lost} 7"
-  expect refusal(hydroxide + hydroxide.replace("# pm6", "pm6")) == "14: {lost} 8"
-  expect refusal("{hydroxide}\nH 0.0 0.0 5.0\n--Link1--\n{hydroxide}") == "10: {lost} 8"
-  expect refusal(hydroxide.replace("pm6", "pm6\nH 0.0 0.0 5.0{each("", " 0.417")}"))
+  expect deck_outcome(hydroxide.replace("\nH 0", "\n\nH 0")) == "8: {lost} 7"
+  expect deck_outcome(hydroxide + hydroxide.replace("# pm6", "pm6")) == "14: {lost} 8"
+  expect deck_outcome("{hydroxide}\nH 0.0 0.0 5.0\n--Link1--\n{hydroxide}") == "10: {lost} 8"
+  expect deck_outcome(hydroxide.replace("pm6", "pm6\nH 0.0 0.0 5.0{each("", " 0.417")}"))
     == "2: an atom can't come before the title"
 }
 
 test "a skipped line can't begin with # or %" {
   row = "{each("", " \t")}{each("#", "# rhf", "%", "%mem=1GB", "%chk=w")}"
   message = "this line would be skipped, since no --Link1-- comes after blank line 8"
-  expect refusal("{hydroxide}{row}\n--Link1--\n{hydroxide}") == "9: {message}"
-  expect refusal("{hydroxide}1 2 1.0\n\n{row}\nH 0.0 0.0 5.0\n") == "11: {message}"
-  expect refusal(hydroxide + hydroxide) == "9: {message}"
-  expect refusal("{hydroxide}{each("!", "1 2 1.0")} {row}") == "accepted"
+  expect deck_outcome("{hydroxide}{row}\n--Link1--\n{hydroxide}") == "9: {message}"
+  expect deck_outcome("{hydroxide}1 2 1.0\n\n{row}\nH 0.0 0.0 5.0\n") == "11: {message}"
+  expect deck_outcome(hydroxide + hydroxide) == "9: {message}"
+  expect deck_outcome("{hydroxide}{each("!", "1 2 1.0")} {row}") == "accepted"
 }
 
 fn fragments_in(text: Str) -> List<Text> { jobs_in(text).map(job => "{job.options.fragments}") }
@@ -108,15 +100,15 @@ test "only a comment's whole word gives the fragments" {
 }
 
 test "fragments are given once, as a count or a range" {
-  expect refusal("{hydroxide}! fragments={each("", "0", "2-1", "two", "2,")}")
+  expect deck_outcome("{hydroxide}! fragments={each("", "0", "2-1", "two", "2,")}")
     == "9: fragments must be a whole number, 1 or more, or a range such as 1-2"
-  expect refusal("! fragments=2\n{hydroxide}! fragments=2") == "10: fragments is given twice"
+  expect deck_outcome("! fragments=2\n{hydroxide}! fragments=2") == "10: fragments is given twice"
 }
 
 test "the first mistake is reported, whether or not it's in a comment" {
   untitled = hydroxide.replace("Hydroxide", "")
-  expect refusal("! fragments=0\n{untitled}").starts_with("1: fragments must be")
-  expect refusal("{untitled}! fragments=0") == "3: expected a title"
+  expect deck_outcome("! fragments=0\n{untitled}").starts_with("1: fragments must be")
+  expect deck_outcome("{untitled}! fragments=0") == "3: expected a title"
 }
 
 // A job of hydroxide that's saved as w, and then a later step whose first line is 11.
@@ -137,32 +129,33 @@ test "a later step has its source's atoms, unit and fragments, but its own setti
 
 test "a later step needs a source" {
   step = "# geom={each("check", "allcheck")}\n\nTitle\n\n0 2\n\n"
-  expect refusal("%chk=w\n{step}") == "2: no earlier job has %chk=w, so this one has no atoms"
-  expect refusal(two_steps("%oldchk=x\n%chk=w\n{step}"))
+  expect deck_outcome("%chk=w\n{step}") == "2: no earlier job has %chk=w, so this one has no atoms"
+  expect deck_outcome(two_steps("%oldchk=x\n%chk=w\n{step}"))
     .starts_with("13: no earlier job has %chk=x")
-  expect refusal(two_steps("%chk=w\n%chk=W\n{step}")).starts_with("13: no earlier job has %chk=W")
+  expect deck_outcome(two_steps("%chk=w\n%chk=W\n{step}"))
+    .starts_with("13: no earlier job has %chk=W")
 
   unnamed = each("%mem=1GB", "%chk=", "%chk=./")
-  expect refusal(two_steps("%chk=w\n{step}").replace("%chk=w", unnamed))
+  expect deck_outcome(two_steps("%chk=w\n{step}").replace("%chk=w", unnamed))
     == "12: this job needs a %oldchk or a %chk, to say where its atoms come from"
-  expect refusal(two_steps("%chk=w\n{step}").replace("%chk=w", "%chk=\u{fffd}"))
+  expect deck_outcome(two_steps("%chk=w\n{step}").replace("%chk=w", "%chk=\u{fffd}"))
     == "12: a source's name has to be in UTF-8"
 }
 
 test "a missing source comes before a mistake on a later line, but not on its own" {
   unmatched = "the route's parentheses don't match"
-  expect refusal("# pm6\n{each("opt) geom=check", "geom=(check")}\n\n")
+  expect deck_outcome("# pm6\n{each("opt) geom=check", "geom=(check")}\n\n")
     .starts_with("1: this job needs")
-  expect refusal("# geom=check units opt=(tight\n\n") == "1: {unmatched}"
-  expect refusal("# pm6\nopt=(tight geom=check\n\n") == "2: {unmatched}"
+  expect deck_outcome("# geom=check units opt=(tight\n\n") == "1: {unmatched}"
+  expect deck_outcome("# pm6\nopt=(tight geom=check\n\n") == "2: {unmatched}"
 }
 
 test "a miswritten %chk comes before a missing route" {
-  expect refusal("%chk w\n{each("", "Title")}").starts_with("1: a %chk or %oldchk needs an =")
+  expect deck_outcome("%chk w\n{each("", "Title")}").starts_with("1: a %chk or %oldchk needs an =")
 }
 
 fn finds_source(saved: Str, key: Str, asked: Str) -> Bool {
-  answer = refusal("%chk={saved}\n{hydroxide}--Link1--\n{key}={asked}\n# geom=allcheck\n\n")
+  answer = deck_outcome("%chk={saved}\n{hydroxide}--Link1--\n{key}={asked}\n# geom=allcheck\n\n")
   expect answer == "accepted"
     or answer == "12: no earlier job has %chk={asked}, so this one has no atoms"
   answer == "accepted"
@@ -199,33 +192,34 @@ test "a name may have spaces, and a % inside a word" {
 }
 
 test "only a %chk or a %oldchk needs an = and a line of its own" {
-  expect refusal("{each("%chk", "%OldChk ! =w")}\n{hydroxide}")
+  expect deck_outcome("{each("%chk", "%OldChk ! =w")}\n{hydroxide}")
     == "1: a %chk or %oldchk needs an =, as in %chk=water"
-  expect refusal(
+  expect deck_outcome(
     "{each("%NoSave", "%mem=1GB %nproc=2", "%chkfile w", "%chk2=w", "! %chk")}\n{hydroxide}"
   ) == "accepted"
-  expect refusal(hydroxide.replace("pm6", each("pm6\n%mem=1GB", "pm6 ! %chk=w"))) == "accepted"
+  expect deck_outcome(hydroxide.replace("pm6", each("pm6\n%mem=1GB", "pm6 ! %chk=w"))) == "accepted"
 }
 
 test "an empty name isn't .chk" {
   key = each("%chk", "%oldchk")
   expect not finds_source(each("", "./"), key, ".chk")
-  expect refusal("%chk=.chk\n{hydroxide}--Link1--\n{key}=\n# geom=allcheck\n\n")
+  expect deck_outcome("%chk=.chk\n{hydroxide}--Link1--\n{key}=\n# geom=allcheck\n\n")
     == "12: this job needs a %oldchk or a %chk, to say where its atoms come from"
 }
 
 test "a later step lists no atoms" {
   check = "%chk=w\n# geom=check\n\nTitle\n\n0 2\n"
-  expect refusal(two_steps("{check}H 0 0 0\n\n"))
+  expect deck_outcome(two_steps("{check}H 0 0 0\n\n"))
     == "17: expected a blank line, since a job with Geom=Check lists no atoms"
-  expect refusal(two_steps("{check}\nH 0.0 0.0 0.0\n\n")).starts_with("18: this atom would be lost")
-  expect refusal(two_steps("%chk=w\n{hydroxide.replace("pm6", "geom=allcheck")}"))
+  expect deck_outcome(two_steps("{check}\nH 0.0 0.0 0.0\n\n"))
+    .starts_with("18: this atom would be lost")
+  expect deck_outcome(two_steps("%chk=w\n{hydroxide.replace("pm6", "geom=allcheck")}"))
     .starts_with("17: this atom would be lost")
 }
 
 test "a later step ends with a blank line too" {
-  expect refusal(two_steps("%chk=w\n# geom=allcheck\n"))
+  expect deck_outcome(two_steps("%chk=w\n# geom=allcheck\n"))
     == "12: the file ends without a blank line after the route"
-  expect refusal(two_steps("%chk=w\n# geom=check\n\nTitle\n\n0 2\n"))
+  expect deck_outcome(two_steps("%chk=w\n# geom=check\n\nTitle\n\n0 2\n"))
     == "16: the file ends without a blank line after the charge and the multiplicity"
 }

@@ -1,8 +1,6 @@
 // Plants several mistakes in a deck at once, and expects to hear just what the first gives alone.
 import random
-import ./decks
-import ./samples
-import ./tables { Table }
+import ./samples { deck_outcome, pick }
 
 // A line of the deck, and some ways to get it wrong.
 data Slot { good: Text, bad: List<Text> = [] }
@@ -46,37 +44,36 @@ fn later_step(geom_at: Int) -> List<Slot> {
   slots
 }
 
-// The rows begin on line 10.
-fn answer(rows: [Text], known: Table) -> (Int, Text) {
-  source = "%chk=w\n# pm6\n\nHydrogen\n\n0 2\nH 0 0 0\n\n--Link1--\n"
-  _ = decks.parse(source + rows.join("\n") + "\n", known) catch e { return (e.line, e.message) }
-  (0, "accepted")
-}
+// The slots begin on line 10.
+const source = "%chk=w\n# pm6\n\nHydrogen\n\n0 2\nH 0 0 0\n\n--Link1--\n"
+
+fn deck_with(rows: [Text]) -> Text { source + rows.join("\n") + "\n" }
 
 test "of any mistakes in a deck, the first is reported" {
-  known = samples.example_table()
   slots = later_step(each(0..4))
   good = slots.map(slot => slot.good)
-  expect answer(good, known) == (0, "accepted")
+  expect deck_outcome(deck_with(good)) == "accepted"
 
   var rng = random.new(1)
   for _ in 0..1000 {
-    var rows = copy good, first: (Int, Text)? = none
+    var rows = copy good, first: Text? = none
     for at, slot in slots {
       if slot.bad.is_empty() or rng.below(3) > 0 { continue }
-      rows[at] = slot.bad[rng.below(slot.bad.size)]
+      rows[at] = pick(edit rng, slot.bad)
       if first is not none { continue }
 
       // A missing source belongs to the route's first line, which is the next.
-      first = answer(rows, known)
-      expect first?.0 == if rows[at] == no_source { 11 + at } else { 10 + at }
+      line = if rows[at] == no_source { 11 + at } else { 10 + at }
+      alone = deck_outcome(deck_with(rows))
+      expect alone.cut(':').0 == "{line}"
+      first = alone
     }
 
     // An open parenthesis can undo another mistake, by matching a later one or by hiding Geom.
-    text = rows.join("\n")
+    text = deck_with(rows)
     hidden = text.cut_text(left_open).1 else ""
     if hidden.contains(never_opened) { continue }
     if hidden.contains("Geom=Check") and text.contains(no_source) { continue }
-    expect (answer(rows, known), text) == (first else (0, "accepted"), text)
+    expect (deck_outcome(text), text) == (first else "accepted", text)
   }
 }

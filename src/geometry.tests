@@ -1,7 +1,5 @@
 import decimal
-import ./samples { findings_for, water }
-
-const neutral = "charge=0 unpaired=0"
+import ./samples { findings_for, neutral, water }
 
 fn hydrogen(length: Str) -> List<Text> { findings_for(neutral, "H 0 0 0\nH 0 0 {length}") }
 

@@ -4,13 +4,9 @@ import ./samples { point }
 const hydroxide = "2\nHydroxide charge=-1 unpaired=0\nO 0 0 0\nH 0 0 0.96\n"
 const bad_fragments = "fragments must be a whole number, 1 or more, or a range such as 1-2"
 
-fn refusal(text: Str) -> Text {
-  _ = parse(text) catch e { return "{e.line}: {e.message}" }
-  "accepted"
-}
-
-fn options_refusal(options: Str) -> Text { refusal("1\n{options}\nH 0 0 0") }
-fn atom_refusal(atom: Str) -> Text { refusal("1\ncharge=0 unpaired=1\n{atom}\n") }
+fn xyz_outcome(text: Str) -> Text { samples.outcome(() => parse(text)) }
+fn options_outcome(options: Str) -> Text { xyz_outcome("1\n{options}\nH 0 0 0") }
+fn atom_outcome(atom: Str) -> Text { xyz_outcome("1\ncharge=0 unpaired=1\n{atom}\n") }
 
 test "a job is read with its line numbers" {
   expect parse(hydroxide) == [
@@ -57,30 +53,31 @@ test "options may come in any order and any case" {
 }
 
 test "the number of atoms has to be right" {
-  expect refusal(each("", "\n \n")) == "1: the file has no jobs"
-  expect refusal(each("0\n", "-1\n", "O 0 0 0\n")) == "1: expected the number of atoms, 1 or more"
-  expect refusal("1") == "1: the file ends before this job's 1 atom"
-  expect refusal("3" + hydroxide[1..]) == "1: the file ends before this job's 3 atoms"
-  expect refusal("3" + hydroxide[1..] + hydroxide) == "5: expected an atom, as 'SYMBOL X Y Z'"
-  expect refusal("1" + hydroxide[1..])
+  expect xyz_outcome(each("", "\n \n")) == "1: the file has no jobs"
+  expect xyz_outcome(each("0\n", "-1\n", "O 0 0 0\n"))
+    == "1: expected the number of atoms, 1 or more"
+  expect xyz_outcome("1") == "1: the file ends before this job's 1 atom"
+  expect xyz_outcome("3" + hydroxide[1..]) == "1: the file ends before this job's 3 atoms"
+  expect xyz_outcome("3" + hydroxide[1..] + hydroxide) == "5: expected an atom, as 'SYMBOL X Y Z'"
+  expect xyz_outcome("1" + hydroxide[1..])
     == "4: expected another job or the end, since line 1 says 1 atom"
   expect parse("9223372036854775807" + hydroxide[1..]) fails Mistake { line: 1, .. }
 }
 
 test "the charge and the unpaired electrons are never guessed" {
-  expect options_refusal("unpaired=1") == "2: the charge is missing, as in charge=0"
-  expect options_refusal("charge=0 mult=2")
+  expect options_outcome("unpaired=1") == "2: the charge is missing, as in charge=0"
+  expect options_outcome("charge=0 mult=2")
     == "2: the number of unpaired electrons is missing, as in unpaired=0"
 }
 
 test "an option has to make sense" {
-  expect options_refusal("charge=0.5 unpaired=1") == "2: charge must be a whole number"
-  expect options_refusal("charge=0 unpaired=-1") == "2: unpaired must be a whole number, 0 or more"
-  expect options_refusal("charge=0 unpaired=1 units=m")
+  expect options_outcome("charge=0.5 unpaired=1") == "2: charge must be a whole number"
+  expect options_outcome("charge=0 unpaired=-1") == "2: unpaired must be a whole number, 0 or more"
+  expect options_outcome("charge=0 unpaired=1 units=m")
     == "2: units must be angstrom, bohr, nm or pm"
-  expect options_refusal("charge=0 unpaired=1 fragments=0") == "2: {bad_fragments}"
-  expect options_refusal("charge=0 unpaired=1 CHARGE=1") == "2: charge is given twice"
-  expect options_refusal("charge=0 unpaired=1 {each("units = bohr", "units= bohr", "units =bohr")}")
+  expect options_outcome("charge=0 unpaired=1 fragments=0") == "2: {bad_fragments}"
+  expect options_outcome("charge=0 unpaired=1 CHARGE=1") == "2: charge is given twice"
+  expect options_outcome("charge=0 unpaired=1 {each("units = bohr", "units= bohr", "units =bohr")}")
     == "2: write an option as KEY=VALUE, with no spaces"
 }
 
@@ -90,18 +87,18 @@ test "fragments may be a range, from 1 up, whose ends are in order" {
   if 1 <= low <= high {
     expect parse(text)[0].options.fragments == FragmentRange { low, high }
   } else {
-    expect refusal(text) == "2: {bad_fragments}"
+    expect xyz_outcome(text) == "2: {bad_fragments}"
   }
 }
 
 test "a range has two whole numbers and nothing else" {
   word =
     each("-", "1-", "-2", "1--2", "1-2-3", "+1-2", "1-+2", "1-2.0", "1..2", "1-{"9".repeat(20)}")
-  expect options_refusal("charge=0 unpaired=1 fragments={word}") == "2: {bad_fragments}"
+  expect options_outcome("charge=0 unpaired=1 fragments={word}") == "2: {bad_fragments}"
 }
 
 test "an atom has a symbol and exactly three coordinates" {
-  expect atom_refusal(each("", "H 0 0", "H 0 0 0 0")) == "3: expected an atom, as 'SYMBOL X Y Z'"
-  expect atom_refusal("H 0 nan 0") == "3: 'nan' isn't a number from -1e8 to 1e8"
-  expect atom_refusal("H 0 1e-401 0") == "3: '1e-401' has more than 400 decimal places"
+  expect atom_outcome(each("", "H 0 0", "H 0 0 0 0")) == "3: expected an atom, as 'SYMBOL X Y Z'"
+  expect atom_outcome("H 0 nan 0") == "3: 'nan' isn't a number from -1e8 to 1e8"
+  expect atom_outcome("H 0 1e-401 0") == "3: '1e-401' has more than 400 decimal places"
 }

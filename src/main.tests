@@ -1,10 +1,8 @@
 // These tests run the real main on a simulated machine.
 import server/scenarios { CommandResult, run_command, write_file }
-import ./samples { job_text, water }
+import ./samples { job_text, neutral, water }
 
-const neutral = "charge=0 unpaired=0"
-
-fn good_job() -> Text { job_text("charge=0 unpaired=0", water) }
+fn good_job() -> Text { job_text(neutral, water) }
 fn bad_job() -> Text { job_text("charge=0 unpaired=1", water) }
 
 const bad_count = "error: impossible electron count: OH2 with charge 0 has 10 electrons, so unpaired must be even, not 1"
@@ -66,7 +64,7 @@ test "a title needn't be UTF-8, and control characters aren't echoed" with scena
     write_file("latin", concat(["1\n", [0xc5], " charge=0 unpaired=1\nH 0 0 0\n"]))
     expect run_command("-t table latin") == CommandResult { stdout: "latin:1: ok\n" }
 
-    write_file("escape", job_text("charge=0 unpaired=0", "\u{1b}[2J 0 0 0"))
+    write_file("escape", job_text(neutral, "\u{1b}[2J 0 0 0"))
     expect run_command("-t table escape").stdout.contains("'\u{fffd}[2J'")
   })
 }
@@ -96,9 +94,9 @@ test "a setting passes only if the table has its very bytes, and they're text" w
 
 test "a warning can be allowed, but an error can't" with scenarios {
   with_tool(() => {
-    write_file("short", job_text("charge=0 unpaired=0", "H 0 0 0\nH 0 0 0.4"))
-    write_file("overlap", job_text("charge=0 unpaired=0", "H 0 0 0\nH 0 0 0.2"))
-    write_file("stray", job_text("charge=0 unpaired=0", "H 0 0 0\nH 0 0 5"))
+    write_file("short", job_text(neutral, "H 0 0 0\nH 0 0 0.4"))
+    write_file("overlap", job_text(neutral, "H 0 0 0\nH 0 0 0.2"))
+    write_file("stray", job_text(neutral, "H 0 0 0\nH 0 0 5"))
     warning = "short:3: warning: short bond: H1 (line 3) and H2 (line 4) are 0.400 Å apart, "
       + "and a bond between them is usually 0.620 Å\n"
     expect run_command("-t table short") == CommandResult { exit_code: 1, stdout: warning }
@@ -112,8 +110,8 @@ test "a warning can be allowed, but an error can't" with scenarios {
 
 test "a later job's findings count atoms from its start, and lines from the file's" with scenarios {
   with_tool(() => {
-    mixed = job_text("charge=0 unpaired=0 basis=6-31g*", "H 0 0 0\nXx 0 0 5\nI 0 0 1.6")
-    apart = job_text("charge=0 unpaired=0", "H 0 0 0\nH 0 0 0.4\nHe 0 0 9")
+    mixed = job_text("{neutral} basis=6-31g*", "H 0 0 0\nXx 0 0 5\nI 0 0 1.6")
+    apart = job_text(neutral, "H 0 0 0\nH 0 0 0.4\nHe 0 0 9")
     write_file("many", "\n{good_job()}\n\n{mixed}{apart}".replace("\n", "\r\n"))
     expect run_command("-t table many").stdout.lines() == [
       "many:2: ok",

@@ -1,6 +1,5 @@
-import ./samples { findings_for, water }
+import ./samples { findings_for, neutral, water }
 
-const neutral = "charge=0 unpaired=0"
 const water_in_bohr = "O 0 0 0.2217\nH 0 1.4309 -0.8867\nH 0 -1.4309 -0.8867"
 
 fn has_suggestion(options: Str, atoms: Str) -> Bool {

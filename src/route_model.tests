@@ -2,11 +2,10 @@
 import random
 import ./checks
 import ./decks
+import ./samples { pick }
 import ./tables
 
 data Level { text: Text, has_method: Bool, has_basis: Bool }
-
-fn pick(edit rng: random.Rng, choices: [Str]) -> Text { choices[rng.below(choices.size)] }
 
 fn draw_level(edit rng: random.Rng) -> Level {
   method = pick(edit rng, ["B3LYP", "B3LYP", "CCSD(T)", "PM6", "B3LPY", ""])

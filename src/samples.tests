@@ -1,6 +1,9 @@
 // What the tests of several modules share.
+import random { Rng }
 import ./checks
+import ./decks
 import ./jobs
+import ./lines { Mistake }
 import ./points { Point }
 import ./tables { Table }
 
@@ -8,8 +11,8 @@ const table_bytes: [u8] = embed "../examples/table.txt"
 
 pub fn table_text() -> Text { table_bytes.utf8() else panic("the example table is text") }
 
-pub fn example_table() -> Table {
-  tables.parse(table_text()) catch _ { panic("the example table is valid") }
+pub const example_table: Table = tables.parse(table_text()) catch _ {
+  panic("the example table is valid")
 }
 
 pub const gaussian_table = """
@@ -35,10 +38,25 @@ fn coordinate(word: Str) -> points.Coordinate {
 // Atoms, in angstroms.
 pub const water = "O 0 0 0.1173\nH 0 0.7572 -0.4692\nH 0 -0.7572 -0.4692"
 
+pub const neutral = "charge=0 unpaired=0"
+
 pub fn job_text(options: Str, atoms: Str) -> Text { "{atoms.lines().size}\n{options}\n{atoms}\n" }
+
+// A deck whose atoms are on lines 6 and 7, and line 8 is blank.
+pub const hydroxide = "# pm6\n\nHydroxide\n\n-1 1\nO 0.0 0.0 0.0\nH 0.0 0.0 0.96\n\n"
 
 // Checks one job against the example table, and returns a line of text for each finding.
 pub fn findings_for(options: Str, atoms: Str) -> List<Text> {
   parsed = jobs.parse(job_text(options, atoms)) catch e { panic("line {e.line}: {e.message}") }
-  checks.check_job(parsed[0], example_table()).map(found => "{found.line()}: {found.message(:xyz)}")
+  checks.check_job(parsed[0], example_table).map(found => "{found.line()}: {found.message(:xyz)}")
 }
+
+// Runs a reader, and returns its mistake as "LINE: MESSAGE", or else "accepted".
+pub fn outcome<T>(parse: fn() -> T fails Mistake) -> Text {
+  _ = parse() catch e { return "{e.line}: {e.message}" }
+  "accepted"
+}
+
+pub fn deck_outcome(text: Str) -> Text { outcome(() => decks.parse(text, example_table)) }
+
+pub fn pick(edit rng: Rng, choices: [Str]) -> Text { choices[rng.below(choices.size)] }

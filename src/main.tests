@@ -1,28 +1,32 @@
 // These tests run the real main on a simulated machine.
 import server/scenarios { CommandResult, run_command, write_file }
-import ./samples { job_text, neutral, water }
+import ./samples { gaussian_table, job_text, neutral, table_text, water }
+
+// Runs a test's commands on a machine that has this text in the file `table`.
+pub fn with_tool(table_contents: Str, scene: fn()) {
+  scenarios.run(main, autostart: false, files: [("table", table_contents)], scene)
+}
+
+pub fn check_deck(text: Str, flags: Str = "") -> CommandResult { check_file("a.gjf", text, flags) }
+pub fn check_xyz(text: Str, flags: Str = "") -> CommandResult { check_file("a.xyz", text, flags) }
+
+fn check_file(name: Str, text: Str, flags: Str) -> CommandResult {
+  write_file(name, text)
+  run_command("--table table {flags} {name}")
+}
+
+pub fn unreadable(message: Str) -> CommandResult {
+  CommandResult { exit_code: 2, stderr: "molcheck: {message}\n" }
+}
 
 fn good_job() -> Text { job_text(neutral, water) }
 fn bad_job() -> Text { job_text("charge=0 unpaired=1", water) }
 
 const bad_count = "error: impossible electron count: OH2 with charge 0 has 10 electrons, so unpaired must be even, not 1"
 
-// Runs a test's commands on a machine that has the example table, a good job and a bad one.
-fn with_tool(scene: fn()) {
-  scenarios.run(
-    main,
-    autostart: false,
-    files: [("table", samples.table_text()), ("good", good_job()), ("bad", bad_job())],
-    scene,
-  )
-}
-
-fn unreadable(message: Str) -> CommandResult {
-  CommandResult { exit_code: 2, stderr: "molcheck: {message}\n" }
-}
-
 test "a table that can't be read stops the run" with scenarios {
-  with_tool(() => {
+  with_tool(table_text, () => {
+    write_file("good", good_job())
     write_file("twice", "element H 1 0.31 1\nelement H 1 0.31 1\n")
     expect run_command("-t twice good") == unreadable("twice:2: H is listed twice")
     expect run_command("-t gone good") == unreadable("gone: no such file or folder")
@@ -30,7 +34,9 @@ test "a table that can't be read stops the run" with scenarios {
 }
 
 test "a run passes only if every job does" with scenarios {
-  with_tool(() => {
+  with_tool(table_text, () => {
+    write_file("good", good_job())
+    write_file("bad", bad_job())
     write_file("both", bad_job() + good_job())
     expect run_command("-t table good") == CommandResult { stdout: "good:1: ok\n" }
     expect run_command("-t table bad good")
@@ -41,7 +47,8 @@ test "a run passes only if every job does" with scenarios {
 }
 
 test "a file that can't be read is reported, and the others are still checked" with scenarios {
-  with_tool(() => {
+  with_tool(table_text, () => {
+    write_file("bad", bad_job())
     write_file("cut", good_job() + "3\n")
     expect run_command("-t table gone cut bad") == CommandResult {
       exit_code: 2,
@@ -53,14 +60,15 @@ test "a file that can't be read is reported, and the others are still checked" w
 }
 
 test "a run with no job or no table doesn't pass" with scenarios {
-  with_tool(() => {
+  with_tool(table_text, () => {
+    write_file("good", good_job())
     expect run_command("-t table").exit_code == 2
     expect run_command("good").exit_code == 2
   })
 }
 
 test "a title needn't be UTF-8, and control characters aren't echoed" with scenarios {
-  with_tool(() => {
+  with_tool(table_text, () => {
     write_file("latin", concat(["1\n", [0xc5], " charge=0 unpaired=1\nH 0 0 0\n"]))
     expect run_command("-t table latin") == CommandResult { stdout: "latin:1: ok\n" }
 
@@ -70,7 +78,7 @@ test "a title needn't be UTF-8, and control characters aren't echoed" with scena
 }
 
 test "a setting that isn't UTF-8 isn't taken for another one" with scenarios {
-  with_tool(() => {
+  with_tool(table_text, () => {
     // These are μB97X and ωB97X, in Windows' encoding for Greek.
     write_file("greek", concat(["element H 1 0.31 1\nsetting method ", [0xec], "B97X\n"]))
     write_file("job", concat(["1\ncharge=0 unpaired=1 method=", [0xf9], "B97X\nH 0 0 0\n"]))
@@ -83,7 +91,7 @@ test "a setting passes only if the table has its very bytes, and they're text" w
   letters: List<List<u8>> = [['w'], [0xcf, 0x89], [0xce, 0xbc], [0xf9], [0xec], [0xcf]]
   (listed, asked) = (letters[each(0..6)], letters[each(0..6)])
   (before, after) = each(("", "=name"), ("kind=", ""))
-  with_tool(() => {
+  with_tool(table_text, () => {
     setting = concat([before, listed, after]).replace("=", " ")
     write_file("odd", concat(["element H 1 0.31 1\nsetting ", setting]))
     write_file("job", concat(["1\ncharge=0 unpaired=1 ", before, asked, after, "\nH 0 0 0"]))
@@ -93,7 +101,8 @@ test "a setting passes only if the table has its very bytes, and they're text" w
 }
 
 test "a warning can be allowed, but an error can't" with scenarios {
-  with_tool(() => {
+  with_tool(table_text, () => {
+    write_file("bad", bad_job())
     write_file("short", job_text(neutral, "H 0 0 0\nH 0 0 0.4"))
     write_file("overlap", job_text(neutral, "H 0 0 0\nH 0 0 0.2"))
     write_file("stray", job_text(neutral, "H 0 0 0\nH 0 0 5"))
@@ -109,140 +118,133 @@ test "a warning can be allowed, but an error can't" with scenarios {
 }
 
 test "a later job's findings count atoms from its start, and lines from the file's" with scenarios {
-  with_tool(() => {
+  with_tool(table_text, () => {
     mixed = job_text("{neutral} basis=6-31g*", "H 0 0 0\nXx 0 0 5\nI 0 0 1.6")
     apart = job_text(neutral, "H 0 0 0\nH 0 0 0.4\nHe 0 0 9")
-    write_file("many", "\n{good_job()}\n\n{mixed}{apart}".replace("\n", "\r\n"))
-    expect run_command("-t table many").stdout.lines() == [
-      "many:2: ok",
-      "many:12: error: atom 2 is 'Xx', which isn't in the table, "
+    text = "\n{good_job()}\n\n{mixed}{apart}".replace("\n", "\r\n")
+    expect check_xyz(text).stdout.lines() == [
+      "a.xyz:2: ok",
+      "a.xyz:12: error: atom 2 is 'Xx', which isn't in the table, "
         + "so the electrons and the geometry weren't checked",
-      "many:13: error: unavailable setting: basis=6-31g* doesn't cover I3 (line 13)",
-      "many:16: warning: short bond: H1 (line 16) and H2 (line 17) are 0.400 Å apart, "
+      "a.xyz:13: error: unavailable setting: basis=6-31g* doesn't cover I3 (line 13)",
+      "a.xyz:16: warning: short bond: H1 (line 16) and H2 (line 17) are 0.400 Å apart, "
         + "and a bond between them is usually 0.620 Å",
-      "many:18: error: stray fragment: nothing else is bonded to He3 (line 18), "
+      "a.xyz:18: error: stray fragment: nothing else is bonded to He3 (line 18), "
         + "and the job has 2 fragments where fragments=1 is expected",
     ]
   })
 }
 
 test "atoms that nearly touch without a bond fail a job" with scenarios {
-  with_tool(() => {
+  with_tool(table_text, () => {
     head_on = job_text("{neutral} fragments=2", "F 0 0 -0.917\nH 0 0 0\nH 0 0 0.82\nF 0 0 1.737")
     bent = job_text("Bent water {neutral}", "O 0 0 0\nH 0 0.443 0.852\nH 0 -0.443 0.852")
     heap = job_text("charge=0 unpaired=1 fragments=2", "H 0 0 0\nH 0 0 0.1\nH 0 0 1.0")
-    write_file("hf", head_on + bent + heap)
-    run = run_command("-t table hf")
+    run = check_xyz(head_on + bent + heap)
     expect run.exit_code == 1
     expect run.stdout.lines() == [
-      "hf:4: warning: close contact: H2 (line 4) and H3 (line 5) are 0.820 Å apart, "
+      "a.xyz:4: warning: close contact: H2 (line 4) and H3 (line 5) are 0.820 Å apart, "
         + "and aren't bonded",
-      "hf:10: warning: close contact: H2 (line 10) and H3 (line 11) are 0.886 Å apart, "
+      "a.xyz:10: warning: close contact: H2 (line 10) and H3 (line 11) are 0.886 Å apart, "
         + "and aren't bonded",
-      "hf:14: error: overlap: H1 (line 14) and H2 (line 15) are 0.100 Å apart, "
+      "a.xyz:14: error: overlap: H1 (line 14) and H2 (line 15) are 0.100 Å apart, "
         + "and a bond between them is usually 0.620 Å",
     ]
   })
 }
 
 test "a scan that breaks a bond passes with a range, if warnings are allowed" with scenarios {
-  with_tool(() => {
+  with_tool(table_text, () => {
     lengths = ["0.806", "0.807", "1.1994", "1.1996"]
     scan = lengths.map(length => job_text("{neutral} fragments=1-2", "H 0 0 0\nH 0 0 {length}"))
-    write_file("scan", scan.join(""))
-    run = run_command("-t table --allow-warnings scan")
+    run = check_xyz(scan.join(""), "--allow-warnings")
     expect run.exit_code == 0
     expect run.stdout.lines() == [
-      "scan:1: ok",
-      "scan:7: warning: close contact: H1 (line 7) and H2 (line 8) are 0.807 Å apart, "
+      "a.xyz:1: ok",
+      "a.xyz:7: warning: close contact: H1 (line 7) and H2 (line 8) are 0.807 Å apart, "
         + "and aren't bonded",
-      "scan:5: ok",
-      "scan:11: warning: close contact: H1 (line 11) and H2 (line 12) are 1.199 Å apart, "
+      "a.xyz:5: ok",
+      "a.xyz:11: warning: close contact: H1 (line 11) and H2 (line 12) are 1.199 Å apart, "
         + "and aren't bonded",
-      "scan:9: ok",
-      "scan:13: ok",
+      "a.xyz:9: ok",
+      "a.xyz:13: ok",
     ]
   })
 }
 
 test "a range that runs backward is a mistake in the file's format" with scenarios {
-  with_tool(() => {
-    write_file("backward", job_text("{neutral} fragments=2-1", water))
-    expect run_command("-t table backward") == unreadable(
-      "backward:2: fragments must be a whole number, 1 or more, or a range such as 1-2"
-    )
+  with_tool(table_text, () => {
+    expect check_xyz(job_text("{neutral} fragments=2-1", water))
+      == unreadable("a.xyz:2: fragments must be a whole number, 1 or more, or a range such as 1-2")
   })
 }
 
 test "two molecules that have merged into one fail a job" with scenarios {
-  with_tool(() => {
+  with_tool(table_text, () => {
     lower = "O 0 0 0\nH 0 0.757 -0.586\nH 0 -0.757 -0.586"
     merged = "{lower}\nO 0 0 1.0\nH 0.757 0 1.586\nH -0.757 0 1.586"
     apart = "{lower}\nO 0 0 2.9\nH 0.757 0 3.486\nH -0.757 0 3.486"
     options = "{neutral} fragments=2"
-    write_file("dimer", job_text(options, merged) + job_text(options, apart))
-    expect run_command("-t table dimer") == CommandResult {
+    text = job_text(options, merged) + job_text(options, apart)
+    expect check_xyz(text) == CommandResult {
       exit_code: 1,
-      stdout: "dimer:2: error: too few fragments: "
-        + "the job has 1 fragment where fragments=2 is expected\ndimer:9: ok\n",
+      stdout: "a.xyz:2: error: too few fragments: "
+        + "the job has 1 fragment where fragments=2 is expected\na.xyz:9: ok\n",
     }
   })
 }
 
 test "fragments that merge in the wrong unit fail, even if warnings are allowed" with scenarios {
-  with_tool(() => {
+  with_tool(table_text, () => {
     options = "charge=-1 unpaired=0 fragments=2 units=bohr"
-    write_file("ion", job_text(options, "H 0 0 0\nH 0 0 0.74\nCl 0 0 3.5"))
-    run = run_command("-t table --allow-warnings ion")
+    text = job_text(options, "H 0 0 0\nH 0 0 0.74\nCl 0 0 3.5")
+    run = check_xyz(text, "--allow-warnings")
     expect run.exit_code == 1
     expect run.stdout.lines() == [
-      "ion:2: error: too few fragments: the job has 1 fragment where fragments=2 is expected",
-      "ion:3: warning: short bond: H1 (line 3) and H2 (line 4) are 0.392 Å apart, "
+      "a.xyz:2: error: too few fragments: the job has 1 fragment where fragments=2 is expected",
+      "a.xyz:3: warning: short bond: H1 (line 3) and H2 (line 4) are 0.392 Å apart, "
         + "and a bond between them is usually 0.620 Å",
-      "ion:4: warning: overbonded atom: H2 (line 4) has 2 bonds where the table allows 1, "
+      "a.xyz:4: warning: overbonded atom: H2 (line 4) has 2 bonds where the table allows 1, "
         + "to H1 (line 3), Cl3 (line 5)",
     ]
   })
 }
 
 test "a job has to be within its range of fragments, at both ends" with scenarios {
-  with_tool(() => {
+  with_tool(table_text, () => {
     helium = "He 0 0 0\nHe 0 0 3\nHe 0 0 6"
     ranges = ["1-2", "4-5", "3-5", "4-4"]
-    write_file("he", ranges.map(range => job_text("{neutral} fragments={range}", helium)).join(""))
-    run = run_command(each("-t table he", "-t table --allow-warnings he"))
+    text = ranges.map(range => job_text("{neutral} fragments={range}", helium)).join("")
+    run = check_xyz(text, each("", "--allow-warnings"))
     expect run.exit_code == 1
     expect run.stdout.lines() == [
-      "he:5: error: stray fragment: nothing else is bonded to He3 (line 5), "
+      "a.xyz:5: error: stray fragment: nothing else is bonded to He3 (line 5), "
         + "and the job has 3 fragments where fragments=1-2 is expected",
-      "he:7: error: too few fragments: the job has 3 fragments where fragments=4-5 is expected",
-      "he:11: ok",
-      "he:17: error: too few fragments: the job has 3 fragments where fragments=4 is expected",
+      "a.xyz:7: error: too few fragments: the job has 3 fragments where fragments=4-5 is expected",
+      "a.xyz:11: ok",
+      "a.xyz:17: error: too few fragments: the job has 3 fragments where fragments=4 is expected",
     ]
   })
 }
 
 test "a table can't pretend to limit a job's units" with scenarios {
-  with_tool(() => {
-    write_file("limit", "element H 1 0.31 1\nelement O 8 0.66 3\nsetting Units angstrom\n")
-    expect run_command("-t limit good") == unreadable(
-      "limit:3: 'Units' can't be a setting, "
+  with_tool("element H 1 0.31 1\nelement O 8 0.66 3\nsetting Units angstrom\n", () => {
+    expect check_xyz(job_text(neutral, water)) == unreadable(
+      "table:3: 'Units' can't be a setting, "
         + "since charge, unpaired, units and fragments are a job's own options"
     )
   })
 }
 
 test "a table can't have a setting whose kind has an =" with scenarios {
-  with_tool(() => {
-    write_file("table.txt", "element H 1 0.31 1\nsetting units=angstrom only\n")
-    write_file("h2.xyz", job_text(neutral, "H 0 0 0\nH 0 0 0.741"))
-    expect run_command("--table table.txt h2.xyz")
-      == unreadable("table.txt:2: 'units=angstrom' can't be a setting's kind, since it has an =")
+  with_tool("element H 1 0.31 1\nsetting units=angstrom only\n", () => {
+    expect check_xyz(job_text(neutral, "H 0 0 0\nH 0 0 0.741"))
+      == unreadable("table:2: 'units=angstrom' can't be a setting's kind, since it has an =")
   })
 }
 
 test "H2+ and Cr2 pass when they're written as README.md says" with scenarios {
-  with_tool(() => {
+  with_tool(table_text, () => {
     write_file("h2", job_text("charge=1 unpaired=1 fragments=2", "H 0 0 0\nH 0 0 1.057"))
     write_file("cr2", job_text(neutral, "Cr 0 0 0\nCr 0 0 1.679"))
     write_file("bohr", job_text("{neutral} units=bohr", "Cr 0 0 0\nCr 0 0 3.173"))
@@ -251,12 +253,8 @@ test "H2+ and Cr2 pass when they're written as README.md says" with scenarios {
   })
 }
 
-fn with_gaussian_table(scene: fn()) {
-  scenarios.run(main, autostart: false, files: [("table.txt", samples.gaussian_table)], scene)
-}
-
 test "decks and XYZ files are checked in one run" with scenarios {
-  with_gaussian_table(() => {
+  with_tool(gaussian_table, () => {
     write_file(
       "water.gjf",
       "%nprocshared=8\n%chk=water.chk\n#P opt B3LYP/6-31G(d,p) geom=connectivity\n\n"
@@ -275,7 +273,7 @@ test "decks and XYZ files are checked in one run" with scenarios {
       "3\ncharge=0 unpaired=0\nO 0.0 0.0 0.1173\nH 0.0 0.7572 -0.4692\n"
         + "H 0.0 -0.7572 -0.4692\n",
     )
-    run = run_command("--table table.txt water.gjf FROZEN.COM water.xyz")
+    run = run_command("--table table water.gjf FROZEN.COM water.xyz")
     expect run.exit_code == 0
     expect run.stdout.lines() == [
       "water.gjf:3: ok",
@@ -286,7 +284,7 @@ test "decks and XYZ files are checked in one run" with scenarios {
 }
 
 test "a stray blank line in a deck doesn't lose an atom" with scenarios {
-  with_gaussian_table(() => {
+  with_tool(gaussian_table, () => {
     write_file(
       "gap.gjf",
       "# pm6\n\nA stray blank line leaves a good hydroxide\n\n-1 1\nO 0.0 0.0 0.0\n"
@@ -297,7 +295,7 @@ test "a stray blank line in a deck doesn't lose an atom" with scenarios {
       "# pm6\n\nWater\n\n0 1\nO 0.0 0.0 0.1173\nH 0.0 0.7572 -0.4692\n"
         + "H 0.0 -0.7572 -0.4692\n\n",
     )
-    run = run_command("--table table.txt gap.gjf good.gjf")
+    run = run_command("--table table gap.gjf good.gjf")
     expect run.exit_code == 2
     expect run.stdout.lines() == ["good.gjf:1: ok"]
     expect run.stderr.lines()
@@ -306,11 +304,10 @@ test "a stray blank line in a deck doesn't lose an atom" with scenarios {
 }
 
 test "a deck's electron count is explained by its multiplicity" with scenarios {
-  with_gaussian_table(() => {
+  with_tool(gaussian_table, () => {
     jobs = ["0 2", "1 1", "9 4"].map(charge => "# pm6\n\nWater\n\n{charge}\n{water}\n\n")
-    write_file("a.gjf", jobs.join("--Link1--\n"))
     start = "error: impossible electron count: OH2 with charge"
-    expect run_command("-t table.txt a.gjf").stdout.lines() == [
+    expect check_deck(jobs.join("--Link1--\n")).stdout.lines() == [
       "a.gjf:5: {start} 0 has 10 electrons, so the multiplicity must be odd, not 2",
       "a.gjf:15: {start} 1 has 9 electrons, so the multiplicity must be even, not 1",
       "a.gjf:25: {start} 9 has 1 electron, so 3 can't be unpaired",
@@ -319,9 +316,9 @@ test "a deck's electron count is explained by its multiplicity" with scenarios {
 }
 
 test "a deck's settings are checked, and reported on its route's first line" with scenarios {
-  with_gaussian_table(() => {
-    write_file("a.gjf", "%mem=1GB\n# opt\nrhf/sto-3g\n\nWater\n\n0 3\n{water}\n\n")
-    expect run_command("-t table.txt a.gjf").stdout.lines() == [
+  with_tool(gaussian_table, () => {
+    deck = "%mem=1GB\n# opt\nrhf/sto-3g\n\nWater\n\n0 3\n{water}\n\n"
+    expect check_deck(deck).stdout.lines() == [
       "a.gjf:2: error: unavailable setting: method=rhf needs multiplicity 1",
       "a.gjf:8: error: unavailable setting: basis=sto-3g doesn't cover O1 (line 8)",
     ]
@@ -329,140 +326,126 @@ test "a deck's settings are checked, and reported on its route's first line" wit
 }
 
 test "a deck's jobs each need a method, a basis and a multiplicity that fits" with scenarios {
-  with_gaussian_table(() => {
-    write_file(
-      "spin.gjf",
-      "# b3lyp/sto-3g\n\nMethyl\n\n0 1\nC 0.0 0.0 0.0\nH 1.079 0.0 0.0\n"
-        + "H -0.5395 0.9344 0.0\nH -0.5395 -0.9344 0.0\n\n"
-        + "--Link1--\n# RHF/sto-3g\n\nOxygen\n\n0 3\nO7 0.0 0.0 0.0\nO8 0.0 0.0 1.208\n\n"
-        + "--link1--\n# b3lyp/6-31g(p,d)\n\nA wrong basis\n\n0 1\nO 0.0 0.0 0.1173\n"
-        + "H 0.0 0.7572 -0.4692\nH 0.0 -0.7572 -0.4692\n\n"
-        + "--Link1--\n# b3lpy/gen\n\nA wrong method\n\n0 2\nO 0.0 0.0 0.1173\n"
-        + "H 0.0 0.7572 -0.4692\nH 0.0 -0.7572 -0.4692\n\n"
-        + "--Link1--\n# pm6\n\nOne name of two kinds\n\n-1 1\nO 0.0 0.0 0.0\nH 0.0 0.0 0.964\n\n",
-    )
-    run = run_command("--table table.txt spin.gjf")
+  with_tool(gaussian_table, () => {
+    deck = "# b3lyp/sto-3g\n\nMethyl\n\n0 1\nC 0.0 0.0 0.0\nH 1.079 0.0 0.0\n"
+      + "H -0.5395 0.9344 0.0\nH -0.5395 -0.9344 0.0\n\n"
+      + "--Link1--\n# RHF/sto-3g\n\nOxygen\n\n0 3\nO7 0.0 0.0 0.0\nO8 0.0 0.0 1.208\n\n"
+      + "--link1--\n# b3lyp/6-31g(p,d)\n\nA wrong basis\n\n0 1\nO 0.0 0.0 0.1173\n"
+      + "H 0.0 0.7572 -0.4692\nH 0.0 -0.7572 -0.4692\n\n"
+      + "--Link1--\n# b3lpy/gen\n\nA wrong method\n\n0 2\nO 0.0 0.0 0.1173\n"
+      + "H 0.0 0.7572 -0.4692\nH 0.0 -0.7572 -0.4692\n\n"
+      + "--Link1--\n# pm6\n\nOne name of two kinds\n\n-1 1\nO 0.0 0.0 0.0\nH 0.0 0.0 0.964\n\n"
+    run = check_deck(deck)
     expect run.exit_code == 1
     expect run.stdout.lines() == [
-      "spin.gjf:5: error: impossible electron count: CH3 with charge 0 has 9 electrons, "
+      "a.gjf:5: error: impossible electron count: CH3 with charge 0 has 9 electrons, "
         + "so the multiplicity must be even, not 1",
-      "spin.gjf:12: error: unavailable setting: method=rhf needs multiplicity 1",
-      "spin.gjf:17: error: unavailable setting: basis=sto-3g doesn't cover O1 (line 17), "
+      "a.gjf:12: error: unavailable setting: method=rhf needs multiplicity 1",
+      "a.gjf:17: error: unavailable setting: basis=sto-3g doesn't cover O1 (line 17), "
         + "O2 (line 18)",
-      "spin.gjf:21: error: unavailable setting: the route has no basis from the table, "
-        + "which has sto-3g, 6-31g(d,p), gen, pm6",
-      "spin.gjf:31: error: unavailable setting: the route has no method from the table, "
+      "a.gjf:21: error: unavailable setting: the route has no basis from the table, "
+        + "which has sto-3g, 6-31g(d,p), 6-31g*, cc-pvqz, gen, pm6",
+      "a.gjf:31: error: unavailable setting: the route has no method from the table, "
         + "which has rhf, b3lyp, ccsd(t), pm6",
-      "spin.gjf:35: error: impossible electron count: OH2 with charge 0 has 10 electrons, "
+      "a.gjf:35: error: impossible electron count: OH2 with charge 0 has 10 electrons, "
         + "so the multiplicity must be odd, not 2",
-      "spin.gjf:41: ok",
+      "a.gjf:41: ok",
     ]
   })
 }
 
 test "a route needs a method or a basis only if the table has one" with scenarios {
-  with_tool(() => {
-    kind = each("method", "basis", "solvent")
-    write_file("one", "element H 1 0.31 1\nsetting {kind} a\nsetting {kind} b\n")
-    write_file("h.gjf", "#\n\nHydrogen\n\n0 2\nH 0 0 0\n\n")
+  kind = each("method", "basis", "solvent")
+  with_tool("element H 1 0.31 1\nsetting {kind} a\nsetting {kind} b\n", () => {
     missing = "error: unavailable setting: the route has no {kind} from the table, which has a, b"
-    expect run_command("-t one --allow-warnings h.gjf")
+    expect check_deck("#\n\nHydrogen\n\n0 2\nH 0 0 0\n\n", "--allow-warnings")
       == if kind == "solvent" {
-        CommandResult { stdout: "h.gjf:1: ok\n" }
+        CommandResult { stdout: "a.gjf:1: ok\n" }
       } else {
-        CommandResult { exit_code: 1, stdout: "h.gjf:1: {missing}\n" }
+        CommandResult { exit_code: 1, stdout: "a.gjf:1: {missing}\n" }
       }
   })
 }
 
 test "a later step is checked in full, on the lines of its source" with scenarios {
-  with_gaussian_table(() => {
-    write_file(
-      "steps.gjf",
-      "%chk=w.chk\n# b3lyp/gen opt\n\nWater\n\n0 1\nO 0.0 0.0 0.1173\nH 0.0 0.7572 -0.4692\n"
-        + "H 0.0 -0.7572 -0.4692\n\n"
-        + "--Link1--\n%chk=h.chk\n# b3lyp/gen opt\n\nHydrogen\n\n0 1\nH 0.0 0.0 0.0\n"
-        + "H 0.0 0.0 0.741\n\n"
-        + "--Link1--\n%OldChk=w.chk\n%Chk=h.chk\n# b3lyp/gen Geom=Check Guess=Read\n\n"
-        + "The cation, left as a singlet\n\n1 1\n\n"
-        + "--Link1--\n%chk=h.chk\n# b3lyp/sto-3g Geom(AllCheck) freq\n\n"
-        + "--Link1--\n%chk=w.chk\n# b3lyp/gen geom=(checkpoint,newdefinition)\n\nThe cation\n\n"
-        + "1 2\n\n",
-    )
-    run = run_command("--table table.txt steps.gjf")
+  with_tool(gaussian_table, () => {
+    deck = "%chk=w.chk\n# b3lyp/gen opt\n\nWater\n\n0 1\nO 0.0 0.0 0.1173\nH 0.0 0.7572 -0.4692\n"
+      + "H 0.0 -0.7572 -0.4692\n\n"
+      + "--Link1--\n%chk=h.chk\n# b3lyp/gen opt\n\nHydrogen\n\n0 1\nH 0.0 0.0 0.0\n"
+      + "H 0.0 0.0 0.741\n\n"
+      + "--Link1--\n%OldChk=w.chk\n%Chk=h.chk\n# b3lyp/gen Geom=Check Guess=Read\n\n"
+      + "The cation, left as a singlet\n\n1 1\n\n"
+      + "--Link1--\n%chk=h.chk\n# b3lyp/sto-3g Geom(AllCheck) freq\n\n"
+      + "--Link1--\n%chk=w.chk\n# b3lyp/gen geom=(checkpoint,newdefinition)\n\nThe cation\n\n"
+      + "1 2\n\n"
+    run = check_deck(deck)
     expect run.exit_code == 1
     expect run.stdout.lines() == [
-      "steps.gjf:2: ok",
-      "steps.gjf:13: ok",
-      "steps.gjf:28: error: impossible electron count: OH2 with charge 1 has 9 electrons, "
+      "a.gjf:2: ok",
+      "a.gjf:13: ok",
+      "a.gjf:28: error: impossible electron count: OH2 with charge 1 has 9 electrons, "
         + "so the multiplicity must be even, not 1",
-      "steps.gjf:7: error: unavailable setting: basis=sto-3g doesn't cover O1 (line 7)",
-      "steps.gjf:28: error: impossible electron count: OH2 with charge 1 has 9 electrons, "
+      "a.gjf:7: error: unavailable setting: basis=sto-3g doesn't cover O1 (line 7)",
+      "a.gjf:28: error: impossible electron count: OH2 with charge 1 has 9 electrons, "
         + "so the multiplicity must be even, not 1",
-      "steps.gjf:36: ok",
+      "a.gjf:36: ok",
     ]
   })
 }
 
 test "a deck's unit mix-up is reported on its charge line" with scenarios {
-  with_gaussian_table(() => {
-    write_file(
-      "units.gjf",
-      "%chk=b\n# pm6 Units=(Deg,AU)\n\nIn bohr\n\n0 1\nO 0.0 0.0 0.2217\n"
-        + "H 0.0 1.4309 -0.8867\nH 0.0 -1.4309 -0.8867\n\n"
-        + "--Link1--\n# pm6\n\nIn bohr, and doesn't say so\n\n0 1\nO 0.0 0.0 0.2217\n"
-        + "H 0.0 1.4309 -0.8867\nH 0.0 -1.4309 -0.8867\n\n"
-        + "--Link1--\n# pm6 units(bohr)\n\nIn angstroms\n\n0 1\nO 0.0 0.0 0.1173\n"
-        + "H 0.0 0.7572 -0.4692\nH 0.0 -0.7572 -0.4692\n\n"
-        + "--Link1--\n%chk=b\n# pm6 Geom=AllCheck\n\n",
-    )
-    run = run_command("--table table.txt units.gjf")
+  with_tool(gaussian_table, () => {
+    deck = "%chk=b\n# pm6 Units=(Deg,AU)\n\nIn bohr\n\n0 1\nO 0.0 0.0 0.2217\n"
+      + "H 0.0 1.4309 -0.8867\nH 0.0 -1.4309 -0.8867\n\n"
+      + "--Link1--\n# pm6\n\nIn bohr, and doesn't say so\n\n0 1\nO 0.0 0.0 0.2217\n"
+      + "H 0.0 1.4309 -0.8867\nH 0.0 -1.4309 -0.8867\n\n"
+      + "--Link1--\n# pm6 units(bohr)\n\nIn angstroms\n\n0 1\nO 0.0 0.0 0.1173\n"
+      + "H 0.0 0.7572 -0.4692\nH 0.0 -0.7572 -0.4692\n\n"
+      + "--Link1--\n%chk=b\n# pm6 Geom=AllCheck\n\n"
+    run = check_deck(deck)
     expect run.exit_code == 1
     expect run.stdout.lines() == [
-      "units.gjf:2: ok",
-      "units.gjf:16: error: unit mix-up: the coordinates are read as angstrom, "
+      "a.gjf:2: ok",
+      "a.gjf:16: error: unit mix-up: the coordinates are read as angstrom, "
         + "but every bond is plausible with units=bohr: O1 (line 17) and H2 (line 18) would be "
         + "0.958 Å apart, not 1.810 Å",
-      "units.gjf:26: error: unit mix-up: the coordinates are read as bohr, "
+      "a.gjf:26: error: unit mix-up: the coordinates are read as bohr, "
         + "but every bond is plausible with units=angstrom: "
         + "O1 (line 27) and H2 (line 28) would be 0.958 Å apart, not 0.507 Å",
-      "units.gjf:33: ok",
+      "a.gjf:33: ok",
     ]
   })
 }
 
 test "a later step keeps its source's fragments, unless it gives its own" with scenarios {
-  with_gaussian_table(() => {
-    write_file(
-      "pair.com",
-      "! two molecules, so fragments=2\n%chk=p\n# pm6\n\nPair\n\n0 1\nH 0.0 0.0 0.0\n"
-        + "H 0.0 0.0 0.741\nH 0.0 0.0 1.841\nH 0.0 0.0 2.582\n\n"
-        + "--Link1--\n%chk=p\n# pm6 geom=allcheck\n\n"
-        + "--Link1--\n%chk=p\n# pm6 geom=check ! fragments=3-4\n\nToo many asked for\n\n0 1\n\n"
-        + "--Link1--\n# pm6\n\nNot a comment: fragments=2\n\n0 2\nH 0.0 0.0 0.0\n"
-        + "H 0.0 0.0 0.741\nH 0.0 0.0 4.0\n\n",
-    )
-    run = run_command("--table table.txt --allow-warnings pair.com")
+  with_tool(gaussian_table, () => {
+    deck = "! two molecules, so fragments=2\n%chk=p\n# pm6\n\nPair\n\n0 1\nH 0.0 0.0 0.0\n"
+      + "H 0.0 0.0 0.741\nH 0.0 0.0 1.841\nH 0.0 0.0 2.582\n\n"
+      + "--Link1--\n%chk=p\n# pm6 geom=allcheck\n\n"
+      + "--Link1--\n%chk=p\n# pm6 geom=check ! fragments=3-4\n\nToo many asked for\n\n0 1\n\n"
+      + "--Link1--\n# pm6\n\nNot a comment: fragments=2\n\n0 2\nH 0.0 0.0 0.0\n"
+      + "H 0.0 0.0 0.741\nH 0.0 0.0 4.0\n\n"
+    run = check_deck(deck, "--allow-warnings")
     expect run.exit_code == 1
     expect run.stdout.lines() == [
-      "pair.com:9: warning: close contact: H2 (line 9) and H3 (line 10) are 1.100 Å apart, "
+      "a.gjf:9: warning: close contact: H2 (line 9) and H3 (line 10) are 1.100 Å apart, "
         + "and aren't bonded",
-      "pair.com:3: ok",
-      "pair.com:9: warning: close contact: H2 (line 9) and H3 (line 10) are 1.100 Å apart, "
+      "a.gjf:3: ok",
+      "a.gjf:9: warning: close contact: H2 (line 9) and H3 (line 10) are 1.100 Å apart, "
         + "and aren't bonded",
-      "pair.com:15: ok",
-      "pair.com:9: warning: close contact: H2 (line 9) and H3 (line 10) are 1.100 Å apart, "
+      "a.gjf:15: ok",
+      "a.gjf:9: warning: close contact: H2 (line 9) and H3 (line 10) are 1.100 Å apart, "
         + "and aren't bonded",
-      "pair.com:23: error: too few fragments: the job has 2 fragments where fragments=3-4 "
+      "a.gjf:23: error: too few fragments: the job has 2 fragments where fragments=3-4 "
         + "is expected",
-      "pair.com:33: error: stray fragment: nothing else is bonded to H3 (line 33), "
+      "a.gjf:33: error: stray fragment: nothing else is bonded to H3 (line 33), "
         + "and the job has 2 fragments where fragments=1 is expected",
     ]
   })
 }
 
 test "any other layout is a mistake in the deck's format" with scenarios {
-  with_gaussian_table(() => {
+  with_tool(gaussian_table, () => {
     write_file("zmatrix.gjf", "# pm6\n\nWater\n\n0 1\nO\nH 1 0.96\nH 1 0.96 2 104.5\n\n")
     write_file(
       "unended.gjf",
@@ -489,7 +472,7 @@ test "any other layout is a mistake in the deck's format" with scenarios {
         + "--Link1--\n%chk=W\n# pm6 geom=allcheck\n\n",
     )
     run = run_command(
-      "--table table.txt zmatrix.gjf unended.gjf untitled.gjf zero.gjf spaced.gjf source.gjf"
+      "--table table zmatrix.gjf unended.gjf untitled.gjf zero.gjf spaced.gjf source.gjf"
     )
     expect run.exit_code == 2
     expect run.stdout.lines() == []
@@ -514,22 +497,15 @@ const ghost_table = """
   setting basis cc-pvtz
   """
 
-fn with_ghost_table(scene: fn()) {
-  scenarios.run(main, autostart: false, files: [("t.txt", ghost_table)], scene)
-}
-
 const flat_water = "O 0.000 0.000 0.000\nH 0.960 0.000 0.000\nH -0.240 0.930 0.000"
 
 test "a later step's source is the latest, however its checkpoint is spelled" with scenarios {
-  with_ghost_table(() => {
-    write_file(
-      "a.gjf",
-      "%chk=v1.2/w.chk\n# MP2/STO-3G\n\nWater\n\n0 1\n{flat_water}\n\n"
-        + "--Link1--\n%chk=v1.2/w\n# MP2/STO-3G\n\nHydroxyl\n\n0 2\nO 0.000 0.000 0.000\n"
-        + "H 0.970 0.000 0.000\n\n"
-        + "--Link1--\n%oldchk=v1.2/w.chk\n# MP2/cc-pVTZ Geom=Check\n\nFrom the hydroxyl\n\n0 1\n\n",
-    )
-    run = run_command("--table t.txt a.gjf")
+  with_tool(ghost_table, () => {
+    deck = "%chk=v1.2/w.chk\n# MP2/STO-3G\n\nWater\n\n0 1\n{flat_water}\n\n"
+      + "--Link1--\n%chk=v1.2/w\n# MP2/STO-3G\n\nHydroxyl\n\n0 2\nO 0.000 0.000 0.000\n"
+      + "H 0.970 0.000 0.000\n\n"
+      + "--Link1--\n%oldchk=v1.2/w.chk\n# MP2/cc-pVTZ Geom=Check\n\nFrom the hydroxyl\n\n0 1\n\n"
+    run = check_deck(deck)
     expect run.exit_code == 1
     expect run.stdout.lines() == [
       "a.gjf:2: ok",
@@ -541,12 +517,12 @@ test "a later step's source is the latest, however its checkpoint is spelled" wi
 }
 
 test "w is w.chk, but w.1 isn't w.1.chk" with scenarios {
-  with_ghost_table(() => {
+  with_tool(ghost_table, () => {
     first = "# MP2/STO-3G\n\nWater\n\n0 1\n{flat_water}\n\n--Link1--"
     second = "# MP2/cc-pVTZ Geom=AllCheck\n\n"
     write_file("a.gjf", "%chk=w.chk\n{first}\n%chk=w\n{second}")
     write_file("b.gjf", "%chk=w.1.chk\n{first}\n%chk=w.1\n{second}")
-    expect run_command("--table t.txt a.gjf b.gjf") == CommandResult {
+    expect run_command("--table table a.gjf b.gjf") == CommandResult {
       exit_code: 2,
       stdout: "a.gjf:2: ok\na.gjf:13: ok\n",
       stderr: "molcheck: b.gjf:13: no earlier job has %chk=w.1, so this one has no atoms\n",
@@ -555,10 +531,10 @@ test "w is w.chk, but w.1 isn't w.1.chk" with scenarios {
 }
 
 test "a ghost water is a fragment of its own" with scenarios {
-  with_ghost_table(() => {
+  with_tool(ghost_table, () => {
     pair = "{flat_water}\nO-Bq 2.910 0.000 0.000\nH-Bq 3.250 -0.470 0.760\n1-bq 3.250 -0.470 -0.760"
-    write_file("a.xyz", job_text("{neutral} fragments=2", pair) + job_text(neutral, pair))
-    run = run_command("--table t.txt a.xyz")
+    text = job_text("{neutral} fragments=2", pair) + job_text(neutral, pair)
+    run = check_xyz(text)
     expect run.exit_code == 1
     expect run.stdout.lines() == [
       "a.xyz:1: ok",
@@ -570,9 +546,9 @@ test "a ghost water is a fragment of its own" with scenarios {
 }
 
 test "a ghost can overlap an atom" with scenarios {
-  with_ghost_table(() => {
-    write_file("a.xyz", job_text(neutral, "Ne 0.0 0.0 0.0\nNe-Bq 0.0 0.0 0.31"))
-    expect run_command("--table t.txt a.xyz") == CommandResult {
+  with_tool(ghost_table, () => {
+    text = job_text(neutral, "Ne 0.0 0.0 0.0\nNe-Bq 0.0 0.0 0.31")
+    expect check_xyz(text) == CommandResult {
       exit_code: 1,
       stdout: "a.xyz:3: error: overlap: Ne1 (line 3) and Ne2-Bq (line 4) are 0.310 Å apart, "
         + "and a bond between them is usually 1.160 Å\n",
@@ -581,10 +557,9 @@ test "a ghost can overlap an atom" with scenarios {
 }
 
 test "a ghost can be in close contact with an atom" with scenarios {
-  with_ghost_table(() => {
+  with_tool(ghost_table, () => {
     atoms = "H 0.0 0.0 0.0\nH 0.0 0.0 0.74\nH-Bq 0.0 0.0 1.84\nH-Bq 0.0 0.0 2.58"
-    write_file("a.xyz", job_text("{neutral} fragments=2", atoms))
-    expect run_command("--table t.txt a.xyz") == CommandResult {
+    expect check_xyz(job_text("{neutral} fragments=2", atoms)) == CommandResult {
       exit_code: 1,
       stdout: "a.xyz:4: warning: close contact: H2 (line 4) and H3-Bq (line 5) are 1.100 Å apart, "
         + "and aren't bonded\n",
@@ -593,27 +568,20 @@ test "a ghost can be in close contact with an atom" with scenarios {
 }
 
 test "a deck's ghosts pass, and so does a later step that takes them along" with scenarios {
-  with_ghost_table(() => {
-    write_file(
-      "a.gjf",
-      "%chk=a.chk\n# MP2/STO-3G\n\nWater with its partner as ghosts\n\n0 1 ! fragments=2\n"
-        + "{flat_water}\nO4-Bq 2.910 0.000 0.000\nh-bq 0 3.250 -0.470 0.760\n"
-        + "1-BQ 3.250 -0.470 -0.760\n\n--Link1--\n%chk=a.chk\n# MP2/cc-pVTZ Geom=AllCheck\n\n",
-    )
-    expect run_command("--table t.txt a.gjf")
-      == CommandResult { stdout: "a.gjf:2: ok\na.gjf:16: ok\n" }
+  with_tool(ghost_table, () => {
+    deck = "%chk=a.chk\n# MP2/STO-3G\n\nWater with its partner as ghosts\n\n0 1 ! fragments=2\n"
+      + "{flat_water}\nO4-Bq 2.910 0.000 0.000\nh-bq 0 3.250 -0.470 0.760\n"
+      + "1-BQ 3.250 -0.470 -0.760\n\n--Link1--\n%chk=a.chk\n# MP2/cc-pVTZ Geom=AllCheck\n\n"
+    expect check_deck(deck) == CommandResult { stdout: "a.gjf:2: ok\na.gjf:16: ok\n" }
   })
 }
 
 test "a later step's basis has to cover its source's ghosts" with scenarios {
-  with_ghost_table(() => {
-    write_file(
-      "a.gjf",
-      "%chk=a.chk\n# MP2/cc-pVTZ\n\nWater beside a ghost neon\n\n0 1 ! fragments=2\n"
-        + "Ne-Bq 0.000 0.000 3.200\n{flat_water}\n\n"
-        + "--Link1--\n%chk=a.chk\n# MP2/STO-3G Geom=AllCheck\n\n",
-    )
-    run = run_command("--table t.txt a.gjf")
+  with_tool(ghost_table, () => {
+    deck = "%chk=a.chk\n# MP2/cc-pVTZ\n\nWater beside a ghost neon\n\n0 1 ! fragments=2\n"
+      + "Ne-Bq 0.000 0.000 3.200\n{flat_water}\n\n"
+      + "--Link1--\n%chk=a.chk\n# MP2/STO-3G Geom=AllCheck\n\n"
+    run = check_deck(deck)
     expect run.exit_code == 1
     expect run.stdout.lines() == [
       "a.gjf:2: ok",
@@ -623,14 +591,11 @@ test "a later step's basis has to cover its source's ghosts" with scenarios {
 }
 
 test "a ghost hydroxyl doesn't change the multiplicity, in a later step either" with scenarios {
-  with_ghost_table(() => {
-    write_file(
-      "a.gjf",
-      "%chk=a\n# MP2/STO-3G\n\nWater\n\n0 1 ! fragments=2\n{flat_water}\n"
-        + "O4-Bq 2.910 0.000 0.000\nH5-Bq 3.880 0.000 0.000\n\n"
-        + "--Link1--\n%chk=a\n# MP2/STO-3G Geom=Check\n\nThe pair's multiplicity\n\n0 2\n\n",
-    )
-    expect run_command("--table t.txt a.gjf").stdout.lines() == [
+  with_tool(ghost_table, () => {
+    deck = "%chk=a\n# MP2/STO-3G\n\nWater\n\n0 1 ! fragments=2\n{flat_water}\n"
+      + "O4-Bq 2.910 0.000 0.000\nH5-Bq 3.880 0.000 0.000\n\n"
+      + "--Link1--\n%chk=a\n# MP2/STO-3G Geom=Check\n\nThe pair's multiplicity\n\n0 2\n\n"
+    expect check_deck(deck).stdout.lines() == [
       "a.gjf:2: ok",
       "a.gjf:19: error: impossible electron count: OH2 with charge 0 has 10 electrons, "
         + "so the multiplicity must be odd, not 2",
@@ -639,39 +604,16 @@ test "a ghost hydroxyl doesn't change the multiplicity, in a later step either" 
 }
 
 test "a bare Bq and an unknown element's ghost are unknown elements" with scenarios {
-  with_ghost_table(() => {
+  with_tool(ghost_table, () => {
     name = each("Xx-Bq", "xx5-bq")
-    write_file(
-      "a.gjf",
-      "# MP2/STO-3G\n\nNot ghosts of an element\n\n0 1\n{flat_water}\n"
-        + "Bq 0.000 0.000 3.000\n{name} 0.000 0.000 6.000\n\n",
-    )
+    deck = "# MP2/STO-3G\n\nNot ghosts of an element\n\n0 1\n{flat_water}\n"
+      + "Bq 0.000 0.000 3.000\n{name} 0.000 0.000 6.000\n\n"
     rest = "which isn't in the table, so the electrons and the geometry weren't checked"
-    run = run_command("--table t.txt a.gjf")
+    run = check_deck(deck)
     expect run.exit_code == 1
     expect run.stdout.lines()
       == ["a.gjf:9: error: atom 4 is 'Bq', {rest}", "a.gjf:10: error: atom 5 is '{name}', {rest}"]
   })
-}
-
-const small_table = """
-  element H 1 0.31 1
-  element O 8 0.66 3
-  setting method b3lyp
-  setting method ccsd(t)
-  setting method pm6
-  setting basis cc-pvqz
-  setting basis 6-31g*
-  setting basis pm6
-  """
-
-fn with_small_table(scene: fn()) {
-  scenarios.run(main, autostart: false, files: [("t.txt", small_table)], scene)
-}
-
-fn check_deck(text: Str) -> CommandResult {
-  write_file("a.gjf", text)
-  run_command("--table t.txt a.gjf")
 }
 
 const water_atoms = "O 0.0 0.0 0.1173\nH 0.0 0.7572 -0.4692\nH 0.0 -0.7572 -0.4692"
@@ -688,7 +630,7 @@ test "an atom after a stray blank line is noticed, whatever it was pasted from" 
     "H 0.0 \u{2013}0.5 \u{2212}0.96",
     "H\u{a0}0.0 0.0 0.96",
   )
-  with_small_table(() => {
+  with_tool(gaussian_table, () => {
     expect check_deck("{water_job()}{atom}\n\n")
       == unreadable("a.gjf:10: this atom would be lost, since the job ends at blank line 9")
   })
@@ -698,7 +640,7 @@ test "a later step isn't skipped when its --Link1-- is mistyped or missing" with
   first = "%chk=w\n{water_job()}"
   step = "%chk=w\n# B3LYP/6-31G* Geom=Check\n\nTitle\n\n1 1\n\n"
   lost = "this line would be skipped, since no --Link1-- comes after blank line 10"
-  with_small_table(() => {
+  with_tool(gaussian_table, () => {
     for link in ["-Link1-", "--Link2--", "--Link1-- step 2"] {
       expect check_deck("{first}{link}\n{step}") == unreadable("a.gjf:12: {lost}")
     }
@@ -710,7 +652,7 @@ test "a later step isn't skipped when its --Link1-- is mistyped or missing" with
 }
 
 test "connectivity, basis sets, point charges, titles and comments still pass" with scenarios {
-  with_small_table(() => {
+  with_tool(gaussian_table, () => {
     expect check_deck(
       "%chk=C:\\My Jobs\\w.chk ! was %chk w\n%mem=1GB\n# B3LYP/6-31G*\n\n"
         + "# 2, with %chk w\n% yield\n\n0 1\n{water_atoms}\n\n1 2 1.0 3 1.0\n2\n3\n\n"
@@ -722,18 +664,15 @@ test "connectivity, basis sets, point charges, titles and comments still pass" w
 }
 
 test "files that each begin with a byte order mark can be joined" with scenarios {
-  with_small_table(() => {
-    write_file(
-      "t.txt",
-      "\u{feff}" + small_table.replace("setting method b", "\u{feff}setting method b"),
-    )
+  joined = "\u{feff}" + gaussian_table.replace("setting method b", "\u{feff}setting method b")
+  with_tool(joined, () => {
     write_file(
       "a.gjf",
       "\u{feff}%chk=w\n{water_job()}"
         + "\u{feff}--Link1--\n%chk=w\n# B3LYP/6-31G* Geom=Check\n\nTitle\n\n1 1\n\n",
     )
     write_file("b.xyz", "\u{feff}{job_text(neutral, water_atoms)}".repeat(2))
-    run = run_command("--table t.txt a.gjf b.xyz")
+    run = run_command("--table table a.gjf b.xyz")
     expect run.exit_code == 1
     expect run.stdout.lines() == [
       "a.gjf:2: ok",
@@ -755,15 +694,15 @@ fn with_marks(text: Str, line: Size, count: Size) -> Text {
 test "byte order marks change no report, at the start of any line of any file" with scenarios {
   deck = "%chk=w\n{water_job()}1 2 1.0\n--Link1--\n%chk=w\n# PM6\nGeom=Check\n\nTitle\n\n1 1\n"
   files = [
-    ("t.txt", small_table),
+    ("table", gaussian_table),
     ("a.gjf", deck + "\n"),
     ("unended.gjf", deck),
     ("a.xyz", "{job_text(neutral, water_atoms)}\n".repeat(2)),
   ]
   (name, text) = files[each(0..4)]
-  with_small_table(() => {
+  with_tool(gaussian_table, () => {
     for (other, contents) in files { write_file(other, contents) }
-    command = "--table t.txt a.gjf unended.gjf a.xyz"
+    command = "--table table a.gjf unended.gjf a.xyz"
     unmarked = run_command(command)
     expect unmarked.stdout.lines().size == 4
     for line in 0..=text.count("\n") {
@@ -782,7 +721,7 @@ fn overwritten(head: Str) -> Text {
 }
 
 test "./w is the checkpoint w" with scenarios {
-  with_small_table(() => {
+  with_tool(gaussian_table, () => {
     expect check_deck(overwritten("%chk=./w\n# B3LYP/6-31G*")) == CommandResult {
       exit_code: 1,
       stdout: "a.gjf:2: ok\na.gjf:13: ok\n"
@@ -804,15 +743,15 @@ test "a %chk that wouldn't be read is a mistake" with scenarios {
     ("%Chk=w %mem=1GB\n{route}", "12: a %chk or %oldchk needs a line of its own"),
     ("{route}\n%chk=w", "13: a %chk or %oldchk has to come before the route"),
   )
-  with_small_table(() => {
+  with_tool(gaussian_table, () => {
     expect check_deck(overwritten(head)) == unreadable("a.gjf:{message}")
   })
 }
 
 test "each side of // needs its own method and basis" with scenarios {
   start = "a.gjf:1: error: unavailable setting:"
-  no_method = "no method from the table, which has b3lyp, ccsd(t), pm6\n"
-  no_basis = "no basis from the table, which has cc-pvqz, 6-31g*, pm6\n"
+  no_method = "no method from the table, which has rhf, b3lyp, ccsd(t), pm6\n"
+  no_basis = "no basis from the table, which has sto-3g, 6-31g(d,p), 6-31g*, cc-pvqz, gen, pm6\n"
   side = "{start} one side of // has"
   (route, stdout) = each(
     ("CCSD(T)/cc-pVQZZ//B3LYP/6-31G*", "{side} {no_basis}"),
@@ -820,7 +759,7 @@ test "each side of // needs its own method and basis" with scenarios {
     ("CCSD(T)/cc-pVQZ//PM7", "{side} {no_method}{side} {no_basis}"),
     ("CCSD(T)/cc-pVQZZ//B3LYP/6-31GG*", "{start} the route has {no_basis}"),
   )
-  with_small_table(() => {
+  with_tool(gaussian_table, () => {
     expect check_deck(water_job(route)) == CommandResult { exit_code: 1, stdout }
     for good in ["CCSD(T)/cc-pVQZ//PM6 SCF=Tight", "B3LYP/6-31G* Opt=(Tight//CalcFC)"] {
       expect check_deck(water_job(good)) == CommandResult { stdout: "a.gjf:1: ok\n" }
@@ -837,7 +776,7 @@ test "a route's first mistake is the one reported" with scenarios {
       "this job needs a %oldchk or a %chk, to say where its atoms come from",
     ),
   )
-  with_small_table(() => {
+  with_tool(gaussian_table, () => {
     expect check_deck(water_job(route)) == unreadable("a.gjf:1: {message}")
   })
 }

@@ -9,9 +9,9 @@ import ./tables { Table }
 
 const table_bytes: [u8] = embed "../examples/table.txt"
 
-pub fn table_text() -> Text { table_bytes.utf8() else panic("the example table is text") }
+pub const table_text: Text = table_bytes.utf8() else panic("the example table is text")
 
-pub const example_table: Table = tables.parse(table_text()) catch _ {
+pub const example_table: Table = tables.parse(table_text) catch _ {
   panic("the example table is valid")
 }
 
@@ -25,6 +25,8 @@ pub const gaussian_table = """
   setting method pm6
   setting basis sto-3g H C
   setting basis 6-31g(d,p)
+  setting basis 6-31g*
+  setting basis cc-pvqz
   setting basis gen
   setting basis pm6
   """

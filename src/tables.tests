@@ -34,7 +34,7 @@ test "an element can't be listed twice" {
 }
 
 test "a setting may be limited to some elements, and to closed shells" {
-  known = parse("{samples.table_text()}\nsetting Basis Mine H c-F closed-shell")
+  known = parse("{samples.table_text}\nsetting Basis Mine H c-F closed-shell")
   expect known.limits(Setting { kind: "basis", name: "mine" })
     == Limits { is_closed_shell: true, ranges: [(1, 1), (6, 9)] }
 }

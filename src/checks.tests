@@ -78,7 +78,7 @@ fn damaged(text: Str, position: u16, new_byte: u8?) -> Text {
 }
 
 test "a damaged job or table is refused or checked, with no panic" (position: u16, new_byte: u8?) {
-  var job_text = samples.job_text("charge=-1 unpaired=1 units=nm fragments=1-2 basis=b", water)
+  var job_text = samples.xyz_job("charge=-1 unpaired=1 units=nm fragments=1-2 basis=b", water)
   var table_text = "element H 1 0.31 1\nelement O 8 0.66 3\nsetting basis b H-O closed-shell\n"
   if each(true, false) {
     job_text = damaged(job_text, position, new_byte)

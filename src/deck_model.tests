@@ -134,7 +134,7 @@ fn compare(job: jobs.Job, wanted: Expected, known: tables.Table) -> Bool {
   expect job.atoms.map(atom => atom.line) == wanted.atom_lines
 
   options = "{wanted.charge} units={wanted.unit} fragments={wanted.fragments} {wanted.settings}"
-  xyz = jobs.parse(samples.job_text(options, wanted.atoms.join("\n")))[0]
+  xyz = jobs.parse(samples.xyz_job(options, wanted.atoms.join("\n")))[0]
   found = checks.check_job(job, known)
   found_in_xyz = checks.check_job(xyz, known)
   expect found.size == found_in_xyz.size

@@ -1,6 +1,9 @@
 // These tests run the real main on a simulated machine.
 import server/scenarios { CommandResult, run_command, write_file }
-import ./samples { gaussian_table, job_text, neutral, table_text, water }
+import ./samples {
+  deck_job, gaussian_table, hydroxide, later_job, linked, neutral, table_text, water, water_in_bohr,
+  water_job, xyz_job,
+}
 
 // Runs a test's commands on a machine that has this text in the file `table`.
 pub fn with_tool(table_contents: Str, scene: fn()) {
@@ -19,8 +22,8 @@ pub fn unreadable(message: Str) -> CommandResult {
   CommandResult { exit_code: 2, stderr: "molcheck: {message}\n" }
 }
 
-fn good_job() -> Text { job_text(neutral, water) }
-fn bad_job() -> Text { job_text("charge=0 unpaired=1", water) }
+fn good_job() -> Text { xyz_job(neutral, water) }
+fn bad_job() -> Text { xyz_job("charge=0 unpaired=1", water) }
 
 const bad_count = "error: impossible electron count: OH2 with charge 0 has 10 electrons, so unpaired must be even, not 1"
 
@@ -72,7 +75,7 @@ test "a title needn't be UTF-8, and control characters aren't echoed" with scena
     write_file("latin", concat(["1\n", [0xc5], " charge=0 unpaired=1\nH 0 0 0\n"]))
     expect run_command("-t table latin") == CommandResult { stdout: "latin:1: ok\n" }
 
-    write_file("escape", job_text(neutral, "\u{1b}[2J 0 0 0"))
+    write_file("escape", xyz_job(neutral, "\u{1b}[2J 0 0 0"))
     expect run_command("-t table escape").stdout.contains("'\u{fffd}[2J'")
   })
 }
@@ -103,9 +106,9 @@ test "a setting passes only if the table has its very bytes, and they're text" w
 test "a warning can be allowed, but an error can't" with scenarios {
   with_tool(table_text, () => {
     write_file("bad", bad_job())
-    write_file("short", job_text(neutral, "H 0 0 0\nH 0 0 0.4"))
-    write_file("overlap", job_text(neutral, "H 0 0 0\nH 0 0 0.2"))
-    write_file("stray", job_text(neutral, "H 0 0 0\nH 0 0 5"))
+    write_file("short", xyz_job(neutral, "H 0 0 0\nH 0 0 0.4"))
+    write_file("overlap", xyz_job(neutral, "H 0 0 0\nH 0 0 0.2"))
+    write_file("stray", xyz_job(neutral, "H 0 0 0\nH 0 0 5"))
     warning = "short:3: warning: short bond: H1 (line 3) and H2 (line 4) are 0.400 Å apart, "
       + "and a bond between them is usually 0.620 Å\n"
     expect run_command("-t table short") == CommandResult { exit_code: 1, stdout: warning }
@@ -119,8 +122,8 @@ test "a warning can be allowed, but an error can't" with scenarios {
 
 test "a later job's findings count atoms from its start, and lines from the file's" with scenarios {
   with_tool(table_text, () => {
-    mixed = job_text("{neutral} basis=6-31g*", "H 0 0 0\nXx 0 0 5\nI 0 0 1.6")
-    apart = job_text(neutral, "H 0 0 0\nH 0 0 0.4\nHe 0 0 9")
+    mixed = xyz_job("{neutral} basis=6-31g*", "H 0 0 0\nXx 0 0 5\nI 0 0 1.6")
+    apart = xyz_job(neutral, "H 0 0 0\nH 0 0 0.4\nHe 0 0 9")
     text = "\n{good_job()}\n\n{mixed}{apart}".replace("\n", "\r\n")
     expect check_xyz(text).stdout.lines() == [
       "a.xyz:2: ok",
@@ -137,9 +140,9 @@ test "a later job's findings count atoms from its start, and lines from the file
 
 test "atoms that nearly touch without a bond fail a job" with scenarios {
   with_tool(table_text, () => {
-    head_on = job_text("{neutral} fragments=2", "F 0 0 -0.917\nH 0 0 0\nH 0 0 0.82\nF 0 0 1.737")
-    bent = job_text("Bent water {neutral}", "O 0 0 0\nH 0 0.443 0.852\nH 0 -0.443 0.852")
-    heap = job_text("charge=0 unpaired=1 fragments=2", "H 0 0 0\nH 0 0 0.1\nH 0 0 1.0")
+    head_on = xyz_job("{neutral} fragments=2", "F 0 0 -0.917\nH 0 0 0\nH 0 0 0.82\nF 0 0 1.737")
+    bent = xyz_job("Bent water {neutral}", "O 0 0 0\nH 0 0.443 0.852\nH 0 -0.443 0.852")
+    heap = xyz_job("charge=0 unpaired=1 fragments=2", "H 0 0 0\nH 0 0 0.1\nH 0 0 1.0")
     run = check_xyz(head_on + bent + heap)
     expect run.exit_code == 1
     expect run.stdout.lines() == [
@@ -156,7 +159,7 @@ test "atoms that nearly touch without a bond fail a job" with scenarios {
 test "a scan that breaks a bond passes with a range, if warnings are allowed" with scenarios {
   with_tool(table_text, () => {
     lengths = ["0.806", "0.807", "1.1994", "1.1996"]
-    scan = lengths.map(length => job_text("{neutral} fragments=1-2", "H 0 0 0\nH 0 0 {length}"))
+    scan = lengths.map(length => xyz_job("{neutral} fragments=1-2", "H 0 0 0\nH 0 0 {length}"))
     run = check_xyz(scan.join(""), "--allow-warnings")
     expect run.exit_code == 0
     expect run.stdout.lines() == [
@@ -174,18 +177,17 @@ test "a scan that breaks a bond passes with a range, if warnings are allowed" wi
 
 test "a range that runs backward is a mistake in the file's format" with scenarios {
   with_tool(table_text, () => {
-    expect check_xyz(job_text("{neutral} fragments=2-1", water))
+    expect check_xyz(xyz_job("{neutral} fragments=2-1", water))
       == unreadable("a.xyz:2: fragments must be a whole number, 1 or more, or a range such as 1-2")
   })
 }
 
 test "two molecules that have merged into one fail a job" with scenarios {
   with_tool(table_text, () => {
-    lower = "O 0 0 0\nH 0 0.757 -0.586\nH 0 -0.757 -0.586"
-    merged = "{lower}\nO 0 0 1.0\nH 0.757 0 1.586\nH -0.757 0 1.586"
-    apart = "{lower}\nO 0 0 2.9\nH 0.757 0 3.486\nH -0.757 0 3.486"
+    merged = "{water}\nO 0 0 1.1173\nH 0.757 0 1.7033\nH -0.757 0 1.7033"
+    apart = "{water}\nO 0 0 3.0173\nH 0.757 0 3.6033\nH -0.757 0 3.6033"
     options = "{neutral} fragments=2"
-    text = job_text(options, merged) + job_text(options, apart)
+    text = xyz_job(options, merged) + xyz_job(options, apart)
     expect check_xyz(text) == CommandResult {
       exit_code: 1,
       stdout: "a.xyz:2: error: too few fragments: "
@@ -197,7 +199,7 @@ test "two molecules that have merged into one fail a job" with scenarios {
 test "fragments that merge in the wrong unit fail, even if warnings are allowed" with scenarios {
   with_tool(table_text, () => {
     options = "charge=-1 unpaired=0 fragments=2 units=bohr"
-    text = job_text(options, "H 0 0 0\nH 0 0 0.74\nCl 0 0 3.5")
+    text = xyz_job(options, "H 0 0 0\nH 0 0 0.74\nCl 0 0 3.5")
     run = check_xyz(text, "--allow-warnings")
     expect run.exit_code == 1
     expect run.stdout.lines() == [
@@ -214,7 +216,7 @@ test "a job has to be within its range of fragments, at both ends" with scenario
   with_tool(table_text, () => {
     helium = "He 0 0 0\nHe 0 0 3\nHe 0 0 6"
     ranges = ["1-2", "4-5", "3-5", "4-4"]
-    text = ranges.map(range => job_text("{neutral} fragments={range}", helium)).join("")
+    text = ranges.map(range => xyz_job("{neutral} fragments={range}", helium)).join("")
     run = check_xyz(text, each("", "--allow-warnings"))
     expect run.exit_code == 1
     expect run.stdout.lines() == [
@@ -229,7 +231,7 @@ test "a job has to be within its range of fragments, at both ends" with scenario
 
 test "a table can't pretend to limit a job's units" with scenarios {
   with_tool("element H 1 0.31 1\nelement O 8 0.66 3\nsetting Units angstrom\n", () => {
-    expect check_xyz(job_text(neutral, water)) == unreadable(
+    expect check_xyz(xyz_job(neutral, water)) == unreadable(
       "table:3: 'Units' can't be a setting, "
         + "since charge, unpaired, units and fragments are a job's own options"
     )
@@ -238,16 +240,16 @@ test "a table can't pretend to limit a job's units" with scenarios {
 
 test "a table can't have a setting whose kind has an =" with scenarios {
   with_tool("element H 1 0.31 1\nsetting units=angstrom only\n", () => {
-    expect check_xyz(job_text(neutral, "H 0 0 0\nH 0 0 0.741"))
+    expect check_xyz(xyz_job(neutral, "H 0 0 0\nH 0 0 0.741"))
       == unreadable("table:2: 'units=angstrom' can't be a setting's kind, since it has an =")
   })
 }
 
 test "H2+ and Cr2 pass when they're written as README.md says" with scenarios {
   with_tool(table_text, () => {
-    write_file("h2", job_text("charge=1 unpaired=1 fragments=2", "H 0 0 0\nH 0 0 1.057"))
-    write_file("cr2", job_text(neutral, "Cr 0 0 0\nCr 0 0 1.679"))
-    write_file("bohr", job_text("{neutral} units=bohr", "Cr 0 0 0\nCr 0 0 3.173"))
+    write_file("h2", xyz_job("charge=1 unpaired=1 fragments=2", "H 0 0 0\nH 0 0 1.057"))
+    write_file("cr2", xyz_job(neutral, "Cr 0 0 0\nCr 0 0 1.679"))
+    write_file("bohr", xyz_job("{neutral} units=bohr", "Cr 0 0 0\nCr 0 0 3.173"))
     expect run_command("-t table --allow-warnings h2 cr2").exit_code == 0
     expect run_command("-t table --allow-warnings bohr").exit_code == 1
   })
@@ -258,8 +260,7 @@ test "decks and XYZ files are checked in one run" with scenarios {
     write_file(
       "water.gjf",
       "%nprocshared=8\n%chk=water.chk\n#P opt B3LYP/6-31G(d,p) geom=connectivity\n\n"
-        + "Title Card Required\n\n0 1\nO 0.0 0.0 0.1173\nH 0.0 0.7572 -0.4692\n"
-        + "H 0.0 -0.7572 -0.4692\n\n 1 2 1.0 3 1.0\n 2\n 3\n\n",
+        + "Title Card Required\n\n0 1\n{water}\n\n 1 2 1.0 3 1.0\n 2\n 3\n\n",
     )
     write_file(
       "FROZEN.COM",
@@ -268,11 +269,7 @@ test "decks and XYZ files are checked in one run" with scenarios {
         + "! H 0.0 0.0 0.1173\nh2,0,0.0,0.7572,-0.4692\n1 0 -0.7572 -0.4692 ! by number\n\n"
         + "O H 0\nS 1 1.00 0.0\n 0.48D+00 1.0\n****\n\n",
     )
-    write_file(
-      "water.xyz",
-      "3\ncharge=0 unpaired=0\nO 0.0 0.0 0.1173\nH 0.0 0.7572 -0.4692\n"
-        + "H 0.0 -0.7572 -0.4692\n",
-    )
+    write_file("water.xyz", xyz_job(neutral, water))
     run = run_command("--table table water.gjf FROZEN.COM water.xyz")
     expect run.exit_code == 0
     expect run.stdout.lines() == [
@@ -285,16 +282,8 @@ test "decks and XYZ files are checked in one run" with scenarios {
 
 test "a stray blank line in a deck doesn't lose an atom" with scenarios {
   with_tool(gaussian_table, () => {
-    write_file(
-      "gap.gjf",
-      "# pm6\n\nA stray blank line leaves a good hydroxide\n\n-1 1\nO 0.0 0.0 0.0\n"
-        + "H 0.0 0.0 0.964\n\nH3 0 0.0 0.0 0.964\n\n",
-    )
-    write_file(
-      "good.gjf",
-      "# pm6\n\nWater\n\n0 1\nO 0.0 0.0 0.1173\nH 0.0 0.7572 -0.4692\n"
-        + "H 0.0 -0.7572 -0.4692\n\n",
-    )
+    write_file("gap.gjf", "{hydroxide}H3 0 0.0 0.0 0.964\n\n")
+    write_file("good.gjf", water_job())
     run = run_command("--table table gap.gjf good.gjf")
     expect run.exit_code == 2
     expect run.stdout.lines() == ["good.gjf:1: ok"]
@@ -305,9 +294,9 @@ test "a stray blank line in a deck doesn't lose an atom" with scenarios {
 
 test "a deck's electron count is explained by its multiplicity" with scenarios {
   with_tool(gaussian_table, () => {
-    jobs = ["0 2", "1 1", "9 4"].map(charge => "# pm6\n\nWater\n\n{charge}\n{water}\n\n")
+    jobs = ["0 2", "1 1", "9 4"].map(charge => water_job("pm6", charge))
     start = "error: impossible electron count: OH2 with charge"
-    expect check_deck(jobs.join("--Link1--\n")).stdout.lines() == [
+    expect check_deck(linked(jobs)).stdout.lines() == [
       "a.gjf:5: {start} 0 has 10 electrons, so the multiplicity must be odd, not 2",
       "a.gjf:15: {start} 1 has 9 electrons, so the multiplicity must be even, not 1",
       "a.gjf:25: {start} 9 has 1 electron, so 3 can't be unpaired",
@@ -317,7 +306,7 @@ test "a deck's electron count is explained by its multiplicity" with scenarios {
 
 test "a deck's settings are checked, and reported on its route's first line" with scenarios {
   with_tool(gaussian_table, () => {
-    deck = "%mem=1GB\n# opt\nrhf/sto-3g\n\nWater\n\n0 3\n{water}\n\n"
+    deck = "%mem=1GB\n" + water_job("opt\nrhf/sto-3g", "0 3")
     expect check_deck(deck).stdout.lines() == [
       "a.gjf:2: error: unavailable setting: method=rhf needs multiplicity 1",
       "a.gjf:8: error: unavailable setting: basis=sto-3g doesn't cover O1 (line 8)",
@@ -326,15 +315,15 @@ test "a deck's settings are checked, and reported on its route's first line" wit
 }
 
 test "a deck's jobs each need a method, a basis and a multiplicity that fits" with scenarios {
+  methyl = "C 0.0 0.0 0.0\nH 1.079 0.0 0.0\nH -0.5395 0.9344 0.0\nH -0.5395 -0.9344 0.0"
   with_tool(gaussian_table, () => {
-    deck = "# b3lyp/sto-3g\n\nMethyl\n\n0 1\nC 0.0 0.0 0.0\nH 1.079 0.0 0.0\n"
-      + "H -0.5395 0.9344 0.0\nH -0.5395 -0.9344 0.0\n\n"
-      + "--Link1--\n# RHF/sto-3g\n\nOxygen\n\n0 3\nO7 0.0 0.0 0.0\nO8 0.0 0.0 1.208\n\n"
-      + "--link1--\n# b3lyp/6-31g(p,d)\n\nA wrong basis\n\n0 1\nO 0.0 0.0 0.1173\n"
-      + "H 0.0 0.7572 -0.4692\nH 0.0 -0.7572 -0.4692\n\n"
-      + "--Link1--\n# b3lpy/gen\n\nA wrong method\n\n0 2\nO 0.0 0.0 0.1173\n"
-      + "H 0.0 0.7572 -0.4692\nH 0.0 -0.7572 -0.4692\n\n"
-      + "--Link1--\n# pm6\n\nOne name of two kinds\n\n-1 1\nO 0.0 0.0 0.0\nH 0.0 0.0 0.964\n\n"
+    deck = linked([
+      deck_job("b3lyp/sto-3g", "0 1", methyl),
+      deck_job("RHF/sto-3g", "0 3", "O7 0.0 0.0 0.0\nO8 0.0 0.0 1.208"),
+      water_job("b3lyp/6-31g(p,d)"),
+      water_job("b3lpy/gen", "0 2"),
+      hydroxide,
+    ])
     run = check_deck(deck)
     expect run.exit_code == 1
     expect run.stdout.lines() == [
@@ -369,15 +358,13 @@ test "a route needs a method or a basis only if the table has one" with scenario
 
 test "a later step is checked in full, on the lines of its source" with scenarios {
   with_tool(gaussian_table, () => {
-    deck = "%chk=w.chk\n# b3lyp/gen opt\n\nWater\n\n0 1\nO 0.0 0.0 0.1173\nH 0.0 0.7572 -0.4692\n"
-      + "H 0.0 -0.7572 -0.4692\n\n"
-      + "--Link1--\n%chk=h.chk\n# b3lyp/gen opt\n\nHydrogen\n\n0 1\nH 0.0 0.0 0.0\n"
-      + "H 0.0 0.0 0.741\n\n"
-      + "--Link1--\n%OldChk=w.chk\n%Chk=h.chk\n# b3lyp/gen Geom=Check Guess=Read\n\n"
-      + "The cation, left as a singlet\n\n1 1\n\n"
-      + "--Link1--\n%chk=h.chk\n# b3lyp/sto-3g Geom(AllCheck) freq\n\n"
-      + "--Link1--\n%chk=w.chk\n# b3lyp/gen geom=(checkpoint,newdefinition)\n\nThe cation\n\n"
-      + "1 2\n\n"
+    deck = linked([
+      "%chk=w.chk\n" + water_job("b3lyp/gen opt"),
+      "%chk=h.chk\n" + deck_job("b3lyp/gen opt", "0 1", "H 0.0 0.0 0.0\nH 0.0 0.0 0.741"),
+      "%OldChk=w.chk\n%Chk=h.chk\n" + later_job("1 1", "b3lyp/gen Geom=Check Guess=Read"),
+      "%chk=h.chk\n# b3lyp/sto-3g Geom(AllCheck) freq\n\n",
+      "%chk=w.chk\n" + later_job("1 2", "b3lyp/gen geom=(checkpoint,newdefinition)"),
+    ])
     run = check_deck(deck)
     expect run.exit_code == 1
     expect run.stdout.lines() == [
@@ -395,13 +382,12 @@ test "a later step is checked in full, on the lines of its source" with scenario
 
 test "a deck's unit mix-up is reported on its charge line" with scenarios {
   with_tool(gaussian_table, () => {
-    deck = "%chk=b\n# pm6 Units=(Deg,AU)\n\nIn bohr\n\n0 1\nO 0.0 0.0 0.2217\n"
-      + "H 0.0 1.4309 -0.8867\nH 0.0 -1.4309 -0.8867\n\n"
-      + "--Link1--\n# pm6\n\nIn bohr, and doesn't say so\n\n0 1\nO 0.0 0.0 0.2217\n"
-      + "H 0.0 1.4309 -0.8867\nH 0.0 -1.4309 -0.8867\n\n"
-      + "--Link1--\n# pm6 units(bohr)\n\nIn angstroms\n\n0 1\nO 0.0 0.0 0.1173\n"
-      + "H 0.0 0.7572 -0.4692\nH 0.0 -0.7572 -0.4692\n\n"
-      + "--Link1--\n%chk=b\n# pm6 Geom=AllCheck\n\n"
+    deck = linked([
+      "%chk=b\n" + deck_job("pm6 Units=(Deg,AU)", "0 1", water_in_bohr),
+      deck_job("pm6", "0 1", water_in_bohr),
+      water_job("pm6 units(bohr)"),
+      "%chk=b\n# pm6 Geom=AllCheck\n\n",
+    ])
     run = check_deck(deck)
     expect run.exit_code == 1
     expect run.stdout.lines() == [
@@ -418,13 +404,14 @@ test "a deck's unit mix-up is reported on its charge line" with scenarios {
 }
 
 test "a later step keeps its source's fragments, unless it gives its own" with scenarios {
+  pair = "H 0.0 0.0 0.0\nH 0.0 0.0 0.741\nH 0.0 0.0 1.841\nH 0.0 0.0 2.582"
   with_tool(gaussian_table, () => {
-    deck = "! two molecules, so fragments=2\n%chk=p\n# pm6\n\nPair\n\n0 1\nH 0.0 0.0 0.0\n"
-      + "H 0.0 0.0 0.741\nH 0.0 0.0 1.841\nH 0.0 0.0 2.582\n\n"
-      + "--Link1--\n%chk=p\n# pm6 geom=allcheck\n\n"
-      + "--Link1--\n%chk=p\n# pm6 geom=check ! fragments=3-4\n\nToo many asked for\n\n0 1\n\n"
-      + "--Link1--\n# pm6\n\nNot a comment: fragments=2\n\n0 2\nH 0.0 0.0 0.0\n"
-      + "H 0.0 0.0 0.741\nH 0.0 0.0 4.0\n\n"
+    deck = linked([
+      "! two molecules, so fragments=2\n%chk=p\n" + deck_job("pm6", "0 1", pair),
+      "%chk=p\n# pm6 geom=allcheck\n\n",
+      "%chk=p\n" + later_job("0 1", "pm6 geom=check ! fragments=3-4"),
+      "# pm6\n\nNot a comment: fragments=2\n\n0 2\nH 0.0 0.0 0.0\nH 0.0 0.0 0.741\nH 0.0 0.0 4.0\n\n",
+    ])
     run = check_deck(deck, "--allow-warnings")
     expect run.exit_code == 1
     expect run.stdout.lines() == [
@@ -446,31 +433,12 @@ test "a later step keeps its source's fragments, unless it gives its own" with s
 
 test "any other layout is a mistake in the deck's format" with scenarios {
   with_tool(gaussian_table, () => {
-    write_file("zmatrix.gjf", "# pm6\n\nWater\n\n0 1\nO\nH 1 0.96\nH 1 0.96 2 104.5\n\n")
-    write_file(
-      "unended.gjf",
-      "# pm6\n\nWater\n\n0 1\nO 0.0 0.0 0.1173\nH 0.0 0.7572 -0.4692\nH 0.0 -0.7572 -0.4692\n",
-    )
-    write_file(
-      "untitled.gjf",
-      "# pm6\n\n0 1\nO 0.0 0.0 0.1173\nH 0.0 0.7572 -0.4692\nH 0.0 -0.7572 -0.4692\n\n",
-    )
-    write_file(
-      "zero.gjf",
-      "# pm6\n\nWater\n\n0 0\nO 0.0 0.0 0.1173\nH 0.0 0.7572 -0.4692\n"
-        + "H 0.0 -0.7572 -0.4692\n\n",
-    )
-    write_file(
-      "spaced.gjf",
-      "# pm6 units = au\n\nWater\n\n0 1\nO 0.0 0.0 0.1173\nH 0.0 0.7572 -0.4692\n"
-        + "H 0.0 -0.7572 -0.4692\n\n",
-    )
-    write_file(
-      "source.gjf",
-      "%chk=w\n# pm6\n\nWater\n\n0 1\nO 0.0 0.0 0.1173\nH 0.0 0.7572 -0.4692\n"
-        + "H 0.0 -0.7572 -0.4692\n\n"
-        + "--Link1--\n%chk=W\n# pm6 geom=allcheck\n\n",
-    )
+    write_file("zmatrix.gjf", deck_job("pm6", "0 1", "O\nH 1 0.96\nH 1 0.96 2 104.5"))
+    write_file("unended.gjf", water_job().trim_suffix("\n"))
+    write_file("untitled.gjf", water_job().replace("Title\n\n", ""))
+    write_file("zero.gjf", water_job(charge: "0 0"))
+    write_file("spaced.gjf", water_job("pm6 units = au"))
+    write_file("source.gjf", linked(["%chk=w\n{water_job()}", "%chk=W\n# pm6 geom=allcheck\n\n"]))
     run = run_command(
       "--table table zmatrix.gjf unended.gjf untitled.gjf zero.gjf spaced.gjf source.gjf"
     )
@@ -497,14 +465,15 @@ const ghost_table = """
   setting basis cc-pvtz
   """
 
-const flat_water = "O 0.000 0.000 0.000\nH 0.960 0.000 0.000\nH -0.240 0.930 0.000"
+const hydroxyl = "O 0.0 0.0 0.0\nH 0.0 0.0 0.97"
 
 test "a later step's source is the latest, however its checkpoint is spelled" with scenarios {
-  with_tool(ghost_table, () => {
-    deck = "%chk=v1.2/w.chk\n# MP2/STO-3G\n\nWater\n\n0 1\n{flat_water}\n\n"
-      + "--Link1--\n%chk=v1.2/w\n# MP2/STO-3G\n\nHydroxyl\n\n0 2\nO 0.000 0.000 0.000\n"
-      + "H 0.970 0.000 0.000\n\n"
-      + "--Link1--\n%oldchk=v1.2/w.chk\n# MP2/cc-pVTZ Geom=Check\n\nFrom the hydroxyl\n\n0 1\n\n"
+  with_tool(gaussian_table, () => {
+    deck = linked([
+      "%chk=v1.2/w.chk\n" + water_job(),
+      "%chk=v1.2/w\n" + deck_job("pm6", "0 2", hydroxyl),
+      "%oldchk=v1.2/w.chk\n" + later_job("0 1"),
+    ])
     run = check_deck(deck)
     expect run.exit_code == 1
     expect run.stdout.lines() == [
@@ -517,11 +486,10 @@ test "a later step's source is the latest, however its checkpoint is spelled" wi
 }
 
 test "w is w.chk, but w.1 isn't w.1.chk" with scenarios {
-  with_tool(ghost_table, () => {
-    first = "# MP2/STO-3G\n\nWater\n\n0 1\n{flat_water}\n\n--Link1--"
-    second = "# MP2/cc-pVTZ Geom=AllCheck\n\n"
-    write_file("a.gjf", "%chk=w.chk\n{first}\n%chk=w\n{second}")
-    write_file("b.gjf", "%chk=w.1.chk\n{first}\n%chk=w.1\n{second}")
+  with_tool(gaussian_table, () => {
+    step = "# pm6 Geom=AllCheck\n\n"
+    write_file("a.gjf", linked(["%chk=w.chk\n{water_job()}", "%chk=w\n{step}"]))
+    write_file("b.gjf", linked(["%chk=w.1.chk\n{water_job()}", "%chk=w.1\n{step}"]))
     expect run_command("--table table a.gjf b.gjf") == CommandResult {
       exit_code: 2,
       stdout: "a.gjf:2: ok\na.gjf:13: ok\n",
@@ -532,8 +500,8 @@ test "w is w.chk, but w.1 isn't w.1.chk" with scenarios {
 
 test "a ghost water is a fragment of its own" with scenarios {
   with_tool(ghost_table, () => {
-    pair = "{flat_water}\nO-Bq 2.910 0.000 0.000\nH-Bq 3.250 -0.470 0.760\n1-bq 3.250 -0.470 -0.760"
-    text = job_text("{neutral} fragments=2", pair) + job_text(neutral, pair)
+    pair = "{water}\nO-Bq 2.910 0.000 0.000\nH-Bq 3.250 -0.470 0.760\n1-bq 3.250 -0.470 -0.760"
+    text = xyz_job("{neutral} fragments=2", pair) + xyz_job(neutral, pair)
     run = check_xyz(text)
     expect run.exit_code == 1
     expect run.stdout.lines() == [
@@ -547,7 +515,7 @@ test "a ghost water is a fragment of its own" with scenarios {
 
 test "a ghost can overlap an atom" with scenarios {
   with_tool(ghost_table, () => {
-    text = job_text(neutral, "Ne 0.0 0.0 0.0\nNe-Bq 0.0 0.0 0.31")
+    text = xyz_job(neutral, "Ne 0.0 0.0 0.0\nNe-Bq 0.0 0.0 0.31")
     expect check_xyz(text) == CommandResult {
       exit_code: 1,
       stdout: "a.xyz:3: error: overlap: Ne1 (line 3) and Ne2-Bq (line 4) are 0.310 Å apart, "
@@ -559,7 +527,7 @@ test "a ghost can overlap an atom" with scenarios {
 test "a ghost can be in close contact with an atom" with scenarios {
   with_tool(ghost_table, () => {
     atoms = "H 0.0 0.0 0.0\nH 0.0 0.0 0.74\nH-Bq 0.0 0.0 1.84\nH-Bq 0.0 0.0 2.58"
-    expect check_xyz(job_text("{neutral} fragments=2", atoms)) == CommandResult {
+    expect check_xyz(xyz_job("{neutral} fragments=2", atoms)) == CommandResult {
       exit_code: 1,
       stdout: "a.xyz:4: warning: close contact: H2 (line 4) and H3-Bq (line 5) are 1.100 Å apart, "
         + "and aren't bonded\n",
@@ -568,19 +536,22 @@ test "a ghost can be in close contact with an atom" with scenarios {
 }
 
 test "a deck's ghosts pass, and so does a later step that takes them along" with scenarios {
+  ghosts = "O4-Bq 2.910 0.000 0.000\nh-bq 0 3.250 -0.470 0.760\n1-BQ 3.250 -0.470 -0.760"
   with_tool(ghost_table, () => {
-    deck = "%chk=a.chk\n# MP2/STO-3G\n\nWater with its partner as ghosts\n\n0 1 ! fragments=2\n"
-      + "{flat_water}\nO4-Bq 2.910 0.000 0.000\nh-bq 0 3.250 -0.470 0.760\n"
-      + "1-BQ 3.250 -0.470 -0.760\n\n--Link1--\n%chk=a.chk\n# MP2/cc-pVTZ Geom=AllCheck\n\n"
+    deck = linked([
+      "%chk=a.chk\n" + deck_job("MP2/STO-3G", "0 1 ! fragments=2", "{water}\n{ghosts}"),
+      "%chk=a.chk\n# MP2/cc-pVTZ Geom=AllCheck\n\n",
+    ])
     expect check_deck(deck) == CommandResult { stdout: "a.gjf:2: ok\na.gjf:16: ok\n" }
   })
 }
 
 test "a later step's basis has to cover its source's ghosts" with scenarios {
   with_tool(ghost_table, () => {
-    deck = "%chk=a.chk\n# MP2/cc-pVTZ\n\nWater beside a ghost neon\n\n0 1 ! fragments=2\n"
-      + "Ne-Bq 0.000 0.000 3.200\n{flat_water}\n\n"
-      + "--Link1--\n%chk=a.chk\n# MP2/STO-3G Geom=AllCheck\n\n"
+    deck = linked([
+      "%chk=a.chk\n" + deck_job("MP2/cc-pVTZ", "0 1 ! fragments=2", "Ne-Bq 0.0 0.0 3.2\n{water}"),
+      "%chk=a.chk\n# MP2/STO-3G Geom=AllCheck\n\n",
+    ])
     run = check_deck(deck)
     expect run.exit_code == 1
     expect run.stdout.lines() == [
@@ -591,10 +562,12 @@ test "a later step's basis has to cover its source's ghosts" with scenarios {
 }
 
 test "a ghost hydroxyl doesn't change the multiplicity, in a later step either" with scenarios {
+  ghosts = "O4-Bq 2.910 0.000 0.000\nH5-Bq 3.880 0.000 0.000"
   with_tool(ghost_table, () => {
-    deck = "%chk=a\n# MP2/STO-3G\n\nWater\n\n0 1 ! fragments=2\n{flat_water}\n"
-      + "O4-Bq 2.910 0.000 0.000\nH5-Bq 3.880 0.000 0.000\n\n"
-      + "--Link1--\n%chk=a\n# MP2/STO-3G Geom=Check\n\nThe pair's multiplicity\n\n0 2\n\n"
+    deck = linked([
+      "%chk=a\n" + deck_job("MP2/STO-3G", "0 1 ! fragments=2", "{water}\n{ghosts}"),
+      "%chk=a\n" + later_job("0 2", "MP2/STO-3G Geom=Check"),
+    ])
     expect check_deck(deck).stdout.lines() == [
       "a.gjf:2: ok",
       "a.gjf:19: error: impossible electron count: OH2 with charge 0 has 10 electrons, "
@@ -606,20 +579,14 @@ test "a ghost hydroxyl doesn't change the multiplicity, in a later step either" 
 test "a bare Bq and an unknown element's ghost are unknown elements" with scenarios {
   with_tool(ghost_table, () => {
     name = each("Xx-Bq", "xx5-bq")
-    deck = "# MP2/STO-3G\n\nNot ghosts of an element\n\n0 1\n{flat_water}\n"
-      + "Bq 0.000 0.000 3.000\n{name} 0.000 0.000 6.000\n\n"
     rest = "which isn't in the table, so the electrons and the geometry weren't checked"
+    deck = deck_job("MP2/STO-3G", "0 1", "{water}\nBq 0.0 0.0 3.0\n{name} 0.0 0.0 6.0")
     run = check_deck(deck)
     expect run.exit_code == 1
     expect run.stdout.lines()
       == ["a.gjf:9: error: atom 4 is 'Bq', {rest}", "a.gjf:10: error: atom 5 is '{name}', {rest}"]
   })
 }
-
-const water_atoms = "O 0.0 0.0 0.1173\nH 0.0 0.7572 -0.4692\nH 0.0 -0.7572 -0.4692"
-
-// With a route of one line, this has nine, and the last is blank.
-fn water_job(route: Str = "B3LYP/6-31G*") -> Text { "# {route}\n\nTitle\n\n0 1\n{water_atoms}\n\n" }
 
 test "an atom after a stray blank line is noticed, whatever it was pasted from" with scenarios {
   atom = each(
@@ -638,7 +605,7 @@ test "an atom after a stray blank line is noticed, whatever it was pasted from" 
 
 test "a later step isn't skipped when its --Link1-- is mistyped or missing" with scenarios {
   first = "%chk=w\n{water_job()}"
-  step = "%chk=w\n# B3LYP/6-31G* Geom=Check\n\nTitle\n\n1 1\n\n"
+  step = "%chk=w\n" + later_job("1 1")
   lost = "this line would be skipped, since no --Link1-- comes after blank line 10"
   with_tool(gaussian_table, () => {
     for link in ["-Link1-", "--Link2--", "--Link1-- step 2"] {
@@ -655,10 +622,10 @@ test "connectivity, basis sets, point charges, titles and comments still pass" w
   with_tool(gaussian_table, () => {
     expect check_deck(
       "%chk=C:\\My Jobs\\w.chk ! was %chk w\n%mem=1GB\n# B3LYP/6-31G*\n\n"
-        + "# 2, with %chk w\n% yield\n\n0 1\n{water_atoms}\n\n1 2 1.0 3 1.0\n2\n3\n\n"
+        + "# 2, with %chk w\n% yield\n\n0 1\n{water}\n\n1 2 1.0 3 1.0\n2\n3\n\n"
         + "B 1 2 S 10 0.05\n\nO 0\nSP 2 1.00 0.000000000000\n15.539616 -0.110777 0.070874\n"
         + "3.599934 -0.148026 0.339753\n****\n\n0.0 0.0 3.0 0.417\n! # MP2/6-31G*\n\n"
-        + "--Link1--\n%chk=C:\\My Jobs\\w\n# B3LYP/6-31G* Geom=Check\n\nTitle\n\n1 2\n\n"
+        + "--Link1--\n%chk=C:\\My Jobs\\w\n{later_job("1 2")}"
     ) == CommandResult { stdout: "a.gjf:3: ok\na.gjf:30: ok\n" }
   })
 }
@@ -668,10 +635,9 @@ test "files that each begin with a byte order mark can be joined" with scenarios
   with_tool(joined, () => {
     write_file(
       "a.gjf",
-      "\u{feff}%chk=w\n{water_job()}"
-        + "\u{feff}--Link1--\n%chk=w\n# B3LYP/6-31G* Geom=Check\n\nTitle\n\n1 1\n\n",
+      "\u{feff}%chk=w\n{water_job()}" + "\u{feff}--Link1--\n%chk=w\n{later_job("1 1")}",
     )
-    write_file("b.xyz", "\u{feff}{job_text(neutral, water_atoms)}".repeat(2))
+    write_file("b.xyz", "\u{feff}{xyz_job(neutral, water)}".repeat(2))
     run = run_command("--table table a.gjf b.xyz")
     expect run.exit_code == 1
     expect run.stdout.lines() == [
@@ -697,7 +663,7 @@ test "byte order marks change no report, at the start of any line of any file" w
     ("table", gaussian_table),
     ("a.gjf", deck + "\n"),
     ("unended.gjf", deck),
-    ("a.xyz", "{job_text(neutral, water_atoms)}\n".repeat(2)),
+    ("a.xyz", "{xyz_job(neutral, water)}\n".repeat(2)),
   ]
   (name, text) = files[each(0..4)]
   with_tool(gaussian_table, () => {
@@ -716,8 +682,11 @@ test "byte order marks change no report, at the start of any line of any file" w
 
 // Saves water as w, then runs OH with these lines at its start, from line 12, and then checks w.
 fn overwritten(head: Str) -> Text {
-  "%chk=w\n{water_job()}--Link1--\n{head}\n\nTitle\n\n0 2\nO 0.0 0.0 0.0\nH 0.0 0.0 0.97\n\n"
-    + "--Link1--\n%chk=w\n# B3LYP/6-31G* Geom=Check\n\nTitle\n\n0 1\n\n"
+  linked([
+    "%chk=w\n{water_job()}",
+    "{head}\n\nTitle\n\n0 2\n{hydroxyl}\n\n",
+    "%chk=w\n{later_job("0 1")}",
+  ])
 }
 
 test "./w is the checkpoint w" with scenarios {
@@ -729,7 +698,7 @@ test "./w is the checkpoint w" with scenarios {
         + "so the multiplicity must be even, not 1\n",
     }
 
-    step = "%oldchk=././w.chk\n# B3LYP/6-31G* Geom=Check\n\nTitle\n\n1 2\n\n"
+    step = "%oldchk=././w.chk\n" + later_job("1 2")
     expect check_deck("%chk=w\n{water_job()}--Link1--\n{step}")
       == CommandResult { stdout: "a.gjf:2: ok\na.gjf:13: ok\n" }
   })

@@ -1,6 +1,4 @@
-import ./samples { findings_for, neutral, water }
-
-const water_in_bohr = "O 0 0 0.2217\nH 0 1.4309 -0.8867\nH 0 -1.4309 -0.8867"
+import ./samples { findings_for, neutral, water, water_in_bohr }
 
 fn has_suggestion(options: Str, atoms: Str) -> Bool {
   findings_for(options, atoms).any(text => text.contains("unit mix-up"))

@@ -37,19 +37,35 @@ fn coordinate(word: Str) -> points.Coordinate {
   points.parse_coordinate(word) catch _ { panic("'{word}' is a coordinate") }
 }
 
-// Atoms, in angstroms.
-pub const water = "O 0 0 0.1173\nH 0 0.7572 -0.4692\nH 0 -0.7572 -0.4692"
+pub const water = "O 0.0 0.0 0.1173\nH 0.0 0.7572 -0.4692\nH 0.0 -0.7572 -0.4692"
+pub const water_in_bohr = "O 0 0 0.2217\nH 0 1.4309 -0.8867\nH 0 -1.4309 -0.8867"
 
 pub const neutral = "charge=0 unpaired=0"
 
-pub fn job_text(options: Str, atoms: Str) -> Text { "{atoms.lines().size}\n{options}\n{atoms}\n" }
+pub fn xyz_job(options: Str, atoms: Str) -> Text { "{atoms.lines().size}\n{options}\n{atoms}\n" }
+
+pub fn deck_job(route: Str, charge: Str, atoms: Str) -> Text {
+  "# {route}\n\nTitle\n\n{charge}\n{atoms}\n\n"
+}
+
+// With a route of one line, this has nine, and the last is blank.
+pub fn water_job(route: Str = "B3LYP/6-31G*", charge: Str = "0 1") -> Text {
+  deck_job(route, charge, water)
+}
+
+// A job that takes its atoms from an earlier one.
+pub fn later_job(charge: Str, route: Str = "B3LYP/6-31G* Geom=Check") -> Text {
+  "# {route}\n\nTitle\n\n{charge}\n\n"
+}
+
+pub fn linked(jobs: [Text]) -> Text { jobs.join("--Link1--\n") }
 
 // A deck whose atoms are on lines 6 and 7, and line 8 is blank.
 pub const hydroxide = "# pm6\n\nHydroxide\n\n-1 1\nO 0.0 0.0 0.0\nH 0.0 0.0 0.96\n\n"
 
 // Checks one job against the example table, and returns a line of text for each finding.
 pub fn findings_for(options: Str, atoms: Str) -> List<Text> {
-  parsed = jobs.parse(job_text(options, atoms)) catch e { panic("line {e.line}: {e.message}") }
+  parsed = jobs.parse(xyz_job(options, atoms)) catch e { panic("line {e.line}: {e.message}") }
   checks.check_job(parsed[0], example_table).map(found => "{found.line()}: {found.message(:xyz)}")
 }
 

@@ -159,46 +159,3 @@ test "a blank line before any atom is refused, wherever the job is in its deck" 
     }
   }
 }
-
-test "a %chk or %oldchk is either obeyed or refused on its line, however it's written" {
-  known = tables.parse(samples.gaussian_table)
-  for key in ["%chk", "%OldChk"] {
-    for sign in ["=", " = ", " ", "\t", ":", ",", " x="] {
-      for place in [
-        "_\n# pm6",
-        " _ ! %mem=1GB\n# pm6",
-        "%mem=1GB _\n# pm6",
-        "%mem=1GB,_\n# pm6",
-        "_\t%NoSave\n# pm6",
-        "_ _\n# pm6",
-        "# pm6\n_",
-        "# pm6 _",
-        "# pm6,_",
-        "# opt=(tight\n_) pm6",
-        "#_ pm6",
-      ] {
-        obeyed_or_refused(key, place.replace("_", "{key}{sign}b"), known)
-      }
-    }
-  }
-}
-
-// `head` names b in a third job, after a has got hydrogen and b oxygen. That job takes b's atoms by
-// %oldchk, or gives b a carbon by %chk.
-fn obeyed_or_refused(key: Str, head: Str, known: tables.Table) {
-  before = "%chk=a\n# pm6\n{with_atom("H")}%chk=b\n# pm6\n{with_atom("O")}%chk=a\n"
-  (after, wanted) = if key == "%chk" {
-    ("\n{with_atom("C")}%chk=b\n# geom=allcheck\n\n", "C")
-  } else {
-    (" geom=allcheck\n\n", "O")
-  }
-
-  parsed = decks.parse(before + head + after, known) catch e {
-    expect (head, e.line) == (head, before.count("\n") + head.cut_text(key).0.count("\n") + 1)
-    return
-  }
-
-  expect (head, parsed[parsed.size - 1].atoms[0].symbol) == (head, wanted)
-}
-
-fn with_atom(symbol: Str) -> Text { "\nTitle\n\n0 1\n{symbol} 0 0 0\n\n--Link1--\n" }

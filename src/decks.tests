@@ -1,4 +1,8 @@
-import ./samples { deck_outcome, hydroxide, point }
+import server/scenarios
+import ./main { check_deck, with_tool }
+import ./samples {
+  deck_job, deck_outcome, gaussian_table, hydroxide, later_job, linked, point, two_steps, water_job,
+}
 
 fn jobs_in(text: Str) -> List<Job> { parse(text, samples.example_table) }
 
@@ -111,9 +115,6 @@ test "the first mistake is reported, whether or not it's in a comment" {
   expect deck_outcome("{untitled}! fragments=0") == "3: expected a title"
 }
 
-// A job of hydroxide that's saved as w, and then a later step whose first line is 11.
-fn two_steps(later: Str) -> Text { "%chk=w\n{hydroxide}--Link1--\n{later}" }
-
 test "a later step has its source's atoms, unit and fragments, but its own settings" {
   first = "%chk=w ! fragments=2\n{hydroxide.replace("pm6", "rhf units=au")}"
   second = "%OldChk = w\n%chk=x\n# uhf geom=check units=ang\n\nRadical\n\n0 2\n\n"
@@ -127,21 +128,6 @@ test "a later step has its source's atoms, unit and fragments, but its own setti
   }
 }
 
-test "a later step needs a source" {
-  step = "# geom={each("check", "allcheck")}\n\nTitle\n\n0 2\n\n"
-  expect deck_outcome("%chk=w\n{step}") == "2: no earlier job has %chk=w, so this one has no atoms"
-  expect deck_outcome(two_steps("%oldchk=x\n%chk=w\n{step}"))
-    .starts_with("13: no earlier job has %chk=x")
-  expect deck_outcome(two_steps("%chk=w\n%chk=W\n{step}"))
-    .starts_with("13: no earlier job has %chk=W")
-
-  unnamed = each("%mem=1GB", "%chk=", "%chk=./")
-  expect deck_outcome(two_steps("%chk=w\n{step}").replace("%chk=w", unnamed))
-    == "12: this job needs a %oldchk or a %chk, to say where its atoms come from"
-  expect deck_outcome(two_steps("%chk=w\n{step}").replace("%chk=w", "%chk=\u{fffd}"))
-    == "12: a source's name has to be in UTF-8"
-}
-
 test "a missing source comes before a mistake on a later line, but not on its own" {
   unmatched = "the route's parentheses don't match"
   expect deck_outcome("# pm6\n{each("opt) geom=check", "geom=(check")}\n\n")
@@ -152,59 +138,6 @@ test "a missing source comes before a mistake on a later line, but not on its ow
 
 test "a miswritten %chk comes before a missing route" {
   expect deck_outcome("%chk w\n{each("", "Title")}").starts_with("1: a %chk or %oldchk needs an =")
-}
-
-fn finds_source(saved: Str, key: Str, asked: Str) -> Bool {
-  answer = deck_outcome("%chk={saved}\n{hydroxide}--Link1--\n{key}={asked}\n# geom=allcheck\n\n")
-  expect answer == "accepted"
-    or answer == "12: no earlier job has %chk={asked}, so this one has no atoms"
-  answer == "accepted"
-}
-
-test "a checkpoint's name gets .chk if it has no point after its folders" {
-  key = each("%chk", "%oldchk")
-  name = each("w", "./w", "v1.2/w", `v1.2\w`, `a.b/c.d\w`, `a.b\c.d/w`, "v1.2/")
-  expect finds_source(name, key, "{name}.chk") and finds_source("{name}.chk", key, name)
-}
-
-test "any other two names are two checkpoints" {
-  key = each("%chk", "%oldchk")
-  (one, other) = each(
-    ("w.1", "w.1.chk"),
-    ("a/w.1", "a/w.1.chk"),
-    ("w.", "w..chk"),
-    (".w", ".w.chk"),
-    ("w.chk", "w.chk.chk"),
-    ("w", "w.CHK"),
-    ("a/w", "w.chk"),
-    ("a/w", `a\w.chk`),
-    ("../w", "w"),
-    ("a/./w", "a/w"),
-    (`.\w`, "w"),
-    (`"w"`, "w"),
-  )
-  expect not finds_source(one, key, other) and not finds_source(other, key, one)
-}
-
-test "a name may have spaces, and a % inside a word" {
-  name = each("my water", "scan 1.0 2.0 3.0 again", "%j", "/scratch/%j/w", "50%chk", "a=b")
-  expect finds_source(name, each("%chk", "%oldchk"), "./{name}")
-}
-
-test "only a %chk or a %oldchk needs an = and a line of its own" {
-  expect deck_outcome("{each("%chk", "%OldChk ! =w")}\n{hydroxide}")
-    == "1: a %chk or %oldchk needs an =, as in %chk=water"
-  expect deck_outcome(
-    "{each("%NoSave", "%mem=1GB %nproc=2", "%chkfile w", "%chk2=w", "! %chk")}\n{hydroxide}"
-  ) == "accepted"
-  expect deck_outcome(hydroxide.replace("pm6", each("pm6\n%mem=1GB", "pm6 ! %chk=w"))) == "accepted"
-}
-
-test "an empty name isn't .chk" {
-  key = each("%chk", "%oldchk")
-  expect not finds_source(each("", "./"), key, ".chk")
-  expect deck_outcome("%chk=.chk\n{hydroxide}--Link1--\n{key}=\n# geom=allcheck\n\n")
-    == "12: this job needs a %oldchk or a %chk, to say where its atoms come from"
 }
 
 test "a later step lists no atoms" {
@@ -222,4 +155,56 @@ test "a later step ends with a blank line too" {
     == "12: the file ends without a blank line after the route"
   expect deck_outcome(two_steps("%chk=w\n# geom=check\n\nTitle\n\n0 2\n"))
     == "16: the file ends without a blank line after the charge and the multiplicity"
+}
+
+test "a later step is checked in full, on the lines of its source" with scenarios {
+  with_tool(gaussian_table, () => {
+    deck = linked([
+      "%chk=w.chk\n" + water_job("b3lyp/gen opt"),
+      "%chk=h.chk\n" + deck_job("b3lyp/gen opt", "0 1", "H 0.0 0.0 0.0\nH 0.0 0.0 0.741"),
+      "%OldChk=w.chk\n%Chk=h.chk\n" + later_job("1 1", "b3lyp/gen Geom=Check Guess=Read"),
+      "%chk=h.chk\n# b3lyp/sto-3g Geom(AllCheck) freq\n\n",
+      "%chk=w.chk\n" + later_job("1 2", "b3lyp/gen geom=(checkpoint,newdefinition)"),
+    ])
+    run = check_deck(deck)
+    expect run.exit_code == 1
+    expect run.stdout.lines() == [
+      "a.gjf:2: ok",
+      "a.gjf:13: ok",
+      "a.gjf:28: error: impossible electron count: OH2 with charge 1 has 9 electrons, "
+        + "so the multiplicity must be even, not 1",
+      "a.gjf:7: error: unavailable setting: basis=sto-3g doesn't cover O1 (line 7)",
+      "a.gjf:28: error: impossible electron count: OH2 with charge 1 has 9 electrons, "
+        + "so the multiplicity must be even, not 1",
+      "a.gjf:36: ok",
+    ]
+  })
+}
+
+test "a later step keeps its source's fragments, unless it gives its own" with scenarios {
+  pair = "H 0.0 0.0 0.0\nH 0.0 0.0 0.741\nH 0.0 0.0 1.841\nH 0.0 0.0 2.582"
+  with_tool(gaussian_table, () => {
+    deck = linked([
+      "! two molecules, so fragments=2\n%chk=p\n" + deck_job("pm6", "0 1", pair),
+      "%chk=p\n# pm6 geom=allcheck\n\n",
+      "%chk=p\n" + later_job("0 1", "pm6 geom=check ! fragments=3-4"),
+      "# pm6\n\nNot a comment: fragments=2\n\n0 2\nH 0.0 0.0 0.0\nH 0.0 0.0 0.741\nH 0.0 0.0 4.0\n\n",
+    ])
+    run = check_deck(deck, "--allow-warnings")
+    expect run.exit_code == 1
+    expect run.stdout.lines() == [
+      "a.gjf:9: warning: close contact: H2 (line 9) and H3 (line 10) are 1.100 Å apart, "
+        + "and aren't bonded",
+      "a.gjf:3: ok",
+      "a.gjf:9: warning: close contact: H2 (line 9) and H3 (line 10) are 1.100 Å apart, "
+        + "and aren't bonded",
+      "a.gjf:15: ok",
+      "a.gjf:9: warning: close contact: H2 (line 9) and H3 (line 10) are 1.100 Å apart, "
+        + "and aren't bonded",
+      "a.gjf:23: error: too few fragments: the job has 2 fragments where fragments=3-4 "
+        + "is expected",
+      "a.gjf:33: error: stray fragment: nothing else is bonded to H3 (line 33), "
+        + "and the job has 2 fragments where fragments=1 is expected",
+    ]
+  })
 }

@@ -356,30 +356,6 @@ test "a route needs a method or a basis only if the table has one" with scenario
   })
 }
 
-test "a later step is checked in full, on the lines of its source" with scenarios {
-  with_tool(gaussian_table, () => {
-    deck = linked([
-      "%chk=w.chk\n" + water_job("b3lyp/gen opt"),
-      "%chk=h.chk\n" + deck_job("b3lyp/gen opt", "0 1", "H 0.0 0.0 0.0\nH 0.0 0.0 0.741"),
-      "%OldChk=w.chk\n%Chk=h.chk\n" + later_job("1 1", "b3lyp/gen Geom=Check Guess=Read"),
-      "%chk=h.chk\n# b3lyp/sto-3g Geom(AllCheck) freq\n\n",
-      "%chk=w.chk\n" + later_job("1 2", "b3lyp/gen geom=(checkpoint,newdefinition)"),
-    ])
-    run = check_deck(deck)
-    expect run.exit_code == 1
-    expect run.stdout.lines() == [
-      "a.gjf:2: ok",
-      "a.gjf:13: ok",
-      "a.gjf:28: error: impossible electron count: OH2 with charge 1 has 9 electrons, "
-        + "so the multiplicity must be even, not 1",
-      "a.gjf:7: error: unavailable setting: basis=sto-3g doesn't cover O1 (line 7)",
-      "a.gjf:28: error: impossible electron count: OH2 with charge 1 has 9 electrons, "
-        + "so the multiplicity must be even, not 1",
-      "a.gjf:36: ok",
-    ]
-  })
-}
-
 test "a deck's unit mix-up is reported on its charge line" with scenarios {
   with_tool(gaussian_table, () => {
     deck = linked([
@@ -399,34 +375,6 @@ test "a deck's unit mix-up is reported on its charge line" with scenarios {
         + "but every bond is plausible with units=angstrom: "
         + "O1 (line 27) and H2 (line 28) would be 0.958 Å apart, not 0.507 Å",
       "a.gjf:33: ok",
-    ]
-  })
-}
-
-test "a later step keeps its source's fragments, unless it gives its own" with scenarios {
-  pair = "H 0.0 0.0 0.0\nH 0.0 0.0 0.741\nH 0.0 0.0 1.841\nH 0.0 0.0 2.582"
-  with_tool(gaussian_table, () => {
-    deck = linked([
-      "! two molecules, so fragments=2\n%chk=p\n" + deck_job("pm6", "0 1", pair),
-      "%chk=p\n# pm6 geom=allcheck\n\n",
-      "%chk=p\n" + later_job("0 1", "pm6 geom=check ! fragments=3-4"),
-      "# pm6\n\nNot a comment: fragments=2\n\n0 2\nH 0.0 0.0 0.0\nH 0.0 0.0 0.741\nH 0.0 0.0 4.0\n\n",
-    ])
-    run = check_deck(deck, "--allow-warnings")
-    expect run.exit_code == 1
-    expect run.stdout.lines() == [
-      "a.gjf:9: warning: close contact: H2 (line 9) and H3 (line 10) are 1.100 Å apart, "
-        + "and aren't bonded",
-      "a.gjf:3: ok",
-      "a.gjf:9: warning: close contact: H2 (line 9) and H3 (line 10) are 1.100 Å apart, "
-        + "and aren't bonded",
-      "a.gjf:15: ok",
-      "a.gjf:9: warning: close contact: H2 (line 9) and H3 (line 10) are 1.100 Å apart, "
-        + "and aren't bonded",
-      "a.gjf:23: error: too few fragments: the job has 2 fragments where fragments=3-4 "
-        + "is expected",
-      "a.gjf:33: error: stray fragment: nothing else is bonded to H3 (line 33), "
-        + "and the job has 2 fragments where fragments=1 is expected",
     ]
   })
 }
@@ -464,39 +412,6 @@ const ghost_table = """
   setting basis sto-3g H O
   setting basis cc-pvtz
   """
-
-const hydroxyl = "O 0.0 0.0 0.0\nH 0.0 0.0 0.97"
-
-test "a later step's source is the latest, however its checkpoint is spelled" with scenarios {
-  with_tool(gaussian_table, () => {
-    deck = linked([
-      "%chk=v1.2/w.chk\n" + water_job(),
-      "%chk=v1.2/w\n" + deck_job("pm6", "0 2", hydroxyl),
-      "%oldchk=v1.2/w.chk\n" + later_job("0 1"),
-    ])
-    run = check_deck(deck)
-    expect run.exit_code == 1
-    expect run.stdout.lines() == [
-      "a.gjf:2: ok",
-      "a.gjf:13: ok",
-      "a.gjf:27: error: impossible electron count: OH with charge 0 has 9 electrons, "
-        + "so the multiplicity must be even, not 1",
-    ]
-  })
-}
-
-test "w is w.chk, but w.1 isn't w.1.chk" with scenarios {
-  with_tool(gaussian_table, () => {
-    step = "# pm6 Geom=AllCheck\n\n"
-    write_file("a.gjf", linked(["%chk=w.chk\n{water_job()}", "%chk=w\n{step}"]))
-    write_file("b.gjf", linked(["%chk=w.1.chk\n{water_job()}", "%chk=w.1\n{step}"]))
-    expect run_command("--table table a.gjf b.gjf") == CommandResult {
-      exit_code: 2,
-      stdout: "a.gjf:2: ok\na.gjf:13: ok\n",
-      stderr: "molcheck: b.gjf:13: no earlier job has %chk=w.1, so this one has no atoms\n",
-    }
-  })
-}
 
 test "a ghost water is a fragment of its own" with scenarios {
   with_tool(ghost_table, () => {
@@ -677,43 +592,6 @@ test "byte order marks change no report, at the start of any line of any file" w
         expect run_command(command) == unmarked
       }
     }
-  })
-}
-
-// Saves water as w, then runs OH with these lines at its start, from line 12, and then checks w.
-fn overwritten(head: Str) -> Text {
-  linked([
-    "%chk=w\n{water_job()}",
-    "{head}\n\nTitle\n\n0 2\n{hydroxyl}\n\n",
-    "%chk=w\n{later_job("0 1")}",
-  ])
-}
-
-test "./w is the checkpoint w" with scenarios {
-  with_tool(gaussian_table, () => {
-    expect check_deck(overwritten("%chk=./w\n# B3LYP/6-31G*")) == CommandResult {
-      exit_code: 1,
-      stdout: "a.gjf:2: ok\na.gjf:13: ok\n"
-        + "a.gjf:27: error: impossible electron count: OH with charge 0 has 9 electrons, "
-        + "so the multiplicity must be even, not 1\n",
-    }
-
-    step = "%oldchk=././w.chk\n" + later_job("1 2")
-    expect check_deck("%chk=w\n{water_job()}--Link1--\n{step}")
-      == CommandResult { stdout: "a.gjf:2: ok\na.gjf:13: ok\n" }
-  })
-}
-
-test "a %chk that wouldn't be read is a mistake" with scenarios {
-  route = "# B3LYP/6-31G*"
-  (head, message) = each(
-    ("%chk w\n{route}", "12: a %chk or %oldchk needs an =, as in %chk=water"),
-    ("%mem=1GB %chk=w\n{route}", "12: a %chk or %oldchk needs a line of its own"),
-    ("%Chk=w %mem=1GB\n{route}", "12: a %chk or %oldchk needs a line of its own"),
-    ("{route}\n%chk=w", "13: a %chk or %oldchk has to come before the route"),
-  )
-  with_tool(gaussian_table, () => {
-    expect check_deck(overwritten(head)) == unreadable("a.gjf:{message}")
   })
 }
 

@@ -63,6 +63,9 @@ pub fn linked(jobs: [Text]) -> Text { jobs.join("--Link1--\n") }
 // A deck whose atoms are on lines 6 and 7, and line 8 is blank.
 pub const hydroxide = "# pm6\n\nHydroxide\n\n-1 1\nO 0.0 0.0 0.0\nH 0.0 0.0 0.96\n\n"
 
+// A job of hydroxide that's saved as w, and then a later step whose first line is 11.
+pub fn two_steps(later: Str) -> Text { "%chk=w\n{hydroxide}--Link1--\n{later}" }
+
 // Checks one job against the example table, and returns a line of text for each finding.
 pub fn findings_for(options: Str, atoms: Str) -> List<Text> {
   parsed = jobs.parse(xyz_job(options, atoms)) catch e { panic("line {e.line}: {e.message}") }

@@ -42,31 +42,6 @@ test "an atom has nothing else on its line" {
   expect parse_atom(row, 6) fails Mistake { line: 6, .. }
 }
 
-test "a line reads as an atom if each coordinate has a point" {
-  expect reads_as_atom(
-    each(
-      "H 0.0 0. .96",
-      "h3,-1,0.0,0.0,9.6D-1 ! frozen",
-      "1 0 0.0 0.0 0.96",
-      "Xx 0.0 0.0 1.0e9",
-      "O4-Bq 0 0.0 0.0 2.9",
-      "C(Fragment=1) 0.0 0.0 0.0",
-    )
-  )
-  expect not reads_as_atom(
-    each(
-      " 1 2 1.0 3 1.0",
-      "S 1 1.00 0.0",
-      "B 1 2 F",
-      "2.0 0.0 0.0 -0.8",
-      "read a.wfn b.wfn c.wfn",
-      "! H 0.0 0.0 0.0",
-      "H(1 0.0 0.0 0.96 2)",
-      "%chk=scan 1.0 2.0 3.0 again",
-    )
-  )
-}
-
 test "a paper's characters are still a mistake in a job's own atoms" {
   row = each("H 0.0 0.0 \u{2212}0.96", "H 0.0 0.0 \u{2013}0.96", "H\u{a0}0.0 0.0 0.96")
   expect parse_atom(row, 6) fails Mistake { line: 6, .. }

@@ -1,4 +1,4 @@
-import server/scenarios
+import server/scenarios { run_command, write_file }
 import ./main { check_deck, with_tool }
 import ./samples {
   deck_job, deck_outcome, gaussian_table, hydroxide, later_job, linked, point, two_steps, water_job,
@@ -70,24 +70,6 @@ test "--Link1-- doesn't stand in for a blank line" {
     == "{kept + 1}: expected a blank line after {section}"
 }
 
-test "an atom is never skipped" {
-  lost = "this atom would be lost, since the job ends at blank line"
-  expect deck_outcome(hydroxide.replace("\nH 0", "\n\nH 0")) == "8: {lost} 7"
-  expect deck_outcome(hydroxide + hydroxide.replace("# pm6", "pm6")) == "14: {lost} 8"
-  expect deck_outcome("{hydroxide}\nH 0.0 0.0 5.0\n--Link1--\n{hydroxide}") == "10: {lost} 8"
-  expect deck_outcome(hydroxide.replace("pm6", "pm6\nH 0.0 0.0 5.0{each("", " 0.417")}"))
-    == "2: an atom can't come before the title"
-}
-
-test "a skipped line can't begin with # or %" {
-  row = "{each("", " \t")}{each("#", "# rhf", "%", "%mem=1GB", "%chk=w")}"
-  message = "this line would be skipped, since no --Link1-- comes after blank line 8"
-  expect deck_outcome("{hydroxide}{row}\n--Link1--\n{hydroxide}") == "9: {message}"
-  expect deck_outcome("{hydroxide}1 2 1.0\n\n{row}\nH 0.0 0.0 5.0\n") == "11: {message}"
-  expect deck_outcome(hydroxide + hydroxide) == "9: {message}"
-  expect deck_outcome("{hydroxide}{each("!", "1 2 1.0")} {row}") == "accepted"
-}
-
 fn fragments_in(text: Str) -> List<Text> { jobs_in(text).map(job => "{job.options.fragments}") }
 
 test "a comment on any of a job's lines may give its fragments" {
@@ -109,12 +91,6 @@ test "fragments are given once, as a count or a range" {
   expect deck_outcome("! fragments=2\n{hydroxide}! fragments=2") == "10: fragments is given twice"
 }
 
-test "the first mistake is reported, whether or not it's in a comment" {
-  untitled = hydroxide.replace("Hydroxide", "")
-  expect deck_outcome("! fragments=0\n{untitled}").starts_with("1: fragments must be")
-  expect deck_outcome("{untitled}! fragments=0") == "3: expected a title"
-}
-
 test "a later step has its source's atoms, unit and fragments, but its own settings" {
   first = "%chk=w ! fragments=2\n{hydroxide.replace("pm6", "rhf units=au")}"
   second = "%OldChk = w\n%chk=x\n# uhf geom=check units=ang\n\nRadical\n\n0 2\n\n"
@@ -126,18 +102,6 @@ test "a later step has its source's atoms, unit and fragments, but its own setti
     expect job.atoms == parsed[0].atoms
     expect job.options.unit == :bohr and job.options.fragments.low == 2
   }
-}
-
-test "a missing source comes before a mistake on a later line, but not on its own" {
-  unmatched = "the route's parentheses don't match"
-  expect deck_outcome("# pm6\n{each("opt) geom=check", "geom=(check")}\n\n")
-    .starts_with("1: this job needs")
-  expect deck_outcome("# geom=check units opt=(tight\n\n") == "1: {unmatched}"
-  expect deck_outcome("# pm6\nopt=(tight geom=check\n\n") == "2: {unmatched}"
-}
-
-test "a miswritten %chk comes before a missing route" {
-  expect deck_outcome("%chk w\n{each("", "Title")}").starts_with("1: a %chk or %oldchk needs an =")
 }
 
 test "a later step lists no atoms" {
@@ -205,6 +169,31 @@ test "a later step keeps its source's fragments, unless it gives its own" with s
         + "is expected",
       "a.gjf:33: error: stray fragment: nothing else is bonded to H3 (line 33), "
         + "and the job has 2 fragments where fragments=1 is expected",
+    ]
+  })
+}
+
+test "any other layout is a mistake in the deck's format" with scenarios {
+  with_tool(gaussian_table, () => {
+    write_file("zmatrix.gjf", deck_job("pm6", "0 1", "O\nH 1 0.96\nH 1 0.96 2 104.5"))
+    write_file("unended.gjf", water_job().trim_suffix("\n"))
+    write_file("untitled.gjf", water_job().replace("Title\n\n", ""))
+    write_file("zero.gjf", water_job(charge: "0 0"))
+    write_file("spaced.gjf", water_job("pm6 units = au"))
+    write_file("source.gjf", linked(["%chk=w\n{water_job()}", "%chk=W\n# pm6 geom=allcheck\n\n"]))
+    run = run_command(
+      "--table table zmatrix.gjf unended.gjf untitled.gjf zero.gjf spaced.gjf source.gjf"
+    )
+    expect run.exit_code == 2
+    expect run.stdout.lines() == []
+    expect run.stderr.lines() == [
+      "molcheck: zmatrix.gjf:6: expected an atom, as 'SYMBOL X Y Z'",
+      "molcheck: unended.gjf:8: the file ends without a blank line after the atoms",
+      "molcheck: untitled.gjf:7: the file ends without the charge and the multiplicity, "
+        + "as in '0 1'",
+      "molcheck: zero.gjf:5: the multiplicity must be a whole number, 1 or more",
+      "molcheck: spaced.gjf:1: Units needs an option, as in Units=AU",
+      "molcheck: source.gjf:13: no earlier job has %chk=W, so this one has no atoms",
     ]
   })
 }

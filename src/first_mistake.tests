@@ -1,6 +1,40 @@
-// Plants several mistakes in a deck at once, and expects to hear just what the first gives alone.
+// Of several mistakes in a deck, the first is the one reported.
 import random
-import ./samples { deck_outcome, pick }
+import server/scenarios
+import ./main { check_deck, unreadable, with_tool }
+import ./samples { deck_outcome, gaussian_table, hydroxide, pick, water_job }
+
+test "a route's first mistake is the one reported" with scenarios {
+  (route, message) = each(
+    ("B3LYP/6-31G* Units\nOpt=(Tight", "Units needs an option, as in Units=AU"),
+    ("B3LYP/6-31G* Opt=(Tight\nH 0.0 0.0 0.96", "the route's parentheses don't match"),
+    (
+      "B3LYP/6-31G* Geom=Check\nUnits",
+      "this job needs a %oldchk or a %chk, to say where its atoms come from",
+    ),
+  )
+  with_tool(gaussian_table, () => {
+    expect check_deck(water_job(route)) == unreadable("a.gjf:1: {message}")
+  })
+}
+
+test "a missing source comes before a mistake on a later line, but not on its own" {
+  unmatched = "the route's parentheses don't match"
+  expect deck_outcome("# pm6\n{each("opt) geom=check", "geom=(check")}\n\n")
+    .starts_with("1: this job needs")
+  expect deck_outcome("# geom=check units opt=(tight\n\n") == "1: {unmatched}"
+  expect deck_outcome("# pm6\nopt=(tight geom=check\n\n") == "2: {unmatched}"
+}
+
+test "a miswritten %chk comes before a missing route" {
+  expect deck_outcome("%chk w\n{each("", "Title")}").starts_with("1: a %chk or %oldchk needs an =")
+}
+
+test "the first mistake is reported, whether or not it's in a comment" {
+  untitled = hydroxide.replace("Hydroxide", "")
+  expect deck_outcome("! fragments=0\n{untitled}").starts_with("1: fragments must be")
+  expect deck_outcome("{untitled}! fragments=0") == "3: expected a title"
+}
 
 // A line of the deck, and some ways to get it wrong.
 data Slot { good: Text, bad: List<Text> = [] }
@@ -49,6 +83,7 @@ const source = "%chk=w\n# pm6\n\nHydrogen\n\n0 2\nH 0 0 0\n\n--Link1--\n"
 
 fn deck_with(rows: [Text]) -> Text { source + rows.join("\n") + "\n" }
 
+// Plants several mistakes at once, and expects to hear just what the first gives alone.
 test "of any mistakes in a deck, the first is reported" {
   slots = later_step(each(0..4))
   good = slots.map(slot => slot.good)

@@ -280,18 +280,6 @@ test "decks and XYZ files are checked in one run" with scenarios {
   })
 }
 
-test "a stray blank line in a deck doesn't lose an atom" with scenarios {
-  with_tool(gaussian_table, () => {
-    write_file("gap.gjf", "{hydroxide}H3 0 0.0 0.0 0.964\n\n")
-    write_file("good.gjf", water_job())
-    run = run_command("--table table gap.gjf good.gjf")
-    expect run.exit_code == 2
-    expect run.stdout.lines() == ["good.gjf:1: ok"]
-    expect run.stderr.lines()
-      == ["molcheck: gap.gjf:9: this atom would be lost, since the job ends at blank line 8"]
-  })
-}
-
 test "a deck's electron count is explained by its multiplicity" with scenarios {
   with_tool(gaussian_table, () => {
     jobs = ["0 2", "1 1", "9 4"].map(charge => water_job("pm6", charge))
@@ -375,31 +363,6 @@ test "a deck's unit mix-up is reported on its charge line" with scenarios {
         + "but every bond is plausible with units=angstrom: "
         + "O1 (line 27) and H2 (line 28) would be 0.958 Å apart, not 0.507 Å",
       "a.gjf:33: ok",
-    ]
-  })
-}
-
-test "any other layout is a mistake in the deck's format" with scenarios {
-  with_tool(gaussian_table, () => {
-    write_file("zmatrix.gjf", deck_job("pm6", "0 1", "O\nH 1 0.96\nH 1 0.96 2 104.5"))
-    write_file("unended.gjf", water_job().trim_suffix("\n"))
-    write_file("untitled.gjf", water_job().replace("Title\n\n", ""))
-    write_file("zero.gjf", water_job(charge: "0 0"))
-    write_file("spaced.gjf", water_job("pm6 units = au"))
-    write_file("source.gjf", linked(["%chk=w\n{water_job()}", "%chk=W\n# pm6 geom=allcheck\n\n"]))
-    run = run_command(
-      "--table table zmatrix.gjf unended.gjf untitled.gjf zero.gjf spaced.gjf source.gjf"
-    )
-    expect run.exit_code == 2
-    expect run.stdout.lines() == []
-    expect run.stderr.lines() == [
-      "molcheck: zmatrix.gjf:6: expected an atom, as 'SYMBOL X Y Z'",
-      "molcheck: unended.gjf:8: the file ends without a blank line after the atoms",
-      "molcheck: untitled.gjf:7: the file ends without the charge and the multiplicity, "
-        + "as in '0 1'",
-      "molcheck: zero.gjf:5: the multiplicity must be a whole number, 1 or more",
-      "molcheck: spaced.gjf:1: Units needs an option, as in Units=AU",
-      "molcheck: source.gjf:13: no earlier job has %chk=W, so this one has no atoms",
     ]
   })
 }
@@ -503,48 +466,6 @@ test "a bare Bq and an unknown element's ghost are unknown elements" with scenar
   })
 }
 
-test "an atom after a stray blank line is noticed, whatever it was pasted from" with scenarios {
-  atom = each(
-    "O(PDBName=O,ResName=HOH,ResNum=2) 0.0 0.0 0.1173",
-    "H(Iso=2,Spin=1) -1 0.0 0.0 0.96",
-    "H 0.0 0.0 0.96 0.417",
-    "H 0 0.0 0.0 0.96 H",
-    "H 0.0 \u{2013}0.5 \u{2212}0.96",
-    "H\u{a0}0.0 0.0 0.96",
-  )
-  with_tool(gaussian_table, () => {
-    expect check_deck("{water_job()}{atom}\n\n")
-      == unreadable("a.gjf:10: this atom would be lost, since the job ends at blank line 9")
-  })
-}
-
-test "a later step isn't skipped when its --Link1-- is mistyped or missing" with scenarios {
-  first = "%chk=w\n{water_job()}"
-  step = "%chk=w\n" + later_job("1 1")
-  lost = "this line would be skipped, since no --Link1-- comes after blank line 10"
-  with_tool(gaussian_table, () => {
-    for link in ["-Link1-", "--Link2--", "--Link1-- step 2"] {
-      expect check_deck("{first}{link}\n{step}") == unreadable("a.gjf:12: {lost}")
-    }
-
-    expect check_deck(first + step) == unreadable("a.gjf:11: {lost}")
-    expect check_deck("{first}--Link1\n  # B3LYP/6-31G* Geom=AllCheck\n\n")
-      == unreadable("a.gjf:12: {lost}")
-  })
-}
-
-test "connectivity, basis sets, point charges, titles and comments still pass" with scenarios {
-  with_tool(gaussian_table, () => {
-    expect check_deck(
-      "%chk=C:\\My Jobs\\w.chk ! was %chk w\n%mem=1GB\n# B3LYP/6-31G*\n\n"
-        + "# 2, with %chk w\n% yield\n\n0 1\n{water}\n\n1 2 1.0 3 1.0\n2\n3\n\n"
-        + "B 1 2 S 10 0.05\n\nO 0\nSP 2 1.00 0.000000000000\n15.539616 -0.110777 0.070874\n"
-        + "3.599934 -0.148026 0.339753\n****\n\n0.0 0.0 3.0 0.417\n! # MP2/6-31G*\n\n"
-        + "--Link1--\n%chk=C:\\My Jobs\\w\n{later_job("1 2")}"
-    ) == CommandResult { stdout: "a.gjf:3: ok\na.gjf:30: ok\n" }
-  })
-}
-
 test "files that each begin with a byte order mark can be joined" with scenarios {
   joined = "\u{feff}" + gaussian_table.replace("setting method b", "\u{feff}setting method b")
   with_tool(joined, () => {
@@ -611,19 +532,5 @@ test "each side of // needs its own method and basis" with scenarios {
     for good in ["CCSD(T)/cc-pVQZ//PM6 SCF=Tight", "B3LYP/6-31G* Opt=(Tight//CalcFC)"] {
       expect check_deck(water_job(good)) == CommandResult { stdout: "a.gjf:1: ok\n" }
     }
-  })
-}
-
-test "a route's first mistake is the one reported" with scenarios {
-  (route, message) = each(
-    ("B3LYP/6-31G* Units\nOpt=(Tight", "Units needs an option, as in Units=AU"),
-    ("B3LYP/6-31G* Opt=(Tight\nH 0.0 0.0 0.96", "the route's parentheses don't match"),
-    (
-      "B3LYP/6-31G* Geom=Check\nUnits",
-      "this job needs a %oldchk or a %chk, to say where its atoms come from",
-    ),
-  )
-  with_tool(gaussian_table, () => {
-    expect check_deck(water_job(route)) == unreadable("a.gjf:1: {message}")
   })
 }

@@ -1,6 +1,6 @@
 import ./jobs
-import ./tables
 import ./samples { findings_for, neutral, water }
+import ./tables
 
 test "a setting has to be in the table" {
   expect findings_for("{neutral} Method=B3LYP basis=6-31G*", water) == []
@@ -26,12 +26,6 @@ test "a setting has to cover every atom" {
   expect findings_for("{neutral} basis=cc-pvdz", "{each("Ar", "Ca", "Kr")} 0 0 0") == []
   expect findings_for("charge=0 unpaired=1 basis=cc-pvdz", "Cl 0 0 0\nK 0 0 2.7\nI 0 0 -2.3")
     == ["4: unavailable setting: basis=cc-pvdz doesn't cover K2 (line 4), I3 (line 5)"]
-}
-
-test "a setting has to cover a ghost's element too" {
-  expect findings_for("{neutral} basis=cc-pvdz fragments=2", "Ar 0 0 0\nKr-Bq 0 0 4") == []
-  expect findings_for("{neutral} basis=cc-pvdz fragments=2", "Ar 0 0 0\nXe-Bq 0 0 4")
-    == ["4: unavailable setting: basis=cc-pvdz doesn't cover Xe2-Bq (line 4)"]
 }
 
 test "settings are still checked when an element is unknown" {

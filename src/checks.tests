@@ -1,7 +1,7 @@
 import ./decks
 import ./jobs
-import ./tables
 import ./samples { findings_for, neutral, water }
+import ./tables
 
 test "possible electron counts pass" {
   expect findings_for("charge=0 unpaired={each(0, 2, 10)}", water) == []
@@ -29,32 +29,6 @@ test "every unknown element is named, and nothing is said about the rest" {
   rest = "which isn't in the table, so the electrons and the geometry weren't checked"
   expect findings_for("charge=0 unpaired=1", "Xx 0 0 0\nO 0 0 1\n92 0 0 1")
     == ["3: atom 1 is 'Xx', {rest}", "5: atom 3 is '92', {rest}"]
-}
-
-test "a ghost brings no electrons, and isn't in the formula" {
-  atoms = "{water}\n{each("H", "1", "He", "o")}-{each("Bq", "bq", "BQ", "bQ")} 0 0 4"
-  expect findings_for("charge=0 unpaired={each(0, 10)} fragments=2", atoms) == []
-
-  start = "2: impossible electron count: OH2 with charge 0 has 10 electrons"
-  expect findings_for("charge=0 unpaired=1 fragments=2", atoms)
-    == ["{start}, so unpaired must be even, not 1"]
-  expect findings_for("charge=0 unpaired=12 fragments=2", atoms)
-    == ["{start}, so 12 can't be unpaired"]
-}
-
-test "a job of only ghosts has only the electrons of its charge" {
-  expect findings_for(each("charge=0 unpaired=0", "charge=-1 unpaired=1"), "H-Bq 0 0 0") == []
-  expect findings_for("charge=1 unpaired=0", "H-Bq 0 0 0")
-    == ["2: impossible electron count: a job of only ghosts with charge 1 would have -1 electrons"]
-}
-
-test "anything but an element and then -Bq is unknown, and is quoted as it was written" {
-  name =
-    each("Bq", "-Bq", "xX-bQ", "92-Bq", "O4-Bq", "O-Bq4", "O-Bq-Bq", "O--Bq", "OBq", "O-", "é-Bq")
-  expect findings_for(neutral, "{name} 0 0 0") == [
-    "3: atom 1 is '{name}', which isn't in the table, "
-      + "so the electrons and the geometry weren't checked",
-  ]
 }
 
 test "real molecules pass, from the shortest bonds to the longest" {

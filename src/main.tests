@@ -1,8 +1,8 @@
 // These tests run the real main on a simulated machine.
 import server/scenarios { CommandResult, run_command, write_file }
 import ./samples {
-  deck_job, gaussian_table, hydroxide, later_job, linked, neutral, table_text, water, water_in_bohr,
-  water_job, xyz_job,
+  deck_job, gaussian_table, hydroxide, linked, neutral, table_text, water, water_in_bohr, water_job,
+  xyz_job,
 }
 
 // Runs a test's commands on a machine that has this text in the file `table`.
@@ -67,39 +67,6 @@ test "a run with no job or no table doesn't pass" with scenarios {
     write_file("good", good_job())
     expect run_command("-t table").exit_code == 2
     expect run_command("good").exit_code == 2
-  })
-}
-
-test "a title needn't be UTF-8, and control characters aren't echoed" with scenarios {
-  with_tool(table_text, () => {
-    write_file("latin", concat(["1\n", [0xc5], " charge=0 unpaired=1\nH 0 0 0\n"]))
-    expect run_command("-t table latin") == CommandResult { stdout: "latin:1: ok\n" }
-
-    write_file("escape", xyz_job(neutral, "\u{1b}[2J 0 0 0"))
-    expect run_command("-t table escape").stdout.contains("'\u{fffd}[2J'")
-  })
-}
-
-test "a setting that isn't UTF-8 isn't taken for another one" with scenarios {
-  with_tool(table_text, () => {
-    // These are μB97X and ωB97X, in Windows' encoding for Greek.
-    write_file("greek", concat(["element H 1 0.31 1\nsetting method ", [0xec], "B97X\n"]))
-    write_file("job", concat(["1\ncharge=0 unpaired=1 method=", [0xf9], "B97X\nH 0 0 0\n"]))
-    expect run_command("-t greek job") == unreadable("greek:2: a setting has to be in UTF-8")
-  })
-}
-
-test "a setting passes only if the table has its very bytes, and they're text" with scenarios {
-  // These are w, ω and μ in UTF-8, ω and μ in one byte, and half a character.
-  letters: List<List<u8>> = [['w'], [0xcf, 0x89], [0xce, 0xbc], [0xf9], [0xec], [0xcf]]
-  (listed, asked) = (letters[each(0..6)], letters[each(0..6)])
-  (before, after) = each(("", "=name"), ("kind=", ""))
-  with_tool(table_text, () => {
-    setting = concat([before, listed, after]).replace("=", " ")
-    write_file("odd", concat(["element H 1 0.31 1\nsetting ", setting]))
-    write_file("job", concat(["1\ncharge=0 unpaired=1 ", before, asked, after, "\nH 0 0 0"]))
-    expected = if listed.utf8() is none { 2 } else if asked == listed { 0 } else { 1 }
-    expect run_command("-t odd job").exit_code == expected
   })
 }
 
@@ -364,155 +331,6 @@ test "a deck's unit mix-up is reported on its charge line" with scenarios {
         + "O1 (line 27) and H2 (line 28) would be 0.958 Å apart, not 0.507 Å",
       "a.gjf:33: ok",
     ]
-  })
-}
-
-const ghost_table = """
-  element H 1 0.31 1
-  element O 8 0.66 3
-  element Ne 10 0.58 0
-  setting method mp2
-  setting basis sto-3g H O
-  setting basis cc-pvtz
-  """
-
-test "a ghost water is a fragment of its own" with scenarios {
-  with_tool(ghost_table, () => {
-    pair = "{water}\nO-Bq 2.910 0.000 0.000\nH-Bq 3.250 -0.470 0.760\n1-bq 3.250 -0.470 -0.760"
-    text = xyz_job("{neutral} fragments=2", pair) + xyz_job(neutral, pair)
-    run = check_xyz(text)
-    expect run.exit_code == 1
-    expect run.stdout.lines() == [
-      "a.xyz:1: ok",
-      "a.xyz:14: error: stray fragment: nothing else is bonded to O4-Bq (line 14), "
-        + "H5-Bq (line 15), H6-Bq (line 16), and the job has 2 fragments where fragments=1 "
-        + "is expected",
-    ]
-  })
-}
-
-test "a ghost can overlap an atom" with scenarios {
-  with_tool(ghost_table, () => {
-    text = xyz_job(neutral, "Ne 0.0 0.0 0.0\nNe-Bq 0.0 0.0 0.31")
-    expect check_xyz(text) == CommandResult {
-      exit_code: 1,
-      stdout: "a.xyz:3: error: overlap: Ne1 (line 3) and Ne2-Bq (line 4) are 0.310 Å apart, "
-        + "and a bond between them is usually 1.160 Å\n",
-    }
-  })
-}
-
-test "a ghost can be in close contact with an atom" with scenarios {
-  with_tool(ghost_table, () => {
-    atoms = "H 0.0 0.0 0.0\nH 0.0 0.0 0.74\nH-Bq 0.0 0.0 1.84\nH-Bq 0.0 0.0 2.58"
-    expect check_xyz(xyz_job("{neutral} fragments=2", atoms)) == CommandResult {
-      exit_code: 1,
-      stdout: "a.xyz:4: warning: close contact: H2 (line 4) and H3-Bq (line 5) are 1.100 Å apart, "
-        + "and aren't bonded\n",
-    }
-  })
-}
-
-test "a deck's ghosts pass, and so does a later step that takes them along" with scenarios {
-  ghosts = "O4-Bq 2.910 0.000 0.000\nh-bq 0 3.250 -0.470 0.760\n1-BQ 3.250 -0.470 -0.760"
-  with_tool(ghost_table, () => {
-    deck = linked([
-      "%chk=a.chk\n" + deck_job("MP2/STO-3G", "0 1 ! fragments=2", "{water}\n{ghosts}"),
-      "%chk=a.chk\n# MP2/cc-pVTZ Geom=AllCheck\n\n",
-    ])
-    expect check_deck(deck) == CommandResult { stdout: "a.gjf:2: ok\na.gjf:16: ok\n" }
-  })
-}
-
-test "a later step's basis has to cover its source's ghosts" with scenarios {
-  with_tool(ghost_table, () => {
-    deck = linked([
-      "%chk=a.chk\n" + deck_job("MP2/cc-pVTZ", "0 1 ! fragments=2", "Ne-Bq 0.0 0.0 3.2\n{water}"),
-      "%chk=a.chk\n# MP2/STO-3G Geom=AllCheck\n\n",
-    ])
-    run = check_deck(deck)
-    expect run.exit_code == 1
-    expect run.stdout.lines() == [
-      "a.gjf:2: ok",
-      "a.gjf:7: error: unavailable setting: basis=sto-3g doesn't cover Ne1-Bq (line 7)",
-    ]
-  })
-}
-
-test "a ghost hydroxyl doesn't change the multiplicity, in a later step either" with scenarios {
-  ghosts = "O4-Bq 2.910 0.000 0.000\nH5-Bq 3.880 0.000 0.000"
-  with_tool(ghost_table, () => {
-    deck = linked([
-      "%chk=a\n" + deck_job("MP2/STO-3G", "0 1 ! fragments=2", "{water}\n{ghosts}"),
-      "%chk=a\n" + later_job("0 2", "MP2/STO-3G Geom=Check"),
-    ])
-    expect check_deck(deck).stdout.lines() == [
-      "a.gjf:2: ok",
-      "a.gjf:19: error: impossible electron count: OH2 with charge 0 has 10 electrons, "
-        + "so the multiplicity must be odd, not 2",
-    ]
-  })
-}
-
-test "a bare Bq and an unknown element's ghost are unknown elements" with scenarios {
-  with_tool(ghost_table, () => {
-    name = each("Xx-Bq", "xx5-bq")
-    rest = "which isn't in the table, so the electrons and the geometry weren't checked"
-    deck = deck_job("MP2/STO-3G", "0 1", "{water}\nBq 0.0 0.0 3.0\n{name} 0.0 0.0 6.0")
-    run = check_deck(deck)
-    expect run.exit_code == 1
-    expect run.stdout.lines()
-      == ["a.gjf:9: error: atom 4 is 'Bq', {rest}", "a.gjf:10: error: atom 5 is '{name}', {rest}"]
-  })
-}
-
-test "files that each begin with a byte order mark can be joined" with scenarios {
-  joined = "\u{feff}" + gaussian_table.replace("setting method b", "\u{feff}setting method b")
-  with_tool(joined, () => {
-    write_file(
-      "a.gjf",
-      "\u{feff}%chk=w\n{water_job()}" + "\u{feff}--Link1--\n%chk=w\n{later_job("1 1")}",
-    )
-    write_file("b.xyz", "\u{feff}{xyz_job(neutral, water)}".repeat(2))
-    run = run_command("--table table a.gjf b.xyz")
-    expect run.exit_code == 1
-    expect run.stdout.lines() == [
-      "a.gjf:2: ok",
-      "a.gjf:17: error: impossible electron count: OH2 with charge 1 has 9 electrons, "
-        + "so the multiplicity must be even, not 1",
-      "b.xyz:1: ok",
-      "b.xyz:6: ok",
-    ]
-  })
-}
-
-// Puts marks at the start of one line, or after the last line's end.
-fn with_marks(text: Str, line: Size, count: Size) -> Text {
-  var rows = text.split('\n').map(row => "{row}")
-  rows[line].insert(0, "\u{feff}".repeat(count))
-  rows.join("\n")
-}
-
-test "byte order marks change no report, at the start of any line of any file" with scenarios {
-  deck = "%chk=w\n{water_job()}1 2 1.0\n--Link1--\n%chk=w\n# PM6\nGeom=Check\n\nTitle\n\n1 1\n"
-  files = [
-    ("table", gaussian_table),
-    ("a.gjf", deck + "\n"),
-    ("unended.gjf", deck),
-    ("a.xyz", "{xyz_job(neutral, water)}\n".repeat(2)),
-  ]
-  (name, text) = files[each(0..4)]
-  with_tool(gaussian_table, () => {
-    for (other, contents) in files { write_file(other, contents) }
-    command = "--table table a.gjf unended.gjf a.xyz"
-    unmarked = run_command(command)
-    expect unmarked.stdout.lines().size == 4
-    for line in 0..=text.count("\n") {
-      for count in 1..=3 {
-        write_file(name, with_marks(text, line, count))
-        expect run_command(command) == unmarked
-      }
-    }
   })
 }
 

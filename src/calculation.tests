@@ -1,5 +1,9 @@
+import server/scenarios { CommandResult }
 import ./jobs
-import ./samples { findings_for, neutral, water }
+import ./main { check_deck, with_tool }
+import ./samples {
+  deck_job, findings_for, gaussian_table, hydroxide, linked, neutral, water, water_job, xyz_job,
+}
 import ./tables
 
 test "a setting has to be in the table" {
@@ -44,7 +48,7 @@ fn in_any_case(word: Str, capitals: u16) -> Text {
 
 test "a table is accepted only if its setting binds a job that asks for it" (capitals: u16) {
   options = "charge=0 unpaired=1 units=bohr fragments=1 method=hf unit=bohr charges=esp"
-  job = jobs.parse(samples.xyz_job(options, "H 0 0 0"))[0]
+  job = jobs.parse(xyz_job(options, "H 0 0 0"))[0]
   (kind, some(name)) = options.words().list()[each(0..7)].cut('=') else panic("it's an option")
   line = "setting {in_any_case(kind, capitals)} {name} closed-shell"
   known = tables.parse("element H 1 0.31 1\n{line}") catch e {
@@ -54,4 +58,75 @@ test "a table is accepted only if its setting binds a job that asks for it" (cap
   }
 
   expect problems([], job.options, known).has(:needs_closed_shell(2, Setting { kind, name }))
+}
+
+test "a deck's settings are checked, and reported on its route's first line" with scenarios {
+  with_tool(gaussian_table, () => {
+    deck = "%mem=1GB\n" + water_job("opt\nrhf/sto-3g", "0 3")
+    expect check_deck(deck).stdout.lines() == [
+      "a.gjf:2: error: unavailable setting: method=rhf needs multiplicity 1",
+      "a.gjf:8: error: unavailable setting: basis=sto-3g doesn't cover O1 (line 8)",
+    ]
+  })
+}
+
+test "a deck's jobs each need a method, a basis and a multiplicity that fits" with scenarios {
+  methyl = "C 0.0 0.0 0.0\nH 1.079 0.0 0.0\nH -0.5395 0.9344 0.0\nH -0.5395 -0.9344 0.0"
+  with_tool(gaussian_table, () => {
+    deck = linked([
+      deck_job("b3lyp/sto-3g", "0 1", methyl),
+      deck_job("RHF/sto-3g", "0 3", "O7 0.0 0.0 0.0\nO8 0.0 0.0 1.208"),
+      water_job("b3lyp/6-31g(p,d)"),
+      water_job("b3lpy/gen", "0 2"),
+      hydroxide,
+    ])
+    run = check_deck(deck)
+    expect run.exit_code == 1
+    expect run.stdout.lines() == [
+      "a.gjf:5: error: impossible electron count: CH3 with charge 0 has 9 electrons, "
+        + "so the multiplicity must be even, not 1",
+      "a.gjf:12: error: unavailable setting: method=rhf needs multiplicity 1",
+      "a.gjf:17: error: unavailable setting: basis=sto-3g doesn't cover O1 (line 17), "
+        + "O2 (line 18)",
+      "a.gjf:21: error: unavailable setting: the route has no basis from the table, "
+        + "which has sto-3g, 6-31g(d,p), 6-31g*, cc-pvqz, gen, pm6",
+      "a.gjf:31: error: unavailable setting: the route has no method from the table, "
+        + "which has rhf, b3lyp, ccsd(t), pm6",
+      "a.gjf:35: error: impossible electron count: OH2 with charge 0 has 10 electrons, "
+        + "so the multiplicity must be odd, not 2",
+      "a.gjf:41: ok",
+    ]
+  })
+}
+
+test "a route needs a method or a basis only if the table has one" with scenarios {
+  kind = each("method", "basis", "solvent")
+  with_tool("element H 1 0.31 1\nsetting {kind} a\nsetting {kind} b\n", () => {
+    missing = "error: unavailable setting: the route has no {kind} from the table, which has a, b"
+    expect check_deck("#\n\nHydrogen\n\n0 2\nH 0 0 0\n\n", "--allow-warnings")
+      == if kind == "solvent" {
+        CommandResult { stdout: "a.gjf:1: ok\n" }
+      } else {
+        CommandResult { exit_code: 1, stdout: "a.gjf:1: {missing}\n" }
+      }
+  })
+}
+
+test "each side of // needs its own method and basis" with scenarios {
+  start = "a.gjf:1: error: unavailable setting:"
+  no_method = "no method from the table, which has rhf, b3lyp, ccsd(t), pm6\n"
+  no_basis = "no basis from the table, which has sto-3g, 6-31g(d,p), 6-31g*, cc-pvqz, gen, pm6\n"
+  side = "{start} one side of // has"
+  (route, stdout) = each(
+    ("CCSD(T)/cc-pVQZZ//B3LYP/6-31G*", "{side} {no_basis}"),
+    ("B3LPY/6-31G*//PM6", "{side} {no_method}"),
+    ("CCSD(T)/cc-pVQZ//PM7", "{side} {no_method}{side} {no_basis}"),
+    ("CCSD(T)/cc-pVQZZ//B3LYP/6-31GG*", "{start} the route has {no_basis}"),
+  )
+  with_tool(gaussian_table, () => {
+    expect check_deck(water_job(route)) == CommandResult { exit_code: 1, stdout }
+    for good in ["CCSD(T)/cc-pVQZ//PM6 SCF=Tight", "B3LYP/6-31G* Opt=(Tight//CalcFC)"] {
+      expect check_deck(water_job(good)) == CommandResult { stdout: "a.gjf:1: ok\n" }
+    }
+  })
 }

@@ -3,7 +3,7 @@ import server/scenarios { CommandResult, run_command, write_file }
 import ./decks
 import ./main { check_deck, unreadable, with_tool }
 import ./samples {
-  deck_job, deck_outcome, gaussian_table, hydroxide, later_job, linked, two_steps, water, water_job,
+  deck_job, deck_outcome, gaussian_table, hydroxide, later_job, linked, two_steps, water_job,
 }
 import ./tables
 

@@ -1,6 +1,8 @@
+import server/scenarios
 import ./decks
 import ./jobs
-import ./samples { findings_for, neutral, water }
+import ./main { check_deck, with_tool }
+import ./samples { findings_for, gaussian_table, linked, neutral, water, water_job, xyz_job }
 import ./tables
 
 test "possible electron counts pass" {
@@ -18,6 +20,18 @@ test "an impossible electron count is explained" {
   expect findings_for("charge=9 unpaired=3", water)
     == ["{start} 9 has 1 electron, so 3 can't be unpaired"]
   expect findings_for("charge=12 unpaired=0", water) == ["{start} 12 would have -2 electrons"]
+}
+
+test "a deck's electron count is explained by its multiplicity" with scenarios {
+  with_tool(gaussian_table, () => {
+    jobs = ["0 2", "1 1", "9 4"].map(charge => water_job("pm6", charge))
+    start = "error: impossible electron count: OH2 with charge"
+    expect check_deck(linked(jobs)).stdout.lines() == [
+      "a.gjf:5: {start} 0 has 10 electrons, so the multiplicity must be odd, not 2",
+      "a.gjf:15: {start} 1 has 9 electrons, so the multiplicity must be even, not 1",
+      "a.gjf:25: {start} 9 has 1 electron, so 3 can't be unpaired",
+    ]
+  })
 }
 
 test "an extreme charge doesn't overflow" {
@@ -52,7 +66,7 @@ fn damaged(text: Str, position: u16, new_byte: u8?) -> Text {
 }
 
 test "a damaged job or table is refused or checked, with no panic" (position: u16, new_byte: u8?) {
-  var job_text = samples.xyz_job("charge=-1 unpaired=1 units=nm fragments=1-2 basis=b", water)
+  var job_text = xyz_job("charge=-1 unpaired=1 units=nm fragments=1-2 basis=b", water)
   var table_text = "element H 1 0.31 1\nelement O 8 0.66 3\nsetting basis b H-O closed-shell\n"
   if each(true, false) {
     job_text = damaged(job_text, position, new_byte)
@@ -71,7 +85,7 @@ test "a damaged deck is refused or checked, with no panic" (position: u16, new_b
   deck = "%chk=w\n# rhf/sto-3g units=(au) ! fragments=1-2\n\nWater\n\n0 3\n{water}\n\n"
     + "--Link1--\n%chk=w\n# pm6 geom=check\n\nIon\n\n1 2\n\n"
   text = damaged(deck, position, new_byte)
-  known = tables.parse(samples.gaussian_table)
+  known = tables.parse(gaussian_table)
   parsed = decks.parse(text, known) catch e {
     expect 1 <= e.line <= max(text.lines().size, 1)
     return

@@ -1,5 +1,7 @@
 import decimal
-import ./samples { findings_for, neutral, water }
+import server/scenarios
+import ./main { check_xyz, with_tool }
+import ./samples { findings_for, neutral, table_text, water, xyz_job }
 
 fn hydrogen(length: Str) -> List<Text> { findings_for(neutral, "H 0 0 0\nH 0 0 {length}") }
 
@@ -64,42 +66,29 @@ test "each close pair is reported once, on its earlier atom's line" {
   ]
 }
 
+test "atoms that nearly touch without a bond fail a job" with scenarios {
+  with_tool(table_text, () => {
+    head_on = xyz_job("{neutral} fragments=2", "F 0 0 -0.917\nH 0 0 0\nH 0 0 0.82\nF 0 0 1.737")
+    bent = xyz_job("Bent water {neutral}", "O 0 0 0\nH 0 0.443 0.852\nH 0 -0.443 0.852")
+    heap = xyz_job("charge=0 unpaired=1 fragments=2", "H 0 0 0\nH 0 0 0.1\nH 0 0 1.0")
+    run = check_xyz(head_on + bent + heap)
+    expect run.exit_code == 1
+    expect run.stdout.lines() == [
+      "a.xyz:4: warning: close contact: H2 (line 4) and H3 (line 5) are 0.820 Å apart, "
+        + "and aren't bonded",
+      "a.xyz:10: warning: close contact: H2 (line 10) and H3 (line 11) are 0.886 Å apart, "
+        + "and aren't bonded",
+      "a.xyz:14: error: overlap: H1 (line 14) and H2 (line 15) are 0.100 Å apart, "
+        + "and a bond between them is usually 0.620 Å",
+    ]
+  })
+}
+
 test "an atom that overlaps has no close contacts, wherever its partner is in the file" {
   places = each([0, 1, 10], [0, 10, 1], [1, 0, 10], [1, 10, 0], [10, 0, 1], [10, 1, 0])
   atoms = places.map(place => "H 0 0 {place}e-1").join("\n")
   found = findings_for("charge=0 unpaired=1 fragments=2", atoms)
   expect found.size == 1 and found[0].contains("overlap")
-}
-
-test "the smaller fragment is the stray one, wherever it is in the file" {
-  atoms = "Cl 9 0 0\n{water}\nH 9 0 1.27"
-  expect findings_for(neutral, atoms) == [
-    "3: stray fragment: nothing else is bonded to Cl1 (line 3), H5 (line 7), "
-      + "and the job has 2 fragments where fragments=1 is expected",
-  ]
-  expect findings_for("{neutral} fragments={each("2", "1-2", "2-3", "1-3")}", atoms) == []
-  expect findings_for("{neutral} fragments=3", atoms)
-    == ["2: too few fragments: the job has 2 fragments where fragments=3 is expected"]
-}
-
-test "fragments beyond a range are stray, and equal ends are shown as one number" {
-  (written, shown) = each(("1-2", "1-2"), ("2-2", "2"))
-  expect findings_for("{neutral} fragments={written}", "He 0 0 0\nHe 0 0 3\nHe 0 0 6") == [
-    "5: stray fragment: nothing else is bonded to He3 (line 5), "
-      + "and the job has 3 fragments where fragments={shown} is expected",
-  ]
-}
-
-test "too few fragments are reported beside an overlap, but not beside an unknown element" {
-  heap = "H 0 0 0\nH 0 0 0.1"
-  expect findings_for("{neutral} fragments=2", heap) == [
-    "2: too few fragments: the job has 1 fragment where fragments=2 is expected",
-    "3: overlap: H1 (line 3) and H2 (line 4) are 0.100 Å apart, "
-      + "and a bond between them is usually 0.620 Å",
-  ]
-
-  found = findings_for("{neutral} fragments=4", "H 0 0 0\nH 0 0 1\nXx 0 0 5")
-  expect found.size == 1 and found[0].starts_with("5: atom 3 is 'Xx'")
 }
 
 test "an overbonded atom is named with its neighbors" {

@@ -1,4 +1,9 @@
-import ./samples { findings_for, neutral, water, water_in_bohr }
+import server/scenarios { run_command, write_file }
+import ./main { check_deck, with_tool }
+import ./samples {
+  deck_job, findings_for, gaussian_table, linked, neutral, table_text, water, water_in_bohr,
+  water_job, xyz_job,
+}
 
 fn has_suggestion(options: Str, atoms: Str) -> Bool {
   findings_for(options, atoms).any(text => text.contains("unit mix-up"))
@@ -139,4 +144,37 @@ test "too few fragments neither prompt a suggestion nor prevent one" {
 test "a mix-up replaces the finding of too few fragments" {
   found = findings_for("{neutral} fragments=2 units=pm", "{water}\nHe 0 0 9")
   expect found.size == 1 and found[0].contains("plausible with units=angstrom:")
+}
+
+test "a deck's unit mix-up is reported on its charge line" with scenarios {
+  with_tool(gaussian_table, () => {
+    deck = linked([
+      "%chk=b\n" + deck_job("pm6 Units=(Deg,AU)", "0 1", water_in_bohr),
+      deck_job("pm6", "0 1", water_in_bohr),
+      water_job("pm6 units(bohr)"),
+      "%chk=b\n# pm6 Geom=AllCheck\n\n",
+    ])
+    run = check_deck(deck)
+    expect run.exit_code == 1
+    expect run.stdout.lines() == [
+      "a.gjf:2: ok",
+      "a.gjf:16: error: unit mix-up: the coordinates are read as angstrom, "
+        + "but every bond is plausible with units=bohr: O1 (line 17) and H2 (line 18) would be "
+        + "0.958 Å apart, not 1.810 Å",
+      "a.gjf:26: error: unit mix-up: the coordinates are read as bohr, "
+        + "but every bond is plausible with units=angstrom: "
+        + "O1 (line 27) and H2 (line 28) would be 0.958 Å apart, not 0.507 Å",
+      "a.gjf:33: ok",
+    ]
+  })
+}
+
+test "H2+ and Cr2 pass when they're written as README.md says" with scenarios {
+  with_tool(table_text, () => {
+    write_file("h2", xyz_job("charge=1 unpaired=1 fragments=2", "H 0 0 0\nH 0 0 1.057"))
+    write_file("cr2", xyz_job(neutral, "Cr 0 0 0\nCr 0 0 1.679"))
+    write_file("bohr", xyz_job("{neutral} units=bohr", "Cr 0 0 0\nCr 0 0 3.173"))
+    expect run_command("-t table --allow-warnings h2 cr2").exit_code == 0
+    expect run_command("-t table --allow-warnings bohr").exit_code == 1
+  })
 }

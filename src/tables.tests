@@ -1,5 +1,7 @@
+import server/scenarios
 import ./lines { Mistake }
-import ./samples { example_table }
+import ./main { check_xyz, unreadable, with_tool }
+import ./samples { example_table, neutral, table_text, water, xyz_job }
 
 // How a table is read if its second line is this one.
 fn line_outcome(line: Str) -> Text { samples.outcome(() => parse("element H 1 0.31 1\n{line}")) }
@@ -34,7 +36,7 @@ test "an element can't be listed twice" {
 }
 
 test "a setting may be limited to some elements, and to closed shells" {
-  known = parse("{samples.table_text}\nsetting Basis Mine H c-F closed-shell")
+  known = parse("{table_text}\nsetting Basis Mine H c-F closed-shell")
   expect known.limits(Setting { kind: "basis", name: "mine" })
     == Limits { is_closed_shell: true, ranges: [(1, 1), (6, 9)] }
 }
@@ -53,4 +55,20 @@ test "a setting's name may have an =, but its kind may not" {
   expect line_outcome("setting {kind} only")
     == "2: '{kind}' can't be a setting's kind, since it has an ="
   expect line_outcome("setting scf scf=tight") == "accepted"
+}
+
+test "a table can't have a setting whose kind has an =" with scenarios {
+  with_tool("element H 1 0.31 1\nsetting units=angstrom only\n", () => {
+    expect check_xyz(xyz_job(neutral, "H 0 0 0\nH 0 0 0.741"))
+      == unreadable("table:2: 'units=angstrom' can't be a setting's kind, since it has an =")
+  })
+}
+
+test "a table can't pretend to limit a job's units" with scenarios {
+  with_tool("element H 1 0.31 1\nelement O 8 0.66 3\nsetting Units angstrom\n", () => {
+    expect check_xyz(xyz_job(neutral, water)) == unreadable(
+      "table:3: 'Units' can't be a setting, "
+        + "since charge, unpaired, units and fragments are a job's own options"
+    )
+  })
 }

@@ -1,6 +1,6 @@
 import server/scenarios { CommandResult }
 import ./jobs
-import ./main { check_deck, with_tool }
+import ./main { check_deck, check_xyz, with_tool }
 import ./samples {
   deck_job, findings_for, gaussian_table, hydroxide, linked, neutral, water, water_job, xyz_job,
 }
@@ -34,6 +34,20 @@ test "a setting has to cover every atom" {
 
 test "settings are still checked when an element is unknown" {
   expect findings_for("{neutral} basis=none", "Xx 0 0 0").size == 2
+}
+
+test "findings about settings and an unknown element come in line order" with scenarios {
+  with_tool(gaussian_table, () => {
+    run = check_xyz(xyz_job("charge=0 unpaired=1 unit=bohr basis=sto-3g", "Xx 0 0 0\nO 0 0 0"))
+    expect run.exit_code == 1
+    expect run.stdout.lines() == [
+      "a.xyz:2: error: unavailable setting: unit=bohr isn't in the table, "
+        + "which has no unit settings",
+      "a.xyz:3: error: atom 1 is 'Xx', which isn't in the table, "
+        + "so the electrons and the geometry weren't checked",
+      "a.xyz:4: error: unavailable setting: basis=sto-3g doesn't cover O2 (line 4)",
+    ]
+  })
 }
 
 // Each bit says whether a letter is a capital.
@@ -128,5 +142,24 @@ test "each side of // needs its own method and basis" with scenarios {
     for good in ["CCSD(T)/cc-pVQZ//PM6 SCF=Tight", "B3LYP/6-31G* Opt=(Tight//CalcFC)"] {
       expect check_deck(water_job(good)) == CommandResult { stdout: "a.gjf:1: ok\n" }
     }
+  })
+}
+
+test "a setting on two sides is checked once, and an empty side lacks both kinds" with scenarios {
+  deck = linked([
+    deck_job("RHF/STO-3G//RHF/STO-3G", "0 2", "H 0 0 0"),
+    deck_job("PM6//", "0 2", "H 0 0 0"),
+    deck_job("PM6\n//RHF/STO-3G//PM6", "0 1", "H 0 0 0\nH 0 0 0.74"),
+  ])
+  side = "a.gjf:9: error: unavailable setting: one side of // has no"
+  with_tool(gaussian_table, () => {
+    run = check_deck(deck)
+    expect run.exit_code == 1
+    expect run.stdout.lines() == [
+      "a.gjf:1: error: unavailable setting: method=rhf needs multiplicity 1",
+      "{side} method from the table, which has rhf, b3lyp, ccsd(t), pm6",
+      "{side} basis from the table, which has sto-3g, 6-31g(d,p), 6-31g*, cc-pvqz, gen, pm6",
+      "a.gjf:17: ok",
+    ]
   })
 }

@@ -42,6 +42,19 @@ test "a later step's source is the latest, however its checkpoint is spelled" wi
   })
 }
 
+test "of two %chk or two %oldchk lines, the later one counts" with scenarios {
+  first = "%chk=a\n%chk=b\n" + deck_job("PM6", "0 1", "He 0 0 0\nHe 0 0 3") + "! fragments=2\n"
+  step = "--Link1-- ! fragments=3\n%oldchk=a\n%oldchk=b\n# PM6 Geom=AllCheck\n\n"
+  with_tool("element He 2 0.28 0", () => {
+    run = check_deck(first + step)
+    expect run.exit_code == 1
+    expect run.stdout.lines() == [
+      "a.gjf:3: ok",
+      "a.gjf:7: error: too few fragments: the job has 2 fragments where fragments=3 is expected",
+    ]
+  })
+}
+
 fn finds_source(saved: Str, key: Str, asked: Str) -> Bool {
   answer = deck_outcome("%chk={saved}\n{hydroxide}--Link1--\n{key}={asked}\n# geom=allcheck\n\n")
   expect answer == "accepted"

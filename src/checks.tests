@@ -1,8 +1,10 @@
 import server/scenarios
 import ./decks
 import ./jobs
-import ./main { check_deck, with_tool }
-import ./samples { findings_for, gaussian_table, linked, neutral, water, water_job, xyz_job }
+import ./main { check_deck, check_xyz, with_tool }
+import ./samples {
+  findings_for, gaussian_table, linked, neutral, table_text, water, water_job, xyz_job,
+}
 import ./tables
 
 test "possible electron counts pass" {
@@ -30,6 +32,26 @@ test "a deck's electron count is explained by its multiplicity" with scenarios {
       "a.gjf:5: {start} 0 has 10 electrons, so the multiplicity must be odd, not 2",
       "a.gjf:15: {start} 1 has 9 electrons, so the multiplicity must be even, not 1",
       "a.gjf:25: {start} 9 has 1 electron, so 3 can't be unpaired",
+    ]
+  })
+}
+
+test "too few electrons fail each job that has them, and no other" with scenarios {
+  jobs = [
+    xyz_job("charge=12 unpaired=0", water),
+    xyz_job("charge=9 unpaired=3", water),
+    xyz_job("charge=1 unpaired=0", "H-Bq 0 0 0"),
+    xyz_job(neutral, "H-Bq 0 0 0"),
+  ]
+  start = "error: impossible electron count:"
+  with_tool(table_text, () => {
+    run = check_xyz(jobs.join(""))
+    expect run.exit_code == 1
+    expect run.stdout.lines() == [
+      "a.xyz:2: {start} OH2 with charge 12 would have -2 electrons",
+      "a.xyz:7: {start} OH2 with charge 9 has 1 electron, so 3 can't be unpaired",
+      "a.xyz:12: {start} a job of only ghosts with charge 1 would have -1 electrons",
+      "a.xyz:14: ok",
     ]
   })
 }
@@ -67,14 +89,14 @@ fn damaged(text: Str, position: u16, new_byte: u8?) -> Text {
 
 test "a damaged job or table is refused or checked, with no panic" (position: u16, new_byte: u8?) {
   var job_text = xyz_job("charge=-1 unpaired=1 units=nm fragments=1-2 basis=b", water)
-  var table_text = "element H 1 0.31 1\nelement O 8 0.66 3\nsetting basis b H-O closed-shell\n"
+  var table_contents = "element H 1 0.31 1\nelement O 8 0.66 3\nsetting basis b H-O closed-shell\n"
   if each(true, false) {
     job_text = damaged(job_text, position, new_byte)
   } else {
-    table_text = damaged(table_text, position, new_byte)
+    table_contents = damaged(table_contents, position, new_byte)
   }
 
-  known = tables.parse(table_text) catch _ { return }
+  known = tables.parse(table_contents) catch _ { return }
   parsed = jobs.parse(job_text) catch _ { return }
   for finding in check_job(parsed[0], known) {
     expect 2 <= finding.line() <= 5 and not finding.message(:xyz).is_empty()

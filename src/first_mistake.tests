@@ -2,7 +2,7 @@
 import random
 import server/scenarios
 import ./main { check_deck, unreadable, with_tool }
-import ./samples { deck_outcome, gaussian_table, hydroxide, pick, water_job }
+import ./samples { deck_outcome, gaussian_table, hydroxide, later_job, pick, water_job }
 
 test "a route's first mistake is the one reported" with scenarios {
   (route, message) = each(
@@ -34,6 +34,25 @@ test "the first mistake is reported, whether or not it's in a comment" {
   untitled = hydroxide.replace("Hydroxide", "")
   expect deck_outcome("! fragments=0\n{untitled}").starts_with("1: fragments must be")
   expect deck_outcome("{untitled}! fragments=0") == "3: expected a title"
+}
+
+test "a mistake on the route's first line comes before one below it" with scenarios {
+  with_tool(gaussian_table, () => {
+    expect check_deck(later_job("0 2", "PM6 Geom=Check\n%chk=w"))
+      == unreadable("a.gjf:1: this job needs a %oldchk or a %chk, to say where its atoms come from")
+    expect check_deck("# PM6 ! fragments=0\n\n\n0 2\nH 0 0 0\n\n")
+      == unreadable("a.gjf:1: fragments must be a whole number, 1 or more, or a range such as 1-2")
+  })
+}
+
+test "on one line, a comment's mistake comes last, and a source before the file's end" {
+  (row, start) = each(
+    ("%chk w", "a %chk or %oldchk needs an ="),
+    ("# units geom=check", "Units needs an option"),
+    ("# geom=allcheck", "this job needs"),
+    ("# pm6", "the file ends without"),
+  )
+  expect deck_outcome("{row} ! fragments=0\n").starts_with("1: {start}")
 }
 
 // A line of the deck, and some ways to get it wrong.

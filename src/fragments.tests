@@ -39,6 +39,20 @@ test "fragments beyond a range are stray, and equal ends are shown as one number
   ]
 }
 
+test "a stray atom's close contact comes after its fragment" with scenarios {
+  rest = "and the job has 3 fragments where fragments=1 is expected"
+  with_tool(table_text, () => {
+    run = check_xyz(xyz_job(neutral, "He 0 0 0\nHe 0 0 5\nHe 0 0 6"))
+    expect run.exit_code == 1
+    expect run.stdout.lines() == [
+      "a.xyz:4: error: stray fragment: nothing else is bonded to He2 (line 4), {rest}",
+      "a.xyz:4: warning: close contact: He2 (line 4) and He3 (line 5) are 1.000 Å apart, "
+        + "and aren't bonded",
+      "a.xyz:5: error: stray fragment: nothing else is bonded to He3 (line 5), {rest}",
+    ]
+  })
+}
+
 test "too few fragments are reported beside an overlap, but not beside an unknown element" {
   heap = "H 0 0 0\nH 0 0 0.1"
   expect findings_for("{neutral} fragments=2", heap) == [

@@ -1,5 +1,5 @@
 import server/scenarios { run_command, write_file }
-import ./main { check_deck, with_tool }
+import ./main { check_deck, check_xyz, with_tool }
 import ./samples {
   deck_job, findings_for, gaussian_table, linked, neutral, table_text, water, water_in_bohr,
   water_job, xyz_job,
@@ -43,6 +43,28 @@ test "each unit is told from each other one" {
   } else {
     expect found.size == 1 and found[0].contains("plausible with units={real.name}:")
   }
+}
+
+test "nm and pm pass if they're declared, and are suggested if they aren't" with scenarios {
+  jobs = [
+    xyz_job("{neutral} units=nm", "1 0 0 0\n1 0 0 7.4D-2"),
+    xyz_job("{neutral} units=pm", "H 0 0 0\nH 0 0 74"),
+    xyz_job(neutral, "H 0 0 0\nH 0 0 74"),
+    xyz_job(neutral, "H 0 0 0\nH 0 0 0.074"),
+  ]
+  start = "error: unit mix-up: the coordinates are read as angstrom, but every bond is plausible"
+  with_tool(table_text, () => {
+    run = check_xyz(jobs.join(""))
+    expect run.exit_code == 1
+    expect run.stdout.lines() == [
+      "a.xyz:1: ok",
+      "a.xyz:5: ok",
+      "a.xyz:10: {start} with units=pm: "
+        + "H1 (line 11) and H2 (line 12) would be 0.740 Å apart, not 74.000 Å",
+      "a.xyz:14: {start} with units=nm: "
+        + "H1 (line 15) and H2 (line 16) would be 0.740 Å apart, not 0.074 Å",
+    ]
+  })
 }
 
 test "nothing is suggested if rescaling would leave a flaw" {

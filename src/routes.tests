@@ -42,6 +42,11 @@ test "parentheses have to match" {
   }
 }
 
+test "a parenthesis that's left open is on its keyword's first line, unless one was never opened" {
+  expect route_of("# pm6\nopt(a\n)(b") fails Mistake { line: 2, .. }
+  expect route_of("# pm6\nopt(a\n))(b") fails Mistake { line: 3, .. }
+}
+
 test "lengths are angstroms, unless Units has AU or Bohr" {
   option = each("AU", "bohr")
   form = each("Units=_", "UNITS(_)", "Units=(_,Deg)", "Units( Deg\n_ )", "Units=_ Units=Deg")

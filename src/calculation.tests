@@ -1,10 +1,10 @@
 import server/scenarios { CommandResult }
-import ./jobs
 import ./main { check_deck, check_xyz, with_tool }
 import ./samples {
   deck_job, findings_for, gaussian_table, hydroxide, linked, neutral, water, water_job, xyz_job,
 }
 import ./tables
+import ./xyz
 
 test "a setting has to be in the table" {
   expect findings_for("{neutral} Method=B3LYP basis=6-31G*", water) == []
@@ -62,7 +62,7 @@ fn in_any_case(word: Str, capitals: u16) -> Text {
 
 test "a table is accepted only if its setting binds a job that asks for it" (capitals: u16) {
   options = "charge=0 unpaired=1 units=bohr fragments=1 method=hf unit=bohr charges=esp"
-  job = jobs.parse(xyz_job(options, "H 0 0 0"))[0]
+  job = xyz.parse(xyz_job(options, "H 0 0 0"))[0]
   (kind, some(name)) = options.words().list()[each(0..7)].cut('=') else panic("it's an option")
   line = "setting {in_any_case(kind, capitals)} {name} closed-shell"
   known = tables.parse("element H 1 0.31 1\n{line}") catch e {

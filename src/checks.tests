@@ -1,11 +1,11 @@
 import server/scenarios
 import ./decks
-import ./jobs
 import ./main { check_deck, check_xyz, with_tool }
 import ./samples {
   findings_for, gaussian_table, linked, neutral, table_text, water, water_job, xyz_job,
 }
 import ./tables
+import ./xyz
 
 test "possible electron counts pass" {
   expect findings_for("charge=0 unpaired={each(0, 2, 10)}", water) == []
@@ -97,7 +97,7 @@ test "a damaged job or table is refused or checked, with no panic" (position: u1
   }
 
   known = tables.parse(table_contents) catch _ { return }
-  parsed = jobs.parse(job_text) catch _ { return }
+  parsed = xyz.parse(job_text) catch _ { return }
   for finding in check_job(parsed[0], known) {
     expect 2 <= finding.line() <= 5 and not finding.message(:xyz).is_empty()
   }

@@ -1,5 +1,6 @@
 // What a single line of a Gaussian deck says.
 import decimal
+import ./fields
 import ./jobs { AtomLine }
 import ./lines { mistake }
 
@@ -74,8 +75,8 @@ fn parse_unpaired(multiplicity: Str) -> Size? { Size.of(try multiplicity.parse_d
 
 pub fn parse_atom(row: Str, line: Int) -> AtomLine {
   [name, x, y, z] = atom_words(row) else fail mistake(line, "expected an atom, as 'SYMBOL X Y Z'")
-  (element, ghost_name) = jobs.split_ghost(name)
-  position = jobs.parse_position(x, y, z, line)
+  (element, ghost_name) = fields.split_ghost(name)
+  position = fields.parse_position(x, y, z, line)
   AtomLine { symbol: symbol_of(element), ghost_name, line, position }
 }
 

@@ -8,6 +8,7 @@ import ./jobs
 import ./lines { Mistake }
 import ./samples { pick }
 import ./tables
+import ./xyz
 
 // What a job should be read as.
 data Expected {
@@ -134,9 +135,9 @@ fn compare(job: jobs.Job, wanted: Expected, known: tables.Table) -> Bool {
   expect job.atoms.map(atom => atom.line) == wanted.atom_lines
 
   options = "{wanted.charge} units={wanted.unit} fragments={wanted.fragments} {wanted.settings}"
-  xyz = jobs.parse(samples.xyz_job(options, wanted.atoms.join("\n")))[0]
+  as_xyz = xyz.parse(samples.xyz_job(options, wanted.atoms.join("\n")))[0]
   found = checks.check_job(job, known)
-  found_in_xyz = checks.check_job(xyz, known)
+  found_in_xyz = checks.check_job(as_xyz, known)
   expect found.size == found_in_xyz.size
   expect found.any(finding => finding is :missing_setting(_, _, _)) == wanted.has_typo
   for allows_warnings in [false, true] {

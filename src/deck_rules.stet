@@ -48,18 +48,18 @@ spec fn are_on(atoms: [AtomLine], rows: [Str]) -> Bool {
 spec fn leaves_none_out(atoms: [AtomLine], rows: [Str], charge_line: Size) -> Bool {
   any end in charge_line..rows.size {
     kind_of(rows[end]) == :blank and every index in charge_line..end {
-      kind_of(rows[index]) == :comment or has_line(atoms, index + 1)
+      kind_of(rows[index]) == :comment or has_atom_on(atoms, index + 1)
     }
   }
 }
 
-spec fn has_line(atoms: [AtomLine], line: Int) -> Bool {
+spec fn has_atom_on(atoms: [AtomLine], line: Int) -> Bool {
   any atom in atoms { atom.line == line }
 }
 
 // Between a job's route and its charge line is its title, which may say anything.
 spec fn accounts_for(job: Job, line: Int) -> Bool {
-  has_line(job.atoms, line) or job.line < line <= job.options.line
+  has_atom_on(job.atoms, line) or job.line < line <= job.options.line
 }
 
 spec fn loses_no_atom(job: Job, rows: [Str], start: Size, end: Size) -> Bool {

@@ -3,6 +3,7 @@
 part deck_rules
 
 import ./deck_lines { ChargeLine, content_of, kind_of, parse_atom, parse_charge, reads_as_atom }
+import ./fields
 import ./jobs { AtomLine, FragmentRange, Job, Options }
 import ./lines { mistake }
 import ./routes
@@ -87,7 +88,7 @@ fn stated_fragments(rows: [Str], start: Size, end: Int) -> FragmentRange? {
     for word in comment.words() {
       value = word.strip_prefix("fragments=") else continue
       if stated is not none { fail mistake(at + 1, "fragments is given twice") }
-      stated = jobs.parse_fragments(value, at + 1)
+      stated = fields.parse_fragments(value, at + 1)
     }
   }
 
@@ -154,7 +155,7 @@ fn parse_molecule(rows: [Str], start: Size, unit: Unit) -> (Molecule, Size) {
   claim if succeeds { is_on(result.0, rows) and start < result.0.charged.line }
   claim if succeeds {
     every index in result.0.charged.line..result.1 {
-      hides_nothing(rows[index]) or has_line(result.0.atoms, index + 1)
+      hides_nothing(rows[index]) or has_atom_on(result.0.atoms, index + 1)
     }
   }
 
@@ -170,7 +171,7 @@ fn parse_molecule(rows: [Str], start: Size, unit: Unit) -> (Molecule, Size) {
   }
 
   prove every index in charged.line..section.end {
-    kind_of(rows[index]) == :comment or has_line(atoms, index + 1)
+    kind_of(rows[index]) == :comment or has_atom_on(atoms, index + 1)
   }
 
   if atoms.is_empty() {

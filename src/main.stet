@@ -8,10 +8,11 @@ import ./decks
 import ./jobs { Job }
 import ./lines { Mistake }
 import ./tables { Table }
+import ./xyz
 
 // Checks quantum chemistry jobs before they go to the queue. Exits with 0 if they all pass, 1 if
 // one doesn't, and 2 if a file can't be read.
-data Options {
+data CommandLine {
   table_file: cli.File,  // the elements and the available settings
   allow_warnings: Bool,  // pass a job that has only warnings
   job_files: JobFiles,   // Gaussian decks (.gjf or .com), or XYZ jobs with charge=N unpaired=N
@@ -19,7 +20,7 @@ data Options {
 
 type JobFiles = List<cli.File> where it.size > 0
 
-Options is cli.Cli { table_file as "-t --table TABLE", job_files as "JOB" }
+CommandLine is cli.Cli { table_file as "-t --table TABLE", job_files as "JOB" }
 
 // A run exits with the highest of its files' codes.
 const exit_passed: u8 = 0
@@ -69,7 +70,7 @@ fn report_job(file: cli.File, job: Job, known: Table, allows_warnings: Bool) -> 
 
 fn report_file(file: cli.File, known: Table, allows_warnings: Bool) -> u8 {
   claim if result == exit_passed {
-    any jobs.parse(_) returned parsed {
+    any xyz.parse(_) returned parsed {
       every job in parsed { job_passes(job, known, allows_warnings) }
     }
       or any decks.parse(_, _) returned parsed {
@@ -78,7 +79,7 @@ fn report_file(file: cli.File, known: Table, allows_warnings: Bool) -> u8 {
   }
 
   loaded = load(file, text => {
-    if decks.is_deck(file.text()) { decks.parse(text, known) } else { jobs.parse(text) }
+    if decks.is_deck(file.text()) { decks.parse(text, known) } else { xyz.parse(text) }
   }) catch e {
     return report_unreadable(e)
   }
@@ -108,27 +109,27 @@ fn main() -> u8 {
   // Unless it only shows its help, a run exits with 0 only if it read the table, and each file that
   // was named passed against it.
   claim if result == exit_passed {
-    cli.read<Options> failed _ or any cli.read<Options>(_, _, _, _, _) returned options {
+    cli.read<CommandLine> failed _ or any cli.read<CommandLine>(_, _, _, _, _) returned command {
       any tables.parse(_) returned known {
-        every file in options.job_files { has_passed(file, known, options.allow_warnings) }
+        every file in command.job_files { has_passed(file, known, command.allow_warnings) }
       }
     }
   }
 
-  options = cli.read<Options>("molcheck") catch e { return cli.report(e) }
-  known = load(options.table_file, text => tables.parse(text)) catch e {
+  command = cli.read<CommandLine>("molcheck") catch e { return cli.report(e) }
+  known = load(command.table_file, text => tables.parse(text)) catch e {
     return report_unreadable(e)
   }
 
   var code = exit_passed
-  for done, file in options.job_files {
+  for done, file in command.job_files {
     invariant if code == exit_passed {
       every i in 0..done {
-        has_passed(options.job_files[i], known, options.allow_warnings)
+        has_passed(command.job_files[i], known, command.allow_warnings)
       }
     }
 
-    code = max(code, report_file(file, known, options.allow_warnings))
+    code = max(code, report_file(file, known, command.allow_warnings))
   }
 
   code

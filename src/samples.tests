@@ -2,10 +2,10 @@
 import random { Rng }
 import ./checks
 import ./decks
-import ./jobs
 import ./lines { Mistake }
 import ./points { Point }
 import ./tables { Table }
+import ./xyz
 
 const table_bytes: [u8] = embed "../examples/table.txt"
 
@@ -68,7 +68,7 @@ pub fn two_steps(later: Str) -> Text { "%chk=w\n{hydroxide}--Link1--\n{later}" }
 
 // Checks one job against the example table, and returns a line of text for each finding.
 pub fn findings_for(options: Str, atoms: Str) -> List<Text> {
-  parsed = jobs.parse(xyz_job(options, atoms)) catch e { panic("line {e.line}: {e.message}") }
+  parsed = xyz.parse(xyz_job(options, atoms)) catch e { panic("line {e.line}: {e.message}") }
   checks.check_job(parsed[0], example_table).map(found => "{found.line()}: {found.message(:xyz)}")
 }
 

@@ -1,3 +1,4 @@
+import ./jobs { FragmentRange }
 import ./lines { Mistake }
 import ./samples { point }
 

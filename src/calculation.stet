@@ -1,6 +1,6 @@
 // Whether the settings that a job asks for are available, and can be used for its molecule.
 import ./atoms { Atom }
-import ./findings { Finding, has_error }
+import ./findings { Finding, Missing, RoutePart, has_error }
 import ./jobs { Options }
 import ./tables { Setting, Table }
 
@@ -42,14 +42,10 @@ pub spec fn has_problem(atoms: [Atom], finding: Finding, options: Options, known
     :unavailable_setting(line, setting, _) => line == options.settings_line()
       and options.settings.has(setting)
       and known.limits(setting) is none
-    :missing_setting(line, kind, _) => line == options.settings_line()
-      and (kind == "method" or kind == "basis")
-      and lacks(kind, options, known)
-      and has_none(options.settings, kind)
-    :missing_on_side(line, kind, _) => line == options.settings_line()
-      and (kind == "method" or kind == "basis")
-      and lacks(kind, options, known)
-      and not has_none(options.settings, kind)
+    :missing_setting(line, found) => line == options.settings_line()
+      and (found.kind == "method" or found.kind == "basis")
+      and lacks(found.kind, options, known)
+      and (found.place == :whole_route) == has_none(options.settings, found.kind)
     :needs_closed_shell(line, setting) => line == options.settings_line()
       and options.settings.has(setting)
       and options.unpaired > 0
@@ -102,20 +98,20 @@ fn unusable(atoms: [Atom], options: Options, known: Table) -> List<Finding> {
 fn missing(kind: Str, options: Options, known: Table) -> List<Finding> {
   claim result.is_empty() == not lacks(kind, options, known)
   claim every finding in result {
-    finding
-      == if has_none(options.settings, kind) {
-        :missing_setting(options.settings_line(), kind, known.names_of(kind))
-      } else {
-        :missing_on_side(options.settings_line(), kind, known.names_of(kind))
-      }
+    finding is :missing_setting(line, found)
+      and line == options.settings_line()
+      and found.kind == kind
+      and (found.place == :whole_route) == has_none(options.settings, kind)
+      and found.alternatives == known.names_of(kind)
   }
 
   :deck(line, sides) = options.format else return []
-  offered = known.names_of(kind)
-  if offered.is_empty() { return [] }
-  if not has_kind(options.settings, kind) { return [:missing_setting(line, kind, offered)] }
   if sides.all(side => has_kind(side, kind)) { return [] }
-  [:missing_on_side(line, kind, offered)]
+  alternatives = known.names_of(kind)
+  if alternatives.is_empty() { return [] }
+
+  place: RoutePart = if has_kind(options.settings, kind) { :one_side } else { :whole_route }
+  [:missing_setting(line, Missing { kind, place, alternatives })]
 }
 
 fn has_kind(settings: [Setting], kind: Str) -> Bool {

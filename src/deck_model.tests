@@ -139,7 +139,9 @@ fn compare(job: jobs.Job, wanted: Expected, known: tables.Table) -> Bool {
   found = checks.check_job(job, known)
   found_in_xyz = checks.check_job(as_xyz, known)
   expect found.size == found_in_xyz.size
-  expect found.any(finding => finding is :missing_setting(_, _, _)) == wanted.has_typo
+  expect found.any(
+    finding => finding is :missing_setting(_, missing) and missing.place == :whole_route
+  ) == wanted.has_typo
   for allows_warnings in [false, true] {
     expect checks.passes(found, allows_warnings) == checks.passes(found_in_xyz, allows_warnings)
   }

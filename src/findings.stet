@@ -16,8 +16,7 @@ pub type Finding =
   | too_few_fragments(line: Int, count: Size, expected: FragmentRange)
   | unit_mixup(line: Int, Mixup)
   | unavailable_setting(line: Int, Setting, alternatives: List<Text>)
-  | missing_setting(line: Int, kind: Text, alternatives: List<Text>)
-  | missing_on_side(line: Int, kind: Text, alternatives: List<Text>)
+  | missing_setting(line: Int, Missing)
   | needs_closed_shell(line: Int, Setting)
   | uncovered_atoms(Setting, List<Label>)
 
@@ -45,6 +44,14 @@ pub data Mixup {
   suggested_length: Length,
 }
 
+// A kind of setting that a deck's route has to name, and doesn't.
+pub data Missing { kind: Text, place: RoutePart, alternatives: List<Text> }
+
+pub table RoutePart | subject: Str {
+  whole_route       | "the route"
+  one_side          | "one side of //"
+}
+
 // Some real molecules get a warning, as diborane does for its bridging hydrogens, and H2+ for its
 // long bond. A stray fragment is an error, because a job that's meant to have several can say so.
 pub type Severity = error | warning
@@ -53,7 +60,7 @@ pub fn Finding.severity(self) -> Severity {
   match self {
     :unknown_element(_) | :impossible_electrons(_) => :error
     :overlap(_) | :stray_fragment(_) | :too_few_fragments(_, _, _) | :unit_mixup(_, _) => :error
-    :unavailable_setting(_, _, _) | :missing_setting(_, _, _) | :missing_on_side(_, _, _) => :error
+    :unavailable_setting(_, _, _) | :missing_setting(_, _) => :error
     :needs_closed_shell(_, _) | :uncovered_atoms(_, _) => :error
     :short_bond(_) | :close_contact(_) | :overbonded(_) => :warning
   }
@@ -72,10 +79,8 @@ pub fn Finding.line(self) -> Int {
     :overbonded(found) => found.atom.line
     :stray_fragment(stray) => stray.atoms[0].line
     :too_few_fragments(line, _, _) | :unit_mixup(line, _) => line
-    :unavailable_setting(line, _, _)
-      | :missing_setting(line, _, _)
-      | :missing_on_side(line, _, _)
-      | :needs_closed_shell(line, _) => line
+    :unavailable_setting(line, _, _) | :missing_setting(line, _) | :needs_closed_shell(line, _) =>
+      line
     :uncovered_atoms(_, atoms) => atoms[0].line
   }
 }
@@ -96,10 +101,7 @@ pub fn Finding.message(self, format: Format) -> Text {
       offer = if others.is_empty() { "no {setting.kind} settings" } else { others.join(", ") }
       "unavailable setting: {setting} isn't in the table, which has {offer}"
     }
-    :missing_setting(_, kind, others) =>
-      "unavailable setting: the route has no {kind} from the table, which has {others.join(", ")}"
-    :missing_on_side(_, kind, others) => "unavailable setting: one side of // has no {kind} "
-      + "from the table, which has {others.join(", ")}"
+    :missing_setting(_, missing) => "unavailable setting: {missing.explanation()}"
     :needs_closed_shell(_, setting) => match format {
       :xyz => "unavailable setting: {setting} needs unpaired=0"
       :deck(_, _) => "unavailable setting: {setting} needs multiplicity 1"
@@ -149,6 +151,10 @@ fn Mixup.explanation(self) -> Text {
   "the coordinates are read as {@declared.name}, "
     + "but every bond is plausible with units={@suggested.name}: {@first} and {@second} "
     + "would be {in_angstroms(@suggested_length)} apart, not {in_angstroms(@declared_length)}"
+}
+
+fn Missing.explanation(self) -> Text {
+  "{@place.subject} has no {@kind} from the table, which has {@alternatives.join(", ")}"
 }
 
 fn listed(labels: [Label]) -> Text { labels.map(label => "{label}").join(", ") }

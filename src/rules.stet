@@ -50,8 +50,7 @@ pub spec fn is_true(finding: Finding, job: Job, atoms: [Atom], known: Table) -> 
   match finding {
     :unknown_element(label) => is_unknown(label, job, known)
     :unavailable_setting(_, _, _)
-      | :missing_setting(_, _, _)
-      | :missing_on_side(_, _, _)
+      | :missing_setting(_, _)
       | :needs_closed_shell(_, _)
       | :uncovered_atoms(_, _) => calculation.has_problem(atoms, finding, job.options, known)
     else => knows_all(job, known) and is_true_of_molecule(finding, atoms, job.options)

@@ -1,7 +1,7 @@
 // Whether the settings that a job asks for are available, and can be used for its molecule.
 import ./atoms { Atom }
 import ./findings { Finding, Missing, RoutePart, has_error }
-import ./jobs { Options }
+import ./jobs { Level, Options }
 import ./tables { Setting, Table }
 
 pub spec fn can_run(atoms: [Atom], options: Options, known: Table) -> Bool {
@@ -17,17 +17,23 @@ pub spec fn lacks_method_or_basis(options: Options, known: Table) -> Bool {
 spec fn lacks(kind: Str, options: Options, known: Table) -> Bool {
   opaque
 
-  options.format is :deck(_, sides)
+  options.format is :deck(_)
     and known.names_of(kind).size > 0
-    and (has_none(options.settings, kind) or any side in sides { has_none(side, kind) })
+    and any level in options.levels { has_none(level, kind) }
 }
 
-spec fn has_none(settings: [Setting], kind: Str) -> Bool {
-  every setting in settings { setting.kind != kind }
+spec fn has_none(level: [Setting], kind: Str) -> Bool {
+  every setting in level { setting.kind != kind }
+}
+
+spec fn is_on_no_level(kind: Str, options: Options) -> Bool {
+  every level in options.levels { has_none(level, kind) }
 }
 
 spec fn can_use_all(atoms: [Atom], options: Options, known: Table) -> Bool {
-  every setting in options.settings { can_use(setting, atoms, options, known) }
+  every setting: Setting {
+    if options.asks_for(setting) { can_use(setting, atoms, options, known) }
+  }
 }
 
 spec fn can_use(setting: Setting, atoms: [Atom], options: Options, known: Table) -> Bool {
@@ -40,19 +46,19 @@ spec fn can_use(setting: Setting, atoms: [Atom], options: Options, known: Table)
 pub spec fn has_problem(atoms: [Atom], finding: Finding, options: Options, known: Table) -> Bool {
   match finding {
     :unavailable_setting(line, setting, _) => line == options.settings_line()
-      and options.settings.has(setting)
+      and options.asks_for(setting)
       and known.limits(setting) is none
     :missing_setting(line, found) => line == options.settings_line()
       and (found.kind == "method" or found.kind == "basis")
       and lacks(found.kind, options, known)
-      and (found.place == :whole_route) == has_none(options.settings, found.kind)
+      and (found.place == :whole_route) == is_on_no_level(found.kind, options)
     :needs_closed_shell(line, setting) => line == options.settings_line()
-      and options.settings.has(setting)
+      and options.asks_for(setting)
       and options.unpaired > 0
       and known.limits(setting) is some(limits)
       and limits.is_closed_shell
     :uncovered_atoms(setting, labels) => labels.size > 0
-      and options.settings.has(setting)
+      and options.asks_for(setting)
       and known.limits(setting) is some(limits)
       and labels == atoms.filter(atom => not limits.covers(atom.element)).map(atom => atom.label)
     else => false
@@ -75,7 +81,7 @@ fn unusable(atoms: [Atom], options: Options, known: Table) -> List<Finding> {
   claim every finding in result { has_problem(atoms, finding, options, known) }
 
   var found = List<Finding>()
-  for setting in options.settings {
+  for setting in options.settings() {
     limits = known.limits(setting) else {
       found.push(
         :unavailable_setting(options.settings_line(), setting, known.names_of(setting.kind))
@@ -101,19 +107,18 @@ fn missing(kind: Str, options: Options, known: Table) -> List<Finding> {
     finding is :missing_setting(line, found)
       and line == options.settings_line()
       and found.kind == kind
-      and (found.place == :whole_route) == has_none(options.settings, kind)
+      and (found.place == :whole_route) == is_on_no_level(kind, options)
       and found.alternatives == known.names_of(kind)
   }
 
-  :deck(line, sides) = options.format else return []
-  if sides.all(side => has_kind(side, kind)) { return [] }
+  :deck(line) = options.format else return []
+  if options.levels.all(level => has_kind(level, kind)) { return [] }
   alternatives = known.names_of(kind)
   if alternatives.is_empty() { return [] }
 
-  place: RoutePart = if has_kind(options.settings, kind) { :one_side } else { :whole_route }
+  is_named = options.levels.any(level => has_kind(level, kind))
+  place: RoutePart = if is_named { :one_side } else { :whole_route }
   [:missing_setting(line, Missing { kind, place, alternatives })]
 }
 
-fn has_kind(settings: [Setting], kind: Str) -> Bool {
-  settings.any(setting => setting.kind == kind)
-}
+fn has_kind(level: Level, kind: Str) -> Bool { level.any(setting => setting.kind == kind) }

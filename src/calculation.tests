@@ -67,7 +67,7 @@ test "a table is accepted only if its setting binds a job that asks for it" (cap
   line = "setting {in_any_case(kind, capitals)} {name} closed-shell"
   known = tables.parse("element H 1 0.31 1\n{line}") catch e {
     expect e.line == 2 and e.message.contains(in_any_case(kind, capitals))
-    expect not job.options.settings.any(setting => setting.kind == kind)
+    expect not job.options.settings().any(setting => setting.kind == kind)
     return
   }
 

@@ -13,7 +13,7 @@ import ./mixups
 import ./points { Motion }
 import ./rules { has_passing_shape, has_possible_electrons, knows_all, should_pass }
 import ./shapes
-import ./tables { Table }
+import ./tables { Setting, Table }
 import ./units { Unit }
 
 // Returns the findings in the order of their lines.
@@ -137,7 +137,8 @@ spec fn says_the_same(one: Job, other: Job) -> Bool {
 }
 
 spec fn have_same_options(one: Options, other: Options) -> Bool {
-  other == Options { ..one, format: other.format, line: other.line }
+  other == Options { ..one, format: other.format, line: other.line, levels: other.levels }
+    and every setting: Setting { other.asks_for(setting) == one.asks_for(setting) }
 }
 
 // A deck's job gets its XYZ job's verdict, unless its route, or a side of it, lacks a method or a

@@ -5,7 +5,7 @@ part of decks
 spec fn is_read_from(job: Job, rows: [Str]) -> Bool {
   1 <= job.line <= rows.size
     and content_of(rows[job.line - 1]).starts_with("#")
-    and job.options.format is :deck(route_line, _)
+    and job.options.format is :deck(route_line)
     and route_line == job.line
     and is_molecule_on(rows, job.options.line, job.options.charge, job.options.unpaired, job.atoms)
 }

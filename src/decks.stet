@@ -137,13 +137,13 @@ fn parse_sections(
   skip(rows, rest, end)
 
   options = Options {
-    format: :deck(line, asked.sides),
+    format: :deck(line),
     line: molecule.charged.line,
     charge: molecule.charged.charge,
     unpaired: molecule.charged.unpaired,
     unit: molecule.unit,
     fragments: molecule.fragments,
-    settings: asked.settings,
+    levels: asked.levels,
   }
 
   Job { line, options, atoms: molecule.atoms }

@@ -97,7 +97,7 @@ test "a later step has its source's atoms, unit and fragments, but its own setti
   parsed = jobs_in("{first}--Link1--\n{second}--Link1--\n%chk=x\n# geom=allcheck\n\n")
   expect parsed.map(job => lines_of(job)) == [[2, 6, 7, 8], [13, 17, 7, 8], [21, 17, 7, 8]]
   expect parsed.map(job => (job.options.charge, job.options.unpaired)) == [(-1, 0), (0, 1), (0, 1)]
-  expect parsed.map(job => "{job.options.settings}") == ["[method=rhf]", "[method=uhf]", "[]"]
+  expect parsed.map(job => "{job.options.settings()}") == ["[method=rhf]", "[method=uhf]", "[]"]
   for job in parsed {
     expect job.atoms == parsed[0].atoms
     expect job.options.unit == :bohr and job.options.fragments.low == 2

@@ -104,7 +104,7 @@ pub fn Finding.message(self, format: Format) -> Text {
     :missing_setting(_, missing) => "unavailable setting: {missing.explanation()}"
     :needs_closed_shell(_, setting) => match format {
       :xyz => "unavailable setting: {setting} needs unpaired=0"
-      :deck(_, _) => "unavailable setting: {setting} needs multiplicity 1"
+      :deck(_) => "unavailable setting: {setting} needs multiplicity 1"
     }
     :uncovered_atoms(setting, atoms) =>
       "unavailable setting: {setting} doesn't cover {listed(atoms)}"
@@ -119,7 +119,7 @@ fn Electrons.explanation(self, format: Format) -> Text {
     :too_many_unpaired => "has {@count} {noun}, so {@unpaired} can't be unpaired"
     :odd_remainder => "has {@count} {noun}, so " + match format {
       :xyz => "unpaired must be {parity(@count)}, not {@unpaired}"
-      :deck(_, _) => "the multiplicity must be {parity(@count + 1)}, not {@unpaired + 1}"
+      :deck(_) => "the multiplicity must be {parity(@count + 1)}, not {@unpaired + 1}"
     }
   }
 }

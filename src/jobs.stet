@@ -21,10 +21,13 @@ pub FragmentRange is Shown {
   }
 }
 
-// The settings on one side of a route's //. A route without one has a single side.
-pub type Side = List<Setting>
+// The settings of one level of theory, such as a method and its basis. None is listed twice.
+pub type Level = List<Setting>
 
-pub type Format = xyz | deck(route_line: Int, sides: List<Side>)
+// A deck's job has a level for each side of its route's //. Any other job has just one.
+pub type Levels = List<Level> where it.size > 0
+
+pub type Format = xyz | deck(route_line: Int)
 
 // `line` is XYZ's comment line, or a deck's charge line.
 pub data Options {
@@ -34,13 +37,29 @@ pub data Options {
   unpaired: Size,
   unit: Unit,
   fragments: FragmentRange,
-  settings: List<Setting>,
+  levels: Levels,
+}
+
+// The settings of all the levels, each once, in the order in which they were asked for.
+pub fn Options.settings(self) -> List<Setting> {
+  claim every setting: Setting { result.has(setting) == @asks_for(setting) }
+
+  var found = copy @levels[0]
+  for level in @levels[1..] {
+    for setting in level { found.push_unique(setting) }
+  }
+
+  found
+}
+
+pub spec fn Options.asks_for(self, setting: Setting) -> Bool {
+  any level in @levels { level.has(setting) }
 }
 
 pub fn Options.settings_line(self) -> Int {
   match @format {
     :xyz => @line
-    :deck(route_line, _) => route_line
+    :deck(route_line) => route_line
   }
 }
 

@@ -1,20 +1,15 @@
 // Reads what a Gaussian deck's route asks for, as in "#P opt B3LYP/6-31G(d,p)".
 import ./deck_lines { content_of, reads_as_atom }
-import ./jobs { Side }
+import ./jobs { Levels }
 import ./lines { mistake }
-import ./tables { Setting, Table }
+import ./tables { Table }
 import ./units { Unit }
 
 // Where the atoms come from. Both `check` and `all_check` take them from an earlier job, and
 // `all_check` takes its charge line too.
 pub type Geometry = listed | check | all_check
 
-pub data Route {
-  settings: List<Setting> = [],
-  sides: List<Side> = [[]],
-  unit: Unit = :angstrom,
-  geometry: Geometry = :listed,
-}
+pub data Route { levels: Levels = [[]], unit: Unit = :angstrom, geometry: Geometry = :listed }
 
 // The route is on these lines of the deck, and the first begins with #.
 pub fn parse(rows: [Str], route_lines: [Int], known: Table) -> Route {
@@ -39,13 +34,12 @@ pub fn parse(rows: [Str], route_lines: [Int], known: Table) -> Route {
   var route = Route { geometry: geometry_of(found) }
   for keyword in found {
     if keyword.text == divider {
-      route.sides.push([])
+      route.levels.push([])
       continue
     }
 
     for setting in known.settings_named(keyword.text) {
-      route.settings.push_unique(setting)
-      route.sides[route.sides.size - 1].push_unique(setting)
+      route.levels[route.levels.size - 1].push_unique(setting)
     }
 
     for option in keyword.options_of("units") else [] {

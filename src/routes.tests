@@ -1,3 +1,4 @@
+import ./decks
 import ./lines { Mistake }
 import ./samples
 
@@ -6,8 +7,10 @@ fn route_of(text: Str) -> Route {
   parse(rows, List.filled_by(rows.size, at => at + 1), tables.parse(samples.gaussian_table))
 }
 
+// What a job with this route asks for, whatever the side.
 fn settings_of(text: Str) -> Text {
-  route_of(text).settings.map(setting => "{setting}").join(" ")
+  job = decks.parse("{text}\n\nTitle\n\n0 2\nH 0 0 0\n\n", tables.parse(samples.gaussian_table))[0]
+  job.options.settings().map(setting => "{setting}").join(" ")
 }
 
 test "spaces, commas, slashes and new lines separate keywords, except inside parentheses" {
@@ -25,7 +28,7 @@ test "a name asks for each of its kinds, once" {
   expect settings_of("# pm6 rhf PM6") == "method=pm6 basis=pm6 method=rhf"
 }
 
-fn sides_of(text: Str) -> Text { "{route_of(text).sides}" }
+fn sides_of(text: Str) -> Text { "{route_of(text).levels}" }
 
 test "two slashes in a row divide the route, and a setting may be on both sides" {
   expect sides_of("# rhf/gen{each("//", "///", "\n// ")}b3lyp/gen")

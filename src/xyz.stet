@@ -1,7 +1,7 @@
 // Reads jobs from an XYZ file. Each has a line with its number of atoms, a comment line with
 // options such as charge=0, and then a line for each atom.
 import ./fields { parse_fragments, parse_position, split_ghost }
-import ./jobs { AtomLine, Job, Options }
+import ./jobs { AtomLine, Job, Level, Options }
 import ./lines { mistake, parse_count }
 import ./tables { Setting }
 import ./units { Unit }
@@ -106,10 +106,14 @@ fn parse_options(content: Str, line: Int) -> Options {
     unit: Unit.from_name(pairs.get("units") else "angstrom")
       else fail mistake(line, "units must be angstrom, bohr, nm or pm"),
     fragments: parse_fragments(pairs.get("fragments") else "1", line),
-    settings: pairs.filter_map((kind, name) => {
-      if tables.is_job_option(kind) { none } else { Setting { kind, name } }
-    }),
+    levels: [settings_in(pairs)],
   }
+}
+
+fn settings_in(pairs: Map<Text, Text>) -> Level {
+  pairs.filter_map((kind, name) => {
+    if tables.is_job_option(kind) { none } else { Setting { kind, name } }
+  })
 }
 
 // Returns the KEY=VALUE words, in lower case. The other words are the job's title.

@@ -19,7 +19,7 @@ test "a job is read with its line numbers" {
         unpaired: 0,
         unit: :angstrom,
         fragments: FragmentRange { low: 1, high: 1 },
-        settings: [],
+        levels: [[]],
       },
       atoms: [
         AtomLine { symbol: "O", line: 3, position: point("0", "0", "0") },
@@ -49,7 +49,7 @@ test "options may come in any order and any case" {
       unpaired: 2,
       unit: :bohr,
       fragments: FragmentRange { low: 3, high: 3 },
-      settings: [Setting { kind: "basis", name: "6-31g*" }],
+      levels: [[Setting { kind: "basis", name: "6-31g*" }]],
     }
 }
 

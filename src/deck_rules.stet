@@ -10,8 +10,8 @@ spec fn is_read_from(job: Job, rows: [Str]) -> Bool {
     and is_molecule_on(rows, job.options.line, job.options.charge, job.options.unpaired, job.atoms)
 }
 
-spec fn are_read_from(checkpoints: Checkpoints, rows: [Str]) -> Bool {
-  every _, job in checkpoints { is_read_from(job, rows) }
+spec fn are_read_from(saved: Checkpoints, rows: [Str]) -> Bool {
+  every _, molecule in saved { is_on(molecule, rows) }
 }
 
 spec fn is_on(molecule: Molecule, rows: [Str]) -> Bool {

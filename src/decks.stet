@@ -5,8 +5,8 @@ part deck_rules
 import ./deck_lines { ChargeLine, content_of, kind_of, parse_atom, parse_charge, reads_as_atom }
 import ./fields
 import ./jobs { AtomLine, FragmentRange, Job, Options }
-import ./lines { mistake }
-import ./routes
+import ./lines { Mistake, mistake }
+import ./routes { Route }
 import ./tables { Table }
 import ./units { Unit }
 
@@ -15,8 +15,11 @@ pub fn is_deck(file_name: Str) -> Bool {
   lowered.ends_with(".gjf") or lowered.ends_with(".com")
 }
 
-// The latest job that wrote each checkpoint file.
-type Checkpoints = Map<Text, Job>
+// What a job lists, or takes from its source.
+data Molecule { charged: ChargeLine, atoms: List<AtomLine>, unit: Unit, fragments: FragmentRange }
+
+// The molecule of the latest job that wrote each checkpoint file.
+type Checkpoints = Map<Text, Molecule>
 
 // The table says which of a route's keywords are settings.
 pub fn parse(text: Str, known: Table) -> List<Job> {
@@ -46,96 +49,71 @@ pub fn parse(text: Str, known: Table) -> List<Job> {
   rows = text.lines()
   if rows.is_empty() { fail mistake(1, "the file has no jobs") }
 
-  var jobs = List<Job>(), checkpoints = Checkpoints(), start = 0
+  var jobs = List<Job>(), saved = Checkpoints(), start = 0
   while start < rows.size {
     var end = start + 1
     while end < rows.size and kind_of(rows[end]) != :link { end += 1 }
-    job = parse_job(rows, start, end, checkpoints, known)
-    if last_value(rows[start..job.line], "%chk") is some(name) {
-      checkpoints[checkpoint_file(name)] = job
-    }
-
-    jobs.push(job)
+    jobs.push(parse_job(rows, start, end, edit saved, known))
     start = end
   }
 
   jobs
 }
 
-// Reads the job in rows[start..end]. Unless it's the first, that begins with its --Link1-- line.
-fn parse_job(rows: [Str], start: Size, end: Size, checkpoints: Checkpoints, known: Table) -> Job {
-  proved require start < end <= rows.size, are_read_from(checkpoints, rows)
+// Reads the job in rows[start..end], and saves its molecule if it has a %chk. Unless it's the first
+// job, it begins with its --Link1-- line.
+//
+// The mistake on the earliest line is the one reported. Reading goes from the top and stops at a
+// mistake, so that's usually the one that stopped it. But two kinds are found out of turn, and are
+// held until what's above them has been read:
+// - A comment's, since a comment can be on any line.
+// - A route's, since a missing source is on the route's first line, whichever line asks for it.
+fn parse_job(rows: [Str], start: Size, end: Size, edit saved: Checkpoints, known: Table) -> Job {
+  proved require start < end <= rows.size, are_read_from(saved, rows)
   proved require start == 0 or kind_of(rows[start]) == :link
+  claim are_read_from(saved, rows)
   claim if succeeds {
     is_read_from(result, rows) and loses_no_atom(result, rows, start, end)
   }
 
   claim if succeeds { loses_no_step(result, rows, start, end) }
 
-  var job = parse_sections(rows, start, end, checkpoints, known) catch e {
-    _ = stated_fragments(rows, start, e.line - 1)  // A mistake in an earlier comment comes first.
-    fail e
-  }
+  comments = read_comments(rows, start, end)
+  var route_mistake: Mistake? = none
+  {
+    route_section = section_at(rows, find_route(rows, if start == 0 { 0 } else { start + 1 }))
+    line = route_section.lines[0]
+    route = routes.parse(rows, route_section.lines, known)
+    route_mistake = route.mistake
+    source = if route.geometry == :listed {
+      none
+    } else {
+      find_source(rows[start..line], line, saved)
+    }
 
-  if stated_fragments(rows, start, end) is some(range) { job.options.fragments = range }
-  job
+    if route_mistake is some(held) { fail held }
+
+    var molecule = parse_below_route(rows, route_section, end, route, source)
+    if comments.mistake is some(held) { fail held }
+
+    molecule.fragments = comments.fragments else molecule.fragments
+    if last_value(rows[start..line], "%chk") is some(name) {
+      saved[checkpoint_file(name)] = molecule
+    }
+
+    job_of(line, route, molecule)
+  } catch stopped {
+    // Of several on one line, the first in this list wins.
+    fail earliest([route_mistake, stopped, comments.mistake])
+  }
 }
 
-fn stated_fragments(rows: [Str], start: Size, end: Int) -> FragmentRange? {
-  var stated: FragmentRange? = none
-  for at in start..end {
-    comment = deck_lines.comment_of(rows[at]).lower_ascii()
-    for word in comment.words() {
-      value = word.strip_prefix("fragments=") else continue
-      if stated is not none { fail mistake(at + 1, "fragments is given twice") }
-      stated = fields.parse_fragments(value, at + 1)
-    }
-  }
-
-  stated
+// Returns the mistake on the earliest line, or the first of several there.
+fn earliest(found: [Mistake?]) -> Mistake {
+  found.filter_map(one => one).min_by(one => one.line) else panic("there's at least one mistake")
 }
 
-// What a job lists, or takes from its source.
-data Molecule { charged: ChargeLine, atoms: List<AtomLine>, unit: Unit, fragments: FragmentRange }
-
-fn parse_sections(
-  rows: [Str],
-  start: Size,
-  end: Size,
-  checkpoints: Checkpoints,
-  known: Table,
-) -> Job {
-  proved require start < end <= rows.size, are_read_from(checkpoints, rows)
-  proved require start == 0 or kind_of(rows[start]) == :link
-  claim if succeeds {
-    is_read_from(result, rows) and loses_no_atom(result, rows, start, end)
-  }
-
-  claim if succeeds { loses_no_step(result, rows, start, end) }
-
-  route = section_at(rows, find_route(rows, if start == 0 { 0 } else { start + 1 }))
-  line = route.lines[0]
-  asked = routes.parse(rows, route.lines, known) catch e {
-    // A missing source is a mistake on the route's first line, so it comes before a later line's.
-    if e.line > line and routes.needs_source(rows, route.lines) {
-      _ = find_source(rows[start..line], line, checkpoints)
-    }
-
-    fail e
-  }
-
-  (molecule, rest) = match asked.geometry {
-    :listed => parse_molecule(rows, after_title(rows, route), asked.unit)
-    :check => {
-      source = find_source(rows[start..line], line, checkpoints)
-      parse_new_charge(rows, after_title(rows, route), source)
-    }
-    :all_check =>
-      (find_source(rows[start..line], line, checkpoints), after_blank(rows, route, "the route"))
-  }
-
-  skip(rows, rest, end)
-
+fn job_of(line: Int, take route: Route, take molecule: Molecule) -> Job {
   options = Options {
     format: :deck(line),
     line: molecule.charged.line,
@@ -143,10 +121,49 @@ fn parse_sections(
     unpaired: molecule.charged.unpaired,
     unit: molecule.unit,
     fragments: molecule.fragments,
-    levels: asked.levels,
+    levels: take route.levels,
   }
 
-  Job { line, options, atoms: molecule.atoms }
+  Job { line, options, atoms: take molecule.atoms }
+}
+
+// What a job's comments give, or else their first mistake.
+data Comments { fragments: FragmentRange? = none, mistake: Mistake? = none }
+
+fn read_comments(rows: [Str], start: Size, end: Size) -> Comments {
+  var stated: FragmentRange? = none
+  for at in start..end {
+    comment = deck_lines.comment_of(rows[at]).lower_ascii()
+    for word in comment.words() {
+      value = word.strip_prefix("fragments=") else continue
+      if stated is not none {
+        return Comments { mistake: mistake(at + 1, "fragments is given twice") }
+      }
+
+      stated = fields.parse_fragments(value, at + 1) catch e { return Comments { mistake: e } }
+    }
+  }
+
+  Comments { fragments: stated }
+}
+
+// Reads the rest of a job. It has a source unless it lists its own atoms.
+fn parse_below_route(
+  rows: [Str],
+  route_section: Section,
+  end: Size,
+  route: Route,
+  take source: Molecule?,
+) -> Molecule {
+  (molecule, rest) = match take source {
+    none => parse_molecule(rows, after_title(rows, route_section), route.unit)
+    some(earlier) if route.geometry == :check =>
+      parse_new_charge(rows, after_title(rows, route_section), earlier)
+    some(earlier) => (earlier, after_blank(rows, route_section, "the route"))
+  }
+
+  skip(rows, rest, end)
+  molecule
 }
 
 // Reads a charge line and its atoms, and also returns where the skipped rows begin.
@@ -183,7 +200,7 @@ fn parse_molecule(rows: [Str], start: Size, unit: Unit) -> (Molecule, Size) {
 }
 
 // The same, for a charge line that stands alone.
-fn parse_new_charge(rows: [Str], start: Size, source: Molecule) -> (Molecule, Size) {
+fn parse_new_charge(rows: [Str], start: Size, take source: Molecule) -> (Molecule, Size) {
   proved require start <= rows.size, is_on(source, rows)
   claim if succeeds { is_on(result.0, rows) and start < result.0.charged.line }
   claim if succeeds {
@@ -206,7 +223,7 @@ fn parse_first_line(rows: [Str], section: Section) -> ChargeLine {
 }
 
 // `head` has the job's % lines.
-fn find_source(head: [Str], route_line: Int, checkpoints: Checkpoints) -> Molecule {
+fn find_source(head: [Str], route_line: Int, saved: Checkpoints) -> Molecule {
   name = last_value(head, "%oldchk") else last_value(head, "%chk") else ""
   file = checkpoint_file(name)
   if file.is_empty() {
@@ -218,10 +235,8 @@ fn find_source(head: [Str], route_line: Int, checkpoints: Checkpoints) -> Molecu
     fail mistake(route_line, "a source's name has to be in UTF-8")
   }
 
-  Job { options, atoms, .. } = checkpoints.get(file)
+  saved.get(file)
     else fail mistake(route_line, "no earlier job has %chk={name}, so this one has no atoms")
-  charged = ChargeLine { line: options.line, charge: options.charge, unpaired: options.unpaired }
-  Molecule { charged, atoms, unit: options.unit, fragments: options.fragments }
 }
 
 // Gaussian adds .chk to a name that has no point after its folders. An empty name is no file.
@@ -327,7 +342,7 @@ fn begins_step(row: Str) -> Bool {
   content_of(row).starts_with("#") or content_of(row).starts_with("%")
 }
 
-fn expected(rows: [Str], at: Size, wanted: Str) -> lines.Mistake {
+fn expected(rows: [Str], at: Size, wanted: Str) -> Mistake {
   if at < rows.size { return mistake(at + 1, "expected {wanted}") }
   mistake(rows.size, "the file ends without {wanted}")
 }

@@ -2,7 +2,7 @@
 import ./deck_lines { content_of, reads_as_atom }
 import ./jobs { Level, Levels }
 import ./keywords { Keyword }
-import ./lines { mistake }
+import ./lines { Mistake, mistake }
 import ./tables { Table }
 import ./units { Unit }
 
@@ -10,44 +10,46 @@ import ./units { Unit }
 // `all_check` takes its charge line too.
 pub type Geometry = listed | check | all_check
 
-pub data Route { levels: Levels, unit: Unit, geometry: Geometry }
+// A route is read to its end even if it has a mistake, since any line may ask for a source.
+pub data Route { levels: Levels, unit: Unit, geometry: Geometry, mistake: Mistake? }
 
 // The route is on these lines of the deck, and the first begins with #.
 pub fn parse(rows: [Str], route_lines: [Int], known: Table) -> Route {
-  claim if succeeds {
+  claim if result.mistake is none {
     every line in route_lines { not reads_as_atom(rows[line - 1]) }
   }
 
   text = text_of(rows, route_lines)
   sides = keywords.by_side(text)
   found = sides.flat_map(side => side)
-  unmatched = found.filter_map(keyword => keyword.unmatched_parenthesis()).first()
-  unmatched_line = unmatched.map(at => line_at(at, text, route_lines))
-  bare_units = found.first_where(keyword => is_bare_units(keyword))
-  bare_units_line = bare_units.map(keyword => line_at(keyword.start, text, route_lines))
-
-  // Every mistake is raised from this loop, so that the earliest line's is the one reported.
-  for line in route_lines {
-    row = rows[line - 1]
-    if reads_as_atom(row) { fail mistake(line, "an atom can't come before the title") }
-    if line == unmatched_line { fail mistake(line, "the route's parentheses don't match") }
-    if line == bare_units_line { fail mistake(line, "Units needs an option, as in Units=AU") }
-    if has_checkpoint(row) {
-      fail mistake(line, "a %chk or %oldchk has to come before the route")
-    }
-  }
-
   Route {
     levels: sides.map(side => level_of(side, known)),
     unit: unit_of(found),
     geometry: geometry_of(found),
+    mistake: first_mistake(rows, route_lines, text, found),
   }
 }
 
-// Whether the route takes its atoms from an earlier job, even if it has a mistake.
-pub fn needs_source(rows: [Str], route_lines: [Int]) -> Bool {
-  text = text_of(rows, route_lines)
-  geometry_of(keywords.by_side(text).flat_map(side => side)) != :listed
+fn first_mistake(rows: [Str], route_lines: [Int], text: Str, found: [Keyword]) -> Mistake? {
+  unmatched = found.filter_map(keyword => keyword.unmatched_parenthesis()).first()
+  unmatched_line = unmatched.map(offset => line_at(offset, text, route_lines))
+  bare_units = found.first_where(keyword => is_bare_units(keyword))
+  bare_units_line = bare_units.map(keyword => line_at(keyword.start, text, route_lines))
+
+  for line in route_lines {
+    row = rows[line - 1]
+    if reads_as_atom(row) { return mistake(line, "an atom can't come before the title") }
+    if line == unmatched_line { return mistake(line, "the route's parentheses don't match") }
+    if line == bare_units_line {
+      return mistake(line, "Units needs an option, as in Units=AU")
+    }
+
+    if has_checkpoint(row) {
+      return mistake(line, "a %chk or %oldchk has to come before the route")
+    }
+  }
+
+  none
 }
 
 // The route in lower case, without its # and its comments. It keeps its line breaks.

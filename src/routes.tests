@@ -1,10 +1,11 @@
 import ./decks
-import ./lines { Mistake }
 import ./samples
 
 fn route_of(text: Str) -> Route {
   rows = text.lines()
-  parse(rows, List.filled_by(rows.size, at => at + 1), tables.parse(samples.gaussian_table))
+  route = parse(rows, List.filled_by(rows.size, at => at + 1), tables.parse(samples.gaussian_table))
+  if route.mistake is some(found) { fail found }
+  route
 }
 
 // What a job with this route asks for, whatever the side.

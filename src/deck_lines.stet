@@ -20,39 +20,8 @@ pub fn content_of(row: Str) -> Str { row.cut('!').0.trim() }
 
 pub fn comment_of(row: Str) -> Str { row.cut('!').1 else "" }
 
-// Reads a line such as %chk=water.chk, whose key is "%chk".
-pub fn value_of(row: Str, key: Str) -> Str? {
-  (written, some(value)) = content_of(row).cut('=') else return none
-  if written.trim().equals_no_case_ascii(key) { value.trim() } else { none }
-}
-
-const checkpoint_keys: List<Text> = ["%chk", "%oldchk"]
-
-// Whether the word is a %chk or a %oldchk, however it goes on. %chkfile would be something else.
-pub fn is_checkpoint_word(word: Str) -> Bool {
-  lowered = word.lower_ascii()
-  for key in checkpoint_keys {
-    rest = lowered.strip_prefix(key) else continue
-    return rest.is_empty() or not (rest[0].is_letter() or rest[0].is_digit())
-  }
-
-  false
-}
-
-// Refuses a % line with a %chk or a %oldchk that value_of would miss, or would read too much of.
-pub fn check_checkpoint(row: Str, line: Int) {
-  commands = words_of(row).filter(word => word.starts_with("%"))
-  if not commands.any(word => is_checkpoint_word(word)) { return }
-  if commands.size > 1 {
-    fail mistake(line, "a %chk or %oldchk needs a line of its own")
-  }
-
-  if checkpoint_keys.all(key => value_of(row, key) is none) {
-    fail mistake(line, "a %chk or %oldchk needs an =, as in %chk=water")
-  }
-}
-
-fn words_of(row: Str) -> List<Text> {
+// Commas count as spaces.
+pub fn words_of(row: Str) -> List<Text> {
   spaced = content_of(row).replace(",", " ")
   spaced.words().map(word => "{word}")
 }

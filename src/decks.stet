@@ -2,6 +2,7 @@
 // each of those three sections ends with a blank line. A --Link1-- line begins the next job.
 part deck_rules
 
+import ./checkpoints { Checkpoints, Molecule, Names }
 import ./deck_lines { ChargeLine, content_of, kind_of, parse_atom, parse_charge, reads_as_atom }
 import ./fields
 import ./jobs { AtomLine, FragmentRange, Job, Options }
@@ -14,12 +15,6 @@ pub fn is_deck(file_name: Str) -> Bool {
   lowered = file_name.lower_ascii()
   lowered.ends_with(".gjf") or lowered.ends_with(".com")
 }
-
-// What a job lists, or takes from its source.
-data Molecule { charged: ChargeLine, atoms: List<AtomLine>, unit: Unit, fragments: FragmentRange }
-
-// The molecule of the latest job that wrote each checkpoint file.
-type Checkpoints = Map<Text, Molecule>
 
 // The table says which of a route's keywords are settings.
 pub fn parse(text: Str, known: Table) -> List<Job> {
@@ -81,14 +76,15 @@ fn parse_job(rows: [Str], start: Size, end: Size, edit saved: Checkpoints, known
   comments = read_comments(rows, start, end)
   var route_mistake: Mistake? = none
   {
-    route_section = section_at(rows, find_route(rows, if start == 0 { 0 } else { start + 1 }))
+    (names, route_start) = parse_above_route(rows, if start == 0 { 0 } else { start + 1 })
+    route_section = section_at(rows, route_start)
     line = route_section.lines[0]
     route = routes.parse(rows, route_section.lines, known)
     route_mistake = route.mistake
     source = if route.geometry == :listed {
       none
     } else {
-      find_source(rows[start..line], line, saved)
+      checkpoints.find_source(saved, names, line)
     }
 
     if route_mistake is some(held) { fail held }
@@ -97,10 +93,7 @@ fn parse_job(rows: [Str], start: Size, end: Size, edit saved: Checkpoints, known
     if comments.mistake is some(held) { fail held }
 
     molecule.fragments = comments.fragments else molecule.fragments
-    if last_value(rows[start..line], "%chk") is some(name) {
-      saved[checkpoint_file(name)] = molecule
-    }
-
+    checkpoints.save(edit saved, names, molecule)
     job_of(line, route, molecule)
   } catch stopped {
     // Of several on one line, the first in this list wins.
@@ -145,6 +138,30 @@ fn read_comments(rows: [Str], start: Size, end: Size) -> Comments {
   }
 
   Comments { fragments: stated }
+}
+
+// Reads a job's % lines, and also returns where its route begins.
+fn parse_above_route(rows: [Str], start: Size) -> (Names, Size) {
+  claim if succeeds {
+    start <= result.1 < rows.size and content_of(rows[result.1]).starts_with("#")
+  }
+
+  claim if succeeds {
+    every at in start..result.1 { hides_nothing(rows[at]) }
+  }
+
+  var names = Names {}, at = start
+  while at < rows.size and can_precede_route(rows[at]) {
+    names.read_line(rows[at], at + 1)
+    at += 1
+  }
+
+  if at < rows.size and content_of(rows[at]).starts_with("#") { return (names, at) }
+  fail expected(rows, at, "a route, which begins with #")
+}
+
+fn can_precede_route(row: Str) -> Bool {
+  kind_of(row) is :blank | :comment or content_of(row).starts_with("%")
 }
 
 // Reads the rest of a job. It has a source unless it lists its own atoms.
@@ -220,61 +237,6 @@ fn parse_first_line(rows: [Str], section: Section) -> ChargeLine {
   line = section.lines.first()
     else fail expected(rows, section.end, "the charge and the multiplicity, as in '0 1'")
   parse_charge(rows[line - 1], line)
-}
-
-// `head` has the job's % lines.
-fn find_source(head: [Str], route_line: Int, saved: Checkpoints) -> Molecule {
-  name = last_value(head, "%oldchk") else last_value(head, "%chk") else ""
-  file = checkpoint_file(name)
-  if file.is_empty() {
-    fail mistake(route_line, "this job needs a %oldchk or a %chk, to say where its atoms come from")
-  }
-
-  // Any bytes that weren't UTF-8 have become this character, so they'd all match each other.
-  if name.contains("\u{fffd}") {
-    fail mistake(route_line, "a source's name has to be in UTF-8")
-  }
-
-  saved.get(file)
-    else fail mistake(route_line, "no earlier job has %chk={name}, so this one has no atoms")
-}
-
-// Gaussian adds .chk to a name that has no point after its folders. An empty name is no file.
-fn checkpoint_file(written: Str) -> Text {
-  name = lines.without_leading(written, "./")
-  after_folders = name.split_in(folder_ends).last() else name
-  if name.is_empty() or after_folders.has('.') { name } else { "{name}.chk" }
-}
-
-const folder_ends = ascii_set(`/\`)
-
-fn last_value(head: [Str], key: Str) -> Str? {
-  var found: Str? = none
-  for row in head { found = deck_lines.value_of(row, key) else found }
-  found
-}
-
-fn find_route(rows: [Str], start: Size) -> Size {
-  claim if succeeds {
-    start <= result < rows.size and content_of(rows[result]).starts_with("#")
-  }
-
-  claim if succeeds {
-    every at in start..result { hides_nothing(rows[at]) }
-  }
-
-  var at = start
-  while at < rows.size and can_precede_route(rows[at]) {
-    deck_lines.check_checkpoint(rows[at], at + 1)
-    at += 1
-  }
-
-  if at < rows.size and content_of(rows[at]).starts_with("#") { return at }
-  fail expected(rows, at, "a route, which begins with #")
-}
-
-fn can_precede_route(row: Str) -> Bool {
-  kind_of(row) is :blank | :comment or content_of(row).starts_with("%")
 }
 
 // `lines` count from 1, and leave out the comments. rows[end] is a blank line or --Link1--, unless

@@ -1,4 +1,5 @@
 // Reads what a Gaussian deck's route asks for, as in "#P opt B3LYP/6-31G(d,p)".
+import ./checkpoints
 import ./deck_lines { content_of, reads_as_atom }
 import ./jobs { Level, Levels }
 import ./keywords { Keyword }
@@ -44,9 +45,7 @@ fn first_mistake(rows: [Str], route_lines: [Int], text: Str, found: [Keyword]) -
       return mistake(line, "Units needs an option, as in Units=AU")
     }
 
-    if has_checkpoint(row) {
-      return mistake(line, "a %chk or %oldchk has to come before the route")
-    }
+    if checkpoints.mistake_in_route(row, line) is some(misplaced) { return misplaced }
   }
 
   none
@@ -89,11 +88,4 @@ fn options_in(found: [Keyword], name: Str) -> List<Str> {
 
 fn is_bare_units(keyword: Keyword) -> Bool {
   keyword.options_of("units") is some(options) and options.is_empty()
-}
-
-const word_ends = ascii_set("(),/ \t")
-
-fn has_checkpoint(row: Str) -> Bool {
-  words = content_of(row).trim_prefix("#").split_in(word_ends)
-  words.any(word => deck_lines.is_checkpoint_word(word))
 }

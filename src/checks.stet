@@ -1,11 +1,13 @@
 // Runs every check on a job.
-part proofs/motion, proofs/formats, proofs/ghosts
+part invariance, proofs/alike, proofs/formats, proofs/ghosts, proofs/motion
 
 import ./atoms { Atom, Label, formula }
 import ./calculation
 import ./contacts { contact_of }
 import ./electrons
-import ./findings { Electrons, Finding, has_error }
+import ./findings {
+  Electrons, Finding, has_bad_count, has_error, has_shape_error, has_shape_finding, has_suggestion,
+}
 import ./fragments { begins_fragment, cuts_no_bond, fragment_of, fragments_of, is_joined }
 import ./geometry
 import ./jobs { AtomLine, Job, Options }
@@ -27,7 +29,7 @@ pub fn check_job(job: Job, known: Table) -> List<Finding> {
 
   // Whether or not warnings are allowed, a job that passes has had all of its atoms checked, and
   // has possible electrons and no collision.
-  claim if not has_error(result) { is_safe(molecule, job.options) }
+  claim if not has_error(result) { rules.is_safe(molecule, job.options) }
   claim if not has_error(result) { molecule.size == job.atoms.size }
 
   // It also has as many fragments as it states.
@@ -88,126 +90,6 @@ pub fn passes(findings: [Finding], allows_warnings: Bool) -> Bool {
   claim result == if allows_warnings { not has_error(findings) } else { findings.is_empty() }
 
   findings.all(finding => allows_warnings and finding.severity() == :warning)
-}
-
-spec fn is_same_kind(one: AtomLine, other: AtomLine) -> Bool {
-  one.symbol == other.symbol and one.is_ghost() == other.is_ghost()
-}
-
-// Whether the second job is the first, with the motion applied to each of its atoms.
-pub spec fn is_moved(m: Motion, job: Job, moved: Job) -> Bool {
-  moved.options == job.options
-    and moved.atoms.size == job.atoms.size
-    and every at, atom in job.atoms {
-      is_same_kind(moved.atoms[at], atom)
-        and points.carries(m, atom.position, moved.atoms[at].position)
-    }
-}
-
-// Moving or rotating the whole molecule never changes a verdict, or whether a unit is suggested.
-pub proof fn motion_keeps_verdict(
-  m: Motion,
-  job: Job,
-  moved: Job,
-  known: Table,
-  allows_warnings: Bool,
-) {
-  require points.is_rigid(m), is_moved(m, job, moved)
-  claim if check_job(job, known) returns before and check_job(moved, known) returns after {
-    passes(after, allows_warnings) == passes(before, allows_warnings)
-      and has_suggestion(after) == has_suggestion(before)
-  }
-
-  prove knows_all(moved, known) == knows_all(job, known)
-
-  if knows_all(job, known) {
-    atoms = known_atoms(job, known)
-    others = known_atoms(moved, known)
-    motion_keeps_rules(m, atoms, others, job.options, known)
-  }
-}
-
-// Whether the two jobs have the same atoms, options and settings, whatever their formats and lines.
-spec fn says_the_same(one: Job, other: Job) -> Bool {
-  have_same_options(one.options, other.options)
-    and other.atoms.size == one.atoms.size
-    and every at, atom in one.atoms {
-      is_same_kind(other.atoms[at], atom) and other.atoms[at].position == atom.position
-    }
-}
-
-spec fn have_same_options(one: Options, other: Options) -> Bool {
-  other == Options { ..one, format: other.format, line: other.line, levels: other.levels }
-    and every setting: Setting { other.asks_for(setting) == one.asks_for(setting) }
-}
-
-// A deck's job gets its XYZ job's verdict, unless its route, or a side of it, lacks a method or a
-// basis. Then it fails.
-pub proof fn deck_gets_xyz_verdict(deck: Job, xyz: Job, known: Table, allows_warnings: Bool) {
-  require xyz.options.format == :xyz, says_the_same(xyz, deck)
-  claim if check_job(xyz, known) returns as_xyz and check_job(deck, known) returns as_deck {
-    passes(as_deck, allows_warnings)
-      == (passes(as_xyz, allows_warnings)
-        and not calculation.lacks_method_or_basis(deck.options, known))
-  }
-
-  if knows_all(xyz, known) {
-    atoms = known_atoms(xyz, known)
-    others = known_atoms(deck, known)
-    lines_keep_rules(atoms, others, xyz.options, deck.options, known)
-  }
-}
-
-// Whether the two jobs differ only in which of their atoms are ghosts.
-spec fn differs_in_ghosts(one: Job, other: Job) -> Bool {
-  other.options == one.options
-    and other.atoms.size == one.atoms.size
-    and every at, atom in one.atoms {
-      other.atoms[at].symbol == atom.symbol and other.atoms[at].position == atom.position
-    }
-}
-
-// Turning atoms into ghosts never makes a faulty geometry pass or a good one fail, with or without
-// --allow-warnings, and doesn't change whether a unit is suggested.
-pub proof fn ghosts_keep_geometry(job: Job, ghosted: Job, known: Table) {
-  require differs_in_ghosts(job, ghosted)
-  claim if check_job(job, known) returns before and check_job(ghosted, known) returns after {
-    has_shape_finding(after) == has_shape_finding(before)
-      and has_shape_error(after) == has_shape_error(before)
-      and has_suggestion(after) == has_suggestion(before)
-  }
-
-  if knows_all(job, known) {
-    ghosts_keep_shape(known_atoms(job, known), known_atoms(ghosted, known), job.options)
-  }
-}
-
-spec fn is_about_shape(finding: Finding) -> Bool {
-  match finding {
-    :overlap(_) | :short_bond(_) | :close_contact(_) | :overbonded(_) => true
-    :stray_fragment(_) | :too_few_fragments(_, _, _) | :unit_mixup(_, _) => true
-    else => false
-  }
-}
-
-spec fn has_shape_finding(findings: [Finding]) -> Bool {
-  any finding in findings { is_about_shape(finding) }
-}
-
-spec fn has_shape_error(findings: [Finding]) -> Bool {
-  any finding in findings { is_about_shape(finding) and finding.severity() == :error }
-}
-
-spec fn has_bad_count(findings: [Finding]) -> Bool {
-  any finding in findings { finding is :impossible_electrons(_) }
-}
-
-spec fn has_suggestion(findings: [Finding]) -> Bool {
-  any finding in findings { finding is :unit_mixup(_, _) }
-}
-
-spec fn is_safe(atoms: [Atom], options: Options) -> Bool {
-  has_possible_electrons(atoms, options) and not shapes.has_contact(atoms, :overlap, options.unit)
 }
 
 fn known_atoms(job: Job, known: Table) -> List<Atom> {

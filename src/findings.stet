@@ -70,6 +70,30 @@ pub spec fn has_error(findings: [Finding]) -> Bool {
   any finding in findings { finding.severity() == :error }
 }
 
+spec fn is_about_shape(finding: Finding) -> Bool {
+  match finding {
+    :overlap(_) | :short_bond(_) | :close_contact(_) | :overbonded(_) => true
+    :stray_fragment(_) | :too_few_fragments(_, _, _) | :unit_mixup(_, _) => true
+    else => false
+  }
+}
+
+pub spec fn has_shape_finding(findings: [Finding]) -> Bool {
+  any finding in findings { is_about_shape(finding) }
+}
+
+pub spec fn has_shape_error(findings: [Finding]) -> Bool {
+  any finding in findings { is_about_shape(finding) and finding.severity() == :error }
+}
+
+pub spec fn has_bad_count(findings: [Finding]) -> Bool {
+  any finding in findings { finding is :impossible_electrons(_) }
+}
+
+pub spec fn has_suggestion(findings: [Finding]) -> Bool {
+  any finding in findings { finding is :unit_mixup(_, _) }
+}
+
 // The line to look at first.
 pub fn Finding.line(self) -> Int {
   match self {

@@ -28,6 +28,10 @@ pub spec fn has_possible_electrons(atoms: [Atom], options: Options) -> Bool {
   paired >= 0 and paired % 2 == 0
 }
 
+pub spec fn is_safe(atoms: [Atom], options: Options) -> Bool {
+  has_possible_electrons(atoms, options) and not shapes.has_contact(atoms, :overlap, options.unit)
+}
+
 pub spec fn has_passing_shape(atoms: [Atom], options: Options, allows_warnings: Bool) -> Bool {
   if fragments_of(atoms, options.unit).size < options.fragments.low { return false }
   if not allows_warnings {

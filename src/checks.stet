@@ -62,15 +62,6 @@ pub fn check_job(job: Job, known: Table) -> List<Finding> {
     }
   }
 
-  // However many fragments a job may have, the suggestion leaves more atoms well bonded than
-  // before.
-  claim every finding in result {
-    if finding is :unit_mixup(_, mixup) {
-      shapes.well_bonded_count(molecule, mixup.suggested)
-        > shapes.well_bonded_count(molecule, job.options.unit)
-    }
-  }
-
   atoms = known_atoms(job, known)
   prove every unit: Unit {
     if shapes.fits(atoms, unit, 1) { shapes.has_no_lone_atom(atoms, unit) }

@@ -172,6 +172,8 @@ fn parse_below_route(
   route: Route,
   take source: Molecule?,
 ) -> Molecule {
+  proved require if source is some(earlier) { is_on(earlier, rows) }
+
   (molecule, rest) = match take source {
     none => parse_molecule(rows, after_title(rows, route_section), route.unit)
     some(earlier) if route.geometry == :check =>

@@ -45,8 +45,20 @@ pub fn Options.settings(self) -> List<Setting> {
   claim every setting: Setting { result.has(setting) == @asks_for(setting) }
 
   var found = copy @levels[0]
-  for level in @levels[1..] {
-    for setting in level { found.push_unique(setting) }
+  for at in 1..@levels.size {
+    invariant every setting: Setting {
+      found.has(setting) == any done in 0..at { @levels[done].has(setting) }
+    }
+
+    spec before = found
+    for count, asked in @levels[at] {
+      invariant every setting: Setting {
+        found.has(setting)
+          == (before.has(setting) or any i in 0..count { @levels[at][i] == setting })
+      }
+
+      found.push_unique(asked)
+    }
   }
 
   found

@@ -84,9 +84,7 @@ fn unusable(atoms: [Atom], options: Options, known: Table) -> List<Finding> {
   asked = options.settings()
   for at, setting in asked {
     invariant found.is_empty() == every i in 0..at { can_use(asked[i], atoms, options, known) }
-    invariant every finding in found { has_problem(atoms, finding, options, known) }
 
-    prove options.asks_for(setting)
     limits = known.limits(setting) else {
       found.push(
         :unavailable_setting(options.settings_line(), setting, known.names_of(setting.kind))

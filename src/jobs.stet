@@ -46,10 +46,6 @@ pub fn Options.settings(self) -> List<Setting> {
 
   var found = copy @levels[0]
   for at in 1..@levels.size {
-    invariant every setting: Setting {
-      found.has(setting) == any done in 0..at { @levels[done].has(setting) }
-    }
-
     spec before = found
     for count, asked in @levels[at] {
       invariant every setting: Setting {

@@ -18,7 +18,7 @@ pub fn kind_of(row: Str) -> Kind {
 
 pub fn content_of(row: Str) -> Str { row.cut('!').0.trim() }
 
-pub fn comment_of(row: Str) -> Str { row.cut('!').1 else "" }
+pub fn comment_of(row: Str) -> Str? { row.cut('!').1 }
 
 // Commas count as spaces.
 pub fn words_of(row: Str) -> List<Text> {

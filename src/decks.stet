@@ -126,8 +126,9 @@ data Comments { fragments: FragmentRange? = none, mistake: Mistake? = none }
 fn read_comments(rows: [Str], start: Size, end: Size) -> Comments {
   var stated: FragmentRange? = none
   for at in start..end {
-    comment = deck_lines.comment_of(rows[at]).lower_ascii()
-    for word in comment.words() {
+    comment = deck_lines.comment_of(rows[at]) else continue
+    lowered = comment.lower_ascii()
+    for word in lowered.words() {
       value = word.strip_prefix("fragments=") else continue
       if stated is not none {
         return Comments { mistake: mistake(at + 1, "fragments is given twice") }

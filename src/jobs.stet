@@ -41,10 +41,12 @@ pub data Options {
 }
 
 // The settings of all the levels, each once, in the order in which they were asked for.
-pub fn Options.settings(self) -> List<Setting> {
+pub fn Options.settings(self) -> List<read Setting> {
   claim every setting: Setting { result.has(setting) == @asks_for(setting) }
 
-  var found = copy @levels[0]
+  // The first level has no repeats, and an XYZ job's may be too long to search for each setting.
+  var found = List<read Setting>()
+  for asked in @levels[0] { found.push(asked) }
   for at in 1..@levels.size {
     spec before = found
     for count, asked in @levels[at] {
@@ -53,7 +55,7 @@ pub fn Options.settings(self) -> List<Setting> {
           == (before.has(setting) or any i in 0..count { @levels[at][i] == setting })
       }
 
-      found.push_unique(asked)
+      if not found.has(asked) { found.push(asked) }
     }
   }
 

@@ -11,8 +11,13 @@ import ./units { Unit }
 // `all_check` takes its charge line too.
 pub type Geometry = listed | check | all_check
 
-// A route is read to its end even if it has a mistake, since any line may ask for a source.
-pub data Route { levels: Levels, unit: Unit, geometry: Geometry, mistake: Mistake? }
+// A route that has a mistake still gives its geometry, since a missing source may come first.
+pub data Route {
+  levels: Levels = [[]],
+  unit: Unit = :angstrom,
+  geometry: Geometry,
+  mistake: Mistake? = none,
+}
 
 // The route is on these lines of the deck, and the first begins with #.
 pub fn parse(rows: [Str], route_lines: [Int], known: Table) -> Route {
@@ -23,12 +28,12 @@ pub fn parse(rows: [Str], route_lines: [Int], known: Table) -> Route {
   text = text_of(rows, route_lines)
   sides = keywords.by_side(text)
   found = sides.flat_map(side => side)
-  Route {
-    levels: sides.map(side => level_of(side, known)),
-    unit: unit_of(found),
-    geometry: geometry_of(found),
-    mistake: first_mistake(rows, route_lines, text, found),
+  geometry = geometry_of(found)
+  if first_mistake(rows, route_lines, text, found) is some(first) {
+    return Route { geometry, mistake: first }
   }
+
+  Route { levels: sides.map(side => level_of(side, known)), unit: unit_of(found), geometry }
 }
 
 fn first_mistake(rows: [Str], route_lines: [Int], text: Str, found: [Keyword]) -> Mistake? {

@@ -93,7 +93,8 @@ fn parse_job(rows: [Str], start: Size, count: Int) -> Job {
 }
 
 fn parse_options(content: Str, line: Int) -> Options {
-  var pairs = parse_pairs(content, line)
+  lowered = content.lower_ascii()
+  pairs = parse_pairs(lowered, line)
   charge = pairs.get("charge") else fail mistake(line, "the charge is missing, as in charge=0")
   unpaired = pairs.get("unpaired")
     else fail mistake(line, "the number of unpaired electrons is missing, as in unpaired=0")
@@ -110,17 +111,16 @@ fn parse_options(content: Str, line: Int) -> Options {
   }
 }
 
-fn settings_in(pairs: Map<Text, Text>) -> Level {
+fn settings_in(pairs: Map<Str, Str>) -> Level {
   pairs.filter_map((kind, name) => {
     if tables.is_job_option(kind) { none } else { Setting { kind, name } }
   })
 }
 
-// Returns the KEY=VALUE words, in lower case. The other words are the job's title.
-fn parse_pairs(content: Str, line: Int) -> Map<Text, Text> {
-  var pairs = Map<Text, Text>()
-  lowered = content.lower_ascii()
-  for word in lowered.words() {
+// Returns the KEY=VALUE words. The other words are the job's title.
+fn parse_pairs(content: Str, line: Int) -> Map<Str, Str> {
+  var pairs = Map<Str, Str>()
+  for word in content.words() {
     (key, some(value)) = word.cut('=') else continue
     if key.is_empty() or value.is_empty() {
       fail mistake(line, "write an option as KEY=VALUE, with no spaces")

@@ -24,7 +24,7 @@ test "a ghost brings no electrons, and isn't in the formula" {
 }
 
 test "a job of only ghosts has only the electrons of its charge" {
-  expect findings_for(each("charge=0 unpaired=0", "charge=-1 unpaired=1"), "H-Bq 0 0 0") == []
+  expect findings_for(each(neutral, "charge=-1 unpaired=1"), "H-Bq 0 0 0") == []
   expect findings_for("charge=1 unpaired=0", "H-Bq 0 0 0")
     == ["2: impossible electron count: a job of only ghosts with charge 1 would have -1 electrons"]
 }

@@ -29,7 +29,6 @@
   never taken for a coordinate.
 - On XYZ's comment line, a word with no `=` is part of the title. Every word with one is an option,
   including extended XYZ's `Properties=…`, so that a misspelled option isn't ignored.
-- A file with a mistake in its format has none of its jobs checked. The other files still are.
 
 ### Decks
 - A deck's lines may be indented. A line of the route that reads as an atom is a mistake. A line
